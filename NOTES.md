@@ -1,0 +1,19 @@
+# Notes
+
+## Open questions
+- SPEC.md doesn't say what a start and its return have in common. Here it's an id that's used for
+  only one call. A log that reuses a process's number has to number its calls first.
+- It doesn't say whether the model of a split history describes one key or all of them. Here each
+  key's calls are replayed from the initial state, which suits both.
+- "Comparable" states are taken to be those that have `==`, so a state may be or hold a Map.
+
+## Rules that always hold
+1. An ordering that I'm given has every call that returned, once, and replays through my model with
+   every recorded result. A call that never returned is in it once or not at all.
+2. An ordering never puts a call ahead of one that finished before it began.
+3. I'm never told that a history fails when it has a legal ordering.
+4. A failing prefix is the shortest: without its last event it has a legal ordering, counting the
+   calls that are still open as unfinished.
+5. Splitting by independent keys never changes a definite verdict, or the failing prefix.
+6. The search stops when its budget is spent, and says that it's undecided. It never guesses.
+7. A history whose starts and returns don't pair up is refused, and any other is accepted.

@@ -1,0 +1,3 @@
+// Checks whether a recorded history of overlapping calls could have happened one at a time.
+
+pub module
