@@ -1,3 +1,9 @@
 // Checks whether a recorded history of overlapping calls could have happened one at a time.
 
 pub module
+
+import ./history
+
+pub type Event<Call, Result> = history.Event<Call, Result>
+pub type Malformed = history.Malformed
+pub type Reason = history.Reason
