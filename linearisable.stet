@@ -3,7 +3,9 @@
 pub module
 
 import ./history
+import ./model
 
 pub type Event<Call, Result> = history.Event<Call, Result>
 pub type Malformed = history.Malformed
 pub type Reason = history.Reason
+pub type Model<State, Call, Result> = model.Model<State, Call, Result>

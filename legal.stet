@@ -1,0 +1,172 @@
+// What makes an ordering legal, and a check of that which shares nothing with the search.
+//
+// An ordering is a list of call ids. Calls with different keys act on separate states, and a
+// history that isn't split has the same key for every call.
+
+import ./history { Event, Span, are_spans_of, find_spans, is_well_formed }
+import ./model { Model }
+
+pub spec fn is_legal<State: Copy, Call: Copy, Result: Equal + Copy, Part: Key>(
+  history: [Event<Call, Result>],
+  model: Model<State, Call, Result>,
+  key: fn(Call) -> Part,
+  order: [Int],
+) -> Bool {
+  has_the_calls(history, order)
+    and respects_real_time(history, order)
+    and replays(history, model, key, order)
+}
+
+// It has every call that finished, only calls that started, and none of them twice.
+pub spec fn has_the_calls<Call, Result>(history: [Event<Call, Result>], order: [Int]) -> Bool {
+  (every event in history {
+    if event is :finish(id, _) { order.has(id) }
+  })
+    and (every id in order {
+      any event in history { event.starts(id) }
+    })
+    and every later in 0..order.size {
+      every earlier in 0..later { order[earlier] != order[later] }
+    }
+}
+
+// No call is ahead of one that finished before it began.
+pub spec fn respects_real_time<Call, Result>(history: [Event<Call, Result>], order: [Int]) -> Bool {
+  every behind in 0..order.size {
+    every ahead in 0..behind {
+      every start in 0..history.size {
+        every finish in 0..start {
+          not (history[finish].finishes(order[behind]) and history[start].starts(order[ahead]))
+        }
+      }
+    }
+  }
+}
+
+// Each recorded result is the one that the model gives after the calls that are ahead of it.
+pub spec fn replays<State: Copy, Call: Copy, Result: Equal + Copy, Part: Key>(
+  history: [Event<Call, Result>],
+  model: Model<State, Call, Result>,
+  key: fn(Call) -> Part,
+  order: [Int],
+) -> Bool {
+  every place, id in order {
+    every event in history {
+      if event is :finish(own, recorded) and own == id {
+        call_of(history, id) is some(call)
+          and model.step(state_after(history, model, key, order[..place], key(call)), call).1
+            == recorded
+      }
+    }
+  }
+}
+
+// The state of one part, once those of the calls that have its key have been made in order.
+spec fn state_after<State: Copy, Call: Copy, Result, Part: Key>(
+  history: [Event<Call, Result>],
+  model: Model<State, Call, Result>,
+  key: fn(Call) -> Part,
+  order: [Int],
+  part: Part,
+) -> State {
+  last = order.last() else return model.initial
+  state = state_after(history, model, key, order[..order.size - 1], part)
+  if call_of(history, last) is some(call) and key(call) == part {
+    model.step(state, call).0
+  } else {
+    state
+  }
+}
+
+spec fn call_of<Call: Copy, Result>(history: [Event<Call, Result>], id: Int) -> Call? {
+  at = try history.find_where(event => event.starts(id))
+  if history[at] is :start(_, call) { call } else { none }
+}
+
+// Takes time in proportion to the history's size.
+pub fn verify<State: Copy + Owned, Call: Copy, Result: Equal + Copy, Part: Key + Copy + Owned>(
+  history: [Event<Call, Result>],
+  model: Model<State, Call, Result>,
+  key: fn(Call) -> Part,
+  order: [Int],
+) -> Bool {
+  claim if result { is_legal(history, model, key, order) }
+
+  spans = find_spans(history) catch _ { return false }
+  verify_calls(history, spans, order)
+    and verify_real_time(history, spans, order)
+    and verify_replay(history, spans, model, key, order)
+}
+
+fn verify_calls<Call, Result>(
+  history: [Event<Call, Result>],
+  spans: Map<Int, Span>,
+  order: [Int],
+) -> Bool {
+  proved require are_spans_of(history, spans)
+  claim result == has_the_calls(history, order)
+
+  var listed = Set<Int>()
+  for id in order {
+    if not spans.has(id) or not listed.add(id) { return false }
+  }
+
+  history.all(event => if event is :finish(id, _) { listed.has(id) } else { true })
+}
+
+fn verify_real_time<Call, Result>(
+  history: [Event<Call, Result>],
+  spans: Map<Int, Span>,
+  order: [Int],
+) -> Bool {
+  proved require are_spans_of(history, spans), every id in order { spans.has(id) }
+  claim if result { respects_real_time(history, order) }
+
+  var latest_start: Size = 0
+  for place, id in order {
+    invariant every ahead in 0..place { spans[order[ahead]].start <= latest_start }
+    invariant respects_real_time(history, order[..place])
+
+    span = spans[id]
+    if span.finish is some(finish) and finish < latest_start { return false }
+    latest_start = max(latest_start, span.start)
+  }
+
+  true
+}
+
+fn verify_replay<State: Copy + Owned, Call: Copy, Result: Equal + Copy, Part: Key + Copy + Owned>(
+  history: [Event<Call, Result>],
+  spans: Map<Int, Span>,
+  model: Model<State, Call, Result>,
+  key: fn(Call) -> Part,
+  order: [Int],
+) -> Bool {
+  proved require are_spans_of(history, spans), every id in order { spans.has(id) }
+  claim if result { replays(history, model, key, order) }
+
+  var states = Map<Part, State>()
+  for place, id in order {
+    invariant every part: Part {
+      identical(
+        states.get(part) else model.initial,
+        state_after(history, model, key, order[..place], part),
+      )
+    }
+
+    invariant replays(history, model, key, order[..place])
+
+    span = spans[id]
+    :start(_, call) = history[span.start] else panic("a span begins at a start")
+    prove identical(call_of(history, id), some(call))
+    part = key(call)
+    (next, outcome) = model.step(states.get(part) else model.initial, call)
+    if span.finish is some(at) and history[at] is :finish(_, recorded) and outcome != recorded {
+      return false
+    }
+
+    states[part] = next
+  }
+
+  true
+}

@@ -1,0 +1,18 @@
+// A model for the tests: a register with compare-and-swap.
+
+import ./history { Event }
+import ./model { Model }
+
+pub type Call = get | set(Int) | swap(Int, Int)
+pub type Reply = value(Int) | done | refused
+pub type History = List<Event<Call, Reply>>
+
+pub fn model() -> Model<Int, Call, Reply> { Model { initial: 0, step } }
+
+fn step(value: Int, call: Call) -> (Int, Reply) {
+  match call {
+    :get => (value, :value(value))
+    :set(next) => (next, :done)
+    :swap(expected, next) => if value == expected { (next, :done) } else { (value, :refused) }
+  }
+}
