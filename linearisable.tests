@@ -1,0 +1,71 @@
+import ./register { History }
+
+fn verdict(history: History) -> Verdict { check(history, register.model()) }
+
+expect verdict([]) == :legal([])
+expect verdict([:finish(1, :done)]) fails Malformed { at: 0, id: 1, reason: :never_started }
+
+test "overlapping calls go in whichever order gives their results" {
+  for (seen, order) in [(0, [2, 1]), (5, [1, 2])] {
+    history: History = [
+      :start(1, :set(5)),
+      :start(2, :get),
+      :finish(1, :done),
+      :finish(2, :value(seen)),
+    ]
+    expect verdict(history) == :legal(order.list())
+  }
+}
+
+test "a stale read fails at its return, whatever follows" {
+  history: History = [
+    :start(1, :set(5)),
+    :finish(1, :done),
+    :start(2, :get),
+    :finish(2, :value(0)),
+    :start(3, :get),
+    :finish(3, :value(9)),
+  ]
+  expect verdict(history) == :illegal(Prefix { size: 4, order: [1] })
+}
+
+test "a call that never returned may take effect late, or never" {
+  history: History = [
+    :start(1, :set(5)),
+    :start(2, :get),
+    :finish(2, :value(0)),
+    :start(3, :get),
+    :finish(3, :value(5)),
+  ]
+  expect verdict(history) == :legal([2, 1, 3])
+  expect verdict(history[..3].list()) == :legal([2])
+}
+
+test "a call that never returned can't take effect before it started" {
+  history: History = [:start(1, :get), :finish(1, :value(5)), :start(2, :set(5))]
+  expect verdict(history) == :illegal(Prefix { size: 2, order: [] })
+}
+
+test "a call that never returned can't take effect twice" {
+  history: History = [
+    :start(1, :set(5)),
+    :start(2, :swap(5, 6)),
+    :finish(2, :done),
+    :start(3, :get),
+    :finish(3, :value(5)),
+  ]
+  expect verdict(history) == :illegal(Prefix { size: 5, order: [1, 2] })
+}
+
+test "a call's result doesn't count against a prefix that ends before its return" {
+  // Only the swap explains the read, which is fine until the swap says that it was refused.
+  history: History = [
+    :start(1, :swap(0, 5)),
+    :start(2, :get),
+    :finish(2, :value(5)),
+    :start(3, :get),
+    :finish(3, :value(5)),
+    :finish(1, :refused),
+  ]
+  expect verdict(history) == :illegal(Prefix { size: 6, order: [1, 2, 3] })
+}

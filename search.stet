@@ -1,0 +1,155 @@
+// The search for an ordering.
+//
+// It grows a tree of partial orderings, one call at a time, and remembers the one that accounts for
+// the longest prefix of the history. Two that have made the same calls and reached the same state
+// have the same future, so only the first is kept.
+//
+// In a prefix, a call that's still open may have any result. So an ordering that gives a call the
+// wrong result isn't dropped: it's good until that call's return, and is tried after the others.
+
+import ./model { Model }
+import ./timeline { Frontier, Timeline }
+
+// A call that takes effect just before the event at position `at`.
+pub data Effect { id: Int, at: Size }
+
+// A partial ordering, which is its parent's followed by one more call.
+type Node<State> {
+  state: State,
+  frontier: Size,    // A position in `Search.frontiers`.
+  used: List<Size>,  // The unfinished calls that it has made, sorted.
+  refuted_at: Size,  // The first return that has another result than it gave, or else the end.
+  last: Link?,
+}
+
+type Link { parent: Size, id: Int }
+
+// A node that has moves left. Those before the waiting call at `next` have been tried, and the
+// unfinished calls come after all the waiting ones.
+type Task { node: Size, next: Size, refuted_at: Size, now: Size }
+
+pub type Search<State: Equal + Copy + Owned, Call: Equal + Copy + Owned, Result: Equal + Copy + Owned> {
+  model: Model<State, Call, Result>,
+  timeline: Timeline<Call, Result>,
+  nodes: List<Node<State>> = [],
+  frontiers: Set<Frontier> = Set(),
+  visited: Map<Size, List<Size>> = Map(),  // The nodes at each frontier.
+  agenda: Heap<Task> = Heap(),
+  best: Size = 0,
+  reach: Size = 0,  // The size of the longest prefix that the best node is legal for.
+}
+
+pub fn Search.new(
+  take model: Model<State, Call, Result>,
+  take timeline: Timeline<Call, Result>,
+) -> Search<State, Call, Result> {
+  var search = Search { model, timeline }
+  frontier = search.number(search.timeline.first_frontier())
+  root = Node {
+    state: search.model.initial,
+    frontier,
+    used: [],
+    refuted_at: search.timeline.end,
+    last: none,
+  }
+
+  search.offer(root)
+  search
+}
+
+// Searches until the first `size` events have a legal ordering. Returns false if they have none.
+pub fn Search.extend_to(edit self, size: Size) -> Bool {
+  while @reach < size {
+    task = @agenda.pop(is_more_promising) else return false
+    if task.refuted_at <= @reach { continue }
+    if task.next < @frontiers.key_at(@nodes[task.node].frontier).waiting.size {
+      @agenda.push(Task { ..task, next: task.next + 1 }, is_more_promising)
+      @try_waiting(task.node, task.next)
+    } else {
+      @try_unfinished(task.node)
+    }
+  }
+
+  true
+}
+
+// A legal ordering for the first `size` events, which the search has to have reached.
+pub fn Search.effects(self, size: Size) -> List<Effect> {
+  require size <= @reach
+
+  var effects = List<Effect>(), node = @best
+  while @nodes[node].last is some(link) {
+    at = @now(@nodes[link.parent])
+    if at < size { effects.push(Effect { id: link.id, at }) }
+    node = link.parent
+  }
+
+  effects.reverse()
+  effects
+}
+
+// Depth first: an ordering with no wrong result, then the one that's furthest on, then the newest.
+fn is_more_promising(a: Task, b: Task) -> Bool {
+  (a.refuted_at, a.now, a.node) > (b.refuted_at, b.now, b.node)
+}
+
+fn Search.try_waiting(edit self, parent: Size, place: Size) {
+  from = @nodes[parent]
+  frontier = @frontiers.key_at(from.frontier)
+  operation = @timeline.finished[frontier.waiting[place]]
+  (state, result) = @model.step(from.state, operation.call)
+  refuted_at = if result == operation.result {
+    from.refuted_at
+  } else {
+    min(from.refuted_at, operation.finish)
+  }
+
+  if refuted_at <= @reach { return }
+
+  last = Link { parent, id: operation.id }
+  next = @number(@timeline.after(frontier, place))
+  @offer(Node { state, frontier: next, used: @nodes[parent].used, refuted_at, last })
+}
+
+fn Search.try_unfinished(edit self, parent: Size) {
+  now = @now(@nodes[parent])
+  for index in 0..@timeline.unfinished.size {
+    from = @nodes[parent]
+    unfinished = @timeline.unfinished[index]
+    if unfinished.start > now { break }
+    if from.used.has(index) { continue }
+
+    (state, _) = @model.step(from.state, unfinished.call)
+    var used = copy from.used
+    used.insert(used.partition_point(other => other < index), index)
+    last = Link { parent, id: unfinished.id }
+    @offer(Node { state, frontier: from.frontier, used, refuted_at: from.refuted_at, last })
+  }
+}
+
+// Adds a node to the tree, unless one that's there can do all that it can.
+fn Search.offer(edit self, take node: Node<State>) {
+  edit rivals = @visited.get_or_insert(node.frontier, [])
+  if rivals.any(rival => @nodes[rival].covers(node)) { return }
+  index = @nodes.size
+  rivals.push(index)
+
+  now = @now(node)
+  if min(now, node.refuted_at) > @reach { (@best, @reach) = (index, min(now, node.refuted_at)) }
+  @agenda.push(Task { node: index, next: 0, refuted_at: node.refuted_at, now }, is_more_promising)
+  @nodes.push(node)
+}
+
+// Whether every way to go on from `other` is open to this node too, given the same frontier.
+fn Node.covers<State: Equal>(self, other: Node<State>) -> Bool {
+  @refuted_at >= other.refuted_at and @used == other.used and @state == other.state
+}
+
+// Nodes share their frontiers, since many have the same one.
+fn Search.number(edit self, take frontier: Frontier) -> Size {
+  if @frontiers.position(frontier) is some(known) { return known }
+  @frontiers.put(frontier)
+  @frontiers.size - 1
+}
+
+fn Search.now(self, node: Node<State>) -> Size { @timeline.now(@frontiers.key_at(node.frontier)) }
