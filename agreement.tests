@@ -1,0 +1,90 @@
+// Compares the package with the slow checker, on histories small enough for that.
+
+import random { Rng }
+import ./linearisable { Event, Model, check }
+import ./reference
+import ./register { History, Reply }
+import ./test/support/simulation { Load }
+
+// Returns whether the history is legal.
+fn expect_agreement<State: Equal + Copy + Owned, Call: Equal + Copy + Owned, Result: Equal + Copy + Owned>(
+  history: [Event<Call, Result>],
+  model: Model<State, Call, Result>,
+) -> Bool {
+  failure = reference.shortest_failure(history, model)
+  match check(history, model) {
+    :legal(order) => expect failure is none and reference.is_legal(history, model, order)
+    :illegal(prefix) => {
+      expect failure == prefix.size
+      expect reference.is_legal(history[..prefix.size - 1], model, prefix.order)
+    }
+  }
+
+  failure is none
+}
+
+// Tries every way to go on from `history` with up to `calls_left` more calls.
+fn try_every_continuation(history: History, open: List<(Int, register.Call)>, calls_left: Int) {
+  _ = expect_agreement(history, register.model())
+  if calls_left > 0 {
+    for call in [register.Call.get, :set(1), :swap(0, 1), :swap(1, 0)] {
+      id = history.size
+      try_every_continuation(history + [:start(id, call)], open + [(id, call)], calls_left - 1)
+    }
+  }
+
+  for at, (id, call) in open {
+    replies: List<Reply> = match call {
+      :get => [:value(0), :value(1)]
+      :set(_) => [:done]
+      :swap(_, _) => [:done, :refused]
+    }
+
+    for reply in replies {
+      try_every_continuation(
+        history + [:finish(id, reply)],
+        open[..at] + open[at + 1..],
+        calls_left,
+      )
+    }
+  }
+}
+
+test "every history of three calls on a register gets the slow checker's verdict" {
+  try_every_continuation([], [], 3)
+}
+
+// A random machine, whose table has the next state and the result for each state and call.
+const states = 4
+const calls = 3
+const results = 3
+
+fn look_up(moves: List<(Int, Int)>, state: Int, call: Int) -> (Int, Int) {
+  moves[state * calls + call]
+}
+
+fn random_machine(edit rng: Rng) -> Model<Int, Int, Int> {
+  moves = List.filled_by(states * calls, _ => (rng.below(states), rng.below(results)))
+  Model { initial: 0, step: look_up(moves, _, _) }
+}
+
+// A legal history, in which some results have then been changed.
+fn random_history(model: Model<Int, Int, Int>, edit rng: Rng) -> List<Event<Int, Int>> {
+  load = Load { calls: 1 + rng.below(9), clients: 1 + rng.below(4), timeouts: rng.float() * 0.6 }
+  var history = simulation.record(model, load, edit rng, (edit dice, _, _) => dice.below(calls))
+  for edit event in history {
+    if event is :finish(id, _) and rng.chance(0.4) { event = :finish(id, rng.below(results)) }
+  }
+
+  history
+}
+
+test "random histories of random machines get the slow checker's verdict" (seed: Int) {
+  var rng = random.new(seed), legal = 0
+  for _ in 0..100 {
+    model = random_machine(edit rng)
+    legal += Int(expect_agreement(random_history(model, edit rng), model))
+  }
+
+  expect 10 <= legal <= 90  // Both verdicts are being tried.
+}
