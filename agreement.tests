@@ -6,13 +6,16 @@ import ./reference
 import ./register { History, Reply }
 import ./test/support/simulation { Load }
 
+const plenty = 10_000_000
+
 // Returns whether the history is legal.
 fn expect_agreement<State: Equal + Copy + Owned, Call: Equal + Copy + Owned, Result: Equal + Copy + Owned>(
   history: [Event<Call, Result>],
   model: Model<State, Call, Result>,
 ) -> Bool {
   failure = reference.shortest_failure(history, model)
-  match check(history, model) {
+  match check(history, model, plenty) {
+    :undecided(_) => panic("the budget should be enough")
     :legal(order) => expect failure is none and reference.is_legal(history, model, order)
     :illegal(prefix) => {
       expect failure == prefix.size
@@ -87,4 +90,19 @@ test "random histories of random machines get the slow checker's verdict" (seed:
   }
 
   expect 10 <= legal <= 90  // Both verdicts are being tried.
+}
+
+test "a larger budget gets further, and never changes a definite verdict" (seed: Int) {
+  var rng = random.new(seed)
+  model = random_machine(edit rng)
+  history = random_history(model, edit rng)
+  failure = reference.shortest_failure(history, model) else history.size + 1
+  var budget = 0, reached = 0
+  while check(history, model, budget) is :undecided(size) {
+    expect reached <= size < min(failure, history.size)
+    reached = size
+    budget += 1 + budget / 10
+  }
+
+  expect check(history, model, budget) == check(history, model, plenty)
 }

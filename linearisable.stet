@@ -2,8 +2,9 @@
 
 pub module
 
+import ./budget { Budget }
 import ./history as events { Span, find_spans, is_well_formed }
-import ./legal { is_legal, verify }
+import ./legal { verify }
 import ./model as models
 import ./search { Search }
 import ./timeline { Operation, Timeline, Unfinished }
@@ -14,7 +15,8 @@ pub type Reason = events.Reason
 pub type Model<State, Call, Result> = models.Model<State, Call, Result>
 
 // A legal history comes with the ids of its calls, in an order that they could have happened in.
-pub type Verdict = legal(List<Int>) | illegal(Prefix)
+// An undecided one comes with the size of a prefix that was found legal before the budget ran out.
+pub type Verdict = legal(List<Int>) | illegal(Prefix) | undecided(Size)
 
 // The first `size` events have no legal ordering. Without the last of them, `order` is one.
 pub data Prefix { size: Size, order: List<Int> }
@@ -22,18 +24,28 @@ pub data Prefix { size: Size, order: List<Int> }
 pub fn check<State: Equal + Copy + Owned, Call: Equal + Copy + Owned, Result: Equal + Copy + Owned>(
   history: [Event<Call, Result>],
   model: Model<State, Call, Result>,
+  budget: Size,
 ) -> Verdict fails Malformed {
   claim succeeds == is_well_formed(history)
 
   var search = Search.new(model, timeline_of(history, find_spans(history)))
-  var size: Size = 0
-  while size < history.size and search.extend_to(size + 1) { size += 1 }
+  var size: Size = 0, work = Budget(budget), is_exhausted = false
+  while size < history.size {
+    is_legal = search.extend_to(size + 1, edit work) catch _ {
+      is_exhausted = true
+      break
+    }
+
+    if not is_legal { break }
+    size += 1
+  }
 
   order = search.effects(size).map(effect => effect.id)
   if not verify(history[..size], model, _ => (), order) {
     panic("the search gave an ordering that isn't legal")
   }
 
+  if is_exhausted { return :undecided(size) }
   if size == history.size { :legal(order) } else { :illegal(Prefix { size: size + 1, order }) }
 }
 

@@ -1,6 +1,6 @@
 import ./register { History }
 
-fn verdict(history: History) -> Verdict { check(history, register.model()) }
+fn verdict(history: History) -> Verdict { check(history, register.model(), 1_000) }
 
 expect verdict([]) == :legal([])
 expect verdict([:finish(1, :done)]) fails Malformed { at: 0, id: 1, reason: :never_started }
@@ -68,4 +68,20 @@ test "a call's result doesn't count against a prefix that ends before its return
     :finish(1, :refused),
   ]
   expect verdict(history) == :illegal(Prefix { size: 6, order: [1, 2, 3] })
+}
+
+test "a budget that's too small leaves a history undecided, and says how far it got" {
+  history: History = [:start(1, :set(5)), :finish(1, :done), :start(2, :get), :finish(2, :value(5))]
+  expect check(history, register.model(), 0) == :undecided(1)
+  expect check(history, register.model(), 1) == :undecided(3)
+  expect check(history, register.model(), 2) == :legal([1, 2])
+}
+
+test "a search that would take for ever stops" {
+  // To rule out the read, the search would have to try 2^60 sets of writes.
+  var history = History()
+  for id in 1..=60 { history.push(:start(id, :set(id))) }
+  history += [:start(0, :get), :finish(0, :value(-1))]
+  for id in 1..=60 { history.push(:finish(id, :done)) }
+  expect check(history, register.model(), 20_000) == :undecided(61)
 }

@@ -7,6 +7,7 @@
 // In a prefix, a call that's still open may have any result. So an ordering that gives a call the
 // wrong result isn't dropped: it's good until that call's return, and is tried after the others.
 
+import ./budget { Budget, Exhausted }
 import ./model { Model }
 import ./timeline { Frontier, Timeline }
 
@@ -53,20 +54,21 @@ pub fn Search.new(
     last: none,
   }
 
-  search.offer(root)
+  search.add(root)
   search
 }
 
 // Searches until the first `size` events have a legal ordering. Returns false if they have none.
-pub fn Search.extend_to(edit self, size: Size) -> Bool {
+// A failure drops the move that was under way, so after one, only `effects` may be called.
+pub fn Search.extend_to(edit self, size: Size, edit budget: Budget) -> Bool fails Exhausted {
   while @reach < size {
     task = @agenda.pop(is_more_promising) else return false
     if task.refuted_at <= @reach { continue }
     if task.next < @frontiers.key_at(@nodes[task.node].frontier).waiting.size {
       @agenda.push(Task { ..task, next: task.next + 1 }, is_more_promising)
-      @try_waiting(task.node, task.next)
+      @try_waiting(task.node, task.next, edit budget)
     } else {
-      @try_unfinished(task.node)
+      @try_unfinished(task.node, edit budget)
     }
   }
 
@@ -93,7 +95,8 @@ fn is_more_promising(a: Task, b: Task) -> Bool {
   (a.refuted_at, a.now, a.node) > (b.refuted_at, b.now, b.node)
 }
 
-fn Search.try_waiting(edit self, parent: Size, place: Size) {
+fn Search.try_waiting(edit self, parent: Size, place: Size, edit budget: Budget) {
+  budget.spend()
   from = @nodes[parent]
   frontier = @frontiers.key_at(from.frontier)
   operation = @timeline.finished[frontier.waiting[place]]
@@ -108,10 +111,10 @@ fn Search.try_waiting(edit self, parent: Size, place: Size) {
 
   last = Link { parent, id: operation.id }
   next = @number(@timeline.after(frontier, place))
-  @offer(Node { state, frontier: next, used: @nodes[parent].used, refuted_at, last })
+  @offer(Node { state, frontier: next, used: @nodes[parent].used, refuted_at, last }, edit budget)
 }
 
-fn Search.try_unfinished(edit self, parent: Size) {
+fn Search.try_unfinished(edit self, parent: Size, edit budget: Budget) {
   now = @now(@nodes[parent])
   for index in 0..@timeline.unfinished.size {
     from = @nodes[parent]
@@ -119,20 +122,31 @@ fn Search.try_unfinished(edit self, parent: Size) {
     if unfinished.start > now { break }
     if from.used.has(index) { continue }
 
+    budget.spend()
     (state, _) = @model.step(from.state, unfinished.call)
     var used = copy from.used
     used.insert(used.partition_point(other => other < index), index)
     last = Link { parent, id: unfinished.id }
-    @offer(Node { state, frontier: from.frontier, used, refuted_at: from.refuted_at, last })
+    @offer(
+      Node { state, frontier: from.frontier, used, refuted_at: from.refuted_at, last },
+      edit budget,
+    )
   }
 }
 
 // Adds a node to the tree, unless one that's there can do all that it can.
-fn Search.offer(edit self, take node: Node<State>) {
-  edit rivals = @visited.get_or_insert(node.frontier, [])
-  if rivals.any(rival => @nodes[rival].covers(node)) { return }
+fn Search.offer(edit self, take node: Node<State>, edit budget: Budget) {
+  for rival in @visited.get_or_insert(node.frontier, []) {
+    budget.spend()
+    if @nodes[rival].covers(node) { return }
+  }
+
+  @add(node)
+}
+
+fn Search.add(edit self, take node: Node<State>) {
   index = @nodes.size
-  rivals.push(index)
+  @visited.get_or_insert(node.frontier, []).push(index)
 
   now = @now(node)
   if min(now, node.refuted_at) > @reach { (@best, @reach) = (index, min(now, node.refuted_at)) }
