@@ -1,9 +1,10 @@
 // Compares the package with the slow checker, on histories small enough for that.
 
 import random { Rng }
-import ./linearisable { Event, Model, check }
+import ./linearisable { Event, Model, Verdict, check, check_by_key }
 import ./reference
 import ./register { History, Reply }
+import ./store
 import ./test/support/simulation { Load }
 
 const plenty = 10_000_000
@@ -12,9 +13,10 @@ const plenty = 10_000_000
 fn expect_agreement<State: Equal + Copy + Owned, Call: Equal + Copy + Owned, Result: Equal + Copy + Owned>(
   history: [Event<Call, Result>],
   model: Model<State, Call, Result>,
+  verdict: Verdict,
 ) -> Bool {
   failure = reference.shortest_failure(history, model)
-  match check(history, model, plenty) {
+  match verdict {
     :undecided(_) => panic("the budget should be enough")
     :legal(order) => expect failure is none and reference.is_legal(history, model, order)
     :illegal(prefix) => {
@@ -28,7 +30,7 @@ fn expect_agreement<State: Equal + Copy + Owned, Call: Equal + Copy + Owned, Res
 
 // Tries every way to go on from `history` with up to `calls_left` more calls.
 fn try_every_continuation(history: History, open: List<(Int, register.Call)>, calls_left: Int) {
-  _ = expect_agreement(history, register.model())
+  _ = expect_agreement(history, register.model(), check(history, register.model(), plenty))
   if calls_left > 0 {
     for call in [register.Call.get, :set(1), :swap(0, 1), :swap(1, 0)] {
       id = history.size
@@ -86,7 +88,8 @@ test "random histories of random machines get the slow checker's verdict" (seed:
   var rng = random.new(seed), legal = 0
   for _ in 0..100 {
     model = random_machine(edit rng)
-    legal += Int(expect_agreement(random_history(model, edit rng), model))
+    history = random_history(model, edit rng)
+    legal += Int(expect_agreement(history, model, check(history, model, plenty)))
   }
 
   expect 10 <= legal <= 90  // Both verdicts are being tried.
@@ -105,4 +108,30 @@ test "a larger budget gets further, and never changes a definite verdict" (seed:
   }
 
   expect check(history, model, budget) == check(history, model, plenty)
+}
+
+fn random_store_call(edit rng: Rng) -> store.Call {
+  actions = [register.Call.get, :get, :set(rng.below(3)), :swap(rng.below(3), rng.below(3))]
+  store.Call { name: "key {rng.below(3)}", action: actions[rng.below(actions.size)] }
+}
+
+// The slow checker knows nothing of keys, so this also replays the merged ordering as a whole.
+test "splitting by independent keys changes neither the verdict nor the failing prefix" (
+  seed: Int,
+) {
+  var rng = random.new(seed)
+  model = store.model()
+  for _ in 0..20 {
+    load = Load { calls: 8, clients: 3, timeouts: 0.2 }
+    var history =
+      simulation.record(model, load, edit rng, (edit dice, _, _) => random_store_call(edit dice))
+    for edit event in history {
+      if event is :finish(id, :value(_)) and rng.chance(0.4) {
+        event = :finish(id, :value(rng.below(3)))
+      }
+    }
+
+    _ = expect_agreement(history, model, check(history, model, plenty))
+    _ = expect_agreement(history, model, check_by_key(history, model, store.key, plenty))
+  }
 }

@@ -2,12 +2,10 @@
 
 pub module
 
-import ./budget { Budget }
-import ./history as events { Span, find_spans, is_well_formed }
-import ./legal { verify }
+import ./history as events { find_spans, is_well_formed }
+import ./legal { is_legal, verify }
 import ./model as models
-import ./search { Search }
-import ./timeline { Operation, Timeline, Unfinished }
+import ./parts { Parts }
 
 pub type Event<Call, Result> = events.Event<Call, Result>
 pub type Malformed = events.Malformed
@@ -21,48 +19,57 @@ pub type Verdict = legal(List<Int>) | illegal(Prefix) | undecided(Size)
 // The first `size` events have no legal ordering. Without the last of them, `order` is one.
 pub data Prefix { size: Size, order: List<Int> }
 
+// Searches for a legal ordering, doing at most `budget` units of work.
 pub fn check<State: Equal + Copy + Owned, Call: Equal + Copy + Owned, Result: Equal + Copy + Owned>(
   history: [Event<Call, Result>],
   model: Model<State, Call, Result>,
   budget: Size,
 ) -> Verdict fails Malformed {
   claim succeeds == is_well_formed(history)
+  claim if succeeds { has_legal_order(result, history, model, same_key) }
 
-  var search = Search.new(model, timeline_of(history, find_spans(history)))
-  var size: Size = 0, work = Budget(budget), is_exhausted = false
-  while size < history.size {
-    is_legal = search.extend_to(size + 1, edit work) catch _ {
-      is_exhausted = true
-      break
-    }
+  check_by_key(history, model, same_key, budget)
+}
 
-    if not is_legal { break }
-    size += 1
-  }
+fn same_key<Call>(_call: Call) -> Int { 0 }
 
-  order = search.effects(size).map(effect => effect.id)
-  if not verify(history[..size], model, _ => (), order) {
+// The same, but the calls with each key are checked separately, from the model's initial state.
+// That's far quicker, and is right if no call can change the result of one with another key.
+// The verdict is still about the whole history, and the keys share the budget.
+pub fn check_by_key<State: Equal + Copy + Owned, Call: Equal + Copy + Owned, Result: Equal + Copy + Owned, Part: Key + Copy + Owned>(
+  history: [Event<Call, Result>],
+  model: Model<State, Call, Result>,
+  key: fn(Call) -> Part,
+  budget: Size,
+) -> Verdict fails Malformed {
+  claim succeeds == is_well_formed(history)
+  claim if succeeds { has_legal_order(result, history, model, key) }
+
+  var parts = Parts.new(history, find_spans(history), model, key)
+  (size, stop) = parts.search(model, budget)
+  order = parts.order(size)
+  if not verify(history[..size], model, key, order) {
     panic("the search gave an ordering that isn't legal")
   }
 
-  if is_exhausted { return :undecided(size) }
-  if size == history.size { :legal(order) } else { :illegal(Prefix { size: size + 1, order }) }
+  match stop {
+    :end_of_history => :legal(order)
+    :no_ordering => :illegal(Prefix { size: size + 1, order })
+    :out_of_budget => :undecided(size)
+  }
 }
 
-fn timeline_of<Call: Copy + Owned, Result: Copy + Owned>(
+// The ordering in a verdict is legal, for the whole history or for all but a prefix's last event.
+spec fn has_legal_order<State: Copy, Call: Copy, Result: Equal + Copy, Part: Key>(
+  verdict: Verdict,
   history: [Event<Call, Result>],
-  spans: Map<Int, Span>,
-) -> Timeline<Call, Result> {
-  var timeline = Timeline<Call, Result> { end: history.size }
-  for start, event in history {
-    :start(id, call) = event else continue
-    if spans[id].finish is some(finish) {
-      :finish(_, result) = history[finish] else panic("a span ends at a return")
-      timeline.finished.push(Operation { id, call, start, finish, result })
-    } else {
-      timeline.unfinished.push(Unfinished { id, call, start })
-    }
+  model: Model<State, Call, Result>,
+  key: fn(Call) -> Part,
+) -> Bool {
+  match verdict {
+    :legal(order) => is_legal(history, model, key, order)
+    :illegal(prefix) => 1 <= prefix.size <= history.size
+      and is_legal(history[..prefix.size - 1], model, key, prefix.order)
+    :undecided(size) => size < history.size
   }
-
-  timeline
 }

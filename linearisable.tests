@@ -1,4 +1,5 @@
 import ./register { History }
+import ./store
 
 fn verdict(history: History) -> Verdict { check(history, register.model(), 1_000) }
 
@@ -84,4 +85,38 @@ test "a search that would take for ever stops" {
   history += [:start(0, :get), :finish(0, :value(-1))]
   for id in 1..=60 { history.push(:finish(id, :done)) }
   expect check(history, register.model(), 20_000) == :undecided(61)
+}
+
+fn on(name: Str, action: register.Call) -> store.Call { store.Call { name, action } }
+
+test "the parts' orderings are merged by real time" {
+  history: store.History = [
+    :start(1, on("x", :set(5))),
+    :finish(1, :done),
+    :start(2, on("y", :get)),
+    :finish(2, :value(0)),
+    :start(3, on("x", :get)),
+    :finish(3, :value(5)),
+  ]
+  expect check_by_key(history, store.model(), store.key, 100) == :legal([1, 2, 3])
+}
+
+test "of two keys that fail, the one that fails first is reported" {
+  history: store.History = [
+    :start(1, on("x", :get)),
+    :start(2, on("y", :get)),
+    :finish(2, :value(7)),
+    :finish(1, :value(7)),
+  ]
+  expect check_by_key(history, store.model(), store.key, 100)
+    == :illegal(Prefix { size: 3, order: [] })
+}
+
+test "a key that's too hard doesn't hide an earlier failure of another" {
+  var history = store.History()
+  for id in 1..=60 { history.push(:start(id, on("hard", :set(id)))) }
+  history += [:start(61, on("easy", :get)), :finish(61, :value(-1))]
+  history += [:start(62, on("hard", :get)), :finish(62, :value(-1))]
+  expect check_by_key(history, store.model(), store.key, 100)
+    == :illegal(Prefix { size: 62, order: [] })
 }

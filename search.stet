@@ -30,7 +30,6 @@ type Link { parent: Size, id: Int }
 type Task { node: Size, next: Size, refuted_at: Size, now: Size }
 
 pub type Search<State: Equal + Copy + Owned, Call: Equal + Copy + Owned, Result: Equal + Copy + Owned> {
-  model: Model<State, Call, Result>,
   timeline: Timeline<Call, Result>,
   nodes: List<Node<State>> = [],
   frontiers: Set<Frontier> = Set(),
@@ -41,18 +40,12 @@ pub type Search<State: Equal + Copy + Owned, Call: Equal + Copy + Owned, Result:
 }
 
 pub fn Search.new(
-  take model: Model<State, Call, Result>,
+  take initial: State,
   take timeline: Timeline<Call, Result>,
 ) -> Search<State, Call, Result> {
-  var search = Search { model, timeline }
+  var search = Search<State, Call, Result> { timeline }
   frontier = search.number(search.timeline.first_frontier())
-  root = Node {
-    state: search.model.initial,
-    frontier,
-    used: [],
-    refuted_at: search.timeline.end,
-    last: none,
-  }
+  root = Node { state: initial, frontier, used: [], refuted_at: search.timeline.end, last: none }
 
   search.add(root)
   search
@@ -60,15 +53,20 @@ pub fn Search.new(
 
 // Searches until the first `size` events have a legal ordering. Returns false if they have none.
 // A failure drops the move that was under way, so after one, only `effects` may be called.
-pub fn Search.extend_to(edit self, size: Size, edit budget: Budget) -> Bool fails Exhausted {
+pub fn Search.extend_to(
+  edit self,
+  size: Size,
+  model: Model<State, Call, Result>,
+  edit budget: Budget,
+) -> Bool fails Exhausted {
   while @reach < size {
     task = @agenda.pop(is_more_promising) else return false
     if task.refuted_at <= @reach { continue }
     if task.next < @frontiers.key_at(@nodes[task.node].frontier).waiting.size {
       @agenda.push(Task { ..task, next: task.next + 1 }, is_more_promising)
-      @try_waiting(task.node, task.next, edit budget)
+      @try_waiting(task.node, task.next, model, edit budget)
     } else {
-      @try_unfinished(task.node, edit budget)
+      @try_unfinished(task.node, model, edit budget)
     }
   }
 
@@ -95,12 +93,18 @@ fn is_more_promising(a: Task, b: Task) -> Bool {
   (a.refuted_at, a.now, a.node) > (b.refuted_at, b.now, b.node)
 }
 
-fn Search.try_waiting(edit self, parent: Size, place: Size, edit budget: Budget) {
+fn Search.try_waiting(
+  edit self,
+  parent: Size,
+  place: Size,
+  model: Model<State, Call, Result>,
+  edit budget: Budget,
+) {
   budget.spend()
   from = @nodes[parent]
   frontier = @frontiers.key_at(from.frontier)
   operation = @timeline.finished[frontier.waiting[place]]
-  (state, result) = @model.step(from.state, operation.call)
+  (state, result) = model.step(from.state, operation.call)
   refuted_at = if result == operation.result {
     from.refuted_at
   } else {
@@ -114,7 +118,12 @@ fn Search.try_waiting(edit self, parent: Size, place: Size, edit budget: Budget)
   @offer(Node { state, frontier: next, used: @nodes[parent].used, refuted_at, last }, edit budget)
 }
 
-fn Search.try_unfinished(edit self, parent: Size, edit budget: Budget) {
+fn Search.try_unfinished(
+  edit self,
+  parent: Size,
+  model: Model<State, Call, Result>,
+  edit budget: Budget,
+) {
   now = @now(@nodes[parent])
   for index in 0..@timeline.unfinished.size {
     from = @nodes[parent]
@@ -123,7 +132,7 @@ fn Search.try_unfinished(edit self, parent: Size, edit budget: Budget) {
     if from.used.has(index) { continue }
 
     budget.spend()
-    (state, _) = @model.step(from.state, unfinished.call)
+    (state, _) = model.step(from.state, unfinished.call)
     var used = copy from.used
     used.insert(used.partition_point(other => other < index), index)
     last = Link { parent, id: unfinished.id }
