@@ -68,9 +68,11 @@ fn look_up(moves: List<(Int, Int)>, state: Int, call: Int) -> (Int, Int) {
   moves[state * calls + call]
 }
 
+fn parity(state: Int) -> u64 { u64(state % 2) }
+
 fn random_machine(edit rng: Rng) -> Model<Int, Int, Int> {
   moves = List.filled_by(states * calls, _ => (rng.below(states), rng.below(results)))
-  Model { initial: 0, step: look_up(moves, _, _) }
+  Model { initial: 0, step: look_up(moves, _, _), hash: parity }
 }
 
 // A legal history, in which some results have then been changed.

@@ -120,3 +120,25 @@ test "a key that's too hard doesn't hide an earlier failure of another" {
   expect check_by_key(history, store.model(), store.key, 100)
     == :illegal(Prefix { size: 62, order: [] })
 }
+
+fn hash_log(log: List<Int>) -> u64 {
+  var hash: u64 = 0
+  for entry in log { hash = hash *% 1_000_003 +% u64.wrap(entry) }
+  hash
+}
+
+fn append(log: List<Int>, entry: Int) -> (List<Int>, Bool) { (log + [entry], true) }
+
+test "a hash saves comparing the many states that the same calls can lead to" {
+  // The appends can go in 720 orders, and none of them explains the last result.
+  var history = List<Event<Int, Bool>>()
+  for id in 1..=6 { history.push(:start(id, id)) }
+  for id in 1..=6 { history.push(:finish(id, true)) }
+  history += [:start(7, 7), :finish(7, false)]
+
+  plain = Model<List<Int>, Int, Bool> { initial: [], step: append }
+  expect check(history, plain, 5_000) == :undecided(13)
+  expect check(history, Model { ..plain, hash: hash_log }, 5_000)
+    is :illegal(Prefix { size: 14, .. })
+  expect check(history, plain, 500_000) is :illegal(Prefix { size: 14, .. })
+}

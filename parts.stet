@@ -37,7 +37,7 @@ pub fn Parts.new<State, Call, Result, Part: Key + Copy + Owned>(
   }
 
   var searches = List<Search<State, Call, Result>>()
-  for (_, timeline) in timelines.into_list() { searches.push(Search.new(model.initial, timeline)) }
+  for (_, timeline) in timelines.into_list() { searches.push(Search.new(model, timeline)) }
   Parts { searches, owners }
 }
 

@@ -33,20 +33,27 @@ pub type Search<State: Equal + Copy + Owned, Call: Equal + Copy + Owned, Result:
   timeline: Timeline<Call, Result>,
   nodes: List<Node<State>> = [],
   frontiers: Set<Frontier> = Set(),
-  visited: Map<Size, List<Size>> = Map(),  // The nodes at each frontier.
+  visited: Map<(Size, u64), List<Size>> = Map(),  // The nodes, by frontier and hash of state.
   agenda: Heap<Task> = Heap(),
   best: Size = 0,
   reach: Size = 0,  // The size of the longest prefix that the best node is legal for.
 }
 
 pub fn Search.new(
-  take initial: State,
+  model: Model<State, Call, Result>,
   take timeline: Timeline<Call, Result>,
 ) -> Search<State, Call, Result> {
   var search = Search<State, Call, Result> { timeline }
   frontier = search.number(search.timeline.first_frontier())
-  root = Node { state: initial, frontier, used: [], refuted_at: search.timeline.end, last: none }
+  root = Node {
+    state: model.initial,
+    frontier,
+    used: [],
+    refuted_at: search.timeline.end,
+    last: none,
+  }
 
+  search.visited[(frontier, model.hash(model.initial))] = [0]
   search.add(root)
   search
 }
@@ -115,7 +122,11 @@ fn Search.try_waiting(
 
   last = Link { parent, id: operation.id }
   next = @number(@timeline.after(frontier, place))
-  @offer(Node { state, frontier: next, used: @nodes[parent].used, refuted_at, last }, edit budget)
+  @offer(
+    Node { state, frontier: next, used: @nodes[parent].used, refuted_at, last },
+    model,
+    edit budget,
+  )
 }
 
 fn Search.try_unfinished(
@@ -138,25 +149,31 @@ fn Search.try_unfinished(
     last = Link { parent, id: unfinished.id }
     @offer(
       Node { state, frontier: from.frontier, used, refuted_at: from.refuted_at, last },
+      model,
       edit budget,
     )
   }
 }
 
 // Adds a node to the tree, unless one that's there can do all that it can.
-fn Search.offer(edit self, take node: Node<State>, edit budget: Budget) {
-  for rival in @visited.get_or_insert(node.frontier, []) {
+fn Search.offer(
+  edit self,
+  take node: Node<State>,
+  model: Model<State, Call, Result>,
+  edit budget: Budget,
+) {
+  edit rivals = @visited.get_or_insert((node.frontier, model.hash(node.state)), [])
+  for rival in rivals {
     budget.spend()
     if @nodes[rival].covers(node) { return }
   }
 
+  rivals.push(@nodes.size)
   @add(node)
 }
 
 fn Search.add(edit self, take node: Node<State>) {
   index = @nodes.size
-  @visited.get_or_insert(node.frontier, []).push(index)
-
   now = @now(node)
   if min(now, node.refuted_at) > @reach { (@best, @reach) = (index, min(now, node.refuted_at)) }
   @agenda.push(Task { node: index, next: 0, refuted_at: node.refuted_at, now }, is_more_promising)
