@@ -142,3 +142,28 @@ test "a hash saves comparing the many states that the same calls can lead to" {
     is :illegal(Prefix { size: 14, .. })
   expect check(history, plain, 500_000) is :illegal(Prefix { size: 14, .. })
 }
+
+test "writes that never returned aren't tried in every combination" {
+  var history = History()
+  for id in 1..=40 { history.push(:start(id, :set(id))) }
+  history += [:start(0, :get), :finish(0, :value(-1))]
+  expect check(history, register.model(), 50_000) == :illegal(Prefix { size: 42, order: [] })
+}
+
+test "an unfinished call isn't wasted on a read that another order explains" {
+  // Call 4 can read 1 if the writes go 3, 2. Call 6 then needs the write that never returned.
+  history: History = [
+    :start(1, :set(1)),
+    :start(2, :set(1)),
+    :start(3, :set(2)),
+    :finish(2, :done),
+    :finish(3, :done),
+    :start(4, :get),
+    :finish(4, :value(1)),
+    :start(5, :set(3)),
+    :finish(5, :done),
+    :start(6, :get),
+    :finish(6, :value(1)),
+  ]
+  expect verdict(history) == :legal([3, 2, 4, 5, 1, 6])
+}

@@ -2,7 +2,8 @@
 //
 // It grows a tree of partial orderings, one call at a time, and remembers the one that accounts for
 // the longest prefix of the history. Two that have made the same calls and reached the same state
-// have the same future, so only the first is kept.
+// have the same future, so only the first is kept. An unfinished call never has to be made, so one
+// that has used fewer of those can stand in for one that has used more.
 //
 // In a prefix, a call that's still open may have any result. So an ordering that gives a call the
 // wrong result isn't dropped: it's good until that call's return, and is tried after the others.
@@ -21,6 +22,7 @@ type Node<State> {
   used: List<Size>,  // The unfinished calls that it has made, sorted.
   refuted_at: Size,  // The first return that has another result than it gave, or else the end.
   last: Link?,
+  is_retired: Bool = false,  // A later node covers it.
 }
 
 type Link { parent: Size, id: Int }
@@ -68,7 +70,7 @@ pub fn Search.extend_to(
 ) -> Bool fails Exhausted {
   while @reach < size {
     task = @agenda.pop(is_more_promising) else return false
-    if task.refuted_at <= @reach { continue }
+    if task.refuted_at <= @reach or @nodes[task.node].is_retired { continue }
     if task.next < @frontiers.key_at(@nodes[task.node].frontier).waiting.size {
       @agenda.push(Task { ..task, next: task.next + 1 }, is_more_promising)
       @try_waiting(task.node, task.next, model, edit budget)
@@ -168,6 +170,11 @@ fn Search.offer(
     if @nodes[rival].covers(node) { return }
   }
 
+  rivals.retain(rival => {
+    @nodes[rival].is_retired = node.covers(@nodes[rival])
+    not @nodes[rival].is_retired
+  })
+
   rivals.push(@nodes.size)
   @add(node)
 }
@@ -182,7 +189,17 @@ fn Search.add(edit self, take node: Node<State>) {
 
 // Whether every way to go on from `other` is open to this node too, given the same frontier.
 fn Node.covers<State: Equal>(self, other: Node<State>) -> Bool {
-  @refuted_at >= other.refuted_at and @used == other.used and @state == other.state
+  @refuted_at >= other.refuted_at and is_subset(@used, other.used) and @state == other.state
+}
+
+// Both lists are sorted.
+fn is_subset(few: [Size], many: [Size]) -> Bool {
+  var found = 0
+  for item in many {
+    if few.get(found) == item { found += 1 }
+  }
+
+  found == few.size
 }
 
 // Nodes share their frontiers, since many have the same one.
