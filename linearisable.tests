@@ -167,3 +167,26 @@ test "an unfinished call isn't wasted on a read that another order explains" {
   ]
   expect verdict(history) == :legal([3, 2, 4, 5, 1, 6])
 }
+
+// Each of the reads needs a write of its own that never returned.
+fn reads_of_lost_writes(writes: Int, reads: Int) -> History {
+  var history = History()
+  for id in 0..writes { history.push(:start(id, :set(1))) }
+  for id in writes..writes + 2 * reads by 2 {
+    history += [:start(id, :get), :finish(id, :value(1))]
+    history += [:start(id + 1, :set(0)), :finish(id + 1, :done)]
+  }
+
+  history
+}
+
+test "equal calls that never returned are counted, and not tried in every combination" {
+  expect verdict(reads_of_lost_writes(40, 40)) is :legal(order) and order.size == 120
+  expect verdict(reads_of_lost_writes(40, 41)) is :illegal(prefix) and prefix.size == 202
+}
+
+test "equal calls that never returned still count if they're too far apart to be grouped" {
+  var history = reads_of_lost_writes(2, 2)
+  for id in 100..200 { history.insert(1, :start(id, :swap(id, id))) }
+  expect verdict(history) is :legal(_)
+}

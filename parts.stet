@@ -32,7 +32,7 @@ pub fn Parts.new<State, Call, Result, Part: Key + Copy + Owned>(
       timeline.finished.push(Operation { id, call, start, finish, result })
       owners[finish] = owner
     } else {
-      timeline.unfinished.push(Unfinished { id, call, start })
+      timeline.add_unfinished(call, Unfinished { id, start })
     }
   }
 

@@ -19,7 +19,7 @@ pub data Effect { id: Int, at: Size }
 type Node<State> {
   state: State,
   frontier: Size,    // A position in `Search.frontiers`.
-  used: List<Size>,  // The unfinished calls that it has made, sorted.
+  used: List<Size>,  // The group of each unfinished call that it has made, sorted.
   refuted_at: Size,  // The first return that has another result than it gave, or else the end.
   last: Link?,
   is_retired: Bool = false,  // A later node covers it.
@@ -138,14 +138,15 @@ fn Search.try_unfinished(
   edit budget: Budget,
 ) {
   now = @now(@nodes[parent])
-  for index in 0..@timeline.unfinished.size {
+  for index in 0..@timeline.groups.size {
     from = @nodes[parent]
-    unfinished = @timeline.unfinished[index]
-    if unfinished.start > now { break }
-    if from.used.has(index) { continue }
+    group = @timeline.groups[index]
+    if group.members[0].start > now { break }
+    unfinished = group.members.get(from.used.count(other => other == index)) else continue
+    if unfinished.start > now { continue }
 
     budget.spend()
-    (state, _) = model.step(from.state, unfinished.call)
+    (state, _) = model.step(from.state, group.call)
     var used = copy from.used
     used.insert(used.partition_point(other => other < index), index)
     last = Link { parent, id: unfinished.id }

@@ -3,14 +3,35 @@
 // A call, with the positions of its events in the history.
 pub data Operation<Call, Result> { id: Int, call: Call, start: Size, finish: Size, result: Result }
 
-// A call that never returned.
-pub data Unfinished<Call> { id: Int, call: Call, start: Size }
+// Equal calls that never returned, in the order that they started. Once they have started, one is
+// as good as another, so the search only tries the earliest that it hasn't used.
+pub data Group<Call> { call: Call, members: List<Unfinished> }
+pub data Unfinished { id: Int, start: Size }
+
+// A call is only compared with this many groups, so that grouping takes linear time. A match that's
+// missed costs the search some work, and doesn't change its answer.
+const groups_compared = 64
 
 // Both lists are in the order that their calls started. `end` is the size of the history.
 pub data Timeline<Call, Result> {
   finished: List<Operation<Call, Result>> = [],
-  unfinished: List<Unfinished<Call>> = [],
+  groups: List<Group<Call>> = [],
   end: Size,
+}
+
+pub fn Timeline.add_unfinished<Call: Equal + Copy + Owned, Result>(
+  edit self,
+  call: Call,
+  member: Unfinished,
+) {
+  for edit group in @groups[max(0, @groups.size - groups_compared)..] {
+    if group.call == call {
+      group.members.push(member)
+      return
+    }
+  }
+
+  @groups.push(Group { call, members: [member] })
 }
 
 // How far an ordering has got through the finished calls. It has all of the first `started` of
