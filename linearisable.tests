@@ -1,5 +1,7 @@
+import random
 import ./register { History }
 import ./store
+import ./test/support/simulation { Load }
 
 fn verdict(history: History) -> Verdict { check(history, register.model(), 1_000) }
 
@@ -189,4 +191,14 @@ test "equal calls that never returned still count if they're too far apart to be
   var history = reads_of_lost_writes(2, 2)
   for id in 100..200 { history.insert(1, :start(id, :swap(id, id))) }
   expect verdict(history) is :legal(_)
+}
+
+test "a legal history with many timeouts takes little work for each call" {
+  var rng = random.new(each(0..4))
+  load = Load { calls: 3_000, clients: 5, timeouts: 0.02 }
+  history = simulation.record(register.model(), load, edit rng, (edit dice, id, value) => {
+    [register.Call.get, :set(id), :swap(value, id)][dice.below(3)]
+  })
+
+  expect check(history, register.model(), 200 * load.calls) is :legal(_)
 }

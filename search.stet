@@ -29,7 +29,12 @@ type Link { parent: Size, id: Int }
 
 // A node that has moves left. Those before the waiting call at `next` have been tried, and the
 // unfinished calls come after all the waiting ones.
-type Task { node: Size, next: Size, refuted_at: Size, now: Size }
+type Task { node: Size, next: Size, refuted_at: Size, score: Int }
+
+// The search goes back over about this many calls before it spends an unfinished one. Much less,
+// and it wastes those to cover for wrong turns. Much more, and it tries everything else first.
+// Anything from 16 to 64 did well on simulated fault tests.
+const unfinished_cost = 32
 
 pub type Search<State: Equal + Copy + Owned, Call: Equal + Copy + Owned, Result: Equal + Copy + Owned> {
   timeline: Timeline<Call, Result>,
@@ -72,7 +77,7 @@ pub fn Search.extend_to(
     task = @agenda.pop(is_more_promising) else return false
     if task.refuted_at <= @reach or @nodes[task.node].is_retired { continue }
     if task.next < @frontiers.key_at(@nodes[task.node].frontier).waiting.size {
-      @agenda.push(Task { ..task, next: task.next + 1 }, is_more_promising)
+      @schedule(task.node, task.next + 1)
       @try_waiting(task.node, task.next, model, edit budget)
     } else {
       @try_unfinished(task.node, model, edit budget)
@@ -97,9 +102,17 @@ pub fn Search.effects(self, size: Size) -> List<Effect> {
   effects
 }
 
-// Depth first: an ordering with no wrong result, then the one that's furthest on, then the newest.
+fn Search.schedule(edit self, index: Size, next: Size) {
+  node = @nodes[index]
+  frontier = @frontiers.key_at(node.frontier)
+  unfinished = node.used.size + Int(next == frontier.waiting.size)
+  score = frontier.started - unfinished_cost * unfinished
+  @agenda.push(Task { node: index, next, refuted_at: node.refuted_at, score }, is_more_promising)
+}
+
+// Roughly depth first: an ordering with no wrong result, then the best score, then the newest.
 fn is_more_promising(a: Task, b: Task) -> Bool {
-  (a.refuted_at, a.now, a.node) > (b.refuted_at, b.now, b.node)
+  (a.refuted_at, a.score, a.node) > (b.refuted_at, b.score, b.node)
 }
 
 fn Search.try_waiting(
@@ -184,8 +197,8 @@ fn Search.add(edit self, take node: Node<State>) {
   index = @nodes.size
   now = @now(node)
   if min(now, node.refuted_at) > @reach { (@best, @reach) = (index, min(now, node.refuted_at)) }
-  @agenda.push(Task { node: index, next: 0, refuted_at: node.refuted_at, now }, is_more_promising)
   @nodes.push(node)
+  @schedule(index, 0)
 }
 
 // Whether every way to go on from `other` is open to this node too, given the same frontier.
