@@ -1,0 +1,85 @@
+// Checks histories of a realistic size, and prints how long each took.
+
+import linearisable { Event, Verdict, check, check_by_key }
+import random { Rng }
+import /demo/database { Call, Reply }
+import /demo/queue
+import ./support/simulation { Load }
+
+const budget = 50_000_000
+
+data WrongVerdict { name: Text }
+
+// Runs a check, which should find the history legal, or else failing at this size.
+fn measure<E>(name: Str, failure: Size?, run: fn() -> Verdict fails E) {
+  start = Clock.monotonic()
+  is_right = match run() {
+    :legal(_) => failure is none
+    :illegal(prefix) => failure == prefix.size
+    :undecided(_) => false
+  }
+
+  if not is_right { fail WrongVerdict { name } }
+  Console.print("{name}: {(Clock.monotonic() - start).ms()} ms")
+}
+
+// The keys share one register as they're recorded, so each key's log is recorded by itself, and the
+// logs are then shuffled together.
+fn database_log(keys: Size, load: Load, edit rng: Rng) -> List<Event<Call, Reply>> {
+  var logs = List<List<Event<Call, Reply>>>(), turns = List<Size>()
+  for key in 0..keys {
+    log = simulation.record(database.model(), load, edit rng, (edit dice, _, _) => {
+      actions = [database.Action.get, :put(dice.below(5)), :swap(dice.below(5), dice.below(5))]
+      Call { key: "key {key}", action: actions[dice.below(actions.size)] }
+    })
+
+    turns.grow_by(log.size, key)
+    logs.push(log.reversed())
+  }
+
+  rng.shuffle(edit turns)
+  turns.map(key => match logs[key].pop() else panic("a key has a turn for each event") {
+    :start(id, call) => Event<Call, Reply>.start(id * keys + key, call)
+    :finish(id, reply) => :finish(id * keys + key, reply)
+  })
+}
+
+// Checks a log, and then the same with a last read of a value that nobody wrote.
+fn check_database(name: Str, keys: Size, load: Load, edit rng: Rng) {
+  var log = database_log(keys, load, edit rng)
+  measure(
+    "{name}, legal",
+    none,
+    () => check_by_key(log, database.model(), call => call.key, budget),
+  )
+
+  log += [:start(-1, Call { key: "key 0", action: :get }), :finish(-1, :value(-1))]
+  measure(
+    "{name}, failing",
+    log.size,
+    () => check_by_key(log, database.model(), call => call.key, budget),
+  )
+}
+
+fn check_queue(name: Str, load: Load, edit rng: Rng) {
+  var trace = simulation.record(queue.model(), load, edit rng, (edit dice, id, items) => {
+    if dice.below(4) < items.size { :pop } else { :push(id) }
+  })
+
+  measure("{name}, legal", none, () => check(trace, queue.model(), budget))
+
+  trace += [:start(-1, :pop), :finish(-1, :popped(-1))]
+  measure("{name}, failing", trace.size, () => check(trace, queue.model(), budget))
+}
+
+fn main() {
+  var rng = random.new(1)
+  check_database(
+    "1,000,000 calls on 2,000 keys, 5% timed out",
+    2_000,
+    Load { calls: 500, clients: 5, timeouts: 0.05 },
+    edit rng,
+  )
+  check_database("100,000 calls on one key", 1, Load { calls: 100_000, clients: 5 }, edit rng)
+  check_queue("100,000 calls on a short queue", Load { calls: 100_000, clients: 4 }, edit rng)
+}
