@@ -18,11 +18,10 @@ pub data Effect { id: Int, at: Size }
 // A partial ordering, which is its parent's followed by one more call.
 type Node<State> {
   state: State,
-  frontier: Size,    // A position in `Search.frontiers`.
-  used: List<Size>,  // The group of each unfinished call that it has made, sorted.
+  frontier: Frozen<Frontier>,
+  used: Frozen<List<Size>>,  // The group of each unfinished call that it has made, sorted.
   refuted_at: Size,  // The first return that has another result than it gave, or else the end.
   last: Link?,
-  is_retired: Bool = false,  // A later node covers it.
 }
 
 type Link { parent: Size, id: Int }
@@ -39,8 +38,9 @@ const unfinished_cost = 32
 pub type Search<State: Equal + Copy + Owned, Call: Equal + Copy + Owned, Result: Equal + Copy + Owned> {
   timeline: Timeline<Call, Result>,
   nodes: List<Node<State>> = [],
-  frontiers: Set<Frontier> = Set(),
-  visited: Map<(Size, u64), List<Size>> = Map(),  // The nodes, by frontier and hash of state.
+  is_retired: List<Bool> = [],  // For each node, whether a later one covers it.
+  // The nodes, by frontier and hash of state.
+  visited: Map<(Frozen<Frontier>, u64), List<Size>> = Map(),
   agenda: Heap<Task> = Heap(),
   best: Size = 0,
   reach: Size = 0,  // The size of the longest prefix that the best node is legal for.
@@ -51,11 +51,11 @@ pub fn Search.new(
   take timeline: Timeline<Call, Result>,
 ) -> Search<State, Call, Result> {
   var search = Search<State, Call, Result> { timeline }
-  frontier = search.number(search.timeline.first_frontier())
+  frontier = Frozen.of(search.timeline.first_frontier())
   root = Node {
     state: model.initial,
     frontier,
-    used: [],
+    used: Frozen.of(List<Size>()),
     refuted_at: search.timeline.end,
     last: none,
   }
@@ -75,8 +75,9 @@ pub fn Search.extend_to(
 ) -> Bool fails Exhausted {
   while @reach < size {
     task = @agenda.pop(is_more_promising) else return false
-    if task.refuted_at <= @reach or @nodes[task.node].is_retired { continue }
-    if task.next < @frontiers.key_at(@nodes[task.node].frontier).waiting.size {
+    node = @nodes[task.node]
+    if node.refuted_at <= @reach or @is_retired[task.node] { continue }
+    if task.next < node.frontier.waiting.size {
       @schedule(task.node, task.next + 1)
       @try_waiting(task.node, task.next, model, edit budget)
     } else {
@@ -93,7 +94,7 @@ pub fn Search.effects(self, size: Size) -> List<Effect> {
 
   var effects = List<Effect>(), node = @best
   while @nodes[node].last is some(link) {
-    at = @now(@nodes[link.parent])
+    at = @timeline.now(@nodes[link.parent].frontier)
     if at < size { effects.push(Effect { id: link.id, at }) }
     node = link.parent
   }
@@ -104,9 +105,8 @@ pub fn Search.effects(self, size: Size) -> List<Effect> {
 
 fn Search.schedule(edit self, index: Size, next: Size) {
   node = @nodes[index]
-  frontier = @frontiers.key_at(node.frontier)
-  unfinished = node.used.size + Int(next == frontier.waiting.size)
-  score = frontier.started - unfinished_cost * unfinished
+  unfinished = node.used.size + Int(next == node.frontier.waiting.size)
+  score = node.frontier.started - unfinished_cost * unfinished
   @agenda.push(Task { node: index, next, refuted_at: node.refuted_at, score }, is_more_promising)
 }
 
@@ -124,8 +124,7 @@ fn Search.try_waiting(
 ) {
   budget.spend()
   from = @nodes[parent]
-  frontier = @frontiers.key_at(from.frontier)
-  operation = @timeline.finished[frontier.waiting[place]]
+  operation = @timeline.finished[from.frontier.waiting[place]]
   (state, result) = model.step(from.state, operation.call)
   refuted_at = if result == operation.result {
     from.refuted_at
@@ -136,12 +135,8 @@ fn Search.try_waiting(
   if refuted_at <= @reach { return }
 
   last = Link { parent, id: operation.id }
-  next = @number(@timeline.after(frontier, place))
-  @offer(
-    Node { state, frontier: next, used: @nodes[parent].used, refuted_at, last },
-    model,
-    edit budget,
-  )
+  frontier = Frozen.of(@timeline.after(from.frontier, place))
+  @offer(Node { state, frontier, used: from.used, refuted_at, last }, model, edit budget)
 }
 
 fn Search.try_unfinished(
@@ -150,7 +145,7 @@ fn Search.try_unfinished(
   model: Model<State, Call, Result>,
   edit budget: Budget,
 ) {
-  now = @now(@nodes[parent])
+  now = @timeline.now(@nodes[parent].frontier)
   for index in 0..@timeline.groups.size {
     from = @nodes[parent]
     group = @timeline.groups[index]
@@ -160,11 +155,17 @@ fn Search.try_unfinished(
 
     budget.spend()
     (state, _) = model.step(from.state, group.call)
-    var used = copy from.used
+    var used = copy from.used[..]
     used.insert(used.partition_point(other => other < index), index)
     last = Link { parent, id: unfinished.id }
     @offer(
-      Node { state, frontier: from.frontier, used, refuted_at: from.refuted_at, last },
+      Node {
+        state,
+        frontier: from.frontier,
+        used: Frozen.of(used),
+        refuted_at: from.refuted_at,
+        last,
+      },
       model,
       edit budget,
     )
@@ -184,26 +185,30 @@ fn Search.offer(
     if @nodes[rival].covers(node) { return }
   }
 
-  rivals.retain(rival => {
-    @nodes[rival].is_retired = node.covers(@nodes[rival])
-    not @nodes[rival].is_retired
-  })
+  for rival in rivals {
+    if node.covers(@nodes[rival]) { @is_retired[rival] = true }
+  }
 
+  rivals.retain(rival => not @is_retired[rival])
   rivals.push(@nodes.size)
   @add(node)
 }
 
 fn Search.add(edit self, take node: Node<State>) {
   index = @nodes.size
-  now = @now(node)
+  now = @timeline.now(node.frontier)
   if min(now, node.refuted_at) > @reach { (@best, @reach) = (index, min(now, node.refuted_at)) }
   @nodes.push(node)
+  @is_retired.push(false)
   @schedule(index, 0)
 }
 
-// Whether every way to go on from `other` is open to this node too, given the same frontier.
+// Whether every way to go on from `other` is open to this node too.
 fn Node.covers<State: Equal>(self, other: Node<State>) -> Bool {
-  @refuted_at >= other.refuted_at and is_subset(@used, other.used) and @state == other.state
+  @refuted_at >= other.refuted_at
+    and is_subset(@used, other.used)
+    and @state == other.state
+    and @frontier == other.frontier
 }
 
 // Both lists are sorted.
@@ -215,12 +220,3 @@ fn is_subset(few: [Size], many: [Size]) -> Bool {
 
   found == few.size
 }
-
-// Nodes share their frontiers, since many have the same one.
-fn Search.number(edit self, take frontier: Frontier) -> Size {
-  if @frontiers.position(frontier) is some(known) { return known }
-  @frontiers.put(frontier)
-  @frontiers.size - 1
-}
-
-fn Search.now(self, node: Node<State>) -> Size { @timeline.now(@frontiers.key_at(node.frontier)) }

@@ -56,11 +56,11 @@ pub fn Timeline.after(self, frontier: Frontier, place: Size) -> Frontier {
 // Adds the calls that start before any waiting call finishes.
 fn Timeline.admit(self, take from: Frontier) -> Frontier {
   var frontier = take from
-  while @finished.get(frontier.started) is some(next) and next.start < @now(frontier) {
+  while @finished.get(frontier.started) is some(next) and next.start <= @now(frontier) {
     decreases @finished.size - frontier.started
 
-    place = frontier.waiting.find_where(other => @finished[other].finish > next.finish)
-    frontier.waiting.insert(place else frontier.waiting.size, frontier.started)
+    place = frontier.waiting.partition_point(other => @finished[other].finish < next.finish)
+    frontier.waiting.insert(place, frontier.started)
     frontier.started += 1
   }
 
