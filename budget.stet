@@ -1,14 +1,15 @@
 // The work that a search may still do. A unit pays for one step of the model, or for one comparison
-// with something that the search has already seen.
+// with something that the search has already seen. Those cost more while many calls are open.
 
 pub type Budget { pub readonly left: Size }
 pub data Exhausted {}
 
 pub fn Budget.new(units: Size) -> Budget { Budget { left: units } }
 
-pub fn Budget.spend(edit self) fails Exhausted {
-  claim if old @left == 0 { fails and @left == 0 } else { succeeds and @left == old @left - 1 }
+pub fn Budget.spend(edit self, units: Size) fails Exhausted {
+  claim fails == (units > old @left)
+  claim @left == if succeeds { old @left - units } else { old @left }
 
-  if @left == 0 { fail Exhausted {} }
-  @left -= 1
+  if units > @left { fail Exhausted {} }
+  @left -= units
 }

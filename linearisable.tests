@@ -202,3 +202,11 @@ test "a legal history with many timeouts takes little work for each call" {
 
   expect check(history, register.model(), 200 * load.calls) is :legal(_)
 }
+
+test "a step costs more while very many calls are open, since it takes more time and memory" {
+  var history = History()
+  for id in 0..1_000 { history.push(:start(id, :set(id))) }
+  for id in 0..1_000 { history.push(:finish(id, :done)) }
+  expect check(history, register.model(), 10_000) is :undecided(_)
+  expect check(history, register.model(), 20_000) is :legal(_)
+}

@@ -33,7 +33,9 @@ type Task { node: Size, next: Size, refuted_at: Size, score: Int }
 // The search goes back over about this many calls before it spends an unfinished one. Much less,
 // and it wastes those to cover for wrong turns. Much more, and it tries everything else first.
 // Anything from 16 to 64 did well on simulated fault tests.
-const unfinished_cost = 32
+const unfinished_penalty = 32
+
+const calls_per_unit = 32
 
 pub type Search<State: Equal + Copy + Owned, Call: Equal + Copy + Owned, Result: Equal + Copy + Owned> {
   timeline: Timeline<Call, Result>,
@@ -106,7 +108,7 @@ pub fn Search.effects(self, size: Size) -> List<Effect> {
 fn Search.schedule(edit self, index: Size, next: Size) {
   node = @nodes[index]
   unfinished = node.used.size + Int(next == node.frontier.waiting.size)
-  score = node.frontier.started - unfinished_cost * unfinished
+  score = node.frontier.started - unfinished_penalty * unfinished
   @agenda.push(Task { node: index, next, refuted_at: node.refuted_at, score }, is_more_promising)
 }
 
@@ -122,8 +124,8 @@ fn Search.try_waiting(
   model: Model<State, Call, Result>,
   edit budget: Budget,
 ) {
-  budget.spend()
   from = @nodes[parent]
+  budget.spend(from.cost())
   operation = @timeline.finished[from.frontier.waiting[place]]
   (state, result) = model.step(from.state, operation.call)
   refuted_at = if result == operation.result {
@@ -150,10 +152,11 @@ fn Search.try_unfinished(
     from = @nodes[parent]
     group = @timeline.groups[index]
     if group.members[0].start > now { break }
+
+    budget.spend(from.cost())
     unfinished = group.members.get(from.used.count(other => other == index)) else continue
     if unfinished.start > now { continue }
 
-    budget.spend()
     (state, _) = model.step(from.state, group.call)
     var used = copy from.used[..]
     used.insert(used.partition_point(other => other < index), index)
@@ -181,7 +184,7 @@ fn Search.offer(
 ) {
   edit rivals = @visited.get_or_insert((node.frontier, model.hash(node.state)), [])
   for rival in rivals {
-    budget.spend()
+    budget.spend(max(node.cost(), @nodes[rival].cost()))
     if @nodes[rival].covers(node) { return }
   }
 
@@ -202,6 +205,11 @@ fn Search.add(edit self, take node: Node<State>) {
   @is_retired.push(false)
   @schedule(index, 0)
 }
+
+// The units that it takes to move from this node or compare with it. Both go over its lists, so
+// with a flat price, a history with thousands of open calls could fill the memory on a small
+// budget.
+fn Node.cost(self) -> Size { 1 + (@frontier.waiting.size + @used.size) / calls_per_unit }
 
 // Whether every way to go on from `other` is open to this node too.
 fn Node.covers<State: Equal>(self, other: Node<State>) -> Bool {
