@@ -1,7 +1,7 @@
 // A history that's split by key, with a search for each part.
 
 import ./budget { Budget }
-import ./history { Event, Span }
+import ./history { Event, Span, are_spans_of }
 import ./model { Model }
 import ./search { Search }
 import ./timeline { Operation, Timeline, Unfinished }
@@ -21,24 +21,55 @@ pub fn Parts.new<State, Call, Result, Part: Key + Copy + Owned>(
 ) -> Parts<State, Call, Result> {
   claim result.owners.size == history.size
 
-  var timelines = Map<Part, Timeline<Call, Result>>()
+  timelines = split(history, spans, key)
+  var searches = List<Search<State, Call, Result>>()
   var owners = List<Size?>.filled(history.size, none)
+  for (_, timeline) in timelines.into_list() {
+    for operation in timeline.finished { owners[operation.finish] = searches.size }
+    searches.push(Search.new(model, timeline))
+  }
+
+  Parts { searches, owners }
+}
+
+fn split<Call: Equal + Copy + Owned, Result: Copy + Owned, Part: Key + Copy + Owned>(
+  history: [Event<Call, Result>],
+  spans: Map<Int, Span>,
+  key: fn(Call) -> Part,
+) -> Map<Part, Timeline<Call, Result>> {
+  spec is_paired = are_spans_of(history, spans)
+  claim if is_paired {
+    every part, timeline in result { timeline.lays_out(history, key, part) }
+  }
+
+  var timelines = Map<Part, Timeline<Call, Result>>()
   for start, event in history {
+    invariant if is_paired {
+      every _, timeline in timelines { timeline.is_drawn_from(history, start) }
+    }
+
+    invariant every at in 0..start {
+      if history[at] is :start(_, call) { timelines.has(key(call)) }
+    }
+
+    invariant every part, timeline in timelines {
+      every at in 0..history.size {
+        timeline.has_start(at)
+          == (at < start and history[at] is :start(_, call) and key(call) == part)
+      }
+    }
+
     :start(id, call) = event else continue
-    owner = timelines.position_or_insert(key(call), Timeline { end: history.size })
-    edit timeline = timelines.value_at(owner)
+    edit timeline = timelines.get_or_insert(key(call), Timeline { end: history.size })
     if spans[id].finish is some(finish) {
-      :finish(_, result) = history[finish] else panic("a span ends at a return")
-      timeline.finished.push(Operation { id, call, start, finish, result })
-      owners[finish] = owner
+      :finish(_, recorded) = history[finish] else panic("a span ends at a return")
+      timeline.finished.push(Operation { id, call, start, finish, result: recorded })
     } else {
       timeline.add_unfinished(call, Unfinished { id, start })
     }
   }
 
-  var searches = List<Search<State, Call, Result>>()
-  for (_, timeline) in timelines.into_list() { searches.push(Search.new(model, timeline)) }
-  Parts { searches, owners }
+  timelines
 }
 
 // Returns the size of the longest prefix that was found legal, and why the next one wasn't.

@@ -1,5 +1,7 @@
 // The calls that one search has to order, and which of them real time allows to go next.
 
+import ./history { Event }
+
 // A call, with the positions of its events in the history.
 pub data Operation<Call, Result> { id: Int, call: Call, start: Size, finish: Size, result: Result }
 
@@ -24,9 +26,20 @@ pub fn Timeline.add_unfinished<Call: Equal + Copy + Owned, Result>(
   call: Call,
   member: Unfinished,
 ) {
-  for edit group in @groups[max(0, @groups.size - groups_compared)..] {
-    if group.call == call {
-      group.members.push(member)
+  claim every history: List<Event<Call, Result>> {
+    if (old self).is_drawn_from(history, member.start)
+        and is_start(history, member.start, member.id, call) {
+      @is_drawn_from(history, member.start + 1)
+    }
+  }
+
+  claim every at: Size {
+    @has_start(at) == ((old self).has_start(at) or at == member.start)
+  }
+
+  for index in max(0, @groups.size - groups_compared)..@groups.size {
+    if @groups[index].call == call {
+      @groups[index].members.push(member)
       return
     }
   }
@@ -37,17 +50,36 @@ pub fn Timeline.add_unfinished<Call: Equal + Copy + Owned, Result>(
 // How far an ordering has got through the finished calls. It has all of the first `started` of
 // them, apart from those that are `waiting`, which are listed by when they finish. The waiting
 // calls are the ones that may go next, since any later call began after the first of them finished.
-pub data Frontier { started: Size, waiting: List<Size> }
+pub type Frontier { pub readonly started: Size, pub readonly waiting: List<Size> }
+  claim every index in @waiting { index < @started }
+  claim every j in 0..@waiting.size {
+    every i in 0..j { @waiting[i] != @waiting[j] }
+  }
+
+pub spec fn Frontier.has_made(self, index: Int) -> Bool {
+  index < @started and not @waiting.has(index)
+}
 
 // The position of the first return that the ordering doesn't account for, or else the end.
 pub fn Timeline.now(self, frontier: Frontier) -> Size {
   if frontier.waiting.first() is some(first) { @finished[first].finish } else { @end }
 }
 
-pub fn Timeline.first_frontier(self) -> Frontier { @admit(Frontier { started: 0, waiting: [] }) }
+pub fn Timeline.first_frontier(self) -> Frontier {
+  claim @is_frontier(result)
+  claim every index: Size { not result.has_made(index) }
+
+  @admit(Frontier { started: 0, waiting: [] })
+}
 
 // The frontier once the waiting call at `place` has gone next.
 pub fn Timeline.after(self, frontier: Frontier, place: Size) -> Frontier {
+  require place < frontier.waiting.size
+  claim if @is_frontier(frontier) { @is_frontier(result) }
+  claim every index: Size {
+    result.has_made(index) == (frontier.has_made(index) or index == frontier.waiting[place])
+  }
+
   var rest = copy frontier
   rest.waiting.remove(place)
   @admit(rest)
@@ -55,8 +87,12 @@ pub fn Timeline.after(self, frontier: Frontier, place: Size) -> Frontier {
 
 // Adds the calls that start before any waiting call finishes.
 fn Timeline.admit(self, take from: Frontier) -> Frontier {
+  claim if (old from).started <= @finished.size { @is_frontier(result) }
+  claim every index: Size { result.has_made(index) == (old from).has_made(index) }
+
   var frontier = take from
   while @finished.get(frontier.started) is some(next) and next.start <= @now(frontier) {
+    invariant every index: Size { frontier.has_made(index) == (old from).has_made(index) }
     decreases @finished.size - frontier.started
 
     place = frontier.waiting.partition_point(other => @finished[other].finish < next.finish)
@@ -65,4 +101,75 @@ fn Timeline.admit(self, take from: Frontier) -> Frontier {
   }
 
   frontier
+}
+
+// Every call that real time allows to go next has been admitted.
+pub spec fn Timeline.is_frontier(self, frontier: Frontier) -> Bool {
+  frontier.started <= @finished.size
+    and (frontier.started == @finished.size or @finished[frontier.started].start > @now(frontier))
+}
+
+// It has exactly the calls of the history whose key is `part`.
+pub spec fn Timeline.lays_out<Call, Result, Part: Key>(
+  self,
+  history: [Event<Call, Result>],
+  key: fn(Call) -> Part,
+  part: Part,
+) -> Bool {
+  @is_drawn_from(history, history.size) and every at, event in history {
+    @has_start(at) == (event is :start(_, call) and key(call) == part)
+  }
+}
+
+pub spec fn Timeline.has_start(self, at: Int) -> Bool {
+  (any operation in @finished { operation.start == at }) or any group in @groups {
+    any member in group.members { member.start == at }
+  }
+}
+
+// Its calls are as the history recorded them, are in order, and started before position `limit`.
+pub spec fn Timeline.is_drawn_from(self, history: [Event<Call, Result>], limit: Int) -> Bool {
+  @end == history.size
+    and (every operation in @finished { operation.is_in(history) and operation.start < limit })
+    and (every j in 0..@finished.size {
+      every i in 0..j { @finished[i].start < @finished[j].start }
+    })
+    and (every group in @groups { group.is_drawn_from(history, limit) })
+    and every j in 0..@groups.size {
+      every i in 0..j { @groups[i].members[0].start < @groups[j].members[0].start }
+    }
+}
+
+pub spec fn Group.is_drawn_from<Call, Result>(
+  self,
+  history: [Event<Call, Result>],
+  limit: Int,
+) -> Bool {
+  @members.size > 0
+    and (every member in @members {
+      is_start(history, member.start, member.id, @call) and member.start < limit
+    })
+    and every j in 0..@members.size {
+      every i in 0..j { @members[i].start < @members[j].start }
+    }
+}
+
+pub spec fn Operation.is_in(self, history: [Event<Call, Result>]) -> Bool {
+  is_start(history, @start, @id, @call)
+    and @start < @finish < history.size
+    and history[@finish] is :finish(id, result)
+    and id == @id
+    and identical(result, @result)
+}
+
+pub spec fn is_start<Call, Result>(
+  history: [Event<Call, Result>],
+  at: Int,
+  id: Int,
+  call: Call,
+) -> Bool {
+  0 <= at < history.size
+    and history[at] is :start(own, made)
+    and own == id
+    and identical(made, call)
 }
