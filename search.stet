@@ -8,6 +8,8 @@
 // In a prefix, a call that's still open may have any result. So an ordering that gives a call the
 // wrong result isn't dropped: it's good until that call's return, and is tried after the others.
 
+part proofs/exhaustive
+
 import ./budget { Budget, Exhausted }
 import ./model { Model }
 import ./timeline { Frontier, Timeline }
@@ -38,7 +40,7 @@ const unfinished_penalty = 32
 const calls_per_unit = 32
 
 pub type Search<State: Equal + Copy + Owned, Call: Equal + Copy + Owned, Result: Equal + Copy + Owned> {
-  timeline: Timeline<Call, Result>,
+  pub readonly timeline: Timeline<Call, Result>,
   nodes: List<Node<State>> = [],
   is_retired: List<Bool> = [],  // For each node, whether a later one covers it.
   // The nodes, by frontier and hash of state.
@@ -52,6 +54,9 @@ pub fn Search.new(
   model: Model<State, Call, Result>,
   take timeline: Timeline<Call, Result>,
 ) -> Search<State, Call, Result> {
+  claim identical(result.timeline, old timeline)
+  claim if (old timeline).is_in_order() { result.is_exhaustive(model) }
+
   var search = Search<State, Call, Result> { timeline }
   frontier = Frozen.of(search.timeline.first_frontier())
   root = Node {
@@ -75,16 +80,20 @@ pub fn Search.extend_to(
   model: Model<State, Call, Result>,
   edit budget: Budget,
 ) -> Bool fails Exhausted {
+  spec was_exhaustive = (old self).is_exhaustive(model)
+  claim identical(@timeline, old @timeline)
+  claim if succeeds and was_exhaustive { @is_exhaustive(model) }
+  claim if succeeds and not result { @agenda.size == 0 and @reach < size }
+
   while @reach < size {
+    invariant identical(@timeline, old @timeline)
+    invariant if was_exhaustive { @is_exhaustive(model) }
+
+    spec before = self
     task = @agenda.pop(is_more_promising) else return false
-    node = @nodes[task.node]
-    if node.refuted_at <= @reach or @is_retired[task.node] { continue }
-    if task.next < node.frontier.waiting.size {
-      @schedule(task.node, task.next + 1)
-      @try_waiting(task.node, task.next, model, edit budget)
-    } else {
-      @try_unfinished(task.node, model, edit budget)
-    }
+    spec popped = self
+    @pursue(task, model, edit budget)
+    proof if was_exhaustive { stays_exhaustive(before, task, popped, self, model) }
   }
 
   true
@@ -117,6 +126,23 @@ fn is_more_promising(a: Task, b: Task) -> Bool {
   (a.refuted_at, a.score, a.node) > (b.refuted_at, b.score, b.node)
 }
 
+// Makes a task's next move, and puts any others back on the agenda.
+fn Search.pursue(edit self, task: Task, model: Model<State, Call, Result>, edit budget: Budget) {
+  claim @has_grown_from(old self)
+  claim if succeeds and (old self).is_consistent() {
+    @is_consistent() and @has_dealt_with(task, model)
+  }
+
+  node = @nodes[task.node]
+  if node.refuted_at <= @reach or @is_retired[task.node] { return }
+  if task.next < node.frontier.waiting.size {
+    @schedule(task.node, task.next + 1)
+    @try_waiting(task.node, task.next, model, edit budget)
+  } else {
+    @try_unfinished(task.node, model, edit budget)
+  }
+}
+
 fn Search.try_waiting(
   edit self,
   parent: Size,
@@ -124,6 +150,12 @@ fn Search.try_waiting(
   model: Model<State, Call, Result>,
   edit budget: Budget,
 ) {
+  require parent < @nodes.size, place < @nodes[parent].frontier.waiting.size
+  claim @has_grown_from(old self)
+  claim if succeeds and (old self).is_consistent() {
+    @is_consistent() and @has_tried(@nodes[parent], place, model)
+  }
+
   from = @nodes[parent]
   budget.spend(from.cost())
   operation = @timeline.finished[from.frontier.waiting[place]]
@@ -147,8 +179,22 @@ fn Search.try_unfinished(
   model: Model<State, Call, Result>,
   edit budget: Budget,
 ) {
+  require parent < @nodes.size
+  spec was_consistent = (old self).is_consistent()
+  claim @has_grown_from(old self)
+  claim if succeeds and was_consistent {
+    @is_consistent()
+      and every group in 0..@timeline.groups.size { @has_tried_group(@nodes[parent], group, model) }
+  }
+
   now = @timeline.now(@nodes[parent].frontier)
   for index in 0..@timeline.groups.size {
+    invariant @has_grown_from(old self)
+    invariant if was_consistent {
+      @is_consistent()
+        and every group in 0..index { @has_tried_group(@nodes[parent], group, model) }
+    }
+
     from = @nodes[parent]
     group = @timeline.groups[index]
     if group.members[0].start > now { break }
@@ -182,6 +228,15 @@ fn Search.offer(
   model: Model<State, Call, Result>,
   edit budget: Budget,
 ) {
+  claim @has_grown_from(old self)
+  claim if succeeds {
+    any kept in @nodes { kept.is_as_good_as(old node) }
+  }
+
+  claim if succeeds and (old self).is_consistent() and @timeline.is_frontier((old node).frontier) {
+    @is_consistent()
+  }
+
   edit rivals = @visited.get_or_insert((node.frontier, model.hash(node.state)), [])
   for rival in rivals {
     budget.spend(max(node.cost(), @nodes[rival].cost()))
@@ -189,6 +244,13 @@ fn Search.offer(
   }
 
   for rival in rivals {
+    invariant @is_retired.size == old @is_retired.size
+    invariant every index, is_retired in @is_retired {
+      if is_retired and not (old @is_retired)[index] {
+        index < @nodes.size and node.is_as_good_as(@nodes[index])
+      }
+    }
+
     if node.covers(@nodes[rival]) { @is_retired[rival] = true }
   }
 
@@ -213,6 +275,8 @@ fn Node.cost(self) -> Size { 1 + (@frontier.waiting.size + @used.size) / calls_p
 
 // Whether every way to go on from `other` is open to this node too.
 fn Node.covers<State: Equal>(self, other: Node<State>) -> Bool {
+  claim if result { @is_as_good_as(other) }
+
   @refuted_at >= other.refuted_at
     and is_subset(@used, other.used)
     and @state == other.state
@@ -221,9 +285,20 @@ fn Node.covers<State: Equal>(self, other: Node<State>) -> Bool {
 
 // Both lists are sorted.
 fn is_subset(few: [Size], many: [Size]) -> Bool {
+  claim if result {
+    every item: Size {
+      few.count(other => other == item) <= many.count(other => other == item)
+    }
+  }
+
   var found = 0
-  for item in many {
-    if few.get(found) == item { found += 1 }
+  for at, next in many {
+    invariant 0 <= found <= few.size
+    invariant every item: Size {
+      few[..found].count(other => other == item) <= many[..at].count(other => other == item)
+    }
+
+    if few.get(found) == next { found += 1 }
   }
 
   found == few.size

@@ -127,31 +127,32 @@ pub spec fn Timeline.has_start(self, at: Int) -> Bool {
   }
 }
 
-// Its calls are as the history recorded them, are in order, and started before position `limit`.
+// Its calls are as the history recorded them, and started before position `limit`.
 pub spec fn Timeline.is_drawn_from(self, history: [Event<Call, Result>], limit: Int) -> Bool {
   @end == history.size
+    and @is_in_order()
     and (every operation in @finished { operation.is_in(history) and operation.start < limit })
-    and (every j in 0..@finished.size {
-      every i in 0..j { @finished[i].start < @finished[j].start }
-    })
-    and (every group in @groups { group.is_drawn_from(history, limit) })
+    and every group in @groups {
+      every member in group.members {
+        is_start(history, member.start, member.id, group.call) and member.start < limit
+      }
+    }
+}
+
+pub spec fn Timeline.is_in_order(self) -> Bool {
+  (every j in 0..@finished.size {
+    every i in 0..j { @finished[i].start < @finished[j].start }
+  })
+    and (every group in @groups { group.is_in_order() })
     and every j in 0..@groups.size {
       every i in 0..j { @groups[i].members[0].start < @groups[j].members[0].start }
     }
 }
 
-pub spec fn Group.is_drawn_from<Call, Result>(
-  self,
-  history: [Event<Call, Result>],
-  limit: Int,
-) -> Bool {
-  @members.size > 0
-    and (every member in @members {
-      is_start(history, member.start, member.id, @call) and member.start < limit
-    })
-    and every j in 0..@members.size {
-      every i in 0..j { @members[i].start < @members[j].start }
-    }
+pub spec fn Group.is_in_order(self) -> Bool {
+  @members.size > 0 and every j in 0..@members.size {
+    every i in 0..j { @members[i].start < @members[j].start }
+  }
 }
 
 pub spec fn Operation.is_in(self, history: [Event<Call, Result>]) -> Bool {

@@ -1,0 +1,177 @@
+// What the search keeps true as it goes: each move from each node is still on the agenda, or has
+// led to a node, or couldn't have got further than the search already has.
+
+part of search
+
+pub spec fn Search.is_exhaustive(self, model: Model<State, Call, Result>) -> Bool {
+  @is_consistent()
+    and @nodes.size > 0
+    and @is_root(@nodes[0], model)
+    and every index, node in @nodes {
+      every move in 0..=node.frontier.waiting.size { @is_accounted_for(index, move, model) }
+    }
+}
+
+spec fn Search.is_consistent(self) -> Bool {
+  @timeline.is_in_order()
+    and @is_retired.size == @nodes.size
+    and (every node in @nodes {
+      @timeline.is_frontier(node.frontier)
+        and min(@timeline.now(node.frontier), node.refuted_at) <= @reach
+    })
+    and every index in 0..@nodes.size {
+      if @is_retired[index] { @is_superseded(index) }
+    }
+}
+
+spec fn Search.is_root(self, node: Node<State>, model: Model<State, Call, Result>) -> Bool {
+  identical(node.state, model.initial)
+    and node.used.size == 0
+    and node.refuted_at == @timeline.end
+    and every index: Size { not node.frontier.has_made(index) }
+}
+
+// Moves are numbered as in a Task.
+spec fn Search.is_accounted_for(
+  self,
+  index: Int,
+  move: Int,
+  model: Model<State, Call, Result>,
+) -> Bool {
+  0 <= index < @nodes.size
+    and (@is_pending(index, move)
+      or @is_superseded(index)
+      or @nodes[index].refuted_at <= @reach
+      or @has_tried(@nodes[index], move, model))
+}
+
+spec fn Search.has_dealt_with(self, task: Task, model: Model<State, Call, Result>) -> Bool {
+  task.node < @nodes.size and every move in task.next..=@nodes[task.node].frontier.waiting.size {
+    @is_accounted_for(task.node, move, model)
+  }
+}
+
+spec fn Search.is_pending(self, index: Int, move: Int) -> Bool {
+  any task in @agenda.items() { task.node == index and task.next <= move }
+}
+
+spec fn Search.is_superseded(self, index: Int) -> Bool {
+  0 <= index and any later in index + 1..@nodes.size { @nodes[later].is_as_good_as(@nodes[index]) }
+}
+
+spec fn Search.has_tried(
+  self,
+  from: Node<State>,
+  move: Int,
+  model: Model<State, Call, Result>,
+) -> Bool {
+  if 0 <= move < from.frontier.waiting.size {
+    @has_tried_waiting(from, from.frontier.waiting[move], model)
+  } else {
+    every group in 0..@timeline.groups.size { @has_tried_group(from, group, model) }
+  }
+}
+
+spec fn Search.has_tried_waiting(
+  self,
+  from: Node<State>,
+  made: Int,
+  model: Model<State, Call, Result>,
+) -> Bool {
+  operation = @timeline.finished.get(made) else return false
+  (state, outcome) = model.step(from.state, operation.call)
+  refuted_at = if outcome == operation.result {
+    from.refuted_at
+  } else {
+    min(from.refuted_at, operation.finish)
+  }
+
+  refuted_at <= @reach or any node in @nodes {
+    identical(node.state, state)
+      and node.refuted_at >= refuted_at
+      and node.adds_finished(from, made)
+  }
+}
+
+spec fn Search.has_tried_group(
+  self,
+  from: Node<State>,
+  index: Int,
+  model: Model<State, Call, Result>,
+) -> Bool {
+  group = @timeline.groups.get(index) else return false
+  member = group.members.get(from.uses(index)) else return true
+  if not @timeline.is_frontier(from.frontier) { return false }
+  member.start > @timeline.now(from.frontier) or any node in @nodes {
+    identical(node.state, model.step(from.state, group.call).0)
+      and node.refuted_at >= from.refuted_at
+      and node.adds_unfinished(from, index)
+  }
+}
+
+spec fn Node.uses(self, group: Int) -> Int { @used.count(other => other == group) }
+
+spec fn Node.is_as_good_as(self, other: Node<State>) -> Bool {
+  identical(@state, other.state)
+    and @frontier == other.frontier
+    and @refuted_at >= other.refuted_at
+    and every group: Size { @uses(group) <= other.uses(group) }
+}
+
+spec fn Node.adds_finished(self, from: Node<State>, made: Int) -> Bool {
+  (every index: Size {
+    @frontier.has_made(index) == (from.frontier.has_made(index) or index == made)
+  }) and every group: Size { @uses(group) <= from.uses(group) }
+}
+
+spec fn Node.adds_unfinished(self, from: Node<State>, used: Int) -> Bool {
+  @frontier == from.frontier
+    and every group: Size { @uses(group) <= from.uses(group) + Int(group == used) }
+}
+
+// Nothing has been taken away, and each new node has all of its moves on the agenda.
+spec fn Search.has_grown_from(self, before: Search<State, Call, Result>) -> Bool {
+  identical(@timeline, before.timeline)
+    and @reach >= before.reach
+    and @nodes.size >= before.nodes.size
+    and (every index, node in before.nodes { identical(@nodes[index], node) })
+    and (every task in before.agenda.items() { @agenda.items().has(task) })
+    and every index in before.nodes.size..@nodes.size { @is_pending(index, 0) }
+}
+
+proof fn stays_accounted_for<State: Equal + Copy + Owned, Call: Equal + Copy + Owned, Result: Equal + Copy + Owned>(
+  before: Search<State, Call, Result>,
+  after: Search<State, Call, Result>,
+  index: Int,
+  move: Int,
+  model: Model<State, Call, Result>,
+) {
+  claim if after.has_grown_from(before) and before.is_accounted_for(index, move, model) {
+    after.is_accounted_for(index, move, model)
+  }
+}
+
+// A task is taken off the agenda, and then dealt with.
+proof fn stays_exhaustive<State: Equal + Copy + Owned, Call: Equal + Copy + Owned, Result: Equal + Copy + Owned>(
+  before: Search<State, Call, Result>,
+  task: Task,
+  popped: Search<State, Call, Result>,
+  after: Search<State, Call, Result>,
+  model: Model<State, Call, Result>,
+) {
+  require before.is_exhaustive(model)
+  require identical(popped, Search { ..before, agenda: popped.agenda })
+  require is_permutation(popped.agenda.items() + [task], before.agenda.items())
+  require after.has_grown_from(popped), after.is_consistent(), after.has_dealt_with(task, model)
+  claim after.is_exhaustive(model)
+
+  prove every index, node in after.nodes {
+    every move in 0..=node.frontier.waiting.size { after.is_accounted_for(index, move, model) }
+  } by {
+    if index < before.nodes.size and not (index == task.node and move >= task.next) {
+      prove before.is_accounted_for(index, move, model)
+      prove popped.is_accounted_for(index, move, model)
+      stays_accounted_for(popped, after, index, move, model)
+    }
+  }
+}
