@@ -62,7 +62,7 @@ pub spec fn replays<State: Copy, Call: Copy, Result: Equal + Copy, Part: Key>(
 }
 
 // The state of one part, once those of the calls that have its key have been made in order.
-spec fn state_after<State: Copy, Call: Copy, Result, Part: Key>(
+pub spec fn state_after<State: Copy, Call: Copy, Result, Part: Key>(
   history: [Event<Call, Result>],
   model: Model<State, Call, Result>,
   key: fn(Call) -> Part,
@@ -78,7 +78,7 @@ spec fn state_after<State: Copy, Call: Copy, Result, Part: Key>(
   }
 }
 
-spec fn call_of<Call: Copy, Result>(history: [Event<Call, Result>], id: Int) -> Call? {
+pub spec fn call_of<Call: Copy, Result>(history: [Event<Call, Result>], id: Int) -> Call? {
   at = try history.find_where(event => event.starts(id))
   if history[at] is :start(_, call) { call } else { none }
 }

@@ -26,7 +26,7 @@ pub fn check<State: Equal + Copy + Owned, Call: Equal + Copy + Owned, Result: Eq
   budget: Size,
 ) -> Verdict fails Malformed {
   claim succeeds == is_well_formed(history)
-  claim if succeeds { has_legal_order(result, history, model, same_key) }
+  claim if succeeds { is_right(result, history, model, same_key) }
 
   check_by_key(history, model, same_key, budget)
 }
@@ -43,10 +43,18 @@ pub fn check_by_key<State: Equal + Copy + Owned, Call: Equal + Copy + Owned, Res
   budget: Size,
 ) -> Verdict fails Malformed {
   claim succeeds == is_well_formed(history)
-  claim if succeeds { has_legal_order(result, history, model, key) }
+  claim if succeeds { is_right(result, history, model, key) }
 
   var parts = Parts.new(history, find_spans(history), model, key)
   (size, stop) = parts.search(model, budget)
+  proof if stop is :no_ordering {
+    prove every longer in size + 1..=history.size {
+      every other: List<Int> { not is_legal(history[..longer], model, key, other) }
+    } by {
+      parts.has_missed_nothing(history, size + 1, longer, model, key, other)
+    }
+  }
+
   order = parts.order(size)
   if not verify(history[..size], model, key, order) {
     panic("the search gave an ordering that isn't legal")
@@ -59,8 +67,8 @@ pub fn check_by_key<State: Equal + Copy + Owned, Call: Equal + Copy + Owned, Res
   }
 }
 
-// The ordering in a verdict is legal, for the whole history or for all but a prefix's last event.
-spec fn has_legal_order<State: Copy, Call: Copy, Result: Equal + Copy, Part: Key>(
+// A verdict's ordering is legal, and no ordering is for a failing prefix or any that's longer.
+spec fn is_right<State: Copy, Call: Copy, Result: Equal + Copy, Part: Key>(
   verdict: Verdict,
   history: [Event<Call, Result>],
   model: Model<State, Call, Result>,
@@ -70,6 +78,9 @@ spec fn has_legal_order<State: Copy, Call: Copy, Result: Equal + Copy, Part: Key
     :legal(order) => is_legal(history, model, key, order)
     :illegal(prefix) => 1 <= prefix.size <= history.size
       and is_legal(history[..prefix.size - 1], model, key, prefix.order)
+      and every size in prefix.size..=history.size {
+        every order: List<Int> { not is_legal(history[..size], model, key, order) }
+      }
     :undecided(size) => size < history.size
   }
 }

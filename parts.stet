@@ -1,7 +1,8 @@
 // A history that's split by key, with a search for each part.
 
 import ./budget { Budget }
-import ./history { Event, Span, are_spans_of }
+import ./history { Event, Span, are_spans_of, is_well_formed }
+import ./legal { is_legal }
 import ./model { Model }
 import ./search { Search }
 import ./timeline { Operation, Timeline, Unfinished }
@@ -20,11 +21,20 @@ pub fn Parts.new<State, Call, Result, Part: Key + Copy + Owned>(
   key: fn(Call) -> Part,
 ) -> Parts<State, Call, Result> {
   claim result.owners.size == history.size
+  claim if are_spans_of(history, spans) {
+    result.is_split_of(history, key) and result.is_exhaustive(model)
+  }
 
   timelines = split(history, spans, key)
   var searches = List<Search<State, Call, Result>>()
   var owners = List<Size?>.filled(history.size, none)
   for (_, timeline) in timelines.into_list() {
+    invariant if are_spans_of(history, spans) {
+      every search in searches {
+        search.is_exhaustive(model) and is_a_part(search.timeline, history, key)
+      }
+    }
+
     for operation in timeline.finished { owners[operation.finish] = searches.size }
     searches.push(Search.new(model, timeline))
   }
@@ -83,14 +93,21 @@ pub fn Parts.search(edit self, model: Model<State, Call, Result>, units: Size) -
     result.0 < old @owners.size
   }
 
+  spec was_exhaustive = (old self).is_exhaustive(model)
+  claim have_same_timelines(@searches, old @searches)
+  claim if was_exhaustive and result.1 is :no_ordering { @has_failed_within(result.0 + 1, model) }
+
   var budget = Budget(units)
   for at, event_owner in @owners {
+    invariant have_same_timelines(@searches, old @searches)
+    invariant if was_exhaustive { @is_exhaustive(model) }
+
     owner = event_owner else continue
-    is_legal = @searches[owner].extend_to(at + 1, model, edit budget) catch _ {
+    is_reached = @searches[owner].extend_to(at + 1, model, edit budget) catch _ {
       return (at, :out_of_budget)
     }
 
-    if not is_legal { return (at, :no_ordering) }
+    if not is_reached { return (at, :no_ordering) }
   }
 
   (@owners.size, :end_of_history)
@@ -103,4 +120,59 @@ pub fn Parts.order(self, size: Size) -> List<Int> {
   var effects = @searches.flat_map(search => search.effects(size))
   effects.sort_by_int(effect => effect.at)
   effects.map(effect => effect.id)
+}
+
+// One part that has no ordering is enough to rule out a prefix, and each that's longer.
+pub proof fn Parts.has_missed_nothing<State, Call, Result, Part: Key>(
+  self,
+  history: [Event<Call, Result>],
+  failure: Size,
+  size: Size,
+  model: Model<State, Call, Result>,
+  key: fn(Call) -> Part,
+  order: [Int],
+) {
+  require is_well_formed(history), @is_split_of(history, key), @has_failed_within(failure, model)
+  require failure <= size <= history.size
+  claim not is_legal(history[..size], model, key, order)
+
+  if is_legal(history[..size], model, key, order) {
+    prove every search in @searches { not search.has_failed_within(failure, model) } by {
+      prove search.has_failed_within(size, model)
+      prove every part: Part { not search.timeline.lays_out(history, key, part) } by {
+        search.has_missed_nothing(history, size, model, key, order, part)
+      }
+    }
+  }
+}
+
+pub spec fn Parts.is_split_of<State, Call, Result, Part: Key>(
+  self,
+  history: [Event<Call, Result>],
+  key: fn(Call) -> Part,
+) -> Bool {
+  every search in @searches { is_a_part(search.timeline, history, key) }
+}
+
+spec fn is_a_part<Call, Result, Part: Key>(
+  timeline: Timeline<Call, Result>,
+  history: [Event<Call, Result>],
+  key: fn(Call) -> Part,
+) -> Bool {
+  any part: Part { timeline.lays_out(history, key, part) }
+}
+
+pub spec fn Parts.is_exhaustive(self, model: Model<State, Call, Result>) -> Bool {
+  every search in @searches { search.is_exhaustive(model) }
+}
+
+pub spec fn Parts.has_failed_within(self, size: Int, model: Model<State, Call, Result>) -> Bool {
+  any search in @searches { search.has_failed_within(size, model) }
+}
+
+spec fn have_same_timelines<State: Equal + Copy + Owned, Call: Equal + Copy + Owned, Result: Equal + Copy + Owned>(
+  a: [Search<State, Call, Result>],
+  b: [Search<State, Call, Result>],
+) -> Bool {
+  a.size == b.size and every index in 0..a.size { identical(a[index].timeline, b[index].timeline) }
 }

@@ -8,11 +8,14 @@
 // In a prefix, a call that's still open may have any result. So an ordering that gives a call the
 // wrong result isn't dropped: it's good until that call's return, and is tried after the others.
 
-part proofs/exhaustive
+part proofs/complete, proofs/exhaustive
 
 import ./budget { Budget, Exhausted }
+import ./history { Event, is_well_formed }
+import ./legal { is_legal }
 import ./model { Model }
-import ./timeline { Frontier, Timeline }
+import ./proofs/run { Run, legal_order_is_a_run, run_of }
+import ./timeline { Frontier, Timeline, Unfinished }
 
 // A call that takes effect just before the event at position `at`.
 pub data Effect { id: Int, at: Size }
@@ -83,7 +86,7 @@ pub fn Search.extend_to(
   spec was_exhaustive = (old self).is_exhaustive(model)
   claim identical(@timeline, old @timeline)
   claim if succeeds and was_exhaustive { @is_exhaustive(model) }
-  claim if succeeds and not result { @agenda.size == 0 and @reach < size }
+  claim if succeeds and not result and was_exhaustive { @has_failed_within(size, model) }
 
   while @reach < size {
     invariant identical(@timeline, old @timeline)

@@ -1,0 +1,230 @@
+// A search that has run out of moves has missed no ordering.
+//
+// Suppose that there were one. The root keeps pace with its first 0 calls, and if some node keeps
+// pace with its first n, then some node does with n + 1. The last of those nodes would account for
+// a longer prefix than the search has reached.
+
+part of search
+
+pub proof fn Search.has_missed_nothing<State, Call, Result, Part: Key>(
+  self,
+  history: [Event<Call, Result>],
+  size: Size,
+  model: Model<State, Call, Result>,
+  key: fn(Call) -> Part,
+  order: [Int],
+  part: Part,
+) {
+  require is_well_formed(history), @timeline.lays_out(history, key, part)
+  require @has_failed_within(size, model), size <= history.size
+  claim not is_legal(history[..size], model, key, order)
+
+  if is_legal(history[..size], model, key, order) {
+    run = run_of(history[..size], model, key, order, part)
+    legal_order_is_a_run(history, size, model, key, order, part, @timeline)
+    prove @keeps_pace(@nodes[0], run, 0)
+    no_node_keeps_pace(self, model, run, 0, 0)
+  }
+}
+
+// It has no moves left, and hasn't accounted for the first `size` events.
+pub spec fn Search.has_failed_within(self, size: Int, model: Model<State, Call, Result>) -> Bool {
+  @is_exhaustive(model) and @agenda.size == 0 and @reach < size
+}
+
+// The node can do all that the run can, once that has made `count` calls.
+spec fn Search.keeps_pace(self, node: Node<State>, run: Run<State>, count: Int) -> Bool {
+  0 <= count < run.states.size
+    and identical(node.state, run.states[count])
+    and node.refuted_at > @reach
+    and (every index, operation in @timeline.finished {
+      node.frontier.has_made(index) == run.has_made(count, operation.id)
+    })
+    and every index, group in @timeline.groups {
+      node.uses(index) <= members_made(group.members, run, count)
+    }
+}
+
+spec fn members_made<State>(members: [Unfinished], run: Run<State>, count: Int) -> Int {
+  members.count(member => run.has_made(count, member.id))
+}
+
+proof fn no_node_keeps_pace<State: Equal + Copy + Owned, Call: Equal + Copy + Owned, Result: Equal + Copy + Owned>(
+  search: Search<State, Call, Result>,
+  model: Model<State, Call, Result>,
+  run: Run<State>,
+  count: Int,
+  index: Int,
+) {
+  require search.has_failed_within(run.size, model),
+    run.follows(search.timeline, model),
+    run.size <= search.timeline.end
+  require 0 <= count <= run.order.size, 0 <= index < search.nodes.size
+  decreases (run.order.size - count, search.nodes.size - index)
+  claim not search.keeps_pace(search.nodes[index], run, count)
+
+  node = search.nodes[index]
+  if search.keeps_pace(node, run, count) {
+    prove search.timeline.now(node.frontier) <= search.reach
+    prove node.frontier.waiting.size > 0
+    prove not run.has_made(count, search.timeline.finished[node.frontier.waiting[0]].id)
+    prove count < run.order.size
+    if search.is_superseded(index) {
+      prove every later in index + 1..search.nodes.size {
+        not search.nodes[later].is_as_good_as(node)
+      } by {
+        no_node_keeps_pace(search, model, run, count, later)
+      }
+    } else {
+      prove every next in 0..search.nodes.size {
+        not search.keeps_pace(search.nodes[next], run, count + 1)
+      } by {
+        no_node_keeps_pace(search, model, run, count + 1, next)
+      }
+
+      prove every move in 0..=node.frontier.waiting.size {
+        search.has_tried(node, move, model)
+      } by {
+        prove search.is_accounted_for(index, move, model)
+      }
+
+      prove run.follows_at(count, search.timeline, model)
+      prove every group in search.timeline.groups {
+        members_made(group.members, run, count) <= members_made(group.members, run, count + 1)
+      }
+
+      if search.timeline.finished.find_where(operation => operation.id == run.order[count])
+          is some(made) {
+        finished_keeps_pace(search, model, run, count, node, made)
+      } else {
+        if search.timeline.groups.find_where(
+          group => group.members.any(member => member.id == run.order[count])
+        ) is some(used) {
+          prove search.has_tried(node, node.frontier.waiting.size, model)
+          unfinished_keeps_pace(search, model, run, count, node, used)
+        } else {
+          prove search.keeps_pace(node, run, count + 1)
+        }
+      }
+    }
+  }
+}
+
+// The node keeps pace with a run that has another call to make, and stops short of the run's end.
+spec fn Search.is_midway(
+  self,
+  node: Node<State>,
+  run: Run<State>,
+  count: Int,
+  model: Model<State, Call, Result>,
+) -> Bool {
+  run.follows(@timeline, model)
+    and @keeps_pace(node, run, count)
+    and count < run.order.size
+    and @timeline.is_in_order()
+    and @timeline.is_frontier(node.frontier)
+    and node.frontier.waiting.size > 0
+    and @reach < run.size
+    and every group in @timeline.groups {
+      members_made(group.members, run, count) <= members_made(group.members, run, count + 1)
+    }
+}
+
+proof fn finished_keeps_pace<State: Equal + Copy + Owned, Call: Equal + Copy + Owned, Result: Equal + Copy + Owned>(
+  search: Search<State, Call, Result>,
+  model: Model<State, Call, Result>,
+  run: Run<State>,
+  count: Int,
+  node: Node<State>,
+  made: Int,
+) {
+  require search.is_midway(node, run, count, model)
+  require 0 <= made < search.timeline.finished.size,
+    search.timeline.finished[made].id == run.order[count]
+  require every move in 0..=node.frontier.waiting.size { search.has_tried(node, move, model) }
+  claim any next in search.nodes { search.keeps_pace(next, run, count + 1) }
+
+  operation = search.timeline.finished[made]
+  prove run.follows_at(count, search.timeline, model)
+  prove not run.has_made(count, search.timeline.finished[node.frontier.waiting[0]].id)
+  prove operation.start <= search.timeline.now(node.frontier)
+  prove node.frontier.waiting.has(made)
+  if node.frontier.waiting.find(made) is some(move) { prove search.has_tried(node, move, model) }
+  prove search.has_tried_waiting(node, made, model)
+  prove every next in search.nodes {
+    if identical(next.state, run.states[count + 1])
+        and next.refuted_at > search.reach
+        and next.adds_finished(node, made) {
+      search.keeps_pace(next, run, count + 1)
+    }
+  }
+}
+
+proof fn unfinished_keeps_pace<State: Equal + Copy + Owned, Call: Equal + Copy + Owned, Result: Equal + Copy + Owned>(
+  search: Search<State, Call, Result>,
+  model: Model<State, Call, Result>,
+  run: Run<State>,
+  count: Int,
+  node: Node<State>,
+  used: Int,
+) {
+  require search.is_midway(node, run, count, model)
+  require every operation in search.timeline.finished { operation.id != run.order[count] }
+  require 0 <= used < search.timeline.groups.size, search.has_tried_group(node, used, model)
+  require search.timeline.groups[used].members.any(member => member.id == run.order[count])
+  claim any next in search.nodes { search.keeps_pace(next, run, count + 1) }
+
+  members = search.timeline.groups[used].members
+  now = search.timeline.now(node.frontier)
+  prove run.follows_at(count, search.timeline, model)
+  prove not run.has_made(count, search.timeline.finished[node.frontier.waiting[0]].id)
+  one_more_is_made(members, run, count)
+
+  // The run has made more of the group than the node has, and all of those have started.
+  prove every place in 0..count + 1 {
+    every member in members {
+      if member.id == run.order[place] { member.start <= now }
+    }
+  } by {
+    prove run.follows_at(place, search.timeline, model)
+    prove run.is_in_time(place, member.start, search.timeline)
+  }
+
+  earliest_have_started(members, run, count + 1, node.uses(used), now)
+  prove every next in search.nodes {
+    if identical(next.state, run.states[count + 1])
+        and next.refuted_at > search.reach
+        and next.adds_unfinished(node, used) {
+      search.keeps_pace(next, run, count + 1)
+    }
+  }
+}
+
+proof fn one_more_is_made<State>(members: [Unfinished], run: Run<State>, count: Int) {
+  require 0 <= count < run.order.size, not run.has_made(count, run.order[count])
+  require members.any(member => member.id == run.order[count])
+  claim members_made(members, run, count) < members_made(members, run, count + 1)
+}
+
+proof fn earliest_have_started<State>(
+  members: [Unfinished],
+  run: Run<State>,
+  count: Int,
+  index: Int,
+  now: Int,
+) {
+  require every j in 0..members.size {
+    every i in 0..j { members[i].start < members[j].start }
+  }
+
+  require every member in members {
+    if run.has_made(count, member.id) { member.start <= now }
+  }
+
+  require 0 <= index < members_made(members, run, count)
+  claim index < members.size and members[index].start <= now
+
+  prove members_made(members, run, count)
+    == members_made(members[..index], run, count) + members_made(members[index..], run, count)
+  prove members_made(members[index..], run, count) > 0
+}
