@@ -84,6 +84,7 @@ pub fn Search.extend_to(
   edit budget: Budget,
 ) -> Bool fails Exhausted {
   spec was_exhaustive = (old self).is_exhaustive(model)
+  claim terminates
   claim identical(@timeline, old @timeline)
   claim if succeeds and was_exhaustive { @is_exhaustive(model) }
   claim if succeeds and not result and was_exhaustive { @has_failed_within(size, model) }
@@ -91,6 +92,7 @@ pub fn Search.extend_to(
   while @reach < size {
     invariant identical(@timeline, old @timeline)
     invariant if was_exhaustive { @is_exhaustive(model) }
+    decreases (budget.left, @agenda.size)
 
     spec before = self
     task = @agenda.pop(is_more_promising) else return false
@@ -132,6 +134,7 @@ fn is_more_promising(a: Task, b: Task) -> Bool {
 // Makes a task's next move, and puts any others back on the agenda.
 fn Search.pursue(edit self, task: Task, model: Model<State, Call, Result>, edit budget: Budget) {
   claim @has_grown_from(old self)
+  claim if succeeds { @has_paid_for_tasks(budget, old self, old budget) }
   claim if succeeds and (old self).is_consistent() {
     @is_consistent() and @has_dealt_with(task, model)
   }
@@ -155,6 +158,7 @@ fn Search.try_waiting(
 ) {
   require parent < @nodes.size, place < @nodes[parent].frontier.waiting.size
   claim @has_grown_from(old self)
+  claim if succeeds { budget.left < old budget.left }
   claim if succeeds and (old self).is_consistent() {
     @is_consistent() and @has_tried(@nodes[parent], place, model)
   }
@@ -185,6 +189,7 @@ fn Search.try_unfinished(
   require parent < @nodes.size
   spec was_consistent = (old self).is_consistent()
   claim @has_grown_from(old self)
+  claim if succeeds { @has_paid_for_tasks(budget, old self, old budget) }
   claim if succeeds and was_consistent {
     @is_consistent()
       and every group in 0..@timeline.groups.size { @has_tried_group(@nodes[parent], group, model) }
@@ -192,7 +197,7 @@ fn Search.try_unfinished(
 
   now = @timeline.now(@nodes[parent].frontier)
   for index in 0..@timeline.groups.size {
-    invariant @has_grown_from(old self)
+    invariant @has_grown_from(old self) and @has_paid_for_tasks(budget, old self, old budget)
     invariant if was_consistent {
       @is_consistent()
         and every group in 0..index { @has_tried_group(@nodes[parent], group, model) }
@@ -231,7 +236,7 @@ fn Search.offer(
   model: Model<State, Call, Result>,
   edit budget: Budget,
 ) {
-  claim @has_grown_from(old self)
+  claim @has_grown_from(old self) and budget.left <= old budget.left
   claim if succeeds {
     any kept in @nodes { kept.is_as_good_as(old node) }
   }

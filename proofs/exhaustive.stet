@@ -139,6 +139,16 @@ spec fn Search.has_grown_from(self, before: Search<State, Call, Result>) -> Bool
     and every index in before.nodes.size..@nodes.size { @is_pending(index, 0) }
 }
 
+// The agenda only grows by spending some of the budget, which is why the search ends.
+spec fn Search.has_paid_for_tasks(
+  self,
+  budget: Budget,
+  before: Search<State, Call, Result>,
+  had: Budget,
+) -> Bool {
+  budget.left < had.left or (budget.left == had.left and @agenda.size <= before.agenda.size)
+}
+
 proof fn stays_accounted_for<State: Equal + Copy + Owned, Call: Equal + Copy + Owned, Result: Equal + Copy + Owned>(
   before: Search<State, Call, Result>,
   after: Search<State, Call, Result>,
