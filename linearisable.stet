@@ -67,7 +67,7 @@ pub fn check_by_key<State: Equal + Copy + Owned, Call: Equal + Copy + Owned, Res
   }
 }
 
-// A verdict's ordering is legal, and no ordering is for a failing prefix or any that's longer.
+// What a verdict calls legal is legal, and a failing prefix isn't, nor any that's longer.
 spec fn is_right<State: Copy, Call: Copy, Result: Equal + Copy, Part: Key>(
   verdict: Verdict,
   history: [Event<Call, Result>],
@@ -82,5 +82,6 @@ spec fn is_right<State: Copy, Call: Copy, Result: Equal + Copy, Part: Key>(
         every order: List<Int> { not is_legal(history[..size], model, key, order) }
       }
     :undecided(size) => size < history.size
+      and any order: List<Int> { is_legal(history[..size], model, key, order) }
   }
 }
