@@ -125,7 +125,6 @@ fn verify_real_time<Call, Result>(
   var latest_start: Size = 0
   for place, id in order {
     invariant every ahead in 0..place { spans[order[ahead]].start <= latest_start }
-    invariant respects_real_time(history, order[..place])
 
     span = spans[id]
     if span.finish is some(finish) and finish < latest_start { return false }

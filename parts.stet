@@ -99,7 +99,6 @@ pub fn Parts.search(edit self, model: Model<State, Call, Result>, units: Size) -
 
   var budget = Budget(units)
   for at, event_owner in @owners {
-    invariant have_same_timelines(@searches, old @searches)
     invariant if was_exhaustive { @is_exhaustive(model) }
 
     owner = event_owner else continue
@@ -138,7 +137,6 @@ pub proof fn Parts.has_missed_nothing<State, Call, Result, Part: Key>(
 
   if is_legal(history[..size], model, key, order) {
     prove every search in @searches { not search.has_failed_within(failure, model) } by {
-      prove search.has_failed_within(size, model)
       prove every part: Part { not search.timeline.lays_out(history, key, part) } by {
         search.has_missed_nothing(history, size, model, key, order, part)
       }

@@ -90,7 +90,6 @@ pub fn Search.extend_to(
   claim if succeeds and not result and was_exhaustive { @has_failed_within(size, model) }
 
   while @reach < size {
-    invariant identical(@timeline, old @timeline)
     invariant if was_exhaustive { @is_exhaustive(model) }
     decreases (budget.left, @agenda.size)
 
@@ -301,7 +300,6 @@ fn is_subset(few: [Size], many: [Size]) -> Bool {
 
   var found = 0
   for at, next in many {
-    invariant 0 <= found <= few.size
     invariant every item: Size {
       few[..found].count(other => other == item) <= many[..at].count(other => other == item)
     }

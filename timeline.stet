@@ -92,7 +92,6 @@ fn Timeline.admit(self, take from: Frontier) -> Frontier {
 
   var frontier = take from
   while @finished.get(frontier.started) is some(next) and next.start <= @now(frontier) {
-    invariant every index: Size { frontier.has_made(index) == (old from).has_made(index) }
     decreases @finished.size - frontier.started
 
     place = frontier.waiting.partition_point(other => @finished[other].finish < next.finish)

@@ -22,7 +22,6 @@ pub proof fn Search.has_missed_nothing<State, Call, Result, Part: Key>(
   if is_legal(history[..size], model, key, order) {
     run = run_of(history[..size], model, key, order, part)
     legal_order_is_a_run(history, size, model, key, order, part, @timeline)
-    prove @keeps_pace(@nodes[0], run, 0)
     no_node_keeps_pace(self, model, run, 0, 0)
   }
 }
@@ -65,10 +64,8 @@ proof fn no_node_keeps_pace<State: Equal + Copy + Owned, Call: Equal + Copy + Ow
 
   node = search.nodes[index]
   if search.keeps_pace(node, run, count) {
-    prove search.timeline.now(node.frontier) <= search.reach
-    prove node.frontier.waiting.size > 0
-    prove not run.has_made(count, search.timeline.finished[node.frontier.waiting[0]].id)
-    prove count < run.order.size
+    // The node stops at a return that the run accounts for, so the run has more calls to make.
+    prove search.timeline.now(node.frontier) <= search.reach and count < run.order.size
     if search.is_superseded(index) {
       prove every later in index + 1..search.nodes.size {
         not search.nodes[later].is_as_good_as(node)
@@ -82,13 +79,8 @@ proof fn no_node_keeps_pace<State: Equal + Copy + Owned, Call: Equal + Copy + Ow
         no_node_keeps_pace(search, model, run, count + 1, next)
       }
 
-      prove every move in 0..=node.frontier.waiting.size {
-        search.has_tried(node, move, model)
-      } by {
-        prove search.is_accounted_for(index, move, model)
-      }
+      prove every move in 0..=node.frontier.waiting.size { search.has_tried(node, move, model) }
 
-      prove run.follows_at(count, search.timeline, model)
       prove every group in search.timeline.groups {
         members_made(group.members, run, count) <= members_made(group.members, run, count + 1)
       }
@@ -103,6 +95,7 @@ proof fn no_node_keeps_pace<State: Equal + Copy + Owned, Call: Equal + Copy + Ow
           prove search.has_tried(node, node.frontier.waiting.size, model)
           unfinished_keeps_pace(search, model, run, count, node, used)
         } else {
+          // The run's next call has another key, so the node stays where it is.
           prove search.keeps_pace(node, run, count + 1)
         }
       }
@@ -145,19 +138,11 @@ proof fn finished_keeps_pace<State: Equal + Copy + Owned, Call: Equal + Copy + O
   claim any next in search.nodes { search.keeps_pace(next, run, count + 1) }
 
   operation = search.timeline.finished[made]
-  prove run.follows_at(count, search.timeline, model)
-  prove not run.has_made(count, search.timeline.finished[node.frontier.waiting[0]].id)
+
+  // Real time lets the run make this call next, so it's one of those that the node has tried.
   prove operation.start <= search.timeline.now(node.frontier)
   prove node.frontier.waiting.has(made)
   if node.frontier.waiting.find(made) is some(move) { prove search.has_tried(node, move, model) }
-  prove search.has_tried_waiting(node, made, model)
-  prove every next in search.nodes {
-    if identical(next.state, run.states[count + 1])
-        and next.refuted_at > search.reach
-        and next.adds_finished(node, made) {
-      search.keeps_pace(next, run, count + 1)
-    }
-  }
 }
 
 proof fn unfinished_keeps_pace<State: Equal + Copy + Owned, Call: Equal + Copy + Owned, Result: Equal + Copy + Owned>(
@@ -177,7 +162,6 @@ proof fn unfinished_keeps_pace<State: Equal + Copy + Owned, Call: Equal + Copy +
   members = search.timeline.groups[used].members
   now = search.timeline.now(node.frontier)
   prove run.follows_at(count, search.timeline, model)
-  prove not run.has_made(count, search.timeline.finished[node.frontier.waiting[0]].id)
   one_more_is_made(members, run, count)
 
   // The run has made more of the group than the node has, and all of those have started.
@@ -191,13 +175,6 @@ proof fn unfinished_keeps_pace<State: Equal + Copy + Owned, Call: Equal + Copy +
   }
 
   earliest_have_started(members, run, count + 1, node.uses(used), now)
-  prove every next in search.nodes {
-    if identical(next.state, run.states[count + 1])
-        and next.refuted_at > search.reach
-        and next.adds_unfinished(node, used) {
-      search.keeps_pace(next, run, count + 1)
-    }
-  }
 }
 
 proof fn one_more_is_made<State>(members: [Unfinished], run: Run<State>, count: Int) {
@@ -223,8 +200,4 @@ proof fn earliest_have_started<State>(
 
   require 0 <= index < members_made(members, run, count)
   claim index < members.size and members[index].start <= now
-
-  prove members_made(members, run, count)
-    == members_made(members[..index], run, count) + members_made(members[index..], run, count)
-  prove members_made(members[index..], run, count) > 0
 }

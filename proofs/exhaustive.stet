@@ -149,18 +149,6 @@ spec fn Search.has_paid_for_tasks(
   budget.left < had.left or (budget.left == had.left and @agenda.size <= before.agenda.size)
 }
 
-proof fn stays_accounted_for<State: Equal + Copy + Owned, Call: Equal + Copy + Owned, Result: Equal + Copy + Owned>(
-  before: Search<State, Call, Result>,
-  after: Search<State, Call, Result>,
-  index: Int,
-  move: Int,
-  model: Model<State, Call, Result>,
-) {
-  claim if after.has_grown_from(before) and before.is_accounted_for(index, move, model) {
-    after.is_accounted_for(index, move, model)
-  }
-}
-
 // A task is taken off the agenda, and then dealt with.
 proof fn stays_exhaustive<State: Equal + Copy + Owned, Call: Equal + Copy + Owned, Result: Equal + Copy + Owned>(
   before: Search<State, Call, Result>,
@@ -181,7 +169,6 @@ proof fn stays_exhaustive<State: Equal + Copy + Owned, Call: Equal + Copy + Owne
     if index < before.nodes.size and not (index == task.node and move >= task.next) {
       prove before.is_accounted_for(index, move, model)
       prove popped.is_accounted_for(index, move, model)
-      stays_accounted_for(popped, after, index, move, model)
     }
   }
 }
