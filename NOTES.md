@@ -14,6 +14,15 @@
 3. I'm never told that a history fails when it has a legal ordering.
 4. A failing prefix is the shortest: without its last event it has a legal ordering, counting the
    calls that are still open as unfinished.
-5. Splitting by independent keys never changes a definite verdict, or the failing prefix.
+5. Splitting by independent keys never changes a definite verdict, or where the history fails.
 6. The search stops when its budget is spent, and says that it's undecided. It never guesses.
 7. A history whose starts and returns don't pair up is refused, and any other is accepted.
+
+## Other rules
+- If the budget runs out after the history is known to fail, but before the shortest failing prefix
+  is known, the verdict is undecided.
+- A malformed event is refused even if the history has already failed before it.
+- The same history, model and budget always give the same verdict and ordering.
+- A call that returned an error which leaves its effect unknown should be recorded with no return.
+- Results are compared by `==`, so one that holds a NaN never matches.
+- A hash that differs for equal states costs work, but doesn't change a definite verdict.

@@ -1,3 +1,108 @@
 # linearisable
 
-Checks whether a recorded history of overlapping calls could have happened one at a time.
+Could these overlapping calls have happened one at a time? This package checks a recorded history
+against a sequential model. It returns a legal ordering that respects real time, or else the
+shortest prefix that has none. Use it on the log of a database's fault test, or on a trace of a
+concurrent queue.
+
+## Using it
+
+Add it with `stet add DIR me/linearisable`, where DIR is this folder. It needs no permissions.
+
+```stet
+import me/linearisable { Event, Model, check }
+
+type Call = get | put(Int)
+type Reply = value(Int) | done
+
+fn step(value: Int, call: Call) -> (Int, Reply) {
+  match call {
+    :get => (value, :value(value))
+    :put(next) => (next, :done)
+  }
+}
+
+fn main() {
+  // The events are in the order that they happened, and each call has an id of its own.
+  history: List<Event<Call, Reply>> = [
+    :start(1, :put(7)),  // This one timed out, so it has no return.
+    :start(2, :get),
+    :finish(2, :value(7)),
+    :start(3, :get),
+    :finish(3, :value(0)),
+  ]
+
+  match check(history, Model { initial: 0, step }, 1_000_000) {
+    :legal(order) => Console.print("legal, in the order {order}")
+    :illegal(prefix) => Console.print("nothing explains {history[prefix.size - 1]}")
+    :undecided(_) => Console.print("try a larger budget")
+  }
+}
+```
+
+That prints `nothing explains finish(3, value(0))`. demo/ has a queue and a key-value database, and
+`stet build demo/main.stet -o tmp/demo && tmp/demo` builds and runs it.
+
+| Call | What it does |
+|-|-|
+| `check(history, model, budget)` | Checks the history as a whole. |
+| `check_by_key(history, model, key, budget)` | Checks the calls with each `key(call)` separately, from the initial state. That's far quicker, and is right if no call can change the result of one with another key. The verdict is still about the whole history. |
+
+Both fail with `Malformed` at the first event that doesn't pair up. Otherwise they give a verdict:
+
+| Verdict | What it means |
+|-|-|
+| `:legal(order)` | The ids of the calls, in an order that they could have happened in. A call that never returned may be left out. |
+| `:illegal(prefix)` | The first `prefix.size` events have no legal ordering. Without the last of them, `prefix.order` is one, counting the calls that are still open as unfinished. |
+| `:undecided(size)` | The budget ran out. The first `size` events are legal, and the search was stuck on the next. **This isn't a pass.** |
+
+**The model.** States, calls and results need `==`, and `step` has to treat equal values alike. It's
+tried on orders that never happened, so it needs an answer for every call in every state. If the same
+calls can lead to many states, as in a queue, give the model a `hash`, as demo/queue.stet does.
+
+**The budget.** A unit pays for one step of the model, or one comparison with a point that the
+search has visited, and those cost more while dozens of calls are open. Reading the history and
+replaying the answer are free. On a hard history with small states, a million units take about 0.3 s
+and 100 MB.
+
+## What it can decide
+
+The work grows exponentially with the calls that overlap on one key, and with those that never
+returned. A failing history takes more than a legal one, since every order has to be ruled out.
+These are from test/large.stet, on one core. Its largest history takes 1.1 GB.
+
+| History | Legal | Failing at its last event |
+|-|-|-|
+| 1,000,000 calls on 2,000 keys, 5 clients each, 5% timed out | 4 s | 4 s |
+| 100,000 calls on one key, 5 clients | 0.2 s | 1.1 s |
+| 100,000 calls on a short queue, 4 clients | 0.2 s | 1.1 s |
+
+Expect a failing history to be undecided if one key has some 16 busy clients or hundreds of timeouts.
+So may a legal one be, if a queue stays long while its pushes overlap. Fault tests do best with many
+short-lived keys.
+
+## What's proved
+
+The proofs hold for any step, key and hash functions, with Int standing for your types, and for the
+demo's models. For `check_by_key`, "legal" means that each key's calls replay by themselves.
+
+- **No false alarm.** If a prefix is called illegal, it has no legal ordering, and nor has any longer
+  one, including the whole history.
+- A history is refused exactly when its starts and returns don't pair up.
+- The search for an ordering ends, whatever the budget, if each call of your functions does.
+
+**Checked on every call,** by a replay that's proved to pass only legal orderings. If the search
+ever gave a bad one, the call would panic rather than return it.
+
+- An ordering has every call that returned, has no call twice, gives every recorded result, and
+  never puts a call ahead of one that finished before it began.
+- A failing prefix is the shortest: without its last event, it has such an ordering. So has the
+  prefix in an undecided verdict.
+
+**Only tested,** mostly against a checker that tries every ordering, on all of a register's
+three-call histories and on random histories of random models:
+
+- That the call doesn't panic, and reaches a definite verdict when the budget is enough.
+- That splitting by independent keys changes neither a definite verdict nor the failing prefix's
+  size, and that the merged ordering replays through a model of all the keys.
+- What the budget is charged, and that a larger one never changes a definite verdict.
