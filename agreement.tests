@@ -117,6 +117,23 @@ fn random_store_call(edit rng: Rng) -> store.Call {
   store.Call { name: "key {rng.below(3)}", action: actions[rng.below(actions.size)] }
 }
 
+fn random_store_history(edit rng: Rng) -> store.History {
+  load = Load { calls: 8, clients: 3, timeouts: 0.2 }
+  var history = simulation.record(
+    store.model(),
+    load,
+    edit rng,
+    (edit dice, _, _) => random_store_call(edit dice),
+  )
+  for edit event in history {
+    if event is :finish(id, :value(_)) and rng.chance(0.4) {
+      event = :finish(id, :value(rng.below(3)))
+    }
+  }
+
+  history
+}
+
 // The slow checker knows nothing of keys, so this also replays the merged ordering as a whole.
 test "splitting by independent keys changes neither the verdict nor the failing prefix" (
   seed: Int,
@@ -124,16 +141,23 @@ test "splitting by independent keys changes neither the verdict nor the failing 
   var rng = random.new(seed)
   model = store.model()
   for _ in 0..20 {
-    load = Load { calls: 8, clients: 3, timeouts: 0.2 }
-    var history =
-      simulation.record(model, load, edit rng, (edit dice, _, _) => random_store_call(edit dice))
-    for edit event in history {
-      if event is :finish(id, :value(_)) and rng.chance(0.4) {
-        event = :finish(id, :value(rng.below(3)))
-      }
-    }
-
+    history = random_store_history(edit rng)
     _ = expect_agreement(history, model, check(history, model, plenty))
     _ = expect_agreement(history, model, check_by_key(history, model, store.key, plenty))
+  }
+}
+
+// Equal Maps may have had their keys added in different orders.
+fn hash_of_first_name(values: Map<Text, Int>) -> u64 {
+  name = values.keys().first() else return 0
+  u64.wrap(name.bytes.sum(byte => Int(byte)))
+}
+
+test "a hash that differs for equal states still gets the slow checker's verdict" (seed: Int) {
+  var rng = random.new(seed)
+  model = Model { ..store.model(), hash: hash_of_first_name }
+  for _ in 0..10 {
+    history = random_store_history(edit rng)
+    _ = expect_agreement(history, model, check(history, model, plenty))
   }
 }

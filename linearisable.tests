@@ -145,6 +145,57 @@ test "a hash saves comparing the many states that the same calls can lead to" {
   expect check(history, plain, 500_000) is :illegal(Prefix { size: 14, .. })
 }
 
+// The same entries, added in another order, make an equal Set with another hash.
+fn hash_in_order(entries: Set<Int>) -> u64 { hash_log(entries.keys()) }
+
+fn insert(entries: Set<Int>, entry: Int) -> (Set<Int>, Bool) {
+  (entries.union(Set.of([entry])), true)
+}
+
+test "a hash that differs for equal states costs work, and doesn't change the verdict" {
+  var history = List<Event<Int, Bool>>()
+  for id in 1..=6 { history.push(:start(id, id)) }
+  for id in 1..=6 { history.push(:finish(id, true)) }
+  failing = history + [:start(7, 7), :finish(7, false)]
+
+  plain = Model<Set<Int>, Int, Bool> { initial: Set(), step: insert }
+  unsteady = Model { ..plain, hash: hash_in_order }
+  expect check(history, unsteady, 1_000) is :legal(_)
+  expect check(failing, plain, 1_000) is :illegal(Prefix { size: 14, .. })
+  expect check(failing, unsteady, 1_000) == :undecided(13)
+  expect check(failing, unsteady, 5_000) is :illegal(Prefix { size: 14, .. })
+}
+
+// Stores a number, and returns the one that it replaced.
+fn exchange(stored: F64, next: F64) -> (F64, F64?) { (next, stored) }
+
+test "a result that holds a NaN never matches, even if the model gives a NaN too" {
+  model = Model { initial: 0.0, step: exchange }
+  for number in [1.5, 0.0 / 0.0] {
+    history: List<Event<F64, F64?>> = [
+      :start(1, number),
+      :finish(1, 0.0),
+      :start(2, 2.0),
+      :finish(2, number),
+    ]
+    expect check(history, model, 100)
+      == if number.is_nan() { :illegal(Prefix { size: 4, order: [1] }) } else { :legal([1, 2]) }
+  }
+}
+
+test "a NaN in a call, a state or the result of an open call does no harm" {
+  // Only call 3 explains the last result, and it would have returned a NaN.
+  history: List<Event<F64, F64?>> = [
+    :start(1, 0.0 / 0.0),
+    :finish(1, 0.0),
+    :start(2, 0.0 / 0.0),
+    :start(3, 5.0),
+    :start(4, 6.0),
+    :finish(4, 5.0),
+  ]
+  expect check(history, Model { initial: 0.0, step: exchange }, 100) == :legal([1, 3, 4])
+}
+
 test "writes that never returned aren't tried in every combination" {
   var history = History()
   for id in 1..=40 { history.push(:start(id, :set(id))) }
