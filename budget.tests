@@ -1,0 +1,113 @@
+// What a check is charged. The prices here are worked out by hand, from README.md.
+
+import random
+import ./linearisable { Event, Model, Verdict, check, check_by_key }
+import ./register
+import ./store
+import ./test/support/simulation { Load }
+
+// The smallest budget that gives a definite verdict.
+fn least_budget<E>(run: fn(Size) -> Verdict fails E) -> Size {
+  var low: Size = 0, high: Size = 1_000_000
+  expect run(high) is not :undecided(_)
+  while low < high {
+    middle = (low + high) / 2
+    if run(middle) is :undecided(_) { low = middle + 1 } else { high = middle }
+  }
+
+  low
+}
+
+// A call adds to a counter, and returns the new total.
+fn add(total: Int, amount: Int) -> (Int, Int) { (total + amount, total + amount) }
+fn hash_total(total: Int) -> u64 { u64.wrap(total) }
+
+// With this hash, the search never compares two different totals.
+fn counter() -> Model<Int, Int, Int> { Model { initial: 0, step: add, hash: hash_total } }
+
+// `lost` calls that never return, and then `open` that overlap and show that all of those were
+// made.
+fn increments(lost: Int, open: Int) -> List<Event<Int, Int>> {
+  var history = List<Event<Int, Int>>()
+  for id in 1..=lost + open { history.push(:start(id, 1)) }
+  for id in lost + 1..=lost + open { history.push(:finish(id, id)) }
+  history
+}
+
+fn cost_of(history: [Event<Int, Int>], model: Model<Int, Int, Int>) -> Size {
+  least_budget(budget => check(history, model, budget))
+}
+
+test "a step costs a unit, and one more for every 32 calls that are open" {
+  expect cost_of(increments(0, 31), counter()) == 31
+  expect cost_of(increments(0, 32), counter()) == 31 + 2
+  expect cost_of(increments(0, 64), counter()) == 31 + 32 * 2 + 3
+}
+
+test "the step of a call that never returned costs as much as any other" {
+  // The 40 open calls are each tried first, and then the lost one is made. They go in order after
+  // that, with 41 calls counting toward the price of the first, and 2 toward that of the last.
+  expect cost_of(increments(1, 40), counter()) == 40 * 2 + 2 + (10 * 2 + 30)
+}
+
+test "calls that never returned count toward the price, once they have been made" {
+  // The one open call is tried before each lost call is made, and once more at the end.
+  expect cost_of(increments(30, 1), counter()) == 30 * 2 + 1
+  expect cost_of(increments(40, 1), counter()) == 31 * 2 + 9 * 4 + 2
+}
+
+test "a comparison costs as much as a step from the dearer of its two points" {
+  // Without the hash, the point after the lost call is compared with the one before it.
+  unhashed = Model { initial: 0, step: add }
+  for (open, price) in [(30, 1), (31, 2), (62, 2), (63, 3)] {
+    history = increments(1, open)
+    expect cost_of(history, unhashed) == cost_of(history, counter()) + price
+  }
+}
+
+fn random_call(edit rng: random.Rng) -> store.Call {
+  actions = [register.Call.get, :set(rng.below(3)), :swap(rng.below(3), rng.below(3))]
+  store.Call { name: "key {rng.below(3)}", action: actions[rng.below(actions.size)] }
+}
+
+fn events_on(name: Str, history: store.History) -> store.History {
+  ids = history.filter_map(event => match event {
+    :start(id, call) if call.name == name => some(id)
+    else => none
+  })
+
+  history.filter(event => event is :start(id, _) | :finish(id, _) and ids.has(id))
+}
+
+test "the keys share one budget, so a legal history costs what its keys do by themselves" (
+  seed: Int,
+) {
+  var rng = random.new(seed)
+  model = store.model()
+  load = Load { calls: 20, clients: 4, timeouts: 0.1 }
+  history = simulation.record(model, load, edit rng, (edit dice, _, _) => random_call(edit dice))
+
+  var total = 0
+  for key in 0..3 {
+    part = events_on("key {key}", history)
+    total += least_budget(budget => check(part, model, budget))
+  }
+
+  expect least_budget(budget => check_by_key(history, model, store.key, budget)) == total
+}
+
+test "a split history is undecided at the first return that the budget doesn't reach" {
+  var history = store.History()
+  for id in 0..9 {
+    history += [
+      :start(id, store.Call { name: "key {id % 3}", action: :set(id) }),
+      :finish(id, :done),
+    ]
+  }
+
+  for budget in 0..9 {
+    expect check_by_key(history, store.model(), store.key, budget) == :undecided(2 * budget + 1)
+  }
+
+  expect check_by_key(history, store.model(), store.key, 9) is :legal(_)
+}
