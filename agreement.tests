@@ -112,6 +112,72 @@ test "a larger budget gets further, and never changes a definite verdict" (seed:
   expect check(history, model, budget) == check(history, model, plenty)
 }
 
+// The slow checker can't try a wide history. So a small one is padded with calls that are always
+// legal and leave its machine alone, which can't change the event that it fails at.
+type Padded = machine(Int) | count | idle(Int)
+
+fn padded_step(
+  machine: Model<Int, Int, Int>,
+  state: (Int, Int),
+  call: Padded,
+) -> ((Int, Int), Int) {
+  (inner, count) = state
+  match call {
+    :machine(own) => {
+      (next, result) = machine.step(inner, own)
+      ((next, count), result)
+    }
+    :count => ((inner, count + 1), count)
+    :idle(_) => (state, 0)
+  }
+}
+
+// Calls that overlap and have only one legal order, which begins with all that never returned.
+fn burst(lost: Int, open: Int, edit rng: Rng) -> List<Event<Padded, Int>> {
+  var starts = List.filled_by(lost + open, count => Event<Padded, Int>.start(100 + count, :count))
+  var returns = List.filled_by(open, at => Event<Padded, Int>.finish(100 + lost + at, lost + at))
+  rng.shuffle(edit starts)
+  rng.shuffle(edit returns)
+  starts + returns
+}
+
+// Equal calls that never returned aren't grouped if 64 or more of these come between them.
+fn idle_calls(count: Int) -> List<Event<Padded, Int>> {
+  List.filled_by(count, at => Event<Padded, Int>.start(1_000 + at, :idle(at)))
+}
+
+test "a history with dozens of open or unfinished calls fails where its small core does" (
+  seed: Int,
+) {
+  var rng = random.new(seed)
+  machine = random_machine(edit rng)
+  core = random_history(machine, edit rng)
+  failure = reference.shortest_failure(core, machine)
+  events = core.map(event => match event {
+    :start(id, call) => Event<Padded, Int>.start(id, :machine(call))
+    :finish(id, result) => :finish(id, result)
+  })
+
+  model = Model { initial: (machine.initial, 0), step: padded_step(machine, _, _) }
+  paddings = [
+    burst(0, 30 + rng.below(6), edit rng),
+    burst(30 + rng.below(6), 2, edit rng),
+    idle_calls(62 + rng.below(6)),
+  ]
+  for padding in paddings {
+    at = rng.below(failure else core.size + 1)
+    history = events[..at] + padding + events[at..]
+    match check(history, model, plenty) {
+      :undecided(_) => panic("the budget should be enough")
+      :legal(order) => expect failure is none and reference.is_legal(history, model, order)
+      :illegal(prefix) => {
+        expect failure == prefix.size - padding.size
+        expect reference.is_legal(history[..prefix.size - 1], model, prefix.order)
+      }
+    }
+  }
+}
+
 fn random_store_call(edit rng: Rng) -> store.Call {
   actions = [register.Call.get, :get, :set(rng.below(3)), :swap(rng.below(3), rng.below(3))]
   store.Call { name: "key {rng.below(3)}", action: actions[rng.below(actions.size)] }
