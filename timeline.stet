@@ -66,7 +66,7 @@ pub fn Timeline.now(self, frontier: Frontier) -> Size {
 }
 
 pub fn Timeline.first_frontier(self) -> Frontier {
-  claim @is_frontier(result)
+  claim if @is_in_order() { @is_frontier(result) }
   claim every index: Size { not result.has_made(index) }
 
   @admit(Frontier { started: 0, waiting: [] })
@@ -75,7 +75,7 @@ pub fn Timeline.first_frontier(self) -> Frontier {
 // The frontier once the waiting call at `place` has gone next.
 pub fn Timeline.after(self, frontier: Frontier, place: Size) -> Frontier {
   require place < frontier.waiting.size
-  claim if @is_frontier(frontier) { @is_frontier(result) }
+  claim if @is_in_order() and @is_frontier(frontier) { @is_frontier(result) }
   claim every index: Size {
     result.has_made(index) == (frontier.has_made(index) or index == frontier.waiting[place])
   }
@@ -85,18 +85,29 @@ pub fn Timeline.after(self, frontier: Frontier, place: Size) -> Frontier {
   @admit(rest)
 }
 
-// Adds the calls that start before any waiting call finishes.
+// Adds the calls that start before any waiting call finishes. There may be any number, and the
+// budget doesn't pay for each, so they're sorted once: inserting each in turn takes quadratic time.
 fn Timeline.admit(self, take from: Frontier) -> Frontier {
-  claim if (old from).started <= @finished.size { @is_frontier(result) }
+  claim if @is_in_order() and (old from).started <= @finished.size { @is_frontier(result) }
   claim every index: Size { result.has_made(index) == (old from).has_made(index) }
 
-  var frontier = take from
-  while @finished.get(frontier.started) is some(next) and next.start <= @now(frontier) {
+  var frontier = take from, now = @now(frontier)
+  before = frontier.started
+  while @finished.get(frontier.started) is some(next) and next.start <= now {
+    invariant if frontier.started == before { now == @now(frontier) }
+    invariant if frontier.started > before and @is_in_order() {
+      any index in frontier.waiting { index < @finished.size and @finished[index].finish == now }
+    }
+
     decreases @finished.size - frontier.started
 
-    place = frontier.waiting.partition_point(other => @finished[other].finish < next.finish)
-    frontier.waiting.insert(place, frontier.started)
+    frontier.waiting.push(frontier.started)
     frontier.started += 1
+    now = min(now, next.finish)
+  }
+
+  if frontier.started > before {
+    frontier.waiting.sort_by_int(index => @finished[index].finish)
   }
 
   frontier
@@ -142,6 +153,7 @@ pub spec fn Timeline.is_in_order(self) -> Bool {
   (every j in 0..@finished.size {
     every i in 0..j { @finished[i].start < @finished[j].start }
   })
+    and (every operation in @finished { operation.start < operation.finish < @end })
     and (every group in @groups { group.is_in_order() })
     and every j in 0..@groups.size {
       every i in 0..j { @groups[i].members[0].start < @groups[j].members[0].start }

@@ -9,6 +9,7 @@ import ./support/simulation { Load }
 const budget = 50_000_000
 
 data WrongVerdict { name: Text }
+data TooSlow { name: Text }
 
 // Runs a check, which should find the history legal, or else failing at this size.
 fn measure<E>(name: Str, failure: Size?, run: fn() -> Verdict fails E) {
@@ -72,6 +73,44 @@ fn check_queue(name: Str, load: Load, edit rng: Rng) {
   measure("{name}, failing", trace.size, () => check(trace, queue.model(), budget))
 }
 
+// How long a check takes with next to no budget, which is the time that no budget limits.
+fn time_to_read(name: Str, log: [Event<Call, Reply>], units: Size) -> Duration {
+  start = Clock.monotonic()
+  if check(log, database.model(), units) is not :undecided(_) { fail WrongVerdict { name } }
+  taken = Clock.monotonic() - start
+  Console.print("{name}, on a budget of {units}: {taken.ms()} ms")
+  taken
+}
+
+// However the calls overlap, reading them takes about as long as if they didn't. The margin is
+// wide, since quadratic work on this many takes hundreds of times as long.
+fn check_reading(calls: Size, edit rng: Rng) {
+  starts =
+    List.filled_by(calls, id => Event<Call, Reply>.start(id, Call { key: "", action: :put(id) }))
+  var returns = List.filled_by(calls, id => Event<Call, Reply>.finish(id, :done))
+  var in_turn = List<Event<Call, Reply>>()
+  for id in 0..calls { in_turn += [starts[id], returns[id]] }
+  name = "{calls.with_commas()} writes"
+  limit = time_to_read("{name} in turn", in_turn, 0) * 20 + 2s
+
+  returns.reverse()
+  nested = starts + returns
+  rng.shuffle(edit returns)
+  read: List<Event<Call, Reply>> = [
+    :start(-1, Call { key: "", action: :get }),
+    :finish(-1, :value(0)),
+  ]
+  for (shape, log, units) in [
+    ("that return in reverse", nested, 0),
+    ("that return at random, after a read", read + starts + returns, 1),
+    ("that never return", starts + read, 0),
+  ] {
+    if time_to_read("{name} {shape}", log, units) > limit {
+      fail TooSlow { name: "{name} {shape}" }
+    }
+  }
+}
+
 fn main() {
   var rng = random.new(1)
   check_database(
@@ -82,4 +121,5 @@ fn main() {
   )
   check_database("100,000 calls on one key", 1, Load { calls: 100_000, clients: 5 }, edit rng)
   check_queue("100,000 calls on a short queue", Load { calls: 100_000, clients: 4 }, edit rng)
+  check_reading(800_000, edit rng)
 }
