@@ -6,6 +6,8 @@
 import ./history { Event, Span, are_spans_of, find_spans, is_well_formed }
 import ./model { Model }
 
+pub fn same_key<Call>(_call: Call) -> Int { 0 }
+
 pub spec fn is_legal<State: Copy, Call: Copy, Result: Equal + Copy, Part: Key>(
   history: [Event<Call, Result>],
   model: Model<State, Call, Result>,

@@ -3,7 +3,7 @@
 pub module
 
 import ./history as events { find_spans, is_well_formed }
-import ./legal { is_legal, verify }
+import ./legal { is_legal, same_key, verify }
 import ./model as models
 import ./parts { Parts }
 
@@ -30,8 +30,6 @@ pub fn check<State: Equal + Copy + Owned, Call: Equal + Copy + Owned, Result: Eq
 
   check_by_key(history, model, same_key, budget)
 }
-
-fn same_key<Call>(_call: Call) -> Int { 0 }
 
 // The same, but the calls with each key are checked separately, from the model's initial state.
 // That's far quicker, and is right if no call can change the result of one with another key.
@@ -68,7 +66,7 @@ pub fn check_by_key<State: Equal + Copy + Owned, Call: Equal + Copy + Owned, Res
 }
 
 // What a verdict calls legal is legal, and a failing prefix isn't, nor any that's longer.
-spec fn is_right<State: Copy, Call: Copy, Result: Equal + Copy, Part: Key>(
+internal spec fn is_right<State: Copy, Call: Copy, Result: Equal + Copy, Part: Key>(
   verdict: Verdict,
   history: [Event<Call, Result>],
   model: Model<State, Call, Result>,

@@ -1,0 +1,80 @@
+// The rules that compare one check with another. Nothing here is built.
+
+import ./history { Event }
+import ./legal { is_legal, same_key, state_after }
+import ./linearisable { Verdict, check, check_by_key, is_right }
+import ./model { Model }
+import ./proofs/independence { are_independent, same_orderings_are_legal }
+
+// Both are legal, or both fail at the same event, unless one is undecided. Even then, the other
+// doesn't fail within the prefix that it found legal.
+spec fn agree(a: Verdict, b: Verdict) -> Bool {
+  match (a, b) {
+    (:legal(_), :illegal(_)) | (:illegal(_), :legal(_)) => false
+    (:illegal(first), :illegal(second)) => first.size == second.size
+    (:illegal(prefix), :undecided(size)) | (:undecided(size), :illegal(prefix)) =>
+      size < prefix.size
+    else => true
+  }
+}
+
+pub proof fn splitting_keeps_the_verdict<Whole: Equal + Copy + Owned, State: Equal + Copy + Owned, Call: Equal + Copy + Owned, Result: Equal + Copy + Owned, Part: Key + Copy + Owned>(
+  history: [Event<Call, Result>],
+  whole: Model<Whole, Call, Result>,
+  model: Model<State, Call, Result>,
+  key: fn(Call) -> Part,
+  budget: Size,
+  other_budget: Size,
+) {
+  require are_independent(whole, model, key)
+
+  // The verdict and its ordering are right for the model of all the keys.
+  claim if check_by_key(history, model, key, budget) returns split {
+    is_right(split, history, whole, same_key)
+  }
+
+  claim if check_by_key(history, model, key, budget) returns split
+      and check(history, whole, other_budget) returns unsplit {
+    agree(split, unsplit)
+  }
+
+  prove every size in 0..=history.size {
+    every order: List<Int> {
+      is_legal(history[..size], model, key, order)
+        == is_legal(history[..size], whole, same_key, order)
+    }
+  } by {
+    same_orderings_are_legal(history[..size], whole, model, key, order)
+  }
+}
+
+pub proof fn budget_and_hash_keep_the_verdict<State: Equal + Copy + Owned, Call: Equal + Copy + Owned, Result: Equal + Copy + Owned, Part: Key + Copy + Owned>(
+  history: [Event<Call, Result>],
+  model: Model<State, Call, Result>,
+  rehashed: Model<State, Call, Result>,
+  key: fn(Call) -> Part,
+  budget: Size,
+  other_budget: Size,
+) {
+  require identical(rehashed, Model { ..model, hash: rehashed.hash })
+  claim if check_by_key(history, model, key, budget) returns first
+      and check_by_key(history, rehashed, key, other_budget) returns second {
+    agree(first, second)
+  }
+
+  prove every size in 0..=history.size {
+    every order: List<Int> {
+      is_legal(history[..size], model, key, order)
+        == is_legal(history[..size], rehashed, key, order)
+    }
+  } by {
+    prove every place in 0..order.size {
+      every part: Part {
+        identical(
+          state_after(history[..size], model, key, order[..place], part),
+          state_after(history[..size], rehashed, key, order[..place], part),
+        )
+      }
+    }
+  }
+}
