@@ -2,10 +2,12 @@
 
 pub module
 
+import ./budget { Budget }
 import ./history as events { find_spans, is_well_formed }
 import ./legal { is_legal, same_key, verify }
 import ./model as models
 import ./parts { Parts }
+import ./search { has_run_out, has_worked_within, is_what_is_left }
 
 pub type Event<Call, Result> = events.Event<Call, Result>
 pub type Malformed = events.Malformed
@@ -27,6 +29,11 @@ pub fn check<State: Equal + Copy + Owned, Call: Equal + Copy + Owned, Result: Eq
 ) -> Verdict fails Malformed {
   claim succeeds == is_well_formed(history)
   claim if succeeds { is_right(result, history, model, same_key) }
+  claim if succeeds {
+    has_worked_within(budget) and (result is :undecided(_)) == has_run_out()
+  }
+
+  claim before Budget.spend(purse, _) { is_what_is_left(purse, budget) }
 
   check_by_key(history, model, same_key, budget)
 }
@@ -42,6 +49,11 @@ pub fn check_by_key<State: Equal + Copy + Owned, Call: Equal + Copy + Owned, Res
 ) -> Verdict fails Malformed {
   claim succeeds == is_well_formed(history)
   claim if succeeds { is_right(result, history, model, key) }
+  claim if succeeds {
+    has_worked_within(budget) and (result is :undecided(_)) == has_run_out()
+  }
+
+  claim before Budget.spend(purse, _) { is_what_is_left(purse, budget) }
 
   var parts = Parts.new(history, find_spans(history), model, key)
   (size, stop) = parts.search(model, budget)

@@ -4,7 +4,7 @@ import ./budget { Budget }
 import ./history { Event, Span, are_spans_of, is_well_formed }
 import ./legal { is_legal }
 import ./model { Model }
-import ./search { Search }
+import ./search { Search, has_worked_within, has_run_out, is_what_is_left }
 import ./timeline { Operation, Timeline, Unfinished }
 
 pub type Parts<State: Equal + Copy + Owned, Call: Equal + Copy + Owned, Result: Equal + Copy + Owned> {
@@ -96,9 +96,14 @@ pub fn Parts.search(edit self, model: Model<State, Call, Result>, units: Size) -
   spec was_exhaustive = (old self).is_exhaustive(model)
   claim have_same_timelines(@searches, old @searches)
   claim if was_exhaustive and result.1 is :no_ordering { @has_failed_within(result.0 + 1, model) }
+  claim if succeeds { has_worked_within(units) }
+  claim (result.1 is :out_of_budget) == has_run_out()
+  claim before Budget.spend(purse, _) { is_what_is_left(purse, units) }
 
   var budget = Budget(units)
   for at, event_owner in @owners {
+    invariant has_worked_within(units - budget.left) and not has_run_out()
+    invariant is_what_is_left(budget, units)
     invariant if was_exhaustive { @is_exhaustive(model) }
 
     owner = event_owner else continue

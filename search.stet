@@ -8,7 +8,7 @@
 // In a prefix, a call that's still open may have any result. So an ordering that gives a call the
 // wrong result isn't dropped: it's good until that call's return, and is tried after the others.
 
-part proofs/complete, proofs/exhaustive
+part proofs/complete, proofs/exhaustive, proofs/work
 
 import ./budget { Budget, Exhausted }
 import ./history { Event, is_well_formed }
@@ -85,12 +85,16 @@ pub fn Search.extend_to(
 ) -> Bool fails Exhausted {
   spec was_exhaustive = (old self).is_exhaustive(model)
   claim terminates
+  claim keeps_account(old budget, budget, fails)
+  claim before Budget.spend(purse, _) { is_what_is_left(purse, old budget.left) }
+  claim before Node<State>.step<Call, Result>(node) { has_just_paid(node.price()) }
   claim identical(@timeline, old @timeline)
   claim if succeeds and was_exhaustive { @is_exhaustive(model) }
   claim if succeeds and not result and was_exhaustive { @has_failed_within(size, model) }
 
   while @reach < size {
     invariant if was_exhaustive { @is_exhaustive(model) }
+    invariant keeps_account(old budget, budget, false)
     decreases (budget.left, @agenda.size)
 
     spec before = self
@@ -132,6 +136,7 @@ fn is_more_promising(a: Task, b: Task) -> Bool {
 
 // Makes a task's next move, and puts any others back on the agenda.
 fn Search.pursue(edit self, task: Task, model: Model<State, Call, Result>, edit budget: Budget) {
+  claim keeps_account(old budget, budget, fails)
   claim @has_grown_from(old self)
   claim if succeeds { @has_paid_for_tasks(budget, old self, old budget) }
   claim if succeeds and (old self).is_consistent() {
@@ -156,6 +161,7 @@ fn Search.try_waiting(
   edit budget: Budget,
 ) {
   require parent < @nodes.size, place < @nodes[parent].frontier.waiting.size
+  claim keeps_account(old budget, budget, fails)
   claim @has_grown_from(old self)
   claim if succeeds { budget.left < old budget.left }
   claim if succeeds and (old self).is_consistent() {
@@ -165,7 +171,7 @@ fn Search.try_waiting(
   from = @nodes[parent]
   budget.spend(from.cost())
   operation = @timeline.finished[from.frontier.waiting[place]]
-  (state, result) = model.step(from.state, operation.call)
+  (state, result) = from.step(operation.call, model)
   refuted_at = if result == operation.result {
     from.refuted_at
   } else {
@@ -187,6 +193,7 @@ fn Search.try_unfinished(
 ) {
   require parent < @nodes.size
   spec was_consistent = (old self).is_consistent()
+  claim keeps_account(old budget, budget, fails)
   claim @has_grown_from(old self)
   claim if succeeds { @has_paid_for_tasks(budget, old self, old budget) }
   claim if succeeds and was_consistent {
@@ -196,6 +203,7 @@ fn Search.try_unfinished(
 
   now = @timeline.now(@nodes[parent].frontier)
   for index in 0..@timeline.groups.size {
+    invariant keeps_account(old budget, budget, false)
     invariant @has_grown_from(old self) and @has_paid_for_tasks(budget, old self, old budget)
     invariant if was_consistent {
       @is_consistent()
@@ -210,7 +218,7 @@ fn Search.try_unfinished(
     unfinished = group.members.get(from.used.count(other => other == index)) else continue
     if unfinished.start > now { continue }
 
-    (state, _) = model.step(from.state, group.call)
+    (state, _) = from.step(group.call, model)
     var used = copy from.used[..]
     used.insert(used.partition_point(other => other < index), index)
     last = Link { parent, id: unfinished.id }
@@ -235,6 +243,7 @@ fn Search.offer(
   model: Model<State, Call, Result>,
   edit budget: Budget,
 ) {
+  claim keeps_account(old budget, budget, fails)
   claim @has_grown_from(old self) and budget.left <= old budget.left
   claim if succeeds {
     any kept in @nodes { kept.is_as_good_as(old node) }
@@ -244,13 +253,23 @@ fn Search.offer(
     @is_consistent()
   }
 
+  // Asking whether the new node covers a rival is the second half of a comparison that was paid
+  // for.
+  claim before Node<State>.covers(a, b) {
+    identical(a, old node) or has_just_paid(max(a.price(), b.price()))
+  }
+
   edit rivals = @visited.get_or_insert((node.frontier, model.hash(node.state)), [])
-  for rival in rivals {
+  for at, rival in rivals {
+    invariant Node.covers.calls.size == at and at <= old budget.left - budget.left
+    invariant is_what_is_left(budget, old budget.left)
+
     budget.spend(max(node.cost(), @nodes[rival].cost()))
     if @nodes[rival].covers(node) { return }
   }
 
-  for rival in rivals {
+  for at, rival in rivals {
+    invariant Node.covers.calls.size == rivals.size + at
     invariant @is_retired.size == old @is_retired.size
     invariant every index, is_retired in @is_retired {
       if is_retired and not (old @is_retired)[index] {
@@ -273,6 +292,15 @@ fn Search.add(edit self, take node: Node<State>) {
   @nodes.push(node)
   @is_retired.push(false)
   @schedule(index, 0)
+}
+
+// The search only steps the model through here, so that claims can count its steps.
+fn Node.step<State: Owned, Call, Result: Owned>(
+  self,
+  call: Call,
+  model: Model<State, Call, Result>,
+) -> (State, Result) {
+  model.step(@state, call)
 }
 
 // The units that it takes to move from this node or compare with it. Both go over its lists, so
