@@ -92,7 +92,8 @@ pub fn verify<State: Copy + Owned, Call: Copy, Result: Equal + Copy, Part: Key +
   key: fn(Call) -> Part,
   order: [Int],
 ) -> Bool {
-  claim if result { is_legal(history, model, key, order) }
+  claim result == (is_well_formed(history) and is_legal(history, model, key, order))
+  claim never panics
 
   spans = find_spans(history) catch _ { return false }
   verify_calls(history, spans, order)
@@ -122,11 +123,13 @@ fn verify_real_time<Call, Result>(
   order: [Int],
 ) -> Bool {
   proved require are_spans_of(history, spans), every id in order { spans.has(id) }
-  claim if result { respects_real_time(history, order) }
+  claim result == respects_real_time(history, order)
 
   var latest_start: Size = 0
   for place, id in order {
     invariant every ahead in 0..place { spans[order[ahead]].start <= latest_start }
+    invariant latest_start == 0
+      or any ahead in 0..place { spans[order[ahead]].start == latest_start }
 
     span = spans[id]
     if span.finish is some(finish) and finish < latest_start { return false }
@@ -144,7 +147,7 @@ fn verify_replay<State: Copy + Owned, Call: Copy, Result: Equal + Copy, Part: Ke
   order: [Int],
 ) -> Bool {
   proved require are_spans_of(history, spans), every id in order { spans.has(id) }
-  claim if result { replays(history, model, key, order) }
+  claim result == replays(history, model, key, order)
 
   var states = Map<Part, State>()
   for place, id in order {
