@@ -27,6 +27,7 @@ pub fn check<State: Equal + Copy + Owned, Call: Equal + Copy + Owned, Result: Eq
   model: Model<State, Call, Result>,
   budget: Size,
 ) -> Verdict fails Malformed {
+  claim terminates
   claim succeeds == is_well_formed(history)
   claim if succeeds { is_right(result, history, model, same_key) }
   claim if succeeds {
@@ -47,6 +48,7 @@ pub fn check_by_key<State: Equal + Copy + Owned, Call: Equal + Copy + Owned, Res
   key: fn(Call) -> Part,
   budget: Size,
 ) -> Verdict fails Malformed {
+  claim terminates
   claim succeeds == is_well_formed(history)
   claim if succeeds { is_right(result, history, model, key) }
   claim if succeeds {

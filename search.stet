@@ -8,7 +8,7 @@
 // In a prefix, a call that's still open may have any result. So an ordering that gives a call the
 // wrong result isn't dropped: it's good until that call's return, and is tried after the others.
 
-part proofs/complete, proofs/exhaustive, proofs/work
+part proofs/complete, proofs/exhaustive, proofs/sound, proofs/work
 
 import ./budget { Budget, Exhausted }
 import ./history { Event, is_well_formed }
@@ -52,13 +52,16 @@ pub type Search<State: Equal + Copy + Owned, Call: Equal + Copy + Owned, Result:
   best: Size = 0,
   reach: Size = 0,  // The size of the longest prefix that the best node is legal for.
 }
+  claim every index, node in @nodes {
+    if node.last is some(link) { link.parent < index }
+  }
 
 pub fn Search.new(
   model: Model<State, Call, Result>,
   take timeline: Timeline<Call, Result>,
 ) -> Search<State, Call, Result> {
   claim identical(result.timeline, old timeline)
-  claim if (old timeline).is_in_order() { result.is_exhaustive(model) }
+  claim if (old timeline).is_in_order() { result.is_exhaustive(model) and result.is_sound(model) }
 
   var search = Search<State, Call, Result> { timeline }
   frontier = Frozen.of(search.timeline.first_frontier())
@@ -84,16 +87,20 @@ pub fn Search.extend_to(
   edit budget: Budget,
 ) -> Bool fails Exhausted {
   spec was_exhaustive = (old self).is_exhaustive(model)
+  spec was_sound = (old self).is_sound(model)
   claim terminates
   claim keeps_account(old budget, budget, fails)
   claim before Budget.spend(purse, _) { is_what_is_left(purse, old budget.left) }
   claim before Node<State>.step<Call, Result>(node) { has_just_paid(node.price()) }
-  claim identical(@timeline, old @timeline)
+  claim identical(@timeline, old @timeline) and @reach >= old @reach
+  claim if was_sound { @is_sound(model) }
+  claim if succeeds and result { @reach >= size }
   claim if succeeds and was_exhaustive { @is_exhaustive(model) }
   claim if succeeds and not result and was_exhaustive { @has_failed_within(size, model) }
 
   while @reach < size {
     invariant if was_exhaustive { @is_exhaustive(model) }
+    invariant if was_sound { @is_sound(model) }
     invariant keeps_account(old budget, budget, false)
     decreases (budget.left, @agenda.size)
 
@@ -110,9 +117,12 @@ pub fn Search.extend_to(
 // A legal ordering for the first `size` events, which the search has to have reached.
 pub fn Search.effects(self, size: Size) -> List<Effect> {
   require size <= @reach
+  claim terminates
 
   var effects = List<Effect>(), node = @best
   while @nodes[node].last is some(link) {
+    decreases node
+
     at = @timeline.now(@nodes[link.parent].frontier)
     if at < size { effects.push(Effect { id: link.id, at }) }
     node = link.parent
@@ -138,6 +148,7 @@ fn is_more_promising(a: Task, b: Task) -> Bool {
 fn Search.pursue(edit self, task: Task, model: Model<State, Call, Result>, edit budget: Budget) {
   claim keeps_account(old budget, budget, fails)
   claim @has_grown_from(old self)
+  claim if (old self).is_sound(model) { @is_sound(model) }
   claim if succeeds { @has_paid_for_tasks(budget, old self, old budget) }
   claim if succeeds and (old self).is_consistent() {
     @is_consistent() and @has_dealt_with(task, model)
@@ -163,6 +174,7 @@ fn Search.try_waiting(
   require parent < @nodes.size, place < @nodes[parent].frontier.waiting.size
   claim keeps_account(old budget, budget, fails)
   claim @has_grown_from(old self)
+  claim if (old self).is_sound(model) { @is_sound(model) }
   claim if succeeds { budget.left < old budget.left }
   claim if succeeds and (old self).is_consistent() {
     @is_consistent() and @has_tried(@nodes[parent], place, model)
@@ -195,6 +207,7 @@ fn Search.try_unfinished(
   spec was_consistent = (old self).is_consistent()
   claim keeps_account(old budget, budget, fails)
   claim @has_grown_from(old self)
+  claim if (old self).is_sound(model) { @is_sound(model) }
   claim if succeeds { @has_paid_for_tasks(budget, old self, old budget) }
   claim if succeeds and was_consistent {
     @is_consistent()
@@ -205,6 +218,7 @@ fn Search.try_unfinished(
   for index in 0..@timeline.groups.size {
     invariant keeps_account(old budget, budget, false)
     invariant @has_grown_from(old self) and @has_paid_for_tasks(budget, old self, old budget)
+    invariant if (old self).is_sound(model) { @is_sound(model) }
     invariant if was_consistent {
       @is_consistent()
         and every group in 0..index { @has_tried_group(@nodes[parent], group, model) }
@@ -243,8 +257,10 @@ fn Search.offer(
   model: Model<State, Call, Result>,
   edit budget: Budget,
 ) {
+  proved require if node.last is some(link) { link.parent < @nodes.size }
   claim keeps_account(old budget, budget, fails)
   claim @has_grown_from(old self) and budget.left <= old budget.left
+  claim if (old self).is_sound(model) and (old self).is_earned(old node, model) { @is_sound(model) }
   claim if succeeds {
     any kept in @nodes { kept.is_as_good_as(old node) }
   }
@@ -286,6 +302,8 @@ fn Search.offer(
 }
 
 fn Search.add(edit self, take node: Node<State>) {
+  proved require if node.last is some(link) { link.parent < @nodes.size }
+
   index = @nodes.size
   now = @timeline.now(node.frontier)
   if min(now, node.refuted_at) > @reach { (@best, @reach) = (index, min(now, node.refuted_at)) }

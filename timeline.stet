@@ -66,7 +66,7 @@ pub fn Timeline.now(self, frontier: Frontier) -> Size {
 }
 
 pub fn Timeline.first_frontier(self) -> Frontier {
-  claim if @is_in_order() { @is_frontier(result) }
+  claim if @is_in_order() { @is_frontier(result) and @is_on_time(result) }
   claim every index: Size { not result.has_made(index) }
 
   @admit(Frontier { started: 0, waiting: [] })
@@ -76,6 +76,10 @@ pub fn Timeline.first_frontier(self) -> Frontier {
 pub fn Timeline.after(self, frontier: Frontier, place: Size) -> Frontier {
   require place < frontier.waiting.size
   claim if @is_in_order() and @is_frontier(frontier) { @is_frontier(result) }
+  claim if @is_in_order() and @is_frontier(frontier) and @is_on_time(frontier) {
+    @is_on_time(result) and @now(frontier) <= @now(result)
+  }
+
   claim every index: Size {
     result.has_made(index) == (frontier.has_made(index) or index == frontier.waiting[place])
   }
@@ -88,7 +92,9 @@ pub fn Timeline.after(self, frontier: Frontier, place: Size) -> Frontier {
 // Adds the calls that start before any waiting call finishes. There may be any number, and the
 // budget doesn't pay for each, so they're sorted once: inserting each in turn takes quadratic time.
 fn Timeline.admit(self, take from: Frontier) -> Frontier {
+  spec was_on_time = @is_in_order() and @is_on_time(old from)
   claim if @is_in_order() and (old from).started <= @finished.size { @is_frontier(result) }
+  claim if was_on_time { @is_on_time(result) }
   claim every index: Size { result.has_made(index) == (old from).has_made(index) }
 
   var frontier = take from, now = @now(frontier)
@@ -97,6 +103,13 @@ fn Timeline.admit(self, take from: Frontier) -> Frontier {
     invariant if frontier.started == before { now == @now(frontier) }
     invariant if frontier.started > before and @is_in_order() {
       any index in frontier.waiting { index < @finished.size and @finished[index].finish == now }
+    }
+
+    invariant if frontier.started == before { identical(frontier, old from) }
+    invariant if was_on_time {
+      frontier.started <= @finished.size
+        and (every index in frontier.waiting { now <= @finished[index].finish })
+        and every index in 0..frontier.started { @finished[index].start <= now }
     }
 
     decreases @finished.size - frontier.started
@@ -117,6 +130,17 @@ fn Timeline.admit(self, take from: Frontier) -> Frontier {
 pub spec fn Timeline.is_frontier(self, frontier: Frontier) -> Bool {
   frontier.started <= @finished.size
     and (frontier.started == @finished.size or @finished[frontier.started].start > @now(frontier))
+}
+
+// No call has been admitted before it started, and none is waiting past its return.
+pub spec fn Timeline.is_on_time(self, frontier: Frontier) -> Bool {
+  frontier.started <= @finished.size
+    and (every index in 0..frontier.started { @finished[index].start <= @now(frontier) })
+    and every j in 0..frontier.waiting.size {
+      every i in 0..j {
+        @finished[frontier.waiting[i]].finish <= @finished[frontier.waiting[j]].finish
+      }
+    }
 }
 
 // It has exactly the calls of the history whose key is `part`.

@@ -1,0 +1,83 @@
+// What the search keeps true even if its budget runs out: each node comes from its parent by a move
+// that real time allows, and each index that it has stored is a node's.
+
+part of search
+
+pub spec fn Search.is_sound(self, model: Model<State, Call, Result>) -> Bool {
+  @timeline.is_in_order()
+    and @is_retired.size == @nodes.size
+    and (every task in @agenda.items() { task.node < @nodes.size })
+    and (every _, rivals in @visited {
+      every rival in rivals { rival < @nodes.size }
+    })
+    and (every node in @nodes { @is_earned(node, model) })
+    and @best < @nodes.size
+    and @reach == min(@timeline.now(@nodes[@best].frontier), @nodes[@best].refuted_at)
+}
+
+spec fn Search.is_earned(self, node: Node<State>, model: Model<State, Call, Result>) -> Bool {
+  @timeline.is_frontier(node.frontier)
+    and @timeline.is_on_time(node.frontier)
+    and (node.refuted_at == @timeline.end
+      or any operation in @timeline.finished { operation.finish == node.refuted_at })
+    and match node.last {
+      none => @is_root(node, model)
+      some(link) => link.parent < @nodes.size
+        and node.is_a_move_from(@nodes[link.parent], link.id, @timeline, model)
+    }
+}
+
+spec fn Node.is_a_move_from<State, Call, Result: Equal>(
+  self,
+  from: Node<State>,
+  id: Int,
+  timeline: Timeline<Call, Result>,
+  model: Model<State, Call, Result>,
+) -> Bool {
+  timeline.is_frontier(from.frontier)
+    and timeline.is_frontier(@frontier)
+    and timeline.now(from.frontier) <= timeline.now(@frontier)
+    and ((any made in from.frontier.waiting { @makes_finished(from, made, id, timeline, model) })
+      or any group in 0..timeline.groups.size {
+        @makes_unfinished(from, group, id, timeline, model)
+      })
+}
+
+spec fn Node.makes_finished<State, Call, Result: Equal>(
+  self,
+  from: Node<State>,
+  made: Int,
+  id: Int,
+  timeline: Timeline<Call, Result>,
+  model: Model<State, Call, Result>,
+) -> Bool {
+  operation = timeline.finished.get(made) else return false
+  (state, outcome) = model.step(from.state, operation.call)
+  id == operation.id
+    and identical(@state, state)
+    and @refuted_at <= from.refuted_at
+    and (outcome == operation.result or @refuted_at <= operation.finish)
+    and @used == from.used
+    and every index: Size {
+      @frontier.has_made(index) == (from.frontier.has_made(index) or index == made)
+    }
+}
+
+spec fn Node.makes_unfinished<State, Call, Result>(
+  self,
+  from: Node<State>,
+  used: Int,
+  id: Int,
+  timeline: Timeline<Call, Result>,
+  model: Model<State, Call, Result>,
+) -> Bool {
+  group = timeline.groups.get(used) else return false
+  member = group.members.get(from.uses(used)) else return false
+  id == member.id
+    and timeline.is_frontier(from.frontier)
+    and member.start <= timeline.now(from.frontier)
+    and identical(@state, model.step(from.state, group.call).0)
+    and @refuted_at == from.refuted_at
+    and @frontier == from.frontier
+    and every other: Size { @uses(other) == from.uses(other) + Int(other == used) }
+}
