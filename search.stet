@@ -8,13 +8,14 @@
 // In a prefix, a call that's still open may have any result. So an ordering that gives a call the
 // wrong result isn't dropped: it's good until that call's return, and is tried after the others.
 
-part proofs/complete, proofs/exhaustive, proofs/sound, proofs/work
+part proofs/complete, proofs/exhaustive, proofs/path, proofs/sound, proofs/work
 
 import ./budget { Budget, Exhausted }
 import ./history { Event, is_well_formed }
-import ./legal { is_legal }
+import ./legal { call_of, is_legal }
 import ./model { Model }
 import ./proofs/run { Run, legal_order_is_a_run, run_of }
+import ./proofs/trail { final_state, has_call, is_trail }
 import ./timeline { Frontier, Timeline, Unfinished }
 
 // A call that takes effect just before the event at position `at`.
@@ -118,9 +119,11 @@ pub fn Search.extend_to(
 pub fn Search.effects(self, size: Size) -> List<Effect> {
   require size <= @reach
   claim terminates
+  claim result == @best_path(size)
 
   var effects = List<Effect>(), node = @best
   while @nodes[node].last is some(link) {
+    invariant @path(node, size) + effects.reversed() == @best_path(size)
     decreases node
 
     at = @timeline.now(@nodes[link.parent].frontier)

@@ -28,7 +28,8 @@ pub fn Timeline.add_unfinished<Call: Equal + Copy + Owned, Result>(
 ) {
   claim every history: List<Event<Call, Result>> {
     if (old self).is_drawn_from(history, member.start)
-        and is_start(history, member.start, member.id, call) {
+        and is_start(history, member.start, member.id, call)
+        and never_returns(history, member.id) {
       @is_drawn_from(history, member.start + 1)
     }
   }
@@ -165,12 +166,25 @@ pub spec fn Timeline.has_start(self, at: Int) -> Bool {
 pub spec fn Timeline.is_drawn_from(self, history: [Event<Call, Result>], limit: Int) -> Bool {
   @end == history.size
     and @is_in_order()
+    and @has_separate_groups()
     and (every operation in @finished { operation.is_in(history) and operation.start < limit })
     and every group in @groups {
       every member in group.members {
-        is_start(history, member.start, member.id, group.call) and member.start < limit
+        is_start(history, member.start, member.id, group.call)
+          and never_returns(history, member.id)
+          and member.start < limit
       }
     }
+}
+
+spec fn Timeline.has_separate_groups(self) -> Bool {
+  every j in 0..@groups.size {
+    every i in 0..j {
+      every member in @groups[i].members {
+        every other in @groups[j].members { member.start != other.start }
+      }
+    }
+  }
 }
 
 pub spec fn Timeline.is_in_order(self) -> Bool {
@@ -208,4 +222,8 @@ pub spec fn is_start<Call, Result>(
     and history[at] is :start(own, made)
     and own == id
     and identical(made, call)
+}
+
+spec fn never_returns<Call, Result>(history: [Event<Call, Result>], id: Int) -> Bool {
+  every event in history { not event.finishes(id) }
 }
