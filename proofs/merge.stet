@@ -1,0 +1,181 @@
+// The keys' orderings make a legal one of the whole history, once they're joined and sorted by when
+// their calls took effect.
+
+import ../history { Event, is_well_formed }
+import ../legal { call_of, is_legal, replays, respects_real_time, state_after }
+import ../model { Model }
+import ../search { Effect }
+import ./trail { final_state, gives_results, has_call, has_key, is_timely, is_trail }
+
+// Some keys' trails, interleaved in any way.
+pub spec fn is_mixture<State: Copy, Call: Copy, Result: Equal + Copy, Part: Key>(
+  effects: [Effect],
+  history: [Event<Call, Result>],
+  model: Model<State, Call, Result>,
+  key: fn(Call) -> Part,
+) -> Bool {
+  every part: Part {
+    is_trail(with_key(effects, history, key, part), history, model, key, part)
+  }
+}
+
+pub spec fn with_key<Call: Copy, Result, Part: Key>(
+  effects: [Effect],
+  history: [Event<Call, Result>],
+  key: fn(Call) -> Part,
+  part: Part,
+) -> List<Effect> {
+  effects.filter(effect => has_key(history, effect.id, key, part))
+}
+
+pub spec fn is_stable_sort(sorted: [Effect], effects: [Effect]) -> Bool {
+  sorted.sorted((a, b) => a.at < b.at) and keeps_ties(sorted, effects, (a, b) => a.at < b.at)
+}
+
+pub spec fn ids_of(effects: [Effect]) -> List<Int> { effects.map(effect => effect.id) }
+
+pub proof fn sorted_mixture_is_legal<State: Copy, Call: Copy, Result: Equal + Copy, Part: Key>(
+  sorted: [Effect],
+  effects: [Effect],
+  history: [Event<Call, Result>],
+  model: Model<State, Call, Result>,
+  key: fn(Call) -> Part,
+) {
+  require is_well_formed(history),
+    is_mixture(effects, history, model, key),
+    is_stable_sort(sorted, effects)
+  require every effect in effects { call_of(history, effect.id) is not none }
+  require every event in history {
+    if event is :finish(id, _) { has_call(effects, id) }
+  }
+
+  claim is_legal(history, model, key, ids_of(sorted))
+
+  prove every part: Part {
+    with_key(sorted, history, key, part) == with_key(effects, history, key, part)
+  } by {
+    sorting_keeps_a_sorted_part(sorted, effects, effect => has_key(history, effect.id, key, part))
+  }
+
+  prove every effect in sorted { effects.has(effect) }
+  prove every effect in effects { sorted.has(effect) }
+  prove is_mixture(sorted, history, model, key)
+
+  mixture_replays(sorted, history, model, key)
+  prove every effect in sorted { is_timely(effect, history) } by {
+    if call_of(history, effect.id) is some(call) {
+      prove with_key(sorted, history, key, key(call)).has(effect)
+    }
+  }
+
+  prove every j in 0..sorted.size {
+    every i in 0..j { sorted[i].id != sorted[j].id }
+  } by {
+    if call_of(history, sorted[j].id) is some(call) {
+      filter_keeps_order(sorted, effect => has_key(history, effect.id, key, key(call)), i, j)
+    }
+  }
+
+  prove respects_real_time(history, ids_of(sorted))
+}
+
+proof fn filter_keeps_order(effects: [Effect], is_kept: fn(Effect) -> Bool, i: Int, j: Int) {
+  require 0 <= i < j < effects.size
+  claim if is_kept(effects[i]) and is_kept(effects[j]) {
+    appears_before(effects.filter(is_kept), effects[i], effects[j])
+  }
+
+  if j < effects.size - 1 {
+    filter_keeps_order(effects[..effects.size - 1], is_kept, i, j)
+  }
+}
+
+proof fn filter_has_no_other_order(effects: [Effect], is_kept: fn(Effect) -> Bool, i: Int, j: Int) {
+  spec kept = effects.filter(is_kept)
+
+  require 0 <= i < j < kept.size
+
+  claim appears_before(effects, kept[i], kept[j])
+
+  if j < effects[..effects.size - 1].filter(is_kept).size {
+    filter_has_no_other_order(effects[..effects.size - 1], is_kept, i, j)
+  }
+}
+
+// A stable sort doesn't reorder effects that are in order among themselves.
+proof fn sorting_keeps_a_sorted_part(
+  sorted: [Effect],
+  effects: [Effect],
+  is_kept: fn(Effect) -> Bool,
+) {
+  spec before = effects.filter(is_kept)
+  spec after = sorted.filter(is_kept)
+
+  require is_stable_sort(sorted, effects)
+  require every j in 0..before.size {
+    every i in 0..j {
+      before[i].id != before[j].id and before[i].at <= before[j].at
+    }
+  }
+
+  claim after == before
+
+  permutation_filter(sorted, effects, is_kept)
+  prove every j in 0..after.size {
+    every i in 0..j { appears_before(before, after[i], after[j]) }
+  } by {
+    filter_has_no_other_order(sorted, is_kept, i, j)
+    prove after[i].at <= after[j].at
+    prove before.has(after[i]) and before.has(after[j])
+    if after[i].at == after[j].at {
+      prove appears_before(effects, after[i], after[j])
+      prove every b in 0..effects.size {
+        every a in 0..b {
+          if effects[a] == after[i] and effects[b] == after[j] {
+            appears_before(before, after[i], after[j])
+          }
+        }
+      } by {
+        filter_keeps_order(effects, is_kept, a, b)
+      }
+    }
+  }
+
+  same_members_sorted(after, before, (a, b) => appears_before(before, a, b))
+}
+
+proof fn mixture_replays<State: Copy, Call: Copy, Result: Equal + Copy, Part: Key>(
+  effects: [Effect],
+  history: [Event<Call, Result>],
+  model: Model<State, Call, Result>,
+  key: fn(Call) -> Part,
+) {
+  require every effect in effects { call_of(history, effect.id) is not none }
+  require every part: Part {
+    gives_results(with_key(effects, history, key, part), history, model)
+  }
+
+  claim replays(history, model, key, ids_of(effects))
+  claim every part: Part {
+    identical(
+      state_after(history, model, key, ids_of(effects), part),
+      final_state(with_key(effects, history, key, part), history, model),
+    )
+  }
+
+  if effects.last() is some(last) {
+    earlier = effects[..effects.size - 1]
+    prove every part: Part {
+      with_key(effects, history, key, part)
+        == with_key(earlier, history, key, part)
+          + if has_key(history, last.id, key, part) { [last] } else { [] }
+    }
+
+    prove every part: Part {
+      gives_results(with_key(earlier, history, key, part), history, model)
+    }
+
+    mixture_replays(earlier, history, model, key)
+    prove ids_of(effects) == ids_of(earlier) + [last.id]
+  }
+}
