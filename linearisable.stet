@@ -68,6 +68,9 @@ pub fn check_by_key<State: Equal + Copy + Owned, Call: Equal + Copy + Owned, Res
   }
 
   order = parts.order(size)
+  proof parts.has_found_a_legal_order(history, size, model, key, order)
+
+  // That proof supposes that the model treats equal calls alike, and this doesn't.
   if not verify(history[..size], model, key, order) {
     panic("the search gave an ordering that isn't legal")
   }

@@ -1,10 +1,16 @@
 // A history that's split by key, with a search for each part.
 
+part proofs/whole
+
 import ./budget { Budget }
 import ./history { Event, Span, are_spans_of, is_well_formed }
-import ./legal { is_legal }
+import ./legal { call_of, is_legal }
 import ./model { Model }
-import ./search { Search, has_worked_within, has_run_out, is_what_is_left }
+import ./proofs/merge {
+  another_trail_mixes, ids_of, is_mixture, is_stable_sort, sorted_mixture_is_legal,
+}
+import ./proofs/trail { has_call, has_key, is_trail }
+import ./search { Effect, Search, has_worked_within, has_run_out, is_what_is_left }
 import ./timeline { Operation, Timeline, Unfinished }
 
 pub type Parts<State: Equal + Copy + Owned, Call: Equal + Copy + Owned, Result: Equal + Copy + Owned> {
@@ -25,17 +31,58 @@ pub fn Parts.new<State, Call, Result, Part: Key + Copy + Owned>(
     result.is_split_of(history, key) and result.is_exhaustive(model)
   }
 
+  claim if are_spans_of(history, spans) { result.is_sound(model) and result.shares_out(history) }
+
   timelines = split(history, spans, key)
   var searches = List<Search<State, Call, Result>>()
   var owners = List<Size?>.filled(history.size, none)
-  for (_, timeline) in timelines.into_list() {
+  spec entries = timelines.entry_list()
+  for index, (_, timeline) in timelines.into_list() {
+    invariant searches.size == index
+      and every earlier, search in searches { identical(search.timeline, entries[earlier].value) }
     invariant if are_spans_of(history, spans) {
       every search in searches {
-        search.is_exhaustive(model) and is_a_part(search.timeline, history, key)
+        search.is_exhaustive(model)
+          and search.is_sound(model)
+          and is_a_part(search.timeline, history, key)
       }
     }
 
-    for operation in timeline.finished { owners[operation.finish] = searches.size }
+    invariant if are_spans_of(history, spans) { are_owners_of(owners, searches) }
+
+    spec before = owners
+    for place, operation in timeline.finished {
+      invariant owners.size == before.size
+      invariant every done in timeline.finished[..place] {
+        done.finish < owners.size and owners[done.finish] == searches.size
+      }
+
+      invariant every at in 0..owners.size {
+        owners[at] == before[at] or (owners[at] == searches.size and timeline.has_finish(at))
+      }
+
+      owners[operation.finish] = searches.size
+    }
+
+    proof if are_spans_of(history, spans) {
+      prove every earlier in 0..index {
+        every operation in entries[earlier].value.finished {
+          not timeline.has_finish(operation.finish)
+        }
+      } by {
+        prove entries[earlier].key != entries[index].key
+        returns_are_apart(
+          history,
+          spans,
+          key,
+          entries[earlier].key,
+          entries[earlier].value,
+          entries[index].key,
+          timeline,
+        )
+      }
+    }
+
     searches.push(Search.new(model, timeline))
   }
 
@@ -50,6 +97,10 @@ fn split<Call: Equal + Copy + Owned, Result: Copy + Owned, Part: Key + Copy + Ow
   spec is_paired = are_spans_of(history, spans)
   claim if is_paired {
     every part, timeline in result { timeline.lays_out(history, key, part) }
+  }
+
+  claim every event in history {
+    if event is :start(_, call) { result.has(key(call)) }
   }
 
   var timelines = Map<Part, Timeline<Call, Result>>()
@@ -94,7 +145,9 @@ pub fn Parts.search(edit self, model: Model<State, Call, Result>, units: Size) -
   }
 
   spec was_exhaustive = (old self).is_exhaustive(model)
-  claim have_same_timelines(@searches, old @searches)
+  spec was_sound = (old self).is_sound(model)
+  claim have_same_timelines(@searches, old @searches) and @owners == old @owners
+  claim if was_sound { @is_sound(model) and @has_reached(result.0) }
   claim if was_exhaustive and result.1 is :no_ordering { @has_failed_within(result.0 + 1, model) }
   claim if succeeds { has_worked_within(units) }
   claim (result.1 is :out_of_budget) == has_run_out()
@@ -105,6 +158,7 @@ pub fn Parts.search(edit self, model: Model<State, Call, Result>, units: Size) -
     invariant has_worked_within(units - budget.left) and not has_run_out()
     invariant is_what_is_left(budget, units)
     invariant if was_exhaustive { @is_exhaustive(model) }
+    invariant if was_sound { @is_sound(model) and @has_reached(at) }
 
     owner = event_owner else continue
     is_reached = @searches[owner].extend_to(at + 1, model, edit budget) catch _ {
@@ -121,6 +175,10 @@ pub fn Parts.search(edit self, model: Model<State, Call, Result>, units: Size) -
 // it's open, so sorting by that moment respects real time, and a stable sort keeps each part's
 // order.
 pub fn Parts.order(self, size: Size) -> List<Int> {
+  claim any sorted: List<Effect> {
+    is_stable_sort(sorted, paths_of(@searches, size)) and result == ids_of(sorted)
+  }
+
   var effects = @searches.flat_map(search => search.effects(size))
   effects.sort_by_int(effect => effect.at)
   effects.map(effect => effect.id)

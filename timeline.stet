@@ -162,6 +162,10 @@ pub spec fn Timeline.has_start(self, at: Int) -> Bool {
   }
 }
 
+pub spec fn Timeline.has_finish(self, at: Int) -> Bool {
+  any operation in @finished { operation.finish == at }
+}
+
 // Its calls are as the history recorded them, and started before position `limit`.
 pub spec fn Timeline.is_drawn_from(self, history: [Event<Call, Result>], limit: Int) -> Bool {
   @end == history.size

@@ -179,3 +179,21 @@ proof fn mixture_replays<State: Copy, Call: Copy, Result: Equal + Copy, Part: Ke
     prove ids_of(effects) == ids_of(earlier) + [last.id]
   }
 }
+
+pub proof fn another_trail_mixes<State: Copy, Call: Copy, Result: Equal + Copy, Part: Key>(
+  effects: [Effect],
+  trail: [Effect],
+  history: [Event<Call, Result>],
+  model: Model<State, Call, Result>,
+  key: fn(Call) -> Part,
+  part: Part,
+) {
+  require is_mixture(effects, history, model, key), is_trail(trail, history, model, key, part)
+  require every effect in effects { not has_key(history, effect.id, key, part) }
+  claim is_mixture(effects + trail, history, model, key)
+
+  prove every other: Part {
+    with_key(effects + trail, history, key, other)
+      == if other == part { trail } else { with_key(effects, history, key, other) }
+  }
+}

@@ -1,0 +1,155 @@
+// Between them, the parts' searches have found a legal ordering of the whole prefix.
+
+part of parts
+
+pub spec fn Parts.is_sound(self, model: Model<State, Call, Result>) -> Bool {
+  (every search in @searches { search.is_sound(model) }) and are_owners_of(@owners, @searches)
+}
+
+spec fn are_owners_of<State: Equal + Copy + Owned, Call: Equal + Copy + Owned, Result: Equal + Copy + Owned>(
+  owners: [Size?],
+  searches: [Search<State, Call, Result>],
+) -> Bool {
+  (every owner in owners {
+    if owner is some(index) { index < searches.size }
+  })
+    and every index, search in searches {
+      search.timeline.end == owners.size and every operation in search.timeline.finished {
+        operation.finish < owners.size and owners[operation.finish] == index
+      }
+    }
+}
+
+proof fn returns_are_apart<Call, Result, Part: Key>(
+  history: [Event<Call, Result>],
+  spans: Map<Int, Span>,
+  key: fn(Call) -> Part,
+  part: Part,
+  timeline: Timeline<Call, Result>,
+  other_part: Part,
+  other: Timeline<Call, Result>,
+) {
+  require are_spans_of(history, spans), part != other_part
+  require timeline.lays_out(history, key, part), other.lays_out(history, key, other_part)
+  claim every operation in timeline.finished { not other.has_finish(operation.finish) }
+}
+
+// Each call is in exactly one part.
+pub spec fn Parts.shares_out(self, history: [Event<Call, Result>]) -> Bool {
+  (every at, event in history {
+    if event is :start(_, _) {
+      any search in @searches { search.timeline.has_start(at) }
+    }
+  }) and are_disjoint(@searches, history.size)
+}
+
+spec fn are_disjoint<State: Equal + Copy + Owned, Call: Equal + Copy + Owned, Result: Equal + Copy + Owned>(
+  searches: [Search<State, Call, Result>],
+  size: Int,
+) -> Bool {
+  every j in 0..searches.size {
+    every i in 0..j {
+      every at in 0..size {
+        not (searches[i].timeline.has_start(at) and searches[j].timeline.has_start(at))
+      }
+    }
+  }
+}
+
+pub spec fn Parts.has_reached(self, size: Int) -> Bool {
+  size <= @owners.size and every search in @searches { search.has_reached(size) }
+}
+
+spec fn paths_of<State: Equal + Copy + Owned, Call: Equal + Copy + Owned, Result: Equal + Copy + Owned>(
+  searches: [Search<State, Call, Result>],
+  size: Int,
+) -> List<Effect> {
+  searches.flat_map(search => search.best_path(size))
+}
+
+pub proof fn Parts.has_found_a_legal_order<State, Call, Result, Part: Key>(
+  self,
+  history: [Event<Call, Result>],
+  size: Size,
+  model: Model<State, Call, Result>,
+  key: fn(Call) -> Part,
+  order: [Int],
+) {
+  spec effects = paths_of(@searches, size)
+
+  require is_well_formed(history), @is_split_of(history, key), @shares_out(history)
+  require @is_sound(model), @has_reached(size), size <= history.size
+  require any sorted: List<Effect> { is_stable_sort(sorted, effects) and order == ids_of(sorted) }
+
+  claim is_legal(history[..size], model, key, order)
+
+  paths_mix(self, history, size, model, key, @searches.size)
+  prove @searches[..@searches.size] == @searches
+  prove every event in history[..size] {
+    if event is :finish(id, _) { has_call(effects, id) }
+  }
+
+  prove every sorted: List<Effect> {
+    if is_stable_sort(sorted, effects) { is_legal(history[..size], model, key, ids_of(sorted)) }
+  } by {
+    sorted_mixture_is_legal(sorted, effects, history[..size], model, key)
+  }
+}
+
+// The paths of the first `count` searches.
+proof fn paths_mix<State: Equal + Copy + Owned, Call: Equal + Copy + Owned, Result: Equal + Copy + Owned, Part: Key>(
+  parts: Parts<State, Call, Result>,
+  history: [Event<Call, Result>],
+  size: Size,
+  model: Model<State, Call, Result>,
+  key: fn(Call) -> Part,
+  count: Int,
+) {
+  require is_well_formed(history), parts.is_split_of(history, key), parts.shares_out(history)
+  require parts.is_sound(model), parts.has_reached(size), size <= history.size
+  require 0 <= count <= parts.searches.size
+  decreases count
+
+  spec effects = paths_of(parts.searches[..count], size)
+  claim is_mixture(effects, history[..size], model, key)
+  claim every effect in effects {
+    is_among(effect.id, parts.searches[..count], history[..size])
+  }
+
+  claim every search in parts.searches[..count] {
+    every operation in search.timeline.finished {
+      if operation.finish < size { has_call(effects, operation.id) }
+    }
+  }
+
+  if count > 0 {
+    paths_mix(parts, history, size, model, key, count - 1)
+    search = parts.searches[count - 1]
+    earlier = paths_of(parts.searches[..count - 1], size)
+    path = search.best_path(size)
+    prove effects == earlier + path
+    prove every part: Part {
+      if search.timeline.lays_out(history, key, part) {
+        is_mixture(effects, history[..size], model, key)
+          and (every effect in path { is_among(effect.id, [search], history[..size]) })
+          and every operation in search.timeline.finished {
+            if operation.finish < size { has_call(path, operation.id) }
+          }
+      }
+    } by {
+      search.has_found_a_trail(history, size, model, key, part)
+      prove every effect in earlier { not has_key(history[..size], effect.id, key, part) }
+      another_trail_mixes(earlier, path, history[..size], model, key, part)
+    }
+  }
+}
+
+// One of the searches has the call.
+spec fn is_among<State: Equal + Copy + Owned, Call: Equal + Copy + Owned, Result: Equal + Copy + Owned>(
+  id: Int,
+  searches: [Search<State, Call, Result>],
+  history: [Event<Call, Result>],
+) -> Bool {
+  history.find_where(event => event.starts(id)) is some(at)
+    and any search in searches { search.timeline.has_start(at) }
+}
