@@ -14,6 +14,7 @@ pub spec fn is_legal<State: Copy, Call: Copy, Result: Equal + Copy, Part: Key>(
   key: fn(Call) -> Part,
   order: [Int],
 ) -> Bool {
+  opaque
   has_the_calls(history, order)
     and respects_real_time(history, order)
     and replays(history, model, key, order)

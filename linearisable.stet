@@ -3,7 +3,7 @@
 pub module
 
 import ./budget { Budget }
-import ./history as events { find_spans, is_well_formed }
+import ./history as events { is_well_formed }
 import ./legal { is_legal, same_key, verify }
 import ./model as models
 import ./parts { Parts }
@@ -28,6 +28,7 @@ pub fn check<State: Equal + Copy + Owned, Call: Equal + Copy + Owned, Result: Eq
   budget: Size,
 ) -> Verdict fails Malformed {
   claim terminates
+  claim never panics
   claim succeeds == is_well_formed(history)
   claim if succeeds { is_right(result, history, model, same_key) }
   claim if succeeds {
@@ -49,6 +50,7 @@ pub fn check_by_key<State: Equal + Copy + Owned, Call: Equal + Copy + Owned, Res
   budget: Size,
 ) -> Verdict fails Malformed {
   claim terminates
+  claim never panics
   claim succeeds == is_well_formed(history)
   claim if succeeds { is_right(result, history, model, key) }
   claim if succeeds {
@@ -57,7 +59,7 @@ pub fn check_by_key<State: Equal + Copy + Owned, Call: Equal + Copy + Owned, Res
 
   claim before Budget.spend(purse, _) { is_what_is_left(purse, budget) }
 
-  var parts = Parts.new(history, find_spans(history), model, key)
+  var parts = Parts.new(history, model, key)
   (size, stop) = parts.search(model, budget)
   proof if stop is :no_ordering {
     prove every longer in size + 1..=history.size {

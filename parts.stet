@@ -3,7 +3,7 @@
 part proofs/whole
 
 import ./budget { Budget }
-import ./history { Event, Span, are_spans_of, is_well_formed }
+import ./history { Event, Malformed, Span, are_spans_of, find_spans, is_well_formed }
 import ./legal { call_of, is_legal }
 import ./model { Model }
 import ./proofs/merge {
@@ -17,76 +17,71 @@ pub type Parts<State: Equal + Copy + Owned, Call: Equal + Copy + Owned, Result: 
   searches: List<Search<State, Call, Result>>,
   owners: List<Size?>,  // For each event that's a return, the search that has to account for it.
 }
+  claim every owner in @owners {
+    if owner is some(index) { index < @searches.size }
+  }
 
 pub type Stop = end_of_history | no_ordering | out_of_budget
 
 pub fn Parts.new<State, Call, Result, Part: Key + Copy + Owned>(
   history: [Event<Call, Result>],
-  spans: Map<Int, Span>,
   model: Model<State, Call, Result>,
   key: fn(Call) -> Part,
-) -> Parts<State, Call, Result> {
-  claim result.owners.size == history.size
-  claim if are_spans_of(history, spans) {
-    result.is_split_of(history, key) and result.is_exhaustive(model)
+) -> Parts<State, Call, Result> fails Malformed {
+  claim never panics
+  claim succeeds == is_well_formed(history)
+  claim if succeeds { result.owners.size == history.size }
+  claim if succeeds {
+    result.is_split_of(history, key) and result.shares_out(history)
   }
 
-  claim if are_spans_of(history, spans) { result.is_sound(model) and result.shares_out(history) }
+  claim if succeeds { result.is_exhaustive(model) and result.is_sound(model) }
 
-  timelines = split(history, spans, key)
+  timelines = split(history, find_spans(history), key)
+  spec entries = timelines.entry_list()
   var searches = List<Search<State, Call, Result>>()
   var owners = List<Size?>.filled(history.size, none)
-  spec entries = timelines.entry_list()
   for index, (_, timeline) in timelines.into_list() {
     invariant searches.size == index
-      and every earlier, search in searches { identical(search.timeline, entries[earlier].value) }
-    invariant if are_spans_of(history, spans) {
-      every search in searches {
-        search.is_exhaustive(model)
-          and search.is_sound(model)
-          and is_a_part(search.timeline, history, key)
-      }
+    invariant every earlier, search in searches {
+      identical(search.timeline, entries[earlier].value)
     }
 
-    invariant if are_spans_of(history, spans) { are_owners_of(owners, searches) }
-
-    spec before = owners
-    for place, operation in timeline.finished {
-      invariant owners.size == before.size
-      invariant every done in timeline.finished[..place] {
-        done.finish < owners.size and owners[done.finish] == searches.size
-      }
-
-      invariant every at in 0..owners.size {
-        owners[at] == before[at] or (owners[at] == searches.size and timeline.has_finish(at))
-      }
-
-      owners[operation.finish] = searches.size
+    invariant every search in searches { search.is_exhaustive(model) and search.is_sound(model) }
+    invariant every owner in owners {
+      if owner is some(earlier) { earlier < searches.size }
     }
 
-    proof if are_spans_of(history, spans) {
-      prove every earlier in 0..index {
-        every operation in entries[earlier].value.finished {
-          not timeline.has_finish(operation.finish)
-        }
-      } by {
-        prove entries[earlier].key != entries[index].key
-        returns_are_apart(
-          history,
-          spans,
-          key,
-          entries[earlier].key,
-          entries[earlier].value,
-          entries[index].key,
-          timeline,
-        )
+    invariant owners.size == history.size and are_owners_of(owners, searches)
+
+    prove every earlier in 0..index {
+      every operation in entries[earlier].value.finished {
+        not timeline.has_finish(operation.finish)
       }
+    } by {
+      returns_are_apart(history, key, entries[earlier], entries[index])
     }
 
+    assign_returns(edit owners, timeline, searches.size)
     searches.push(Search.new(model, timeline))
   }
 
   Parts { searches, owners }
+}
+
+fn assign_returns<Call, Result>(
+  edit owners: List<Size?>,
+  timeline: Timeline<Call, Result>,
+  owner: Size,
+) {
+  proved require every operation in timeline.finished { operation.finish < owners.size }
+  claim never panics
+  claim owners.size == old owners.size
+  claim every at in 0..owners.size {
+    owners[at] == if timeline.has_finish(at) { some(owner) } else { (old owners)[at] }
+  }
+
+  for operation in timeline.finished { owners[operation.finish] = owner }
 }
 
 fn split<Call: Equal + Copy + Owned, Result: Copy + Owned, Part: Key + Copy + Owned>(
@@ -94,21 +89,16 @@ fn split<Call: Equal + Copy + Owned, Result: Copy + Owned, Part: Key + Copy + Ow
   spans: Map<Int, Span>,
   key: fn(Call) -> Part,
 ) -> Map<Part, Timeline<Call, Result>> {
-  spec is_paired = are_spans_of(history, spans)
-  claim if is_paired {
-    every part, timeline in result { timeline.lays_out(history, key, part) }
-  }
-
+  proved require are_spans_of(history, spans)
+  claim never panics
+  claim every part, timeline in result { timeline.lays_out(history, key, part) }
   claim every event in history {
     if event is :start(_, call) { result.has(key(call)) }
   }
 
   var timelines = Map<Part, Timeline<Call, Result>>()
   for start, event in history {
-    invariant if is_paired {
-      every _, timeline in timelines { timeline.is_drawn_from(history, start) }
-    }
-
+    invariant every _, timeline in timelines { timeline.is_drawn_from(history, start) }
     invariant every at in 0..start {
       if history[at] is :start(_, call) { timelines.has(key(call)) }
     }
@@ -138,6 +128,7 @@ fn split<Call: Equal + Copy + Owned, Result: Copy + Owned, Part: Key + Copy + Ow
 // The parts take turns, in the order of their returns. So the first failure is the earliest one,
 // and no budget goes on a hard stretch of one key while another has a failure ahead of it.
 pub fn Parts.search(edit self, model: Model<State, Call, Result>, units: Size) -> (Size, Stop) {
+  claim never panics
   claim if result.1 is :end_of_history {
     result.0 == old @owners.size
   } else {
@@ -175,6 +166,8 @@ pub fn Parts.search(edit self, model: Model<State, Call, Result>, units: Size) -
 // it's open, so sorting by that moment respects real time, and a stable sort keeps each part's
 // order.
 pub fn Parts.order(self, size: Size) -> List<Int> {
+  require every index in 0..@searches.size { size <= @searches[index].reach }
+  claim never panics
   claim any sorted: List<Effect> {
     is_stable_sort(sorted, paths_of(@searches, size)) and result == ids_of(sorted)
   }

@@ -45,14 +45,22 @@ const calls_per_unit = 32
 
 pub type Search<State: Equal + Copy + Owned, Call: Equal + Copy + Owned, Result: Equal + Copy + Owned> {
   pub readonly timeline: Timeline<Call, Result>,
-  nodes: List<Node<State>> = [],
-  is_retired: List<Bool> = [],  // For each node, whether a later one covers it.
+  nodes: List<Node<State>>,
+  is_retired: List<Bool>,  // For each node, whether a later one covers it.
   // The nodes, by frontier and hash of state.
-  visited: Map<(Frozen<Frontier>, u64), List<Size>> = Map(),
+  visited: Map<(Frozen<Frontier>, u64), List<Size>>,
   agenda: Heap<Task> = Heap(),
   best: Size = 0,
-  reach: Size = 0,  // The size of the longest prefix that the best node is legal for.
+  pub readonly reach: Size,  // The size of the longest prefix that the best node is legal for.
 }
+  // Each index that it has stored is in range, and a parent comes before its children.
+  claim @best < @nodes.size and @is_retired.size == @nodes.size
+  claim every task in @agenda.items() { task.node < @nodes.size }
+  claim every _, rivals in @visited {
+    every rival in rivals { rival < @nodes.size }
+  }
+
+  claim every node in @nodes { node.frontier.started <= @timeline.finished.size }
   claim every index, node in @nodes {
     if node.last is some(link) { link.parent < index }
   }
@@ -64,18 +72,20 @@ pub fn Search.new(
   claim identical(result.timeline, old timeline)
   claim if (old timeline).is_in_order() { result.is_exhaustive(model) and result.is_sound(model) }
 
-  var search = Search<State, Call, Result> { timeline }
-  frontier = Frozen.of(search.timeline.first_frontier())
+  frontier = Frozen.of(timeline.first_frontier())
   root = Node {
     state: model.initial,
     frontier,
     used: Frozen.of(List<Size>()),
-    refuted_at: search.timeline.end,
+    refuted_at: timeline.end,
     last: none,
   }
 
-  search.visited[(frontier, model.hash(model.initial))] = [0]
-  search.add(root)
+  var visited = Map<(Frozen<Frontier>, u64), List<Size>>()
+  visited[(frontier, model.hash(model.initial))] = [0]
+  reach = min(timeline.now(frontier), timeline.end)
+  var search = Search { timeline, nodes: [root], is_retired: [false], visited, reach }
+  search.schedule(0, 0)
   search
 }
 
@@ -90,6 +100,7 @@ pub fn Search.extend_to(
   spec was_exhaustive = (old self).is_exhaustive(model)
   spec was_sound = (old self).is_sound(model)
   claim terminates
+  claim never panics
   claim keeps_account(old budget, budget, fails)
   claim before Budget.spend(purse, _) { is_what_is_left(purse, old budget.left) }
   claim before Node<State>.step<Call, Result>(node) { has_just_paid(node.price()) }
@@ -119,11 +130,13 @@ pub fn Search.extend_to(
 pub fn Search.effects(self, size: Size) -> List<Effect> {
   require size <= @reach
   claim terminates
+  claim never panics
   claim result == @best_path(size)
 
   var effects = List<Effect>(), node = @best
   while @nodes[node].last is some(link) {
     invariant @path(node, size) + effects.reversed() == @best_path(size)
+    invariant node < @nodes.size
     decreases node
 
     at = @timeline.now(@nodes[link.parent].frontier)
@@ -136,6 +149,8 @@ pub fn Search.effects(self, size: Size) -> List<Effect> {
 }
 
 fn Search.schedule(edit self, index: Size, next: Size) {
+  require index < @nodes.size
+
   node = @nodes[index]
   unfinished = node.used.size + Int(next == node.frontier.waiting.size)
   score = node.frontier.started - unfinished_penalty * unfinished
@@ -149,6 +164,8 @@ fn is_more_promising(a: Task, b: Task) -> Bool {
 
 // Makes a task's next move, and puts any others back on the agenda.
 fn Search.pursue(edit self, task: Task, model: Model<State, Call, Result>, edit budget: Budget) {
+  require task.node < @nodes.size
+  claim never panics
   claim keeps_account(old budget, budget, fails)
   claim @has_grown_from(old self)
   claim if (old self).is_sound(model) { @is_sound(model) }
@@ -175,6 +192,7 @@ fn Search.try_waiting(
   edit budget: Budget,
 ) {
   require parent < @nodes.size, place < @nodes[parent].frontier.waiting.size
+  claim never panics
   claim keeps_account(old budget, budget, fails)
   claim @has_grown_from(old self)
   claim if (old self).is_sound(model) { @is_sound(model) }
@@ -208,6 +226,7 @@ fn Search.try_unfinished(
 ) {
   require parent < @nodes.size
   spec was_consistent = (old self).is_consistent()
+  claim never panics
   claim keeps_account(old budget, budget, fails)
   claim @has_grown_from(old self)
   claim if (old self).is_sound(model) { @is_sound(model) }
@@ -261,6 +280,8 @@ fn Search.offer(
   edit budget: Budget,
 ) {
   proved require if node.last is some(link) { link.parent < @nodes.size }
+  proved require node.frontier.started <= @timeline.finished.size
+  claim never panics
   claim keeps_account(old budget, budget, fails)
   claim @has_grown_from(old self) and budget.left <= old budget.left
   claim if (old self).is_sound(model) and (old self).is_earned(old node, model) { @is_sound(model) }
@@ -300,14 +321,9 @@ fn Search.offer(
   }
 
   rivals.retain(rival => not @is_retired[rival])
-  rivals.push(@nodes.size)
-  @add(node)
-}
-
-fn Search.add(edit self, take node: Node<State>) {
-  proved require if node.last is some(link) { link.parent < @nodes.size }
-
   index = @nodes.size
+  rivals.push(index)
+
   now = @timeline.now(node.frontier)
   if min(now, node.refuted_at) > @reach { (@best, @reach) = (index, min(now, node.refuted_at)) }
   @nodes.push(node)

@@ -7,7 +7,7 @@ pub data Operation<Call, Result> { id: Int, call: Call, start: Size, finish: Siz
 
 // Equal calls that never returned, in the order that they started. Once they have started, one is
 // as good as another, so the search only tries the earliest that it hasn't used.
-pub data Group<Call> { call: Call, members: List<Unfinished> }
+pub data Group<Call> { call: Call, members: List<Unfinished> } where members.size > 0
 pub data Unfinished { id: Int, start: Size }
 
 // A call is only compared with this many groups, so that grouping takes linear time. A match that's
@@ -63,10 +63,13 @@ pub spec fn Frontier.has_made(self, index: Int) -> Bool {
 
 // The position of the first return that the ordering doesn't account for, or else the end.
 pub fn Timeline.now(self, frontier: Frontier) -> Size {
+  require frontier.started <= @finished.size
+
   if frontier.waiting.first() is some(first) { @finished[first].finish } else { @end }
 }
 
 pub fn Timeline.first_frontier(self) -> Frontier {
+  claim result.started <= @finished.size
   claim if @is_in_order() { @is_frontier(result) and @is_on_time(result) }
   claim every index: Size { not result.has_made(index) }
 
@@ -75,7 +78,8 @@ pub fn Timeline.first_frontier(self) -> Frontier {
 
 // The frontier once the waiting call at `place` has gone next.
 pub fn Timeline.after(self, frontier: Frontier, place: Size) -> Frontier {
-  require place < frontier.waiting.size
+  require frontier.started <= @finished.size, place < frontier.waiting.size
+  claim result.started <= @finished.size
   claim if @is_in_order() and @is_frontier(frontier) { @is_frontier(result) }
   claim if @is_in_order() and @is_frontier(frontier) and @is_on_time(frontier) {
     @is_on_time(result) and @now(frontier) <= @now(result)
@@ -93,8 +97,10 @@ pub fn Timeline.after(self, frontier: Frontier, place: Size) -> Frontier {
 // Adds the calls that start before any waiting call finishes. There may be any number, and the
 // budget doesn't pay for each, so they're sorted once: inserting each in turn takes quadratic time.
 fn Timeline.admit(self, take from: Frontier) -> Frontier {
+  require from.started <= @finished.size
   spec was_on_time = @is_in_order() and @is_on_time(old from)
-  claim if @is_in_order() and (old from).started <= @finished.size { @is_frontier(result) }
+  claim result.started <= @finished.size
+  claim if @is_in_order() { @is_frontier(result) }
   claim if was_on_time { @is_on_time(result) }
   claim every index: Size { result.has_made(index) == (old from).has_made(index) }
 
@@ -203,7 +209,7 @@ pub spec fn Timeline.is_in_order(self) -> Bool {
 }
 
 pub spec fn Group.is_in_order(self) -> Bool {
-  @members.size > 0 and every j in 0..@members.size {
+  every j in 0..@members.size {
     every i in 0..j { @members[i].start < @members[j].start }
   }
 }

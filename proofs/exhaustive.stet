@@ -4,17 +4,14 @@
 part of search
 
 pub spec fn Search.is_exhaustive(self, model: Model<State, Call, Result>) -> Bool {
-  @is_consistent()
-    and @nodes.size > 0
-    and @is_root(@nodes[0], model)
-    and every index, node in @nodes {
-      every move in 0..=node.frontier.waiting.size { @is_accounted_for(index, move, model) }
-    }
+  opaque
+  @is_consistent() and @is_root(@nodes[0], model) and every index, node in @nodes {
+    every move in 0..=node.frontier.waiting.size { @is_accounted_for(index, move, model) }
+  }
 }
 
 spec fn Search.is_consistent(self) -> Bool {
   @timeline.is_in_order()
-    and @is_retired.size == @nodes.size
     and (every node in @nodes {
       @timeline.is_frontier(node.frontier)
         and min(@timeline.now(node.frontier), node.refuted_at) <= @reach

@@ -38,7 +38,7 @@ pub proof fn Search.has_found_a_trail<State, Call, Result, Part: Key>(
   part: Part,
 ) {
   require is_well_formed(history), @timeline.lays_out(history, key, part)
-  require @is_sound(model), @has_reached(size), size <= history.size
+  require @is_sound(model), size <= @reach, size <= history.size
   claim is_trail(@best_path(size), history[..size], model, key, part)
   claim every operation in @timeline.finished {
     if operation.finish < size { has_call(@best_path(size), operation.id) }
@@ -46,8 +46,6 @@ pub proof fn Search.has_found_a_trail<State, Call, Result, Part: Key>(
 
   path_is_a_trail(self, history, size, model, key, part, @best)
 }
-
-pub spec fn Search.has_reached(self, size: Int) -> Bool { size <= @reach }
 
 proof fn path_is_a_trail<State: Equal + Copy + Owned, Call: Equal + Copy + Owned, Result: Equal + Copy + Owned, Part: Key>(
   search: Search<State, Call, Result>,

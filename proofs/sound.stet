@@ -1,17 +1,12 @@
 // What the search keeps true even if its budget runs out: each node comes from its parent by a move
-// that real time allows, and each index that it has stored is a node's.
+// that real time allows.
 
 part of search
 
 pub spec fn Search.is_sound(self, model: Model<State, Call, Result>) -> Bool {
+  opaque
   @timeline.is_in_order()
-    and @is_retired.size == @nodes.size
-    and (every task in @agenda.items() { task.node < @nodes.size })
-    and (every _, rivals in @visited {
-      every rival in rivals { rival < @nodes.size }
-    })
     and (every node in @nodes { @is_earned(node, model) })
-    and @best < @nodes.size
     and @reach == min(@timeline.now(@nodes[@best].frontier), @nodes[@best].refuted_at)
 }
 

@@ -10,32 +10,27 @@ spec fn are_owners_of<State: Equal + Copy + Owned, Call: Equal + Copy + Owned, R
   owners: [Size?],
   searches: [Search<State, Call, Result>],
 ) -> Bool {
-  (every owner in owners {
-    if owner is some(index) { index < searches.size }
-  })
-    and every index, search in searches {
-      search.timeline.end == owners.size and every operation in search.timeline.finished {
-        operation.finish < owners.size and owners[operation.finish] == index
-      }
+  every index, search in searches {
+    search.timeline.end == owners.size and every operation in search.timeline.finished {
+      operation.finish < owners.size and owners[operation.finish] == index
     }
+  }
 }
 
 proof fn returns_are_apart<Call, Result, Part: Key>(
   history: [Event<Call, Result>],
-  spans: Map<Int, Span>,
   key: fn(Call) -> Part,
-  part: Part,
-  timeline: Timeline<Call, Result>,
-  other_part: Part,
-  other: Timeline<Call, Result>,
+  one: MapEntry<Part, Timeline<Call, Result>>,
+  other: MapEntry<Part, Timeline<Call, Result>>,
 ) {
-  require are_spans_of(history, spans), part != other_part
-  require timeline.lays_out(history, key, part), other.lays_out(history, key, other_part)
-  claim every operation in timeline.finished { not other.has_finish(operation.finish) }
+  require is_well_formed(history), one.key != other.key
+  require one.value.lays_out(history, key, one.key), other.value.lays_out(history, key, other.key)
+  claim every operation in one.value.finished { not other.value.has_finish(operation.finish) }
 }
 
 // Each call is in exactly one part.
 pub spec fn Parts.shares_out(self, history: [Event<Call, Result>]) -> Bool {
+  opaque
   (every at, event in history {
     if event is :start(_, _) {
       any search in @searches { search.timeline.has_start(at) }
@@ -57,7 +52,7 @@ spec fn are_disjoint<State: Equal + Copy + Owned, Call: Equal + Copy + Owned, Re
 }
 
 pub spec fn Parts.has_reached(self, size: Int) -> Bool {
-  size <= @owners.size and every search in @searches { search.has_reached(size) }
+  size <= @owners.size and every search in @searches { size <= search.reach }
 }
 
 spec fn paths_of<State: Equal + Copy + Owned, Call: Equal + Copy + Owned, Result: Equal + Copy + Owned>(
