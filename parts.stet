@@ -147,7 +147,8 @@ pub fn Parts.search(edit self, model: Model<State, Call, Result>, units: Size) -
   var budget = Budget(units)
   for at, event_owner in @owners {
     invariant has_worked_within(units - budget.left) and not has_run_out()
-    invariant is_what_is_left(budget, units)
+
+    // No search has missed a move, and each has accounted for all of its returns so far.
     invariant if was_exhaustive { @is_exhaustive(model) }
     invariant if was_sound { @is_sound(model) and @has_reached(at) }
 

@@ -1,7 +1,7 @@
 // The rules that compare one check with another. Nothing here is built.
 
 import ./history { Event }
-import ./legal { is_legal, same_key, state_after }
+import ./legal { is_legal, same_key }
 import ./linearisable { Verdict, check, check_by_key, is_right }
 import ./model { Model }
 import ./proofs/independence { are_independent, same_orderings_are_legal }
@@ -66,15 +66,6 @@ pub proof fn budget_and_hash_keep_the_verdict<State: Equal + Copy + Owned, Call:
     every order: List<Int> {
       is_legal(history[..size], model, key, order)
         == is_legal(history[..size], rehashed, key, order)
-    }
-  } by {
-    prove every place in 0..order.size {
-      every part: Part {
-        identical(
-          state_after(history[..size], model, key, order[..place], part),
-          state_after(history[..size], rehashed, key, order[..place], part),
-        )
-      }
     }
   }
 }

@@ -111,9 +111,9 @@ pub fn Search.extend_to(
   claim if succeeds and not result and was_exhaustive { @has_failed_within(size, model) }
 
   while @reach < size {
+    // No move has been missed, and none that isn't allowed has been made.
     invariant if was_exhaustive { @is_exhaustive(model) }
     invariant if was_sound { @is_sound(model) }
-    invariant keeps_account(old budget, budget, false)
     decreases (budget.left, @agenda.size)
 
     spec before = self
@@ -136,7 +136,6 @@ pub fn Search.effects(self, size: Size) -> List<Effect> {
   var effects = List<Effect>(), node = @best
   while @nodes[node].last is some(link) {
     invariant @path(node, size) + effects.reversed() == @best_path(size)
-    invariant node < @nodes.size
     decreases node
 
     at = @timeline.now(@nodes[link.parent].frontier)

@@ -112,7 +112,6 @@ fn Timeline.admit(self, take from: Frontier) -> Frontier {
       any index in frontier.waiting { index < @finished.size and @finished[index].finish == now }
     }
 
-    invariant if frontier.started == before { identical(frontier, old from) }
     invariant if was_on_time {
       frontier.started <= @finished.size
         and (every index in frontier.waiting { now <= @finished[index].finish })

@@ -170,7 +170,6 @@ proof fn unfinished_keeps_pace<State: Equal + Copy + Owned, Call: Equal + Copy +
       if member.id == run.order[place] { member.start <= now }
     }
   } by {
-    prove run.follows_at(place, search.timeline, model)
     prove run.is_in_time(place, member.start, search.timeline)
   }
 

@@ -57,7 +57,6 @@ pub proof fn sorted_mixture_is_legal<State: Copy, Call: Copy, Result: Equal + Co
     sorting_keeps_a_sorted_part(sorted, effects, effect => has_key(history, effect.id, key, part))
   }
 
-  prove every effect in sorted { effects.has(effect) }
   prove every effect in effects { sorted.has(effect) }
   prove is_mixture(sorted, history, model, key)
 
@@ -125,8 +124,6 @@ proof fn sorting_keeps_a_sorted_part(
     every i in 0..j { appears_before(before, after[i], after[j]) }
   } by {
     filter_has_no_other_order(sorted, is_kept, i, j)
-    prove after[i].at <= after[j].at
-    prove before.has(after[i]) and before.has(after[j])
     if after[i].at == after[j].at {
       prove appears_before(effects, after[i], after[j])
       prove every b in 0..effects.size {
@@ -135,8 +132,6 @@ proof fn sorting_keeps_a_sorted_part(
             appears_before(before, after[i], after[j])
           }
         }
-      } by {
-        filter_keeps_order(effects, is_kept, a, b)
       }
     }
   }

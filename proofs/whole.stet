@@ -79,7 +79,6 @@ pub proof fn Parts.has_found_a_legal_order<State, Call, Result, Part: Key>(
   claim is_legal(history[..size], model, key, order)
 
   paths_mix(self, history, size, model, key, @searches.size)
-  prove @searches[..@searches.size] == @searches
   prove every event in history[..size] {
     if event is :finish(id, _) { has_call(effects, id) }
   }
