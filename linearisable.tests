@@ -1,4 +1,6 @@
 import random
+import sim
+import tasks
 import ./register { History }
 import ./store
 import ./test/support/simulation { Load }
@@ -194,6 +196,18 @@ test "a NaN in a call, a state or the result of an open call does no harm" {
     :finish(4, 5.0),
   ]
   expect check(history, Model { initial: 0.0, step: exchange }, 100) == :legal([1, 3, 4])
+}
+
+// 0.0 and -0.0 are equal, so a model isn't allowed to tell them apart as this one does.
+fn count_plus_zeros(count: Int, number: F64) -> (Int, Int) {
+  (count + Int(number.bits() == 0), count)
+}
+
+test "a model that doesn't treat equal calls alike gets a panic, and not a bad ordering" {
+  history: List<Event<F64, Int>> = [:start(1, 0.0), :start(2, -0.0), :start(3, 1.0), :finish(3, 2)]
+  model = Model { initial: 0, step: count_plus_zeros }
+  sim.allow_panics(1)
+  expect tasks.isolated(() => check(history, model, 100)) fails tasks.StopReport { .. }
 }
 
 test "writes that never returned aren't tried in every combination" {
