@@ -15,8 +15,10 @@
 4. A failing prefix is the shortest: without its last event it has a legal ordering, counting the
    calls that are still open as unfinished.
 5. Splitting by independent keys never changes a definite verdict, or where the history fails.
-6. The search stops when its budget is spent, and says that it's undecided. It never guesses.
+6. The search stops when its budget is spent, and says that it's undecided. It never guesses. All the
+   keys share that budget, and I'm only told "undecided" once it has run out.
 7. A history whose starts and returns don't pair up is refused, and any other is accepted.
+8. A check ends and doesn't panic, if my functions do the same and treat equal values alike.
 
 ## Other rules
 - If the budget runs out after the history is known to fail, but before the shortest failing prefix

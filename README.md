@@ -61,9 +61,12 @@ tried on orders that never happened, so it needs an answer for every call in eve
 calls can lead to many states, as in a queue, give the model a `hash`, as demo/queue.stet does.
 
 **The budget.** A unit pays for one step of the model, or one comparison with a point that the
-search has visited, and those cost more while dozens of calls are open. Reading the history and
-replaying the answer are free. On a hard history with small states, a million units take about 0.3 s
-and 100 MB.
+search has visited. Each costs a unit more for every 32 calls that are open on its key, where one
+that never returned only counts once the search has made it. The keys share one budget. On a hard
+history with small states, a million units take about 0.3 s and 100 MB.
+
+Reading the history and replaying the answer aren't charged. They take about as long as sorting it,
+however its calls overlap: 800,000 writes that are all open at once are read in 0.2 s.
 
 ## What it can decide
 
@@ -83,26 +86,43 @@ short-lived keys.
 
 ## What's proved
 
-The proofs hold for any step, key and hash functions, with Int standing for your types, and for the
-demo's models. For `check_by_key`, "legal" means that each key's calls replay by themselves.
+The proofs hold for any step, key and hash functions that return, with Int standing for your types,
+and for the demo's models. For `check_by_key`, "legal" means that each key's calls replay by
+themselves. legal.stet defines it, and the claims are in linearisable.stet and proved.stet.
 
+- **An ordering is legal.** It has every call that returned, has no call twice, gives every recorded
+  result, and never puts a call ahead of one that finished before it began.
 - **No false alarm.** If a prefix is called illegal, it has no legal ordering, and nor has any longer
   one, including the whole history.
-- A history is refused exactly when its starts and returns don't pair up.
-- The search for an ordering ends, whatever the budget, if each call of your functions does.
-
-**Checked on every call,** by a replay that's proved to pass only legal orderings. If the search
-ever gave a bad one, the call would panic rather than return it.
-
-- An ordering has every call that returned, has no call twice, gives every recorded result, and
-  never puts a call ahead of one that finished before it began.
-- A failing prefix is the shortest: without its last event, it has such an ordering. So has the
+- **A failing prefix is the shortest:** without its last event, it has a legal ordering. So has the
   prefix in an undecided verdict.
+- **Splitting by independent keys never changes a definite verdict,** or where the history fails, and
+  the merged ordering is legal for a model of all the keys. Independent means that each call gets the
+  result that it would after just the earlier calls with its key. That's proved of any store whose
+  calls each read and change only their own key's state. Nothing checks that your keys are.
+- Nor does another budget or another hash change a definite verdict, or where the history fails.
+- **A whole check keeps within its budget.** The search's steps and comparisons come to no more than
+  the budget, each is charged at the price above, and all the charges come out of one budget. The
+  verdict is undecided exactly when a charge was more than what was left. This counts the calls of
+  `Node.step` and `Node.covers`, so the search has to go through those. It doesn't limit time or memory.
+- **A check ends, and doesn't panic,** unless memory runs out.
+- A history is refused exactly when its starts and returns don't pair up.
 
-**Only tested,** mostly against a checker that tries every ordering, on all of a register's
-three-call histories and on random histories of random models:
+`stet add` still reports some guards that could panic and a loop that may not end, since it doesn't
+read the claims that rule them out. A program that says `must not panic` and `must terminate` proves
+those again for its own types. That works for a model of Ints, but not for a state that's a Map,
+where the prover gives up.
 
-- That the call doesn't panic, and reaches a definite verdict when the budget is enough.
-- That splitting by independent keys changes neither a definite verdict nor the failing prefix's
-  size, and that the merged ordering replays through a model of all the keys.
-- What the budget is charged, and that a larger one never changes a definite verdict.
+**Checked on every call.** Each ordering is also replayed before you get it, which covers types whose
+equal values can differ, such as floats and Maps. If your step doesn't treat equal calls alike, the
+check panics rather than return a bad ordering. Such a step could still get a false alarm.
+
+**Only tested,** mostly against a checker that tries every ordering. It sees all of a register's
+three-call histories, and random histories of random models, some padded with dozens of open or
+unfinished calls.
+
+- That a large enough budget reaches a definite verdict, and a larger one reaches the same. The proofs
+  would allow a search that wasted its budget.
+- What small histories cost, to the unit, and how long large ones take to read.
+- States that are Maps or Sets, a hash that differs for equal states, and NaNs.
+- Which event a refusal names, and why.
