@@ -61,9 +61,10 @@ tried on orders that never happened, so it needs an answer for every call in eve
 calls can lead to many states, as in a queue, give the model a `hash`, as demo/queue.stet does.
 
 **The budget.** A unit pays for one step of the model, or one comparison with a point that the
-search has visited. Each costs a unit more for every 32 calls that are open on its key, where one
-that never returned only counts once the search has made it. The keys share one budget. On a hard
-history with small states, a million units take about 0.3 s and 100 MB.
+search has visited. Each costs a unit more for every 32 calls that the point keeps track of: the open
+ones that it has yet to make, and those that it has made which never returned. A comparison goes by
+the dearer of its two points. The keys share one budget. On a hard history with small states, a
+million units take about 0.3 s and 100 MB.
 
 Reading the history and replaying the answer aren't charged. They take about as long as sorting it,
 however its calls overlap: 800,000 writes that are all open at once are read in 0.2 s.
@@ -88,7 +89,8 @@ short-lived keys.
 
 The proofs hold for any step, key and hash functions that return, with Int standing for your types,
 and for the demo's models. For `check_by_key`, "legal" means that each key's calls replay by
-themselves. legal.stet defines it, and the claims are in linearisable.stet and proved.stet.
+themselves. legal.stet defines it, and the main claims are in linearisable.stet and proved.stet. The
+proofs take the claims of Stet's own library, such as its sort, as given.
 
 - **An ordering is legal.** It has every call that returned, has no call twice, gives every recorded
   result, and never puts a call ahead of one that finished before it began.
