@@ -28,3 +28,38 @@ expect_output <<'END'
 queue: legal, in the order [2, 1, 3]
 database: nothing explains finish(4, value(0)), after the calls [2, 1, 3]
 END
+
+# README.md's example, as it's written there.
+sed -n '/^```stet$/,/^```$/p' "$package/README.md" | grep -v '^```' > src/main.stet
+echo 'nothing explains finish(3, value(0))' | expect_output
+
+# Each type that the package gives its users can be printed, even if it holds strings and lists.
+cat > src/main.stet <<'END'
+import me/linearisable { Event, Model, check }
+
+fn append(lines: List<Text>, line: Text) -> (List<Text>, List<Text>) { (lines + [line], lines) }
+
+fn main() {
+  model = Model { initial: List<Text>(), step: append }
+  history: List<Event<Text, List<Text>>> =
+    [:start(1, "a"), :finish(1, []), :start(2, "b"), :finish(2, ["c"])]
+  Console.print("{history[2].text()} {history[3].text()}")
+  Console.print("{check(history[..2], model, 10)} {check(history, model, 0)}")
+
+  verdict = check(history, model, 10)
+  if verdict is :illegal(prefix) { Console.print("{verdict} {prefix}") }
+  _ = check(history[1..], model, 10) catch refusal { Console.print("{refusal} {refusal.reason}") }
+
+  // An optional or () can't be printed by itself, so these events go by their parts.
+  plain: List<Event<Int?, ()>> = [:start(1, none), :finish(1, ())]
+  Console.print("{plain}")
+}
+END
+
+expect_output <<'END'
+start(2, "b") finish(2, ["c"])
+legal([1]) undecided(1)
+illegal(Prefix { size: 4, order: [1] }) Prefix { size: 4, order: [1] }
+event 0: call 1 finishes, but hasn't started never_started
+[start(1, none), finish(1, ())]
+END
