@@ -34,7 +34,7 @@ fn main() {
 
   match check(history, Model { initial: 0, step }, 1_000_000) {
     :legal(order) => Console.print("legal, in the order {order}")
-    :illegal(prefix) => Console.print("nothing explains {history[prefix.size - 1]}")
+    :illegal(prefix) => Console.print("nothing explains {history[prefix.size - 1].text()}")
     :undecided(_) => Console.print("try a larger budget")
   }
 }
@@ -55,6 +55,9 @@ Both fail with `Malformed` at the first event that doesn't pair up. Otherwise th
 | `:legal(order)` | The ids of the calls, in an order that they could have happened in. A call that never returned may be left out. |
 | `:illegal(prefix)` | The first `prefix.size` events have no legal ordering. Without the last of them, `prefix.order` is one, counting the calls that are still open as unfinished. |
 | `:undecided(size)` | The budget ran out. The first `size` events are legal, and the search was stuck on the next. **This isn't a pass.** |
+
+A verdict can be printed, and so can an event, by `event.text()`. If its call or result is an optional
+or `()`, match on the event, or write `"{event}"`, which works if it holds no string or collection.
 
 **The model.** States, calls and results need `==`, and `step` has to treat equal values alike. It's
 tried on orders that never happened, so it needs an answer for every call in every state. If the same

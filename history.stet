@@ -4,6 +4,10 @@
 // call's id, which ties a return to its start.
 pub type Event<Call, Result> = start(Int, Call) | finish(Int, Result)
 
+// Another package can't interpolate an event that holds a string or a collection. This isn't a line
+// for Shown, which would stop it from interpolating one whose call or result is an optional.
+pub fn Event.text<Call: Shown, Result: Shown>(self) -> Text { "{self}" }
+
 // Where a call's events are in its history.
 pub data Span { start: Size, finish: Size? }
 

@@ -21,6 +21,21 @@ pub type Verdict = legal(List<Int>) | illegal(Prefix) | undecided(Size)
 // The first `size` events have no legal ordering. Without the last of them, `order` is one.
 pub data Prefix { size: Size, order: List<Int> }
 
+// Without these lines, another package couldn't print either, since they hold a list.
+Verdict is Shown {
+  fn text(self) -> Text {
+    match self {
+      :legal(order) => "legal({order})"
+      :illegal(prefix) => "illegal({prefix})"
+      :undecided(size) => "undecided({size})"
+    }
+  }
+}
+
+Prefix is Shown {
+  fn text(self) -> Text { "Prefix \{ size: {@size}, order: {@order} }" }
+}
+
 // Searches for a legal ordering, doing at most `budget` units of work.
 pub fn check<State: Equal + Copy + Owned, Call: Equal + Copy + Owned, Result: Equal + Copy + Owned>(
   history: [Event<Call, Result>],

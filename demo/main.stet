@@ -37,7 +37,7 @@ fn describe(history: [Event<any Shown, any Shown>], verdict: Verdict) -> Text {
   match verdict {
     :legal(order) => "legal, in the order {order}"
     :illegal(prefix) =>
-      "nothing explains {history[prefix.size - 1]}, after the calls {prefix.order}"
+      "nothing explains {history[prefix.size - 1].text()}, after the calls {prefix.order}"
     :undecided(size) => "undecided, though its first {size} events are legal"
   }
 }
