@@ -1,8 +1,10 @@
 // Checks that a long history with a large state fits in far less memory than all its states would.
 
 import linearisable { Event, Model, Verdict, check }
+import random { Rng }
 import tasks
 import /demo/queue
+import ./support/simulation { Load }
 
 const budget = 10_000_000
 
@@ -46,4 +48,39 @@ fn check_filled_queue() {
   check_within(500, "a queue that's filled and then emptied", trace, queue.model(), none)
 }
 
-fn main() { check_filled_queue() }
+// A disk of 64 KB. A call returns what a word held, and may write to it.
+data Access { word: Size, write: Int? }
+
+fn access(words: List<Int>, call: Access) -> (List<Int>, Int) {
+  var next = copy words
+  if call.write is some(value) { next[call.word] = value }
+  (next, words[call.word])
+}
+
+// However a history's calls overlap, and whether or not it fails, a check needs less than a fifth
+// of the memory that a state for each call would.
+fn check_disk(load: Load, is_failing: Bool, edit rng: Rng) {
+  model = Model { initial: List.filled(8_192, 0), step: access }
+  var log = simulation.record(model, load, edit rng, (edit dice, _, _) => {
+    Access { word: dice.below(4), write: if dice.chance(0.5) { dice.below(5) } else { none } }
+  })
+
+  if is_failing {
+    log += [:start(-1, Access { word: 0, write: none }), :finish(-1, -1)]
+  }
+
+  failure = if is_failing { some(log.size) } else { none }
+  check_within(load.calls / 16 / 5, "a disk, with {load}", log, model, failure)
+}
+
+fn main() {
+  check_filled_queue()
+
+  var rng = random.new(1)
+  for clients in 1..=3 {
+    calls = 20_000 + rng.below(5_000)
+    check_disk(Load { calls, clients }, false, edit rng)
+    check_disk(Load { calls, clients }, true, edit rng)
+    check_disk(Load { calls, clients, timeouts: 0.001 }, false, edit rng)
+  }
+}
