@@ -63,3 +63,25 @@ illegal(Prefix { size: 4, order: [1] }) Prefix { size: 4, order: [1] }
 event 0: call 1 finishes, but hasn't started never_started
 [start(1, none), finish(1, ())]
 END
+
+# A user can release a program whose equal states or calls may differ, as Maps and floats can. The
+# package's proofs don't hold for those, so it mustn't ask its importers to prove anything.
+cat > src/main.stet <<'END'
+import me/linearisable { Event, Model, check, check_by_key }
+
+fn put(values: Map<Text, F64>, call: (Text, F64)) -> (Map<Text, F64>, F64) {
+  var next = copy values
+  next[call.0] = call.1
+  (next, values.get(call.0) else 0.0)
+}
+
+fn main() {
+  model = Model { initial: Map<Text, F64>(), step: put }
+  history: List<Event<(Text, F64), F64>> =
+    [:start(1, ("a", 1.5)), :start(2, ("a", 2.5)), :finish(2, 1.5)]
+  Console.print("{check(history, model, 100)} {check_by_key(history, model, call => call.0, 100)}")
+}
+END
+
+stet release
+echo 'legal([1, 2]) legal([1, 2])' | expect_output
