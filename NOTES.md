@@ -19,6 +19,7 @@
    keys share that budget, and I'm only told "undecided" once it has run out.
 7. A history whose starts and returns don't pair up is refused, and any other is accepted.
 8. A check ends and doesn't panic, if my functions do the same and treat equal values alike.
+9. I can release a program that uses the package without proving anything about it, whatever my types.
 
 ## Other rules
 - If the budget runs out after the history is known to fail, but before the shortest failing prefix

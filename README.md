@@ -69,6 +69,9 @@ ones that it has yet to make, and those that it has made which never returned. A
 the dearer of its two points. The keys share one budget. On a hard history with small states, a
 million units take about 0.3 s and 100 MB.
 
+To save memory, the search drops most of the states that are more than 128 calls from where it's
+working. If it comes back for one, it pays for the steps that rebuild it.
+
 Reading the history and replaying the answer aren't charged. They take about as long as sorting it,
 however its calls overlap: 800,000 writes that are all open at once are read in 0.2 s.
 
@@ -76,13 +79,13 @@ however its calls overlap: 800,000 writes that are all open at once are read in 
 
 The work grows exponentially with the calls that overlap on one key, and with those that never
 returned. A failing history takes more than a legal one, since every order has to be ruled out.
-These are from test/large.stet, on one core. Its largest history takes 1.1 GB.
+These are from test/large.stet, on one core. Its largest history takes 1.2 GB.
 
 | History | Legal | Failing at its last event |
 |-|-|-|
-| 1,000,000 calls on 2,000 keys, 5 clients each, 5% timed out | 4 s | 4 s |
-| 100,000 calls on one key, 5 clients | 0.2 s | 1.1 s |
-| 100,000 calls on a short queue, 4 clients | 0.2 s | 1.1 s |
+| 1,000,000 calls on 2,000 keys, 5 clients each, 5% timed out | 5 s | 6 s |
+| 100,000 calls on one key, 5 clients | 0.2 s | 1.4 s |
+| 100,000 calls on a short queue, 4 clients | 0.2 s | 1.4 s |
 
 Expect a failing history to be undecided if one key has some 16 busy clients or hundreds of timeouts.
 So may a legal one be, if a queue stays long while its pushes overlap. Fault tests do best with many
@@ -129,5 +132,6 @@ unfinished calls.
 - That a large enough budget reaches a definite verdict, and a larger one reaches the same. The proofs
   would allow a search that wasted its budget.
 - What small histories cost, to the unit, and how long large ones take to read.
+- That a long history with a large state needs far less memory than a state for each call.
 - States that are Maps or Sets, a hash that differs for equal states, and NaNs.
 - Which event a refusal names, and why.

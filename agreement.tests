@@ -132,6 +132,13 @@ fn padded_step(
   }
 }
 
+fn as_padded(event: Event<Int, Int>) -> Event<Padded, Int> {
+  match event {
+    :start(id, call) => :start(id, :machine(call))
+    :finish(id, result) => :finish(id, result)
+  }
+}
+
 // Calls that overlap and have only one legal order, which begins with all that never returned.
 fn burst(lost: Int, open: Int, edit rng: Rng) -> List<Event<Padded, Int>> {
   var starts = List.filled_by(lost + open, count => Event<Padded, Int>.start(100 + count, :count))
@@ -153,11 +160,7 @@ test "a history with dozens of open or unfinished calls fails where its small co
   machine = random_machine(edit rng)
   core = random_history(machine, edit rng)
   failure = reference.shortest_failure(core, machine)
-  events = core.map(event => match event {
-    :start(id, call) => Event<Padded, Int>.start(id, :machine(call))
-    :finish(id, result) => :finish(id, result)
-  })
-
+  events = core.map(as_padded)
   model = Model { initial: (machine.initial, 0), step: padded_step(machine, _, _) }
   paddings = [
     burst(0, 30 + rng.below(6), edit rng),
@@ -175,6 +178,32 @@ test "a history with dozens of open or unfinished calls fails where its small co
         expect reference.is_legal(history[..prefix.size - 1], model, prefix.order)
       }
     }
+  }
+}
+
+// The search drops the states that are more than 128 calls behind it, so it has to rebuild them if
+// it comes back.
+test "a history that's stretched by hundreds of calls fails where its small core does" (seed: Int) {
+  var rng = random.new(seed)
+  machine = random_machine(edit rng)
+  core = random_history(machine, edit rng)
+  failure = reference.shortest_failure(core, machine)
+  gaps = [rng.below(core.size), rng.below(core.size)]
+  var history = List<Event<Padded, Int>>(), ends = List<Size>(), count = 0
+  for at, event in core {
+    history.push(as_padded(event))
+    ends.push(history.size)
+    for _ in 0..if gaps.has(at) { 300 + rng.below(100) } else { 0 } {
+      history += [:start(100 + count, :count), :finish(100 + count, count)]
+      count += 1
+    }
+  }
+
+  model = Model { initial: (machine.initial, 0), step: padded_step(machine, _, _) }
+  match check(history, model, plenty) {
+    :undecided(_) => panic("the budget should be enough")
+    :legal(_) => expect failure is none
+    :illegal(prefix) => expect failure is some(size) and prefix.size == ends[size - 1]
   }
 }
 

@@ -65,6 +65,20 @@ test "a comparison costs as much as a step from the dearer of its two points" {
   }
 }
 
+// A read stays open while `adds` calls go by, and then says that it came before them all.
+fn stalled_read(adds: Int) -> List<Event<Int, Int>> {
+  var history: List<Event<Int, Int>> = [:start(0, 0)]
+  for id in 1..=adds { history += [:start(id, 1), :finish(id, id)] }
+  history + [:finish(0, 0)]
+}
+
+test "going back a long way costs a step for each state that has to be rebuilt" {
+  // Each add is made without the read, then the read is tried at each point, and then each add is
+  // made after it. Further back than 128 calls, the state may have to be rebuilt too.
+  expect cost_of(stalled_read(128), counter()) == 3 * 128 + 1
+  expect 3 * 1_000 + 1 + 600 < cost_of(stalled_read(1_000), counter()) < 3 * 1_000 + 1 + 1_000
+}
+
 fn random_call(edit rng: random.Rng) -> store.Call {
   actions = [register.Call.get, :set(rng.below(3)), :swap(rng.below(3), rng.below(3))]
   store.Call { name: "key {rng.below(3)}", action: actions[rng.below(actions.size)] }

@@ -258,6 +258,18 @@ test "equal calls that never returned still count if they're too far apart to be
   expect verdict(history) is :legal(_)
 }
 
+fn add(total: Int, amount: Int) -> (Int, Int) { (total + amount, total + amount) }
+
+test "a state that's rebuilt includes the calls that never returned" {
+  // The search has dropped the total that call 0 read by the time that it sees the result.
+  var history: List<Event<Int, Int>> = [:start(-1, 1_000), :start(-2, 7), :start(0, 0)]
+  for id in 1..=600 { history += [:start(id, 1), :finish(id, 7 + id)] }
+  history.push(:finish(0, 7 + 50))
+  expect check(history, Model { initial: 0, step: add }, 100_000) is :legal(order)
+    and order[0] == -2
+    and order[51] == 0
+}
+
 test "a legal history with many timeouts takes little work for each call" {
   var rng = random.new(each(0..4))
   load = Load { calls: 3_000, clients: 5, timeouts: 0.02 }

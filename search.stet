@@ -8,7 +8,7 @@
 // In a prefix, a call that's still open may have any result. So an ordering that gives a call the
 // wrong result isn't dropped: it's good until that call's return, and is tried after the others.
 
-part proofs/complete, proofs/exhaustive, proofs/path, proofs/sound, proofs/work
+part proofs/complete, proofs/exhaustive, proofs/path, proofs/rebuild, proofs/sound, proofs/work
 
 import ./budget { Budget, Exhausted }
 import ./history { Event, is_well_formed }
@@ -16,6 +16,7 @@ import ./legal { call_of, is_legal }
 import ./model { Model }
 import ./proofs/run { Run, legal_order_is_a_run, run_of }
 import ./proofs/trail { final_state, has_call, is_trail }
+import ./states { States }
 import ./timeline { Frontier, Timeline, Unfinished }
 
 // A call that takes effect just before the event at position `at`.
@@ -23,14 +24,20 @@ pub data Effect { id: Int, at: Size }
 
 // A partial ordering, which is its parent's followed by one more call.
 type Node<State> {
-  state: State,
+  known: ProofOnly<Known<State>>,  // Code gets the state from the search's `states`.
   frontier: Frozen<Frontier>,
   used: Frozen<List<Size>>,  // The group of each unfinished call that it has made, sorted.
   refuted_at: Size,  // The first return that has another result than it gave, or else the end.
   last: Link?,
 }
 
-type Link { parent: Size, id: Int }
+// A proof-only list can be any size, unless it's in an ordinary record, and `step` takes real ones.
+type Known<State> { state: State }
+
+type Link { parent: Size, id: Int, source: Source }
+
+// Where the timeline has a call.
+type Source = finished(Size) | group(Size)
 
 // A node that has moves left. Those before the waiting call at `next` have been tried, and the
 // unfinished calls come after all the waiting ones.
@@ -46,6 +53,7 @@ const calls_per_unit = 32
 pub type Search<State: Equal + Copy + Owned, Call: Equal + Copy + Owned, Result: Equal + Copy + Owned> {
   pub readonly timeline: Timeline<Call, Result>,
   nodes: List<Node<State>>,
+  states: States<State>,
   is_retired: List<Bool>,  // For each node, whether a later one covers it.
   // The nodes, by frontier and hash of state.
   visited: Map<(Frozen<Frontier>, u64), List<Size>>,
@@ -61,9 +69,7 @@ pub type Search<State: Equal + Copy + Owned, Call: Equal + Copy + Owned, Result:
   }
 
   claim every node in @nodes { node.frontier.started <= @timeline.finished.size }
-  claim every index, node in @nodes {
-    if node.last is some(link) { link.parent < index }
-  }
+  claim @states.held.size == @nodes.size and are_linked(@nodes, @timeline)
 
 pub fn Search.new(
   model: Model<State, Call, Result>,
@@ -73,8 +79,8 @@ pub fn Search.new(
   claim if (old timeline).is_in_order() { result.is_exhaustive(model) and result.is_sound(model) }
 
   frontier = Frozen.of(timeline.first_frontier())
-  root = Node {
-    state: model.initial,
+  root = Node<State> {
+    known: proof_only(Known { state: model.initial }),
     frontier,
     used: Frozen.of(List<Size>()),
     refuted_at: timeline.end,
@@ -84,7 +90,8 @@ pub fn Search.new(
   var visited = Map<(Frozen<Frontier>, u64), List<Size>>()
   visited[(frontier, model.hash(model.initial))] = [0]
   reach = min(timeline.now(frontier), timeline.end)
-  var search = Search { timeline, nodes: [root], is_retired: [false], visited, reach }
+  states = States<State>.new(model.initial, timeline.finished.size)
+  var search = Search { timeline, nodes: [root], states, is_retired: [false], visited, reach }
   search.schedule(0, 0)
   search
 }
@@ -169,12 +176,13 @@ fn Search.pursue(edit self, task: Task, model: Model<State, Call, Result>, edit 
   claim @has_grown_from(old self)
   claim if (old self).is_sound(model) { @is_sound(model) }
   claim if succeeds { @has_paid_for_tasks(budget, old self, old budget) }
-  claim if succeeds and (old self).is_consistent() {
-    @is_consistent() and @has_dealt_with(task, model)
+  claim if succeeds and (old self).is_consistent(model) {
+    @is_consistent(model) and @has_dealt_with(task, model)
   }
 
   node = @nodes[task.node]
   if node.refuted_at <= @reach or @is_retired[task.node] { return }
+  @states.sweep(node.depth())
   if task.next < node.frontier.waiting.size {
     @schedule(task.node, task.next + 1)
     @try_waiting(task.node, task.next, model, edit budget)
@@ -196,14 +204,16 @@ fn Search.try_waiting(
   claim @has_grown_from(old self)
   claim if (old self).is_sound(model) { @is_sound(model) }
   claim if succeeds { budget.left < old budget.left }
-  claim if succeeds and (old self).is_consistent() {
-    @is_consistent() and @has_tried(@nodes[parent], place, model)
+  claim if succeeds and (old self).is_consistent(model) {
+    @is_consistent(model) and @has_tried(@nodes[parent], place, model)
   }
 
+  restore(edit @states, parent, @nodes, @timeline, model, edit budget)
   from = @nodes[parent]
   budget.spend(from.cost())
-  operation = @timeline.finished[from.frontier.waiting[place]]
-  (state, result) = from.step(operation.call, model)
+  index = from.frontier.waiting[place]
+  operation = @timeline.finished[index]
+  (state, result) = from.step(@states.get(parent), operation.call, model)
   refuted_at = if result == operation.result {
     from.refuted_at
   } else {
@@ -212,9 +222,17 @@ fn Search.try_waiting(
 
   if refuted_at <= @reach { return }
 
-  last = Link { parent, id: operation.id }
+  last = Link { parent, id: operation.id, source: :finished(index) }
   frontier = Frozen.of(@timeline.after(from.frontier, place))
-  @offer(Node { state, frontier, used: from.used, refuted_at, last }, model, edit budget)
+  node = Node<State> {
+    known: proof_only(Known { state }),
+    frontier,
+    used: from.used,
+    refuted_at,
+    last,
+  }
+
+  @offer(node, state, model, edit budget)
 }
 
 fn Search.try_unfinished(
@@ -224,14 +242,14 @@ fn Search.try_unfinished(
   edit budget: Budget,
 ) {
   require parent < @nodes.size
-  spec was_consistent = (old self).is_consistent()
+  spec was_consistent = (old self).is_consistent(model)
   claim never panics
   claim keeps_account(old budget, budget, fails)
   claim @has_grown_from(old self)
   claim if (old self).is_sound(model) { @is_sound(model) }
   claim if succeeds { @has_paid_for_tasks(budget, old self, old budget) }
   claim if succeeds and was_consistent {
-    @is_consistent()
+    @is_consistent(model)
       and every group in 0..@timeline.groups.size { @has_tried_group(@nodes[parent], group, model) }
   }
 
@@ -241,82 +259,122 @@ fn Search.try_unfinished(
     invariant @has_grown_from(old self) and @has_paid_for_tasks(budget, old self, old budget)
     invariant if (old self).is_sound(model) { @is_sound(model) }
     invariant if was_consistent {
-      @is_consistent()
+      @is_consistent(model)
         and every group in 0..index { @has_tried_group(@nodes[parent], group, model) }
     }
 
-    from = @nodes[parent]
-    group = @timeline.groups[index]
-    if group.members[0].start > now { break }
-
-    budget.spend(from.cost())
-    unfinished = group.members.get(from.used.count(other => other == index)) else continue
-    if unfinished.start > now { continue }
-
-    (state, _) = from.step(group.call, model)
-    var used = copy from.used[..]
-    used.insert(used.partition_point(other => other < index), index)
-    last = Link { parent, id: unfinished.id }
-    @offer(
-      Node {
-        state,
-        frontier: from.frontier,
-        used: Frozen.of(used),
-        refuted_at: from.refuted_at,
-        last,
-      },
-      model,
-      edit budget,
-    )
+    if @timeline.groups[index].members[0].start > now { break }
+    spec before = self
+    @try_group(parent, index, model, edit budget)
+    proof if was_consistent {
+      prove every group in 0..index { @has_tried_group(@nodes[parent], group, model) } by {
+        group_stays_tried(before, self, parent, group, model)
+      }
+    }
   }
+}
+
+// Makes the earliest call of a group that the node hasn't used, if that has started.
+fn Search.try_group(
+  edit self,
+  parent: Size,
+  index: Size,
+  model: Model<State, Call, Result>,
+  edit budget: Budget,
+) {
+  require parent < @nodes.size, index < @timeline.groups.size
+  claim never panics
+  claim keeps_account(old budget, budget, fails)
+  claim @has_grown_from(old self)
+  claim if (old self).is_sound(model) { @is_sound(model) }
+  claim if succeeds { budget.left < old budget.left }
+  claim if succeeds and (old self).is_consistent(model) {
+    @is_consistent(model) and @has_tried_group(@nodes[parent], index, model)
+  }
+
+  from = @nodes[parent]
+  group = @timeline.groups[index]
+  restore(edit @states, parent, @nodes, @timeline, model, edit budget)
+  budget.spend(from.cost())
+  unfinished = group.members.get(from.used.count(other => other == index)) else return
+  if unfinished.start > @timeline.now(from.frontier) { return }
+
+  (state, _) = from.step(@states.get(parent), group.call, model)
+  var used = copy from.used[..]
+  used.insert(used.partition_point(other => other < index), index)
+  node = Node<State> {
+    known: proof_only(Known { state }),
+    frontier: from.frontier,
+    used: Frozen.of(used),
+    refuted_at: from.refuted_at,
+    last: Link { parent, id: unfinished.id, source: :group(index) },
+  }
+
+  @offer(node, state, model, edit budget)
 }
 
 // Adds a node to the tree, unless one that's there can do all that it can.
 fn Search.offer(
   edit self,
   take node: Node<State>,
+  take state: State,
   model: Model<State, Call, Result>,
   edit budget: Budget,
 ) {
-  proved require if node.last is some(link) { link.parent < @nodes.size }
+  proved require node.last is some(link) and link.is_within(@nodes.size, @timeline)
   proved require node.frontier.started <= @timeline.finished.size
+  proved require identical(state, node.known.state)
+  spec could_rebuild = can_rebuild(old @states, old @nodes, old @timeline, model)
+  spec follows = (old node).follows_its_link(old @nodes, old @timeline, model)
   claim never panics
   claim keeps_account(old budget, budget, fails)
   claim @has_grown_from(old self) and budget.left <= old budget.left
-  claim if (old self).is_sound(model) and (old self).is_earned(old node, model) { @is_sound(model) }
-  claim if succeeds {
+  claim if could_rebuild and follows { can_rebuild(@states, @nodes, @timeline, model) }
+  claim if follows and (old self).is_sound(model) and (old self).is_earned(old node, model) {
+    @is_sound(model)
+  }
+
+  claim if succeeds and could_rebuild {
     any kept in @nodes { kept.is_as_good_as(old node) }
   }
 
-  claim if succeeds and (old self).is_consistent() and @timeline.is_frontier((old node).frontier) {
-    @is_consistent()
+  claim if succeeds
+      and follows
+      and (old self).is_consistent(model)
+      and @timeline.is_frontier((old node).frontier) {
+    @is_consistent(model)
   }
 
   // Asking whether the new node covers a rival is the second half of a comparison that was paid
   // for.
-  claim before Node<State>.covers(a, b) {
+  claim before Node<State>.covers(a, _, b, _) {
     identical(a, old node) or has_just_paid(max(a.price(), b.price()))
   }
 
-  edit rivals = @visited.get_or_insert((node.frontier, model.hash(node.state)), [])
+  edit rivals = @visited.get_or_insert((node.frontier, model.hash(state)), [])
   for at, rival in rivals {
-    invariant Node.covers.calls.size == at and at <= old budget.left - budget.left
-    invariant is_what_is_left(budget, old budget.left)
+    invariant Node.covers.calls.size == at
+    invariant Node.step.calls.size + at <= old budget.left - budget.left
+    invariant is_what_is_left(budget, old budget.left) and not has_run_out()
+    invariant @states.held.size == @nodes.size
+    invariant if could_rebuild { are_states_of(@states, @nodes) }
+    invariant every earlier in rivals[..at] { @states.held[earlier] is not none }
 
+    restore(edit @states, rival, @nodes, @timeline, model, edit budget)
     budget.spend(max(node.cost(), @nodes[rival].cost()))
-    if @nodes[rival].covers(node) { return }
+    if @nodes[rival].covers(@states.get(rival), node, state) { return }
   }
 
   for at, rival in rivals {
     invariant Node.covers.calls.size == rivals.size + at
     invariant @is_retired.size == old @is_retired.size
     invariant every index, is_retired in @is_retired {
-      if is_retired and not (old @is_retired)[index] {
+      if could_rebuild and is_retired and not (old @is_retired)[index] {
         index < @nodes.size and node.is_as_good_as(@nodes[index])
       }
     }
 
-    if node.covers(@nodes[rival]) { @is_retired[rival] = true }
+    if node.covers(state, @nodes[rival], @states.get(rival)) { @is_retired[rival] = true }
   }
 
   rivals.retain(rival => not @is_retired[rival])
@@ -325,18 +383,80 @@ fn Search.offer(
 
   now = @timeline.now(node.frontier)
   if min(now, node.refuted_at) > @reach { (@best, @reach) = (index, min(now, node.refuted_at)) }
+  @states.push(state, node.depth())
   @nodes.push(node)
   @is_retired.push(false)
   @schedule(index, 0)
 }
 
-// The search only steps the model through here, so that claims can count its steps.
+// Makes sure that a node's state is held, by making the calls since its nearest ancestor whose is.
+fn restore<State: Copy + Owned, Call: Copy, Result: Owned>(
+  edit states: States<State>,
+  index: Size,
+  nodes: [Node<State>],
+  timeline: Timeline<Call, Result>,
+  model: Model<State, Call, Result>,
+  edit budget: Budget,
+) fails Exhausted {
+  proved require index < nodes.size, states.held.size == nodes.size, are_linked(nodes, timeline)
+  spec could_rebuild = can_rebuild(old states, nodes, timeline, model)
+  claim never panics
+  claim keeps_account(old budget, budget, fails) and Node.covers.calls.size == 0
+  claim states.held.size == nodes.size
+  claim if could_rebuild { are_states_of(states, nodes) }
+  claim if succeeds { states.held[index] is not none }
+  claim every other, state in old states.held { state is none or states.held[other] is not none }
+
+  var missing = List<Size>(), parent = index
+  while states.held[parent] is none {
+    invariant parent < nodes.size and is_ancestry(nodes, index, missing, parent)
+    decreases parent
+
+    link = nodes[parent].last else panic("the root is a checkpoint")
+    missing.push(parent)
+    parent = link.parent
+  }
+
+  for at, child in reverse missing {
+    invariant keeps_account(old budget, budget, false) and states.held.size == nodes.size
+    invariant if could_rebuild { are_states_of(states, nodes) }
+    invariant every other, state in old states.held {
+      state is none or states.held[other] is not none
+    }
+
+    invariant parent < nodes.size and states.held[parent] is not none
+    invariant is_ancestry(nodes, index, missing[..at], parent)
+
+    prove if could_rebuild { nodes[child].follows_its_link(nodes, timeline, model) }
+    link = nodes[child].last else panic("the root is a checkpoint")
+    budget.spend(nodes[parent].cost())
+    (state, _) = nodes[parent].step(states.get(parent), link.call(timeline), model)
+    states.put_back(child, state, nodes[child].depth())
+    parent = child
+  }
+}
+
+fn Link.call<Call, Result>(self, timeline: Timeline<Call, Result>) -> read Call {
+  proved require @source.is_in(timeline)
+
+  match @source {
+    :finished(index) => timeline.finished[index].call
+    :group(index) => timeline.groups[index].call
+  }
+}
+
+// The number of finished calls that it has made.
+fn Node.depth(self) -> Size { @frontier.started - @frontier.waiting.size }
+
+// The search only steps the model through here, so that claims can count its steps, and see which
+// node's price each one paid.
 fn Node.step<State: Owned, Call, Result: Owned>(
   self,
+  state: State,
   call: Call,
   model: Model<State, Call, Result>,
 ) -> (State, Result) {
-  model.step(@state, call)
+  model.step(state, call)
 }
 
 // The units that it takes to move from this node or compare with it. Both go over its lists, so
@@ -345,12 +465,14 @@ fn Node.step<State: Owned, Call, Result: Owned>(
 fn Node.cost(self) -> Size { 1 + (@frontier.waiting.size + @used.size) / calls_per_unit }
 
 // Whether every way to go on from `other` is open to this node too.
-fn Node.covers<State: Equal>(self, other: Node<State>) -> Bool {
-  claim if result { @is_as_good_as(other) }
+fn Node.covers<State: Equal>(self, state: State, other: Node<State>, other_state: State) -> Bool {
+  claim if result and identical(state, @known.state) and identical(other_state, other.known.state) {
+    @is_as_good_as(other)
+  }
 
   @refuted_at >= other.refuted_at
     and is_subset(@used, other.used)
-    and @state == other.state
+    and state == other_state
     and @frontier == other.frontier
 }
 

@@ -52,6 +52,7 @@ pub fn Timeline.add_unfinished<Call: Equal + Copy + Owned, Result>(
 // them, apart from those that are `waiting`, which are listed by when they finish. The waiting
 // calls are the ones that may go next, since any later call began after the first of them finished.
 pub type Frontier { pub readonly started: Size, pub readonly waiting: List<Size> }
+  claim @waiting.size <= @started
   claim every index in @waiting { index < @started }
   claim every j in 0..@waiting.size {
     every i in 0..j { @waiting[i] != @waiting[j] }

@@ -34,7 +34,7 @@ pub spec fn Search.has_failed_within(self, size: Int, model: Model<State, Call, 
 // The node can do all that the run can, once that has made `count` calls.
 spec fn Search.keeps_pace(self, node: Node<State>, run: Run<State>, count: Int) -> Bool {
   0 <= count < run.states.size
-    and identical(node.state, run.states[count])
+    and identical(node.known.state, run.states[count])
     and node.refuted_at > @reach
     and (every index, operation in @timeline.finished {
       node.frontier.has_made(index) == run.has_made(count, operation.id)

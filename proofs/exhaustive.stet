@@ -5,13 +5,14 @@ part of search
 
 pub spec fn Search.is_exhaustive(self, model: Model<State, Call, Result>) -> Bool {
   opaque
-  @is_consistent() and @is_root(@nodes[0], model) and every index, node in @nodes {
+  @is_consistent(model) and @is_root(@nodes[0], model) and every index, node in @nodes {
     every move in 0..=node.frontier.waiting.size { @is_accounted_for(index, move, model) }
   }
 }
 
-spec fn Search.is_consistent(self) -> Bool {
+spec fn Search.is_consistent(self, model: Model<State, Call, Result>) -> Bool {
   @timeline.is_in_order()
+    and can_rebuild(@states, @nodes, @timeline, model)
     and (every node in @nodes {
       @timeline.is_frontier(node.frontier)
         and min(@timeline.now(node.frontier), node.refuted_at) <= @reach
@@ -22,7 +23,7 @@ spec fn Search.is_consistent(self) -> Bool {
 }
 
 spec fn Search.is_root(self, node: Node<State>, model: Model<State, Call, Result>) -> Bool {
-  identical(node.state, model.initial)
+  identical(node.known.state, model.initial)
     and node.used.size == 0
     and node.refuted_at == @timeline.end
     and every index: Size { not node.frontier.has_made(index) }
@@ -62,6 +63,7 @@ spec fn Search.has_tried(
   move: Int,
   model: Model<State, Call, Result>,
 ) -> Bool {
+  opaque
   if 0 <= move < from.frontier.waiting.size {
     @has_tried_waiting(from, from.frontier.waiting[move], model)
   } else {
@@ -76,7 +78,7 @@ spec fn Search.has_tried_waiting(
   model: Model<State, Call, Result>,
 ) -> Bool {
   operation = @timeline.finished.get(made) else return false
-  (state, outcome) = model.step(from.state, operation.call)
+  (state, outcome) = model.step(from.known.state, operation.call)
   refuted_at = if outcome == operation.result {
     from.refuted_at
   } else {
@@ -84,7 +86,7 @@ spec fn Search.has_tried_waiting(
   }
 
   refuted_at <= @reach or any node in @nodes {
-    identical(node.state, state)
+    identical(node.known.state, state)
       and node.refuted_at >= refuted_at
       and node.adds_finished(from, made)
   }
@@ -96,11 +98,12 @@ spec fn Search.has_tried_group(
   index: Int,
   model: Model<State, Call, Result>,
 ) -> Bool {
+  opaque
   group = @timeline.groups.get(index) else return false
   member = group.members.get(from.uses(index)) else return true
   if not @timeline.is_frontier(from.frontier) { return false }
   member.start > @timeline.now(from.frontier) or any node in @nodes {
-    identical(node.state, model.step(from.state, group.call).0)
+    identical(node.known.state, model.step(from.known.state, group.call).0)
       and node.refuted_at >= from.refuted_at
       and node.adds_unfinished(from, index)
   }
@@ -109,7 +112,7 @@ spec fn Search.has_tried_group(
 spec fn Node.uses(self, group: Int) -> Int { @used.count(other => other == group) }
 
 spec fn Node.is_as_good_as(self, other: Node<State>) -> Bool {
-  identical(@state, other.state)
+  identical(@known.state, other.known.state)
     and @frontier == other.frontier
     and @refuted_at >= other.refuted_at
     and every group: Size { @uses(group) <= other.uses(group) }
@@ -146,6 +149,18 @@ spec fn Search.has_paid_for_tasks(
   budget.left < had.left or (budget.left == had.left and @agenda.size <= before.agenda.size)
 }
 
+proof fn group_stays_tried<State: Equal + Copy + Owned, Call: Equal + Copy + Owned, Result: Equal + Copy + Owned>(
+  before: Search<State, Call, Result>,
+  after: Search<State, Call, Result>,
+  parent: Size,
+  group: Int,
+  model: Model<State, Call, Result>,
+) {
+  require after.has_grown_from(before), parent < before.nodes.size
+  require before.has_tried_group(before.nodes[parent], group, model)
+  claim after.has_tried_group(after.nodes[parent], group, model)
+}
+
 // A task is taken off the agenda, and then dealt with.
 proof fn stays_exhaustive<State: Equal + Copy + Owned, Call: Equal + Copy + Owned, Result: Equal + Copy + Owned>(
   before: Search<State, Call, Result>,
@@ -157,7 +172,9 @@ proof fn stays_exhaustive<State: Equal + Copy + Owned, Call: Equal + Copy + Owne
   require before.is_exhaustive(model)
   require identical(popped, Search { ..before, agenda: popped.agenda })
   require is_permutation(popped.agenda.items() + [task], before.agenda.items())
-  require after.has_grown_from(popped), after.is_consistent(), after.has_dealt_with(task, model)
+  require after.has_grown_from(popped),
+    after.is_consistent(model),
+    after.has_dealt_with(task, model)
   claim after.is_exhaustive(model)
 
   prove every index, node in after.nodes {

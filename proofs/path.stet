@@ -112,7 +112,7 @@ spec fn Node.sums_up<State: Copy, Call: Copy, Result>(
 ) -> Bool {
   timeline.is_frontier(@frontier)
     and timeline.is_on_time(@frontier)
-    and identical(@state, final_state(path, prefix, model))
+    and identical(@known.state, final_state(path, prefix, model))
     and (every effect in path { effect.at <= timeline.now(@frontier) })
     and (every index, operation in timeline.finished {
       has_call(path, operation.id) == @frontier.has_made(index)

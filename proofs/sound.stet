@@ -6,6 +6,7 @@ part of search
 pub spec fn Search.is_sound(self, model: Model<State, Call, Result>) -> Bool {
   opaque
   @timeline.is_in_order()
+    and can_rebuild(@states, @nodes, @timeline, model)
     and (every node in @nodes { @is_earned(node, model) })
     and @reach == min(@timeline.now(@nodes[@best].frontier), @nodes[@best].refuted_at)
 }
@@ -47,9 +48,9 @@ spec fn Node.makes_finished<State, Call, Result: Equal>(
   model: Model<State, Call, Result>,
 ) -> Bool {
   operation = timeline.finished.get(made) else return false
-  (state, outcome) = model.step(from.state, operation.call)
+  (state, outcome) = model.step(from.known.state, operation.call)
   id == operation.id
-    and identical(@state, state)
+    and identical(@known.state, state)
     and @refuted_at <= from.refuted_at
     and (outcome == operation.result or @refuted_at <= operation.finish)
     and @used == from.used
@@ -71,7 +72,7 @@ spec fn Node.makes_unfinished<State, Call, Result>(
   id == member.id
     and timeline.is_frontier(from.frontier)
     and member.start <= timeline.now(from.frontier)
-    and identical(@state, model.step(from.state, group.call).0)
+    and identical(@known.state, model.step(from.known.state, group.call).0)
     and @refuted_at == from.refuted_at
     and @frontier == from.frontier
     and every other: Size { @uses(other) == from.uses(other) + Int(other == used) }

@@ -48,13 +48,14 @@ fn check_filled_queue() {
   check_within(500, "a queue that's filled and then emptied", trace, queue.model(), none)
 }
 
-// A disk of 64 KB. A call returns what a word held, and may write to it.
+// A disk of 64 KB. A call returns what a word held, and may write to it. Past the end, it reads 0.
 data Access { word: Size, write: Int? }
 
 fn access(words: List<Int>, call: Access) -> (List<Int>, Int) {
+  before = words.get(call.word) else return (words, 0)
   var next = copy words
-  if call.write is some(value) { next[call.word] = value }
-  (next, words[call.word])
+  next[call.word] = call.write else before
+  (next, before)
 }
 
 // However a history's calls overlap, and whether or not it fails, a check needs less than a fifth
