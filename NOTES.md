@@ -6,12 +6,17 @@
 - It doesn't say whether the model of a split history describes one key or all of them. Here each
   key's calls are replayed from the initial state, which suits both.
 - "Comparable" states are taken to be those that have `==`, so a state may be or hold a Map.
+  States that are `==` count as one, so a step that depends on a Map's or a Set's order can get a
+  false alarm. Telling those apart would make other models with Maps exponentially dearer.
+- It doesn't say whether the work budget should limit memory. Here it doesn't, so a hard history with
+  large states can run out of memory first. A limit would need a way to ask a state's size.
 
 ## Rules that always hold
 1. An ordering that I'm given has every call that returned, once, and replays through my model with
    every recorded result. A call that never returned is in it once or not at all.
 2. An ordering never puts a call ahead of one that finished before it began.
-3. I'm never told that a history fails when it has a legal ordering.
+3. I'm never told that a history fails when it has a legal ordering, if my step treats equal values
+   alike.
 4. A failing prefix is the shortest: without its last event it has a legal ordering, counting the
    calls that are still open as unfinished.
 5. Splitting by independent keys never changes a definite verdict, or where the history fails.

@@ -62,6 +62,8 @@ or `()`, match on the event, or write `"{event}"`, which works if it holds no st
 **The model.** States, calls and results need `==`, and `step` has to treat equal values alike. It's
 tried on orders that never happened, so it needs an answer for every call in every state. If the same
 calls can lead to many states, as in a queue, give the model a `hash`, as demo/queue.stet does.
+`==` ignores the order of a Map or a Set. So if `step` depends on that order, as a cache that evicts
+its oldest entry does, keep the entries in a List, or a legal history may be called illegal.
 
 **The budget.** A unit pays for one step of the model, or one comparison with a point that the
 search has visited. Each costs a unit more for every 32 calls that the point keeps track of: the open
@@ -90,6 +92,12 @@ These are from test/large.stet, on one core. Its largest history takes 1.2 GB.
 Expect a failing history to be undecided if one key has some 16 busy clients or hundreds of timeouts.
 So may a legal one be, if a queue stays long while its pushes overlap. Fault tests do best with many
 short-lived keys.
+
+**Memory.** The budget doesn't limit it, so choose a smaller one if your states are large. A hard
+history can hold a state for each unit: a queue that two clients fill with 1,000 items takes 1.8 GB
+to spend 200,000 units. A long, easy one holds far fewer: one client can push and then pop 30,000
+items in 0.4 GB. Each key has its own copy of the initial state, even on no budget, and holds a few
+hundred later ones. So give `check_by_key` a model of one key, as demo/database.stet does.
 
 ## What's proved
 
