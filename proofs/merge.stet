@@ -58,7 +58,6 @@ pub proof fn sorted_mixture_is_legal<State: Copy, Call: Copy, Result: Equal + Co
   }
 
   prove every effect in effects { sorted.has(effect) }
-  prove is_mixture(sorted, history, model, key)
 
   mixture_replays(sorted, history, model, key)
   prove every effect in sorted { is_timely(effect, history) } by {
@@ -124,16 +123,7 @@ proof fn sorting_keeps_a_sorted_part(
     every i in 0..j { appears_before(before, after[i], after[j]) }
   } by {
     filter_has_no_other_order(sorted, is_kept, i, j)
-    if after[i].at == after[j].at {
-      prove appears_before(effects, after[i], after[j])
-      prove every b in 0..effects.size {
-        every a in 0..b {
-          if effects[a] == after[i] and effects[b] == after[j] {
-            appears_before(before, after[i], after[j])
-          }
-        }
-      }
-    }
+    if after[i].at == after[j].at { prove appears_before(effects, after[i], after[j]) }
   }
 
   same_members_sorted(after, before, (a, b) => appears_before(before, a, b))

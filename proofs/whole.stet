@@ -121,7 +121,6 @@ proof fn paths_mix<State: Equal + Copy + Owned, Call: Equal + Copy + Owned, Resu
     search = parts.searches[count - 1]
     earlier = paths_of(parts.searches[..count - 1], size)
     path = search.best_path(size)
-    prove effects == earlier + path
     prove every part: Part {
       if search.timeline.lays_out(history, key, part) {
         is_mixture(effects, history[..size], model, key)
