@@ -1,9 +1,17 @@
 // A recorded trace of first-in, first-out queues, and which traces are refused.
 
-import ./history { Event, Span, are_spans_of, find_spans, is_well_formed }
+import ./history { Span, are_spans_of, find_spans, is_well_formed }
+
+pub type Event<Queue, Item> = history.Event<Call<Queue, Item>, Reply<Item>>
 
 // Each call names its queue. If there's only one, any name will do.
 pub type Call<Queue, Item> = push(Queue, Item) | pop(Queue)
+
+pub fn Call.queue(self) -> read Queue {
+  match self {
+    :push(queue, _) | :pop(queue) => queue
+  }
+}
 
 // A push returns `done`, and a pop returns one of the others.
 pub type Reply<Item> = done | item(Item) | empty
@@ -28,7 +36,7 @@ Refusal is Shown {
 
 // Returns each call's span by its id, or refuses the first event that's wrong in any way.
 pub fn accept<Queue: Key + Copy + Owned, Item: Key + Copy + Owned>(
-  trace: [Event<Call<Queue, Item>, Reply<Item>>],
+  trace: [Event<Queue, Item>],
 ) -> Map<Int, Span> fails Refusal {
   claim succeeds == is_accepted(trace)
   claim if succeeds { are_spans_of(trace, result) }
@@ -50,7 +58,7 @@ pub fn accept<Queue: Key + Copy + Owned, Item: Key + Copy + Owned>(
 
 // Refuses the first second push or unsuitable result, in a trace whose events pair up.
 fn refuse_misuse<Queue: Key + Copy + Owned, Item: Key + Copy + Owned>(
-  trace: [Event<Call<Queue, Item>, Reply<Item>>],
+  trace: [Event<Queue, Item>],
 ) fails Refusal {
   claim if is_well_formed(trace) { succeeds == (pushes_differ(trace) and results_suit(trace)) }
 
@@ -84,14 +92,14 @@ fn refuse_misuse<Queue: Key + Copy + Owned, Item: Key + Copy + Owned>(
 }
 
 pub spec fn is_accepted<Queue: Key, Item: Key>(
-  trace: [Event<Call<Queue, Item>, Reply<Item>>],
+  trace: [Event<Queue, Item>],
 ) -> Bool {
   is_well_formed(trace) and pushes_differ(trace) and results_suit(trace)
 }
 
 // No item is pushed onto the same queue twice.
 pub spec fn pushes_differ<Queue: Key, Item: Key>(
-  trace: [Event<Call<Queue, Item>, Reply<Item>>],
+  trace: [Event<Queue, Item>],
 ) -> Bool {
   every at, event in trace {
     if event is :start(_, call) and call is :push(_, _) {
@@ -101,7 +109,7 @@ pub spec fn pushes_differ<Queue: Key, Item: Key>(
 }
 
 // A call returns `done` exactly when it's a push.
-pub spec fn results_suit<Queue, Item>(trace: [Event<Call<Queue, Item>, Reply<Item>>]) -> Bool {
+pub spec fn results_suit<Queue, Item>(trace: [Event<Queue, Item>]) -> Bool {
   every at, event in trace {
     if event is :finish(id, reply) {
       every before in 0..at {

@@ -1,10 +1,10 @@
-fn refusal(trace: [Event<Call<Text, Text>, Reply<Text>>]) -> Refusal? {
+fn refusal(trace: [Event<Text, Text>]) -> Refusal? {
   _ = accept(trace) catch refused { return refused }
   none
 }
 
 test "an item can't be pushed onto one queue twice, even after it was popped" {
-  trace: List<Event<Call<Text, Text>, Reply<Text>>> = [
+  trace: List<Event<Text, Text>> = [
     :start(1, :push("rx", "a")),
     :start(2, :pop("rx")),
     :finish(2, :item("a")),
@@ -25,7 +25,7 @@ test "a push returns done, and a pop doesn't" {
 }
 
 // Some of these are wrong in two ways, and are refused for not pairing up.
-fn wrong_events() -> List<(Event<Call<Text, Text>, Reply<Text>>, Int, Reason)> {
+fn wrong_events() -> List<(Event<Text, Text>, Int, Reason)> {
   [
     (:start(1, :pop("rx")), 1, :started_twice),
     (:start(2, :push("rx", "a")), 2, :started_twice),
