@@ -1,5 +1,5 @@
-// Splits a trace into a lane for each queue, and links each item's push to the pop that returned it.
-// Nothing after this has to look at an item or a queue's name.
+// Splits a trace into a lane for each queue, and links each item's push to the pop that returned
+// it. Nothing after this has to look at an item or a queue's name.
 
 import ./trace { Event }
 
@@ -16,7 +16,8 @@ pub type Role = push(Size?) | took(Size) | found_empty | open_pop
 // had been pushed, `earlier` has the ids of its push and its first pop.
 pub data BadPop { at: Size, id: Int, earlier: (Int, Int)? }
 
-// Takes an accepted trace. It stops at the first bad pop's return, since the trace has failed by then.
+// Takes an accepted trace. It stops at the first bad pop's return, since the trace has failed by
+// then.
 pub fn split<Queue: Key + Copy + Owned, Item: Key + Copy + Owned>(
   trace: [Event<Queue, Item>],
 ) -> (List<Lane>, BadPop?) {

@@ -1,11 +1,12 @@
 // Orders one queue's calls in a single pass over a prefix, or finds why they have no ordering.
 //
-// No search is needed, since each item is pushed once. A push is made as late as it can be, and a pop
-// as early as it can be, which keeps the queue as short as any ordering could. When a push can't wait
-// any longer, the only items that go in ahead of it are those that were out before its pop began.
+// No search is needed, since each item is pushed once. A push is made as late as it can be, and a
+// pop as early as it can be, which keeps the queue as short as any ordering could. When a push
+// can't wait any longer, the only items that go in ahead of it are those that were out before its
+// pop began.
 //
-// An item that no pop returned can only leave by an open pop. The earlier that its push returned, the
-// sooner it's in the way, so those items get the open pops in the order that the pops started.
+// An item that no pop returned can only leave by an open pop. The earlier that its push returned,
+// the sooner it's in the way, so those items get the open pops in the order that the pops started.
 
 import ./lanes { Lane }
 
@@ -27,10 +28,12 @@ type Sweep {
   // The empty pops that have started, and are waiting for the queue to be empty.
   waiting: Deque<Size> = Deque(),
 
-  // The pops that returned an item, in the order that they did. Those that are dealt with are dropped.
+  // The pops that returned an item, in the order that they did. Those that are dealt with are
+  // dropped.
   due: Deque<Due> = Deque(),
 
-  // The open pops that haven't been given an item, and the pushes so far whose items no pop returned.
+  // The open pops that haven't been given an item, and the pushes so far whose items no pop
+  // returned.
   spare: Deque<Size> = Deque(),
   unseen: List<Size> = [],
 }

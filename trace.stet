@@ -57,9 +57,8 @@ pub fn accept<Queue: Key + Copy + Owned, Item: Key + Copy + Owned>(
 }
 
 // Refuses the first second push or unsuitable result, in a trace whose events pair up.
-fn refuse_misuse<Queue: Key + Copy + Owned, Item: Key + Copy + Owned>(
-  trace: [Event<Queue, Item>],
-) fails Refusal {
+fn refuse_misuse<Queue: Key + Copy + Owned, Item: Key + Copy + Owned>(trace: [Event<Queue, Item>])
+    fails Refusal {
   claim if is_well_formed(trace) { succeeds == (pushes_differ(trace) and results_suit(trace)) }
 
   var pushes = Set<Call<Queue, Item>>(), push_ids = Set<Int>()
@@ -91,16 +90,12 @@ fn refuse_misuse<Queue: Key + Copy + Owned, Item: Key + Copy + Owned>(
   }
 }
 
-pub spec fn is_accepted<Queue: Key, Item: Key>(
-  trace: [Event<Queue, Item>],
-) -> Bool {
+pub spec fn is_accepted<Queue: Key, Item: Key>(trace: [Event<Queue, Item>]) -> Bool {
   is_well_formed(trace) and pushes_differ(trace) and results_suit(trace)
 }
 
 // No item is pushed onto the same queue twice.
-pub spec fn pushes_differ<Queue: Key, Item: Key>(
-  trace: [Event<Queue, Item>],
-) -> Bool {
+pub spec fn pushes_differ<Queue: Key, Item: Key>(trace: [Event<Queue, Item>]) -> Bool {
   every at, event in trace {
     if event is :start(_, call) and call is :push(_, _) {
       every before in 0..at { not (trace[before] is :start(_, other) and other == call) }

@@ -1,0 +1,136 @@
+// Compares the queue check with the general check of a plain queue, which is written from the
+// ticket.
+
+import random { Rng }
+import ./fifo { Call, Event, Reply }
+import ./linearisable { Model, check_by_key }
+import ./reference
+import ./test/support/threads { Workload }
+
+type Trace = List<Event<Int, Int>>
+
+// The items of all the queues, oldest first, each with its queue's name.
+fn step(items: List<(Int, Int)>, call: Call<Int, Int>) -> (List<(Int, Int)>, Reply<Int>) {
+  match call {
+    :push(queue, item) => (items + [(queue, item)], :done)
+    :pop(queue) => match items.find_where(each_item => each_item.0 == queue) {
+      some(at) => (items[..at] + items[at + 1..], :item(items[at].1))
+      none => (items, :empty)
+    }
+  }
+}
+
+fn hash(items: List<(Int, Int)>) -> u64 {
+  var mixed: u64 = 0
+  for (_, item) in items { mixed = mixed *% 1_000_003 +% u64.wrap(item) }
+  mixed
+}
+
+fn plain() -> Model<List<(Int, Int)>, Call<Int, Int>, Reply<Int>> {
+  Model { initial: [], step, hash }
+}
+
+// The size of the shortest failing prefix, by the general check.
+fn general_failure(trace: [Event<Int, Int>]) -> Size? {
+  match check_by_key(trace, plain(), call => call.queue(), 100_000_000) {
+    :legal(_) => none
+    :illegal(prefix) => prefix.size
+    :undecided(_) => panic("the budget should be enough")
+  }
+}
+
+fn expect_agreement(trace: Trace) -> fifo.Verdict {
+  verdict = fifo.check(trace)
+  match verdict {
+    :legal(order) => {
+      expect general_failure(trace) is none
+      expect reference.is_legal(trace, plain(), order)
+    }
+    :illegal(failure) => {
+      expect general_failure(trace) == failure.size
+      expect reference.is_legal(trace[..failure.size - 1], plain(), failure.order)
+    }
+  }
+
+  verdict
+}
+
+// Tries every way to go on from `trace` with up to `calls_left` more calls, which have the next
+// ids. A pop may return the item of any push, or of the next call, which may never push it.
+fn try_every_continuation(trace: Trace, open: List<(Int, Bool)>, id: Int, calls_left: Int) {
+  _ = expect_agreement(trace)
+  if calls_left > 0 {
+    for call in [Call<Int, Int>.push(0, id), :pop(0)] {
+      is_push = call is :push(_, _)
+      try_every_continuation(
+        trace + [:start(id, call)],
+        open + [(id, is_push)],
+        id + 1,
+        calls_left - 1,
+      )
+    }
+  }
+
+  var pop_replies: List<Reply<Int>> = [:empty, :item(id)]
+  for event in trace {
+    if event is :start(_, :push(_, item)) { pop_replies.push(:item(item)) }
+  }
+
+  for at, (own, is_push) in open {
+    for reply in if is_push { List.filled(1, Reply<Int>.done) } else { pop_replies } {
+      try_every_continuation(
+        trace + [:finish(own, reply)],
+        open[..at] + open[at + 1..],
+        id,
+        calls_left,
+      )
+    }
+  }
+}
+
+test "every trace of four calls gets the general check's verdict" {
+  set_time_limit(120s)
+  try_every_continuation([], [], 0, 4)
+}
+
+// A legal trace, in which a few pops have then swapped their results, or lost or changed them.
+fn random_trace(edit rng: Rng) -> Trace {
+  load = Workload {
+    calls: 4 + rng.below(14),
+    threads: 1 + rng.below(4),
+    depth: rng.below(4),
+    queues: 1 + rng.below(4) / 3,
+    timeouts: rng.float() * 0.5,
+  }
+
+  var trace = threads.record(load, edit rng), returns = List<(Size, Int, Reply<Int>)>()
+  for at, event in trace {
+    if event is :finish(id, reply) and reply is not :done { returns.push((at, id, reply)) }
+  }
+
+  for _ in 0..min(rng.below(4), returns.size) {
+    (at, id, reply) = returns.swap_remove(rng.below(returns.size))
+    if rng.chance(0.5) and not returns.is_empty() {
+      edit other = returns[rng.below(returns.size)]
+      trace[at] = :finish(id, other.2)
+      trace[other.0] = :finish(other.1, reply)
+      other.2 = reply
+    } else {
+      trace[at] = :finish(id, if rng.chance(0.6) { :empty } else { :item(rng.below(load.calls)) })
+    }
+  }
+
+  trace
+}
+
+test "random traces get the general check's verdict" (seed: Int) {
+  set_time_limit(120s)
+  var rng = random.new(seed)
+  for _ in 0..10 { _ = expect_agreement(random_trace(edit rng)) }
+}
+
+test "the random traces are often legal, and often not" {
+  var rng = random.new(1)
+  verdicts = List.filled_by(1_000, _ => fifo.check(random_trace(edit rng)))
+  expect 200 <= verdicts.count(verdict => verdict is :legal(_)) <= 800
+}
