@@ -2,15 +2,17 @@
 
 pub module
 
+import ./evidence
 import ./lanes { Lane }
 import ./linearisable
-import ./sweep { Effect }
+import ./sweep { Effect, Violation }
 import ./trace as traces { accept, is_accepted }
 
 pub type Event<Queue, Item> = linearisable.Event<Call<Queue, Item>, Reply<Item>>
 
 pub type Call<Queue, Item> = traces.Call<Queue, Item>
 pub type Reply<Item> = traces.Reply<Item>
+pub type Fault = evidence.Fault
 pub type Refusal = traces.Refusal
 pub type Reason = traces.Reason
 
@@ -18,7 +20,11 @@ pub type Reason = traces.Reason
 pub type Verdict = legal(List<Int>) | illegal(Failure)
 
 // The first `size` events have no legal ordering. Without the last of them, `order` is one.
-pub data Failure { size: Size, order: List<Int> }
+//
+// `evidence` has the ids of the calls that show the fault, in the order that they started. Those
+// calls and the prefix's open pops fail by themselves, and don't without any one item's calls or an
+// empty pop.
+pub data Failure { size: Size, order: List<Int>, fault: Fault, evidence: List<Int> }
 
 // Each queue starts empty, and has no capacity.
 pub fn check<Queue: Key + Copy + Owned, Item: Key + Copy + Owned>(
@@ -26,27 +32,37 @@ pub fn check<Queue: Key + Copy + Owned, Item: Key + Copy + Owned>(
 ) -> Verdict fails Refusal {
   claim succeeds == is_accepted(trace)
 
-  _ = accept(trace)
+  spans = accept(trace)
   (queues, bad_pop) = lanes.split(trace)
+
+  // The first `size` events are legal for the queues so far, and `finding` is about the next.
   var size = bad_pop?.at else trace.size
-  for lane in queues { size = legal_size(lane, size) }
+  var finding = bad_pop.map(pop => evidence.of_bad_pop(pop, spans))
+  for lane in queues {
+    if first_failure(lane, size) is some((at, violation)) {
+      size = at
+      finding = evidence.of_violation(lane, at + 1, violation)
+    }
+  }
 
   order = merged_order(queues, size)
-  if size == trace.size { :legal(order) } else { :illegal(Failure { size: size + 1, order }) }
+  found = finding else return :legal(order)
+  :illegal(Failure { size: size + 1, order, fault: found.fault, evidence: found.evidence })
 }
 
-// The most events, up to `limit`, within which the lane is legal. A longer prefix can explain calls
-// differently, so where a sweep stops isn't where the lane fails. But what follows can't mend a
-// failure.
-fn legal_size(lane: Lane, limit: Size) -> Size {
-  if has_order(lane, limit) { return limit }
-  marks = lane.marks_within(limit)
-  marks[marks.partition_point(mark => has_order(lane, mark.at + 1))].at
+// The position of the event at which the lane first fails, if that's among the first `size`. A
+// longer prefix can explain calls differently, so it isn't where a sweep stops. But what follows
+// can't mend a failure, so it can be found by halving.
+fn first_failure(lane: Lane, size: Size) -> (Size, Violation)? {
+  if violation_within(lane, size) is none { return none }
+  marks = lane.marks_within(size)
+  at = marks[marks.partition_point(mark => violation_within(lane, mark.at + 1) is none)].at
+  (at, violation_within(lane, at + 1) else panic("halving ends at a prefix that fails"))
 }
 
-fn has_order(lane: Lane, size: Size) -> Bool {
-  _ = sweep.order(lane, size) catch _ { return false }
-  true
+fn violation_within(lane: Lane, size: Size) -> Violation? {
+  _ = sweep.order(lane, size) catch violation { return violation }
+  none
 }
 
 // An event belongs to one lane, so a stable sort by time keeps each lane's order.

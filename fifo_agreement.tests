@@ -39,6 +39,74 @@ fn general_failure(trace: [Event<Int, Int>]) -> Size? {
   }
 }
 
+// A call in a prefix. Its item is the one that it pushed or returned.
+data Named { id: Int, queue: Int, is_push: Bool, item: Int?, is_open: Bool }
+
+fn calls_in(prefix: [Event<Int, Int>]) -> List<Named> {
+  var calls = Map<Int, Named>()
+  for event in prefix {
+    match event {
+      :start(id, :push(queue, item)) => calls[id] = Named {
+        id,
+        queue,
+        is_push: true,
+        item,
+        is_open: true,
+      }
+      :start(id, :pop(queue)) => calls[id] = Named {
+        id,
+        queue,
+        is_push: false,
+        item: none,
+        is_open: true,
+      }
+      :finish(id, reply) => {
+        calls[id].is_open = false
+        if reply is :item(item) { calls[id].item = item }
+      }
+    }
+  }
+
+  calls.values()
+}
+
+// Whether the prefix fails once it's cut down to these calls and its open pops.
+fn fails_with(prefix: [Event<Int, Int>], calls: [Named]) -> Bool {
+  kept = calls_in(prefix).filter(call => calls.has(call) or (call.is_open and not call.is_push))
+  cut = prefix.filter(event => match event {
+    :start(id, _) | :finish(id, _) => kept.any(call => call.id == id)
+  })
+
+  general_failure(cut) is not none
+}
+
+fn expect_good_evidence(prefix: [Event<Int, Int>], failure: fifo.Failure) {
+  calls = calls_in(prefix)
+  named = calls.filter(call => failure.evidence.has(call.id))
+  expect named.map(call => call.id) == failure.evidence
+  expect fails_with(prefix, named)
+
+  for call in named {
+    expect call.queue == named[0].queue and (call.is_push or not call.is_open)
+    together = calls.filter(other => {
+      other == call
+        or (call.item is not none and other.item == call.item and other.queue == call.queue)
+    })
+
+    expect together.all(other => named.has(other))
+    expect not fails_with(prefix, named.filter(other => not together.has(other)))
+  }
+
+  pushes = named.count(call => call.is_push)
+  empty_pops = named.count(call => call.item is none)
+  expect match failure.fault {
+    :never_pushed => pushes == 0 and empty_pops == 0 and named.size == 1
+    :popped_twice => pushes == 1 and empty_pops == 0 and named.size == 3
+    :out_of_order => pushes >= 2 and empty_pops == 0
+    :wrongly_empty => pushes >= 1 and empty_pops == 1
+  }
+}
+
 fn expect_agreement(trace: Trace) -> fifo.Verdict {
   verdict = fifo.check(trace)
   match verdict {
@@ -49,6 +117,7 @@ fn expect_agreement(trace: Trace) -> fifo.Verdict {
     :illegal(failure) => {
       expect general_failure(trace) == failure.size
       expect reference.is_legal(trace[..failure.size - 1], plain(), failure.order)
+      expect_good_evidence(trace[..failure.size], failure)
     }
   }
 
@@ -88,13 +157,13 @@ fn try_every_continuation(trace: Trace, open: List<(Int, Bool)>, id: Int, calls_
   }
 }
 
-test "every trace of four calls gets the general check's verdict" {
+test "every trace of four calls gets the general check's verdict, and good evidence" {
   set_time_limit(120s)
   try_every_continuation([], [], 0, 4)
 }
 
-// A legal trace, in which a few pops have then swapped their results, or lost or changed them.
-fn random_trace(edit rng: Rng) -> Trace {
+// A legal trace, in which a few pops have then swapped, repeated, lost or changed their results.
+fn damaged_trace(edit rng: Rng) -> Trace {
   load = Workload {
     calls: 4 + rng.below(14),
     threads: 1 + rng.below(4),
@@ -110,11 +179,13 @@ fn random_trace(edit rng: Rng) -> Trace {
 
   for _ in 0..min(rng.below(4), returns.size) {
     (at, id, reply) = returns.swap_remove(rng.below(returns.size))
-    if rng.chance(0.5) and not returns.is_empty() {
+    if rng.chance(0.7) and not returns.is_empty() {
       edit other = returns[rng.below(returns.size)]
       trace[at] = :finish(id, other.2)
-      trace[other.0] = :finish(other.1, reply)
-      other.2 = reply
+      if rng.chance(0.5) {
+        trace[other.0] = :finish(other.1, reply)
+        other.2 = reply
+      }
     } else {
       trace[at] = :finish(id, if rng.chance(0.6) { :empty } else { :item(rng.below(load.calls)) })
     }
@@ -123,14 +194,54 @@ fn random_trace(edit rng: Rng) -> Trace {
   trace
 }
 
-test "random traces get the general check's verdict" (seed: Int) {
+// A trace that's grown by random events. One that makes it fail is mostly dropped, and otherwise
+// ends it. So it does what a real queue seldom would, and it often only just fails.
+fn grown_trace(edit rng: Rng) -> Trace {
+  var trace = Trace(), open = List<(Int, Bool)>(), unseen = List<Int>()
+  width = 2 + rng.below(4)
+  for id in 0..50 {
+    if rng.below(width) >= open.size {
+      is_push = rng.chance(0.5)
+      trace.push(:start(id, if is_push { :push(0, id) } else { :pop(0) }))
+      if is_push { unseen.push(id) }
+      if rng.chance(0.85) { open.push((id, is_push)) }
+      continue
+    }
+
+    at = rng.below(open.size)
+    (own, is_push) = open[at]
+    item = if is_push or rng.chance(0.3) { none } else { rng.choice(unseen) }
+    trace.push(
+      :finish(own, if is_push { :done } else if item is some(seen) { :item(seen) } else { :empty })
+    )
+    if fifo.check(trace) is :legal(_) {
+      open.remove(at)
+      unseen.retain(other => other != item)
+    } else if rng.below(150) < id {
+      break
+    } else {
+      trace.pop()
+    }
+  }
+
+  trace
+}
+
+fn random_trace(edit rng: Rng) -> Trace {
+  if rng.chance(0.5) { damaged_trace(edit rng) } else { grown_trace(edit rng) }
+}
+
+test "random traces get the general check's verdict, and good evidence" (seed: Int) {
   set_time_limit(120s)
   var rng = random.new(seed)
   for _ in 0..10 { _ = expect_agreement(random_trace(edit rng)) }
 }
 
-test "the random traces are often legal, and often not" {
+test "the random traces are often legal, and often have each fault" {
   var rng = random.new(1)
   verdicts = List.filled_by(1_000, _ => fifo.check(random_trace(edit rng)))
   expect 200 <= verdicts.count(verdict => verdict is :legal(_)) <= 800
+  for fault in fifo.Fault.all {
+    expect verdicts.count(verdict => verdict is :illegal(failure) and failure.fault == fault) >= 20
+  }
 }

@@ -72,6 +72,8 @@ pub fn Lane.marks_within(self, size: Size) -> [Mark] {
   @marks[..@marks.partition_point(mark => mark.at < size)]
 }
 
+pub fn Lane.is_return(self, mark: Mark) -> Bool { mark.at != @calls[mark.call].start }
+
 // A call's role as far as the first `size` events show it.
 pub fn Lane.role_within(self, call: Size, size: Size) -> Role {
   match @calls[call].role {

@@ -5,8 +5,9 @@
 // can't wait any longer, the only items that go in ahead of it are those that were out before its
 // pop began.
 //
-// An item that no pop returned can only leave by an open pop. The earlier that its push returned,
-// the sooner it's in the way, so those items get the open pops in the order that the pops started.
+// An unseen item, which no pop returned, can only leave by an open pop. The earlier that its push
+// returned, the sooner it's in the way, so those items get the open pops in the order that the pops
+// started.
 
 import ./lanes { Lane }
 
@@ -14,7 +15,9 @@ import ./lanes { Lane }
 pub data Effect { at: Size, id: Int }
 
 // A pop's result is impossible, since items were still in the queue. If it returned a later item,
-// those are the ones with these pushes, and the open pops can't have taken them all.
+// these are their pushes: one whose item was popped too late, or else those of the unseen items so
+// far. There's one more of those than the open pops could take, or the sweep would have stopped
+// sooner.
 pub type Violation = overtook(Size, List<Size>) | not_empty(Size)
 
 type Sweep {
@@ -32,8 +35,7 @@ type Sweep {
   // dropped.
   due: Deque<Due> = Deque(),
 
-  // The open pops that haven't been given an item, and the pushes so far whose items no pop
-  // returned.
+  // The open pops that haven't been given an item, and the pushes so far of the unseen items.
   spare: Deque<Size> = Deque(),
   unseen: List<Size> = [],
 }
@@ -47,7 +49,7 @@ pub fn order(lane: Lane, size: Size) -> List<Effect> fails Violation {
   for mark in marks {
     match lane.role_within(mark.call, size) {
       :open_pop => sweep.spare.push_back(mark.call)
-      :took(push) if mark.at > lane.calls[mark.call].start =>
+      :took(push) if lane.is_return(mark) =>
         sweep.due.push_back(Due { at: mark.at, pop: mark.call, push })
       else => {}
     }
@@ -55,7 +57,7 @@ pub fn order(lane: Lane, size: Size) -> List<Effect> fails Violation {
 
   for mark in marks {
     role = lane.role_within(mark.call, size)
-    if mark.at == lane.calls[mark.call].start {
+    if not lane.is_return(mark) {
       if role is :found_empty { sweep.waiting.push_back(mark.call) }
     } else if not sweep.is_made[mark.call] {
       match role {
