@@ -3,7 +3,8 @@
 Could these overlapping calls have happened one at a time? This package checks a recorded history
 against a sequential model. It returns a legal ordering that respects real time, or else the
 shortest prefix that has none. Use it on the log of a database's fault test, or on a trace of a
-concurrent queue.
+concurrent queue. For first-in, first-out queues it has [a ready-made check](#checking-a-queue), which
+always decides, and names the calls that went wrong.
 
 ## Using it
 
@@ -90,14 +91,84 @@ These are from test/large.stet, on one core. Its largest history takes 1.2 GB.
 | 100,000 calls on a short queue, 4 clients | 0.2 s | 1.4 s |
 
 Expect a failing history to be undecided if one key has some 16 busy clients or hundreds of timeouts.
-So may a legal one be, if a queue stays long while its pushes overlap. Fault tests do best with many
-short-lived keys.
+So may a legal one be, if a queue stays long while its pushes overlap, so give that to the queue check.
+Fault tests do best with many short-lived keys.
 
 **Memory.** The budget doesn't limit it, so choose a smaller one if your states are large. A hard
 history can hold a state for each unit: a queue that two clients fill with 1,000 items takes 1.8 GB
 to spend 200,000 units. A long, easy one holds far fewer: one client can push and then pop 30,000
 items in 0.4 GB. Each key has its own copy of the initial state, even on no budget, and holds a few
 hundred later ones. So give `check_by_key` a model of one key, as demo/database.stet does.
+
+## Checking a queue
+
+`fifo.check(trace)` takes no model and no budget, and is never undecided.
+
+```stet
+import me/linearisable/fifo { Event }
+
+fn main() {
+  // Each call names its queue. A queue's name and an item can be of any type that could be a key.
+  trace: List<Event<Text, Text>> = [
+    :start(1, :push("rx", "a")),
+    :finish(1, :done),
+    :start(2, :push("rx", "b")),
+    :finish(2, :done),
+    :start(3, :push("rx", "c")),
+    :finish(3, :done),
+    :start(4, :pop("rx")),
+    :finish(4, :item("b")),  // A pop returns an item, or :empty.
+  ]
+
+  match fifo.check(trace) {
+    :legal(order) => Console.print("legal, in the order {order}")
+    :illegal(failure) => Console.print("{failure.fault}, as calls {failure.evidence} show")
+  }
+}
+```
+
+That prints `out_of_order, as calls [1, 2, 4] show`. The queues are independent, and each starts
+empty. A push or a pop that never returned may have taken effect at any point after it started, or
+never, so such a pop may have taken an item that nobody saw.
+
+- **Tag items that repeat.** An item can only be pushed onto a queue once, even if it has been popped.
+  Have the test push a pair such as `(value, id)`, with the push's id or another number that's never
+  reused, and record the pair that each pop gets. The tag has to go through the real queue: adding tags
+  to a trace afterward guesses which push a pop saw, and a wrong guess is a false alarm.
+- **A bounded queue still needs the general check,** with a model that has its capacity. Here a queue
+  has none, and a push can't be refused or wait for room.
+
+The verdict is about the whole trace. `:legal(order)`, `failure.size` and `failure.order` mean what
+they do for the general check. `failure.evidence` is the ids of the calls that show `failure.fault`,
+in the order that they started:
+
+| Fault | Its evidence |
+|-|-|
+| `:never_pushed` | A pop of an item that nobody had started to push onto that queue. |
+| `:popped_twice` | An item's push, and both of its pops. |
+| `:out_of_order` | An item that came out, and the earlier items that had to leave first. |
+| `:wrongly_empty` | A pop that returned empty, and the items that kept the queue from being empty. |
+
+Those calls are on one queue, within the failing prefix. An item's push and the pops that returned it
+there are named together, and a pop that's still open never is. Cut the prefix down to the evidence and
+its open pops, and it still fails. Take one item's calls or the empty pop out of that, and it's legal.
+So if ten pops are open, it may take eleven items to show that one was left behind. The same trace
+always gets the same answer.
+
+The check fails with a `Refusal` at the first event that doesn't pair up, that starts a second push of
+an item onto a queue (`:pushed_twice`), or whose result doesn't suit its call (`:wrong_result`), even
+if the trace has failed before it. A verdict, a failure, a fault and a refusal can all be printed. So can
+an event, by `event.text()`, unless its queue or item is an optional, `()` or a list of bytes.
+
+**Size.** Depth, overlap and calls that never return make little difference. Memory grows in step with
+the trace, and time does too, but for a sort and, if a queue fails, a pass over it for each halving of
+its length. These are from test/large_fifo.stet, on one core.
+
+| Trace | Legal | Failing near its end |
+|-|-|-|
+| 200,000 calls by 32 threads, 10,000 deep, 1% never return | 0.2 s | 0.2 s |
+| 1,000,000 calls by 1,000 threads, 100,000 deep, 10% never return | 1.3 s | 5 s |
+| 1,000,000 calls on 200,000 queues | 2 s | 2 s |
 
 ## What's proved
 
@@ -143,3 +214,9 @@ unfinished calls.
 - That a long history with a large state needs far less memory than a state for each call.
 - States that are Maps or Sets, a hash that differs for equal states, and NaNs.
 - Which event a refusal names, and why.
+
+### The queue check
+
+It's proved that a trace is refused exactly when its events don't pair up, an item is pushed twice onto
+a queue, or a result doesn't suit its call. The rest is tested against the general check of a plain
+queue, on every trace of four calls and on random longer ones.

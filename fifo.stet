@@ -26,10 +26,25 @@ pub type Verdict = legal(List<Int>) | illegal(Failure)
 // empty pop.
 pub data Failure { size: Size, order: List<Int>, fault: Fault, evidence: List<Int> }
 
+// Without these lines, another package couldn't print either, since they hold a list.
+Verdict is Shown {
+  fn text(self) -> Text {
+    match self {
+      :legal(order) => "legal({order})"
+      :illegal(failure) => "illegal({failure})"
+    }
+  }
+}
+
+Failure is Shown {
+  fn text(self) -> Text {
+    "Failure \{ size: {@size}, order: {@order}, fault: {@fault}, evidence: {@evidence} }"
+  }
+}
+
 // Each queue starts empty, and has no capacity.
-pub fn check<Queue: Key + Copy + Owned, Item: Key + Copy + Owned>(
-  trace: [Event<Queue, Item>],
-) -> Verdict fails Refusal {
+pub fn check<Queue: Key + Copy, Item: Key + Copy>(trace: [Event<Queue, Item>]) -> Verdict
+    fails Refusal {
   claim succeeds == is_accepted(trace)
 
   spans = accept(trace)

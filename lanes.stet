@@ -18,7 +18,7 @@ pub data BadPop { at: Size, id: Int, earlier: (Int, Int)? }
 
 // Takes an accepted trace. It stops at the first bad pop's return, since the trace has failed by
 // then.
-pub fn split<Queue: Key + Copy + Owned, Item: Key + Copy + Owned>(
+pub fn split<Queue: Key + Copy, Item: Key + Copy>(
   trace: [Event<Queue, Item>],
 ) -> (List<Lane>, BadPop?) {
   var lanes = List<Lane>(), numbers = Map<Queue, Size>()

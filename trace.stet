@@ -16,6 +16,26 @@ pub fn Call.queue(self) -> read Queue {
 // A push returns `done`, and a pop returns one of the others.
 pub type Reply<Item> = done | item(Item) | empty
 
+// Without these lines, another package couldn't print an event whose queue or item holds a string.
+Call<Queue: Shown, Item: Shown> is Shown {
+  fn text(self) -> Text {
+    match self {
+      :push(queue, item) => "push({queue}, {item})"
+      :pop(queue) => "pop({queue})"
+    }
+  }
+}
+
+Reply<Item: Shown> is Shown {
+  fn text(self) -> Text {
+    match self {
+      :done => "done"
+      :item(item) => "item({item})"
+      :empty => "empty"
+    }
+  }
+}
+
 // The event at position `at` can't follow the ones before it.
 pub data Refusal { at: Size, id: Int, reason: Reason }
 pub type Reason = started_twice | never_started | finished_twice | pushed_twice | wrong_result
@@ -35,9 +55,8 @@ Refusal is Shown {
 }
 
 // Returns each call's span by its id, or refuses the first event that's wrong in any way.
-pub fn accept<Queue: Key + Copy + Owned, Item: Key + Copy + Owned>(
-  trace: [Event<Queue, Item>],
-) -> Map<Int, Span> fails Refusal {
+pub fn accept<Queue: Key + Copy, Item: Key + Copy>(trace: [Event<Queue, Item>]) -> Map<Int, Span>
+    fails Refusal {
   claim succeeds == is_accepted(trace)
   claim if succeeds { are_spans_of(trace, result) }
 
@@ -57,8 +76,7 @@ pub fn accept<Queue: Key + Copy + Owned, Item: Key + Copy + Owned>(
 }
 
 // Refuses the first second push or unsuitable result, in a trace whose events pair up.
-fn refuse_misuse<Queue: Key + Copy + Owned, Item: Key + Copy + Owned>(trace: [Event<Queue, Item>])
-    fails Refusal {
+fn refuse_misuse<Queue: Key + Copy, Item: Key + Copy>(trace: [Event<Queue, Item>]) fails Refusal {
   claim if is_well_formed(trace) { succeeds == (pushes_differ(trace) and results_suit(trace)) }
 
   var pushes = Set<Call<Queue, Item>>(), push_ids = Set<Int>()

@@ -29,9 +29,15 @@ queue: legal, in the order [2, 1, 3]
 database: nothing explains finish(4, value(0)), after the calls [2, 1, 3]
 END
 
-# README.md's example, as it's written there.
-sed -n '/^```stet$/,/^```$/p' "$package/README.md" | grep -v '^```' > src/main.stet
+# README.md's examples, as they're written there.
+example() {
+  awk -v wanted="$1" '/^```/ { inside = /stet/ && ++seen == wanted; next } inside' "$package/README.md"
+}
+
+example 1 > src/main.stet
 echo 'nothing explains finish(3, value(0))' | expect_output
+example 2 > src/main.stet
+echo 'out_of_order, as calls [1, 2, 4] show' | expect_output
 
 # Each type that the package gives its users can be printed, even if it holds strings and lists.
 cat > src/main.stet <<'END'
@@ -62,6 +68,55 @@ legal([1]) undecided(1)
 illegal(Prefix { size: 4, order: [1] }) Prefix { size: 4, order: [1] }
 event 0: call 1 finishes, but hasn't started never_started
 [start(1, none), finish(1, ())]
+END
+
+# The same goes for the queue check, whose types can all be matched on. A program that uses it can be
+# released, with any keys as its queues and items.
+cat > src/main.stet <<'END'
+import me/linearisable/fifo { Event, Failure, Fault, Reason, Refusal, Verdict }
+
+data Packet { bytes: List<u8>, tag: Int? }
+
+fn describe(verdict: Verdict) -> Text {
+  :illegal(Failure { size, order, fault, evidence }) = verdict else return "legal"
+  words = match fault {
+    :never_pushed => "invented"
+    :popped_twice => "repeated"
+    :out_of_order => "early"
+    :wrongly_empty => "lost"
+  }
+
+  "{words} at {size}, after {order}: {evidence}"
+}
+
+fn main() {
+  tagged: List<Event<Text, (Text, Int)>> =
+    [:start(1, :push("rx", ("a", 1))), :start(2, :pop("rx")), :finish(2, :item(("a", 2)))]
+  Console.print(tagged.map(event => event.text()).join(" "))
+  Console.print("{fifo.check(tagged[..2])} {fifo.check(tagged)}")
+  if fifo.check(tagged) is :illegal(failure) { Console.print("{failure}") }
+  Console.print("{Fault.all} {Reason.all}")
+
+  packet = Packet { bytes: [0], tag: none }
+  packets: List<Event<(), Packet>> =
+    [:start(1, :push((), packet)), :finish(1, :done), :start(2, :pop(())), :finish(2, :empty)]
+  Console.print(describe(fifo.check(packets)))
+
+  borrowed: List<Event<Str, Str>> = [:start(1, :push("rx", "a")), :start(2, :push("rx", "a"))]
+  _ = fifo.check(borrowed) catch refusal {
+    Console.print("{refusal} {refusal is Refusal { at: 1, id: 2, reason: :pushed_twice }}")
+  }
+}
+END
+
+stet release
+expect_output <<'END'
+start(1, push(rx, ("a", 1))) start(2, pop(rx)) finish(2, item(("a", 2)))
+legal([]) illegal(Failure { size: 3, order: [], fault: never_pushed, evidence: [2] })
+Failure { size: 3, order: [], fault: never_pushed, evidence: [2] }
+[never_pushed, popped_twice, out_of_order, wrongly_empty] [started_twice, never_started, finished_twice, pushed_twice, wrong_result]
+lost at 4, after [1, 2]: [1, 2]
+event 1: call 2 pushes an item that has already been pushed onto its queue true
 END
 
 # A user can release a program whose equal states or calls may differ, as Maps and floats can. The
