@@ -5,6 +5,7 @@ pub module
 import ./evidence
 import ./lanes { Lane }
 import ./linearisable
+import ./plain { is_fifo }
 import ./sweep { Effect, Violation }
 import ./trace as traces { accept, is_accepted }
 
@@ -46,6 +47,7 @@ Failure is Shown {
 pub fn check<Queue: Key + Copy, Item: Key + Copy>(trace: [Event<Queue, Item>]) -> Verdict
     fails Refusal {
   claim succeeds == is_accepted(trace)
+  claim if succeeds { is_right(result, trace) }
 
   spans = accept(trace)
   (queues, bad_pop) = lanes.split(trace)
@@ -61,7 +63,10 @@ pub fn check<Queue: Key + Copy, Item: Key + Copy>(trace: [Event<Queue, Item>]) -
   }
 
   order = merged_order(queues, size)
-  found = finding else return :legal(order)
+  if not plain.verify(trace[..size], order) { panic("the sweep gave an ordering that isn't legal") }
+  if size == trace.size { return :legal(order) }
+
+  found = finding else panic("a failure has a finding")
   :illegal(Failure { size: size + 1, order, fault: found.fault, evidence: found.evidence })
 }
 
@@ -89,4 +94,16 @@ fn merged_order(queues: [Lane], size: Size) -> List<Int> {
 
   effects.sort_by_int(effect => effect.at)
   effects.map(effect => effect.id)
+}
+
+// What a verdict calls legal is legal.
+internal spec fn is_right<Queue: Key + Copy, Item: Key + Copy>(
+  verdict: Verdict,
+  trace: [Event<Queue, Item>],
+) -> Bool {
+  match verdict {
+    :legal(order) => is_fifo(trace, order)
+    :illegal(failure) =>
+      1 <= failure.size <= trace.size and is_fifo(trace[..failure.size - 1], failure.order)
+  }
 }

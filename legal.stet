@@ -102,7 +102,7 @@ pub fn verify<State: Copy + Owned, Call: Copy, Result: Equal + Copy, Part: Key +
     and verify_replay(history, spans, model, key, order)
 }
 
-fn verify_calls<Call, Result>(
+internal fn verify_calls<Call, Result>(
   history: [Event<Call, Result>],
   spans: Map<Int, Span>,
   order: [Int],
@@ -118,7 +118,7 @@ fn verify_calls<Call, Result>(
   history.all(event => if event is :finish(id, _) { listed.has(id) } else { true })
 }
 
-fn verify_real_time<Call, Result>(
+internal fn verify_real_time<Call, Result>(
   history: [Event<Call, Result>],
   spans: Map<Int, Span>,
   order: [Int],
