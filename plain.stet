@@ -53,6 +53,23 @@ pub spec fn items_after<Queue: Key + Copy, Item: Key + Copy>(
   }
 }
 
+// The item that a call pushes onto this queue, if it does.
+pub spec fn item_of<Queue: Key + Copy, Item: Key + Copy>(
+  trace: [Event<Queue, Item>],
+  id: Int,
+  queue: Queue,
+) -> Item? {
+  if call_of(trace, id) is some(:push(own, item)) and own == queue { item } else { none }
+}
+
+pub spec fn is_pop<Queue: Key + Copy, Item: Key + Copy>(
+  trace: [Event<Queue, Item>],
+  id: Int,
+  queue: Queue,
+) -> Bool {
+  call_of(trace, id) is some(:pop(own)) and own == queue
+}
+
 // Takes time in proportion to the trace's size.
 pub fn verify<Queue: Key + Copy, Item: Key + Copy>(
   trace: [Event<Queue, Item>],
