@@ -6,12 +6,18 @@ import ./sweep { Violation }
 
 pub type Fault = never_pushed | popped_twice | out_of_order | wrongly_empty
 
-// `evidence` has the ids of the calls that show the fault, in the order that they started.
-pub data Finding { fault: Fault, evidence: List<Int> }
+// `evidence` has the ids of the calls that show the fault, in the order that they started. `pop` is
+// the one whose result the others rule out.
+pub data Finding { fault: Fault, evidence: List<Int>, pop: Int }
 
 pub fn of_bad_pop(pop: BadPop, spans: Map<Int, Span>) -> Finding {
-  (push, first) = pop.earlier else return Finding { fault: :never_pushed, evidence: [pop.id] }
-  Finding { fault: :popped_twice, evidence: [push, first, pop.id].sorted_by(id => spans[id].start) }
+  (push, first) = pop.earlier
+    else return Finding { fault: :never_pushed, evidence: [pop.id], pop: pop.id }
+  Finding {
+    fault: :popped_twice,
+    evidence: [push, first, pop.id].sorted_by(id => spans[id].start),
+    pop: pop.id,
+  }
 }
 
 // A sweep stops at the first thing that's wrong. So if it stops at an empty pop, the items in that
@@ -20,11 +26,19 @@ pub fn of_violation(lane: Lane, size: Size, violation: Violation) -> Finding {
   match violation {
     :overtook(pop, pushes) => {
       :took(push) = lane.calls[pop].role else panic("only an item can overtake another")
-      Finding { fault: :out_of_order, evidence: ids_of(lane, size, pushes + [push]) }
+      Finding {
+        fault: :out_of_order,
+        evidence: ids_of(lane, size, pushes + [push]),
+        pop: lane.calls[pop].id,
+      }
     }
     :not_empty(pop) => {
       calls = fewest_in_the_way(lane, size, pop) + [pop]
-      Finding { fault: :wrongly_empty, evidence: ids_of(lane, size, calls) }
+      Finding {
+        fault: :wrongly_empty,
+        evidence: ids_of(lane, size, calls),
+        pop: lane.calls[pop].id,
+      }
     }
   }
 }

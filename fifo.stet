@@ -6,6 +6,7 @@ import ./evidence
 import ./lanes { Lane }
 import ./linearisable
 import ./plain { is_fifo }
+import ./refute { cut_down, is_impossible, is_impossible_within }
 import ./sweep { Effect, Violation }
 import ./trace as traces { accept, is_accepted }
 
@@ -63,10 +64,18 @@ pub fn check<Queue: Key + Copy, Item: Key + Copy>(trace: [Event<Queue, Item>]) -
   }
 
   order = merged_order(queues, size)
+
+  // The sweep isn't proved, so its answers are confirmed by checks that are.
   if not plain.verify(trace[..size], order) { panic("the sweep gave an ordering that isn't legal") }
   if size == trace.size { return :legal(order) }
 
   found = finding else panic("a failure has a finding")
+  prefix = trace[..size + 1]
+  if not (is_impossible(prefix, found.pop)
+      and is_impossible_within(prefix, found.evidence, found.pop)) {
+    panic("the sweep found a fault that isn't one")
+  }
+
   :illegal(Failure { size: size + 1, order, fault: found.fault, evidence: found.evidence })
 }
 
@@ -96,14 +105,18 @@ fn merged_order(queues: [Lane], size: Size) -> List<Int> {
   effects.map(effect => effect.id)
 }
 
-// What a verdict calls legal is legal.
+// What a verdict calls legal is legal. A failing prefix isn't, and nor is its evidence.
 internal spec fn is_right<Queue: Key + Copy, Item: Key + Copy>(
   verdict: Verdict,
   trace: [Event<Queue, Item>],
 ) -> Bool {
   match verdict {
     :legal(order) => is_fifo(trace, order)
-    :illegal(failure) =>
-      1 <= failure.size <= trace.size and is_fifo(trace[..failure.size - 1], failure.order)
+    :illegal(failure) => 1 <= failure.size <= trace.size
+      and is_fifo(trace[..failure.size - 1], failure.order)
+      and every order: List<Int> {
+        not is_fifo(trace[..failure.size], order)
+          and not is_fifo(cut_down(trace[..failure.size], failure.evidence), order)
+      }
   }
 }

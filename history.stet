@@ -8,6 +8,12 @@ pub type Event<Call, Result> = start(Int, Call) | finish(Int, Result)
 // for Shown, which would stop it from interpolating one whose call or result is an optional.
 pub fn Event.text<Call: Shown, Result: Shown>(self) -> Text { "{self}" }
 
+internal fn Event.id(self) -> Int {
+  match self {
+    :start(id, _) | :finish(id, _) => id
+  }
+}
+
 // Where a call's events are in its history.
 pub data Span { start: Size, finish: Size? }
 

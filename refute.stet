@@ -1,7 +1,7 @@
 // Confirms that a pop's result rules out every ordering of a trace. It shares nothing with the
 // sweep that suspected the pop.
 
-import ./history { Span, are_spans_of }
+import ./history { Span, are_spans_of, find_spans }
 import ./legal { call_of }
 import ./plain { is_fifo, is_pop, item_of }
 import ./proofs/impossible { has_no_order }
@@ -30,6 +30,48 @@ pub fn is_impossible<Queue: Key + Copy, Item: Key + Copy>(
   }
 
   is_shown
+}
+
+// The same, of the trace once it's cut down to these calls and its open pops.
+pub fn is_impossible_within<Queue: Key + Copy, Item: Key + Copy>(
+  trace: [Event<Queue, Item>],
+  calls: [Int],
+  pop: Int,
+) -> Bool {
+  claim if result {
+    every order: List<Int> { not is_fifo(cut_down(trace, calls), order) }
+  }
+
+  spans = find_spans(trace) catch _ { return false }
+  named = Set.of(calls)
+  var cut = List<Event<Queue, Item>>()
+  for at, event in trace {
+    invariant identical(cut, trace[..at].filter(other => is_kept(trace, calls, other.id())))
+
+    id = event.id()
+    span = spans[id]
+    :start(_, call) = trace[span.start] else panic("a span begins at a start")
+    prove identical(call_of(trace, id), some(call))
+    if (span.finish is none and call is :pop(_)) or named.has(id) { cut.push(event) }
+  }
+
+  is_impossible(cut, pop)
+}
+
+pub spec fn cut_down<Queue: Key + Copy, Item: Key + Copy>(
+  trace: [Event<Queue, Item>],
+  calls: [Int],
+) -> [Event<Queue, Item>] {
+  trace.filter(event => is_kept(trace, calls, event.id()))
+}
+
+spec fn is_kept<Queue: Key + Copy, Item: Key + Copy>(
+  trace: [Event<Queue, Item>],
+  calls: [Int],
+  id: Int,
+) -> Bool {
+  calls.has(id)
+    or (call_of(trace, id) is some(:pop(_)) and every event in trace { not event.finishes(id) })
 }
 
 // The pop on this queue that starts and finishes at these positions can't have had its result.
