@@ -1,9 +1,12 @@
 // The rules that compare one check with another. Nothing here is built.
 
+import ./fifo
 import ./history { Event }
 import ./legal { is_legal, same_key }
-import ./linearisable { Verdict, check, check_by_key, is_right }
+import ./linearisable { Prefix, Verdict, check, check_by_key, is_right }
 import ./model { Model }
+import ./plain { is_fifo }
+import ./proofs/general { failure_lasts, fifo_is_legal, plain_queue, queue_of }
 import ./proofs/independence { are_independent, same_orderings_are_legal }
 
 // Both are legal, or both fail at the same event, unless one is undecided. Even then, the other
@@ -67,5 +70,48 @@ pub proof fn budget_and_hash_keep_the_verdict<State: Equal + Copy + Owned, Call:
       is_legal(history[..size], model, key, order)
         == is_legal(history[..size], rehashed, key, order)
     }
+  }
+}
+
+// The queue check's verdict is one that the general check could give, with a plain queue as its
+// model. So where that decides, they agree.
+pub proof fn queue_check_agrees<Queue: Key + Copy + Owned, Item: Key + Copy + Owned>(
+  trace: [fifo.Event<Queue, Item>],
+  budget: Size,
+) {
+  spec model = plain_queue<Queue, Item>()
+  claim if fifo.check(trace) returns verdict {
+    is_right(as_general(verdict), trace, model, queue_of)
+  }
+
+  claim if fifo.check(trace) returns verdict
+      and check_by_key(trace, model, queue_of, budget) returns general {
+    agree(as_general(verdict), general)
+  }
+
+  prove every size in 0..=trace.size {
+    every order: List<Int> {
+      is_fifo(trace[..size], order) == is_legal(trace[..size], model, queue_of, order)
+    }
+  } by {
+    fifo_is_legal(trace[..size], order)
+  }
+
+  if fifo.check(trace) returns verdict and verdict is :illegal(failure) {
+    prove every size in failure.size..=trace.size {
+      every order: List<Int> { not is_fifo(trace[..size], order) }
+    } by {
+      if is_fifo(trace[..size], order) {
+        failure_lasts(trace[..size], failure.size, order)
+        prove identical(trace[..size][..failure.size], trace[..failure.size])
+      }
+    }
+  }
+}
+
+spec fn as_general(verdict: fifo.Verdict) -> Verdict {
+  match verdict {
+    :legal(order) => :legal(order)
+    :illegal(failure) => :illegal(Prefix { size: failure.size, order: failure.order })
   }
 }

@@ -1,0 +1,99 @@
+// Ties what's legal for the queue check to what's legal for the general check, given a plain queue.
+
+import ../history { is_well_formed }
+import ../legal { call_of, has_the_calls, is_legal, replays, respects_real_time, state_after }
+import ../model { Model }
+import ../plain { gives_the_results, is_fifo, items_after }
+import ../trace { Call, Event, Reply }
+
+pub fn plain_queue<Queue: Key + Copy + Owned, Item: Key + Copy + Owned>() -> Model<List<Item>, Call<Queue, Item>, Reply<Item>> {
+  Model { initial: [], step }
+}
+
+fn step<Queue: Key + Copy + Owned, Item: Key + Copy + Owned>(
+  items: List<Item>,
+  call: Call<Queue, Item>,
+) -> (List<Item>, Reply<Item>) {
+  match call {
+    :push(_, item) => (items + [item], :done)
+    :pop(_) => match items.first() {
+      some(first) => (copy items[1..], :item(first))
+      none => ([], :empty)
+    }
+  }
+}
+
+pub fn queue_of<Queue: Copy, Item>(call: Call<Queue, Item>) -> Queue { call.queue() }
+
+pub proof fn fifo_is_legal<Queue: Key + Copy + Owned, Item: Key + Copy + Owned>(
+  trace: [Event<Queue, Item>],
+  order: List<Int>,
+) {
+  require order.size <= 1 << 48
+  claim is_fifo(trace, order) == is_legal(trace, plain_queue<Queue, Item>(), queue_of, order)
+
+  prove every place in 0..order.size {
+    every queue: Queue {
+      state_after(trace, plain_queue<Queue, Item>(), queue_of, order[..place], queue)
+        == items_after(trace, order[..place], queue)
+    }
+  } by {
+    states_are_the_items(trace, order[..place], queue)
+  }
+
+  prove gives_the_results(trace, order)
+    == replays(trace, plain_queue<Queue, Item>(), queue_of, order)
+}
+
+proof fn states_are_the_items<Queue: Key + Copy + Owned, Item: Key + Copy + Owned>(
+  trace: [Event<Queue, Item>],
+  order: [Int],
+  queue: Queue,
+) {
+  require order.size < 1 << 48
+  claim state_after(trace, plain_queue<Queue, Item>(), queue_of, order, queue)
+    == items_after(trace, order, queue)
+
+  if order.size > 0 { states_are_the_items(trace, order[..order.size - 1], queue) }
+}
+
+// What follows a prefix can't mend it. The calls ahead of the first that starts after it order it.
+pub proof fn failure_lasts<Queue: Key + Copy, Item: Key + Copy>(
+  trace: [Event<Queue, Item>],
+  size: Int,
+  order: List<Int>,
+) {
+  require is_well_formed(trace), 0 <= size <= trace.size, is_fifo(trace, order)
+  claim any shorter: List<Int> { is_fifo(trace[..size], shorter) }
+
+  prefix = trace[..size]
+  count = order.find_where(id => call_of(prefix, id) is none) else order.size
+  shorter = order[..count]
+  prove every place in 0..=count {
+    every queue: Queue {
+      items_after(prefix, shorter[..place], queue) == items_after(trace, order[..place], queue)
+    }
+  } by {
+    prefix_has_the_same_items(trace, size, order[..place], queue)
+  }
+
+  prove has_the_calls(prefix, shorter)
+  prove respects_real_time(prefix, shorter)
+  prove gives_the_results(prefix, shorter)
+  prove is_fifo(prefix, shorter)
+}
+
+proof fn prefix_has_the_same_items<Queue: Key + Copy, Item: Key + Copy>(
+  trace: [Event<Queue, Item>],
+  size: Int,
+  order: [Int],
+  queue: Queue,
+) {
+  require 0 <= size <= trace.size, every id in order { call_of(trace[..size], id) is not none }
+  claim items_after(trace[..size], order, queue) == items_after(trace, order, queue)
+
+  if order.last() is some(last) {
+    prefix_has_the_same_items(trace, size, order[..order.size - 1], queue)
+    prove identical(call_of(trace[..size], last), call_of(trace, last))
+  }
+}
