@@ -162,15 +162,17 @@ an event, by `event.text()`, unless its queue or item is an optional, `()` or a 
 
 **Size.** Depth, overlap and calls that never return make little difference. Memory grows in step with
 the trace, and time does too, but for a sort and, if a queue fails, a pass over it for each halving of
-its length. These are from test/large_fifo.stet, on one core.
+its length. These are from test/large_fifo.stet, on one core. It takes 0.4 GB.
 
 | Trace | Legal | Failing near its end |
 |-|-|-|
-| 200,000 calls by 32 threads, 10,000 deep, 1% never return | 0.2 s | 0.2 s |
-| 1,000,000 calls by 1,000 threads, 100,000 deep, 10% never return | 1.3 s | 5 s |
-| 1,000,000 calls on 200,000 queues | 2 s | 2 s |
+| 200,000 calls by 32 threads, 10,000 deep, 1% never return | 0.2 s | 0.3 s |
+| 1,000,000 calls by 1,000 threads, 100,000 deep, 10% never return | 1.6 s | 5 s |
+| 1,000,000 calls on 200,000 queues | 2 s | 3 s |
 
 ## What's proved
+
+### The general check
 
 The proofs hold for any step, key and hash functions that return, with Int standing for your types,
 and for the demo's models. For `check_by_key`, "legal" means that each key's calls replay by
@@ -195,8 +197,8 @@ proofs take the claims of Stet's own library, such as its sort, as given.
 - **A check ends, and doesn't panic,** unless memory runs out.
 - A history is refused exactly when its starts and returns don't pair up.
 
-`stet add` still reports some guards that could panic and a loop that may not end, since it doesn't
-read the claims that rule them out. A program that says `must not panic` and `must terminate` proves
+`stet add` still reports some guards that could panic and a loop that may not end. Some are the queue
+check's, and it doesn't read the claims that rule out the rest. A program that says `must not panic` and `must terminate` proves
 those again for its own types. That works for a model of Ints, but not for a state that's a Map,
 where the prover gives up.
 
@@ -217,6 +219,29 @@ unfinished calls.
 
 ### The queue check
 
-It's proved that a trace is refused exactly when its events don't pair up, an item is pushed twice onto
-a queue, or a result doesn't suit its call. The rest is tested against the general check of a plain
-queue, on every trace of four calls and on random longer ones.
+These proofs also have Int standing for your types. plain.stet defines what's legal, and the main
+claims are in fifo.stet and proved.stet.
+
+**Proved.** A trace is refused exactly when its events don't pair up, an item is pushed onto a queue
+twice, or a result doesn't suit its call.
+
+**Checked on every call.** The pass that finds an answer isn't proved. Separate checks confirm each
+answer before you get it, and the call panics if they can't. It's proved that any verdict you get has
+passed them, and that this means:
+
+- **Its ordering is legal.** It has every call that returned, has no call twice, gives every recorded
+  result, and never puts a call ahead of one that finished before it began.
+- **A failing prefix is the shortest.** Neither it nor any longer one has a legal ordering, and without
+  its last event it has the one that you're given.
+- **The evidence fails by itself,** with the prefix's open pops.
+- **It agrees with the general check,** on the verdict and on where it fails, whenever `check_by_key`
+  decides with a plain queue as its model and each call's queue as its key.
+
+**Only tested,** mostly against the general check, on every trace of four calls on one queue and on
+random longer ones.
+
+- That the check ends, and doesn't panic. So a program that says `must not panic` can't call it.
+- That the fault is the right one, and that the evidence has nothing to spare. Also that it's on one
+  queue, in order, with whole items and no open pop.
+- Which event a refusal names, and why.
+- Its time and memory, on a million calls in several awkward shapes.
