@@ -101,10 +101,7 @@ pub proof fn queue_check_agrees<Queue: Key + Copy + Owned, Item: Key + Copy + Ow
     prove every size in failure.size..=trace.size {
       every order: List<Int> { not is_fifo(trace[..size], order) }
     } by {
-      if is_fifo(trace[..size], order) {
-        failure_lasts(trace[..size], failure.size, order)
-        prove identical(trace[..size][..failure.size], trace[..failure.size])
-      }
+      if is_fifo(trace[..size], order) { failure_lasts(trace[..size], failure.size, order) }
     }
   }
 }

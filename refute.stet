@@ -166,8 +166,6 @@ fn shows_a_fault<Queue: Key + Copy, Item: Key + Copy>(
   match trace[finish] {
     :finish(_, :empty) => {
       for at in start + 1..finish + 1 {
-        invariant every done in start + 1..at { is_blocked(trace, queue, done, done) }
-
         if not blocks(tallies, at, at) { return false }
       }
 

@@ -37,24 +37,7 @@ pub proof fn fifo_is_legal<Queue: Key + Copy + Owned, Item: Key + Copy + Owned>(
       state_after(trace, plain_queue<Queue, Item>(), queue_of, order[..place], queue)
         == items_after(trace, order[..place], queue)
     }
-  } by {
-    states_are_the_items(trace, order[..place], queue)
   }
-
-  prove gives_the_results(trace, order)
-    == replays(trace, plain_queue<Queue, Item>(), queue_of, order)
-}
-
-proof fn states_are_the_items<Queue: Key + Copy + Owned, Item: Key + Copy + Owned>(
-  trace: [Event<Queue, Item>],
-  order: [Int],
-  queue: Queue,
-) {
-  require order.size < 1 << 48
-  claim state_after(trace, plain_queue<Queue, Item>(), queue_of, order, queue)
-    == items_after(trace, order, queue)
-
-  if order.size > 0 { states_are_the_items(trace, order[..order.size - 1], queue) }
 }
 
 // What follows a prefix can't mend it. The calls ahead of the first that starts after it order it.
@@ -73,27 +56,8 @@ pub proof fn failure_lasts<Queue: Key + Copy, Item: Key + Copy>(
     every queue: Queue {
       items_after(prefix, shorter[..place], queue) == items_after(trace, order[..place], queue)
     }
-  } by {
-    prefix_has_the_same_items(trace, size, order[..place], queue)
   }
 
   prove has_the_calls(prefix, shorter)
-  prove respects_real_time(prefix, shorter)
   prove gives_the_results(prefix, shorter)
-  prove is_fifo(prefix, shorter)
-}
-
-proof fn prefix_has_the_same_items<Queue: Key + Copy, Item: Key + Copy>(
-  trace: [Event<Queue, Item>],
-  size: Int,
-  order: [Int],
-  queue: Queue,
-) {
-  require 0 <= size <= trace.size, every id in order { call_of(trace[..size], id) is not none }
-  claim items_after(trace[..size], order, queue) == items_after(trace, order, queue)
-
-  if order.last() is some(last) {
-    prefix_has_the_same_items(trace, size, order[..order.size - 1], queue)
-    prove identical(call_of(trace[..size], last), call_of(trace, last))
-  }
 }

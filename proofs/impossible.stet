@@ -33,10 +33,7 @@ pub proof fn has_no_order<Queue: Key + Copy, Item: Key + Copy>(
   claim not is_fifo(trace, order)
 
   if is_fifo(trace, order) {
-    prove is_run(trace, spans, order)
     pop = place_of(order, id)
-    has_a_place(trace, spans, order, finish, id)
-    starts_as(trace, spans, order, pop)
     match trace[finish] {
       :finish(_, :empty) => empty_is_not_faulty(trace, spans, order, queue, pop, finish)
       :finish(_, :item(item)) => item_is_not_faulty(trace, spans, order, queue, pop, finish, item)
@@ -89,9 +86,6 @@ proof fn starts_in_time<Queue: Key + Copy, Item: Key + Copy>(
     0 <= finish < trace.size,
     trace[finish].finishes(order[behind])
   claim spans.has(order[ahead]) and spans[order[ahead]].start < finish
-
-  starts_as(trace, spans, order, ahead)
-  prove respects_real_time(trace, order)
 }
 
 // A pop returns the item that it takes.
@@ -110,8 +104,6 @@ proof fn returns_the_first<Queue: Key + Copy, Item: Key + Copy>(
       trace[finish] is :finish(_, :item(item)) and item_of(trace, order[push], queue) == item
     none => trace[finish] is :finish(_, :empty)
   }
-
-  prove gives_the_results(trace, order)
 
   held_has_the_items(trace, order, queue, pop)
 }
@@ -137,8 +129,6 @@ proof fn is_the_taker<Queue: Key + Copy, Item: Key + Copy>(
       ) is some(finish) {
     other = place_of(order, id)
     has_a_place(trace, spans, order, finish, id)
-    starts_as(trace, spans, order, other)
-    prove spans[id].start == start by { prove are_spans_of(trace, spans) }
     returns_the_first(trace, spans, order, queue, other, finish)
     same = held(trace, order, queue, other)[0]
     is_pushed_once(trace, spans, order, queue, push, same)
@@ -159,11 +149,6 @@ proof fn is_pushed_once<Queue: Key + Copy, Item: Key + Copy>(
   require item_of(trace, order[push], queue) is some(item)
     and item_of(trace, order[other], queue) == item
   claim push == other
-
-  starts_as(trace, spans, order, push)
-  starts_as(trace, spans, order, other)
-  prove pushes_differ(trace)
-  prove spans[order[push]].start == spans[order[other]].start
 }
 
 // The place of the pop that takes the item whose push returns at this position, or else
@@ -227,7 +212,6 @@ proof fn cleared_is_not_blocked<Queue: Key + Copy, Item: Key + Copy>(
     }
   } by {
     if trace[at] is :finish(id, _) and pushed_by(trace, queue, at) is some(item) {
-      has_a_place(trace, spans, order, at, id)
       prove every start in until..trace.size { not pops(trace, queue, start, item) } by {
         if pops(trace, queue, start, item) {
           is_the_taker(
@@ -300,12 +284,8 @@ proof fn taker_is_open<Queue: Key + Copy, Item: Key + Copy>(
   claim is_open_pop(trace, queue, start_of(spans, order, taker_of(trace, order, queue, at)))
 
   pop = taker_of(trace, order, queue, at)
-  starts_as(trace, spans, order, pop)
-  if trace[at] is :finish(id, _) { has_a_place(trace, spans, order, at, id) }
   if trace.find_where(event => event.finishes(order[pop])) is some(finish) {
     returns_the_first(trace, spans, order, queue, pop, finish)
-    prove pushed_by(trace, queue, at) is some(item)
-      and pops(trace, queue, start_of(spans, order, pop), item)
   }
 }
 
@@ -329,7 +309,6 @@ proof fn takers_differ<Queue: Key + Copy, Item: Key + Copy>(
   starts_as(trace, spans, order, taker_of(trace, order, queue, at))
   starts_as(trace, spans, order, taker_of(trace, order, queue, other))
   if trace[at] is :finish(id, _) { has_a_place(trace, spans, order, at, id) }
-  if trace[other] is :finish(id, _) { has_a_place(trace, spans, order, other, id) }
 }
 
 // When the pop at place `pop` is made, the queue has nothing from ahead of `last`. That call, or
@@ -352,7 +331,6 @@ proof fn earlier_items_have_left<Queue: Key + Copy, Item: Key + Copy>(
   require every place in 0..pop { start_of(spans, order, place) < until }
   claim is_cleared(trace, spans, order, queue, since, until)
 
-  starts_as(trace, spans, order, last)
   prove every at in 0..since {
     if pushed_by(trace, queue, at) is not none {
       0 <= start_of(spans, order, taker_of(trace, order, queue, at)) < until
@@ -362,10 +340,11 @@ proof fn earlier_items_have_left<Queue: Key + Copy, Item: Key + Copy>(
       has_a_place(trace, spans, order, at, id)
       push = place_of(order, id)
       if push >= last { starts_in_time(trace, spans, order, last, push, at) }
+
+      // The push returned before `last` started, so it's ahead of it, and its item is no longer
+      // held.
       prove push < last
       is_held_or_taken(trace, order, queue, push, pop)
-      prove taker_of(trace, order, queue, at) < pop
-      starts_as(trace, spans, order, taker_of(trace, order, queue, at))
     }
   }
 }
@@ -396,7 +375,6 @@ proof fn item_is_not_faulty<Queue: Key + Copy, Item: Key + Copy>(
     starts_in_time(trace, spans, order, place, pop, finish)
   }
 
-  starts_as(trace, spans, order, push)
   since = start_of(spans, order, push)
   earlier_items_have_left(trace, spans, order, queue, pop, push, since, finish)
   cleared_is_not_blocked(trace, spans, order, queue, since, finish)

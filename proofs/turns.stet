@@ -52,10 +52,7 @@ pub proof fn held_has_the_items<Queue: Key + Copy, Item: Key + Copy>(
     identical(item_of(trace, order[pushes[at]], queue), some(items[at]))
   }
 
-  if count > 0 {
-    held_has_the_items(trace, order, queue, count - 1)
-    prove order[..count][..count - 1] == order[..count - 1]
-  }
+  if count > 0 { held_has_the_items(trace, order, queue, count - 1) }
 }
 
 // An item stays until a pop takes it.
