@@ -157,8 +157,8 @@ always gets the same answer.
 
 The check fails with a `Refusal` at the first event that doesn't pair up, that starts a second push of
 an item onto a queue (`:pushed_twice`), or whose result doesn't suit its call (`:wrong_result`), even
-if the trace has failed before it. A verdict, a failure, a fault and a refusal can all be printed. So can
-an event, by `event.text()`, unless its queue or item is an optional, `()` or a list of bytes.
+if the trace has failed before it. A verdict, a failure, a fault and a refusal can all be printed. So
+can an event, by `event.text()`, unless its queue or item is an optional, `()` or a list of bytes.
 
 **Size.** Depth, overlap and calls that never return make little difference. Memory grows in step with
 the trace, and time does too, but for a sort and, if a queue fails, a pass over it for each halving of
@@ -198,9 +198,9 @@ proofs take the claims of Stet's own library, such as its sort, as given.
 - A history is refused exactly when its starts and returns don't pair up.
 
 `stet add` still reports some guards that could panic and a loop that may not end. Some are the queue
-check's, and it doesn't read the claims that rule out the rest. A program that says `must not panic` and `must terminate` proves
-those again for its own types. That works for a model of Ints, but not for a state that's a Map,
-where the prover gives up.
+check's, and it doesn't read the claims that rule out the rest. A program that says `must not panic`
+and `must terminate` proves those again for its own types. That works for a model of Ints, but not for
+a state that's a Map, where the prover gives up.
 
 **Checked on every call.** Each ordering is also replayed before you get it, which covers types whose
 equal values can differ, such as floats and Maps. If your step doesn't treat equal calls alike, the
