@@ -1,14 +1,18 @@
 # Notes
 
 ## Open questions
-None.
+- Where does a history fail if a call's effect is seen before it's rejected? Say 1 starts to put 7,
+  2 gets 7, and then 1 returns busy. The ticket leaves a rejected call out of the ordering, but the
+  first 3 events are legal by themselves, and only in the order 1, 2. Rules 3 and 4 are kept: all 4
+  events fail, with the ordering 1, 2. Failing at the get instead would mean changing those rules.
 
 ## Rules that always hold
 1. An ordering that I'm given has every call that returned, once, and replays through my model with
-   every recorded result. A call that never returned is in it once or not at all.
+   every recorded result, except that it has no call that was rejected in the events that it orders.
+   A call that hasn't returned in those events is in it once or not at all.
 2. An ordering never puts a call ahead of one that finished before it began.
-3. I'm never told that a history fails when it has a legal ordering, if my step treats equal values
-   alike.
+3. I'm never told that a history or a prefix fails when it has a legal ordering, if my step treats
+   equal values alike.
 4. A failing prefix is the shortest: without its last event it has a legal ordering, counting the
    calls that are still open as unfinished.
 5. Splitting by independent keys never changes a definite verdict, or where the history fails.
@@ -34,6 +38,14 @@ The queue check keeps 1 to 4 and 7 to 10, with a plain queue as its model, and t
     It names the first event that's wrong in any way.
 18. Its time and memory grow about in step with the trace's length, however deep the queue is and
     however many calls overlap or never return.
+
+A model may name some results as rejections, and by default names none. The queue check has none.
+
+19. Given enough budget, a history that pairs up is legal exactly when it's legal with its rejected
+    calls deleted, whatever kind of call they are, and with or without splitting by key.
+20. A rejected call's start and return still have to pair up, its id can't be used again, and every
+    size and position that I'm given counts them.
+21. A model that names no rejections pays none of its budget for them.
 
 ## Other rules
 - If the budget runs out after the history is known to fail, but before the shortest failing prefix
