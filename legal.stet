@@ -15,15 +15,20 @@ pub spec fn is_legal<State: Copy, Call: Copy, Result: Equal + Copy, Part: Key>(
   order: [Int],
 ) -> Bool {
   opaque
-  has_the_calls(history, order)
+  has_the_calls(history, order, model.is_rejection)
     and respects_real_time(history, order)
     and replays(history, model, key, order)
 }
 
-// It has every call that finished, only calls that started, and none of them twice.
-pub spec fn has_the_calls<Call, Result>(history: [Event<Call, Result>], order: [Int]) -> Bool {
+// Of the calls that finished, it has just those that weren't rejected. It has only calls that
+// started, and none of them twice.
+pub spec fn has_the_calls<Call, Result>(
+  history: [Event<Call, Result>],
+  order: [Int],
+  is_rejection: fn(Result) -> Bool,
+) -> Bool {
   (every event in history {
-    if event is :finish(id, _) { order.has(id) }
+    if event is :finish(id, recorded) { order.has(id) != is_rejection(recorded) }
   })
     and (every id in order {
       any event in history { event.starts(id) }
@@ -97,7 +102,7 @@ pub fn verify<State: Copy + Owned, Call: Copy, Result: Equal + Copy, Part: Key +
   claim never panics
 
   spans = find_spans(history) catch _ { return false }
-  verify_calls(history, spans, order)
+  verify_calls(history, spans, order, model.is_rejection)
     and verify_real_time(history, spans, order)
     and verify_replay(history, spans, model, key, order)
 }
@@ -106,16 +111,19 @@ internal fn verify_calls<Call, Result>(
   history: [Event<Call, Result>],
   spans: Map<Int, Span>,
   order: [Int],
+  is_rejection: fn(Result) -> Bool,
 ) -> Bool {
   proved require are_spans_of(history, spans)
-  claim result == has_the_calls(history, order)
+  claim result == has_the_calls(history, order, is_rejection)
 
   var listed = Set<Int>()
   for id in order {
     if not spans.has(id) or not listed.add(id) { return false }
   }
 
-  history.all(event => if event is :finish(id, _) { listed.has(id) } else { true })
+  history.all(event => {
+    if event is :finish(id, recorded) { listed.has(id) != is_rejection(recorded) } else { true }
+  })
 }
 
 internal fn verify_real_time<Call, Result>(

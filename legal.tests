@@ -52,3 +52,12 @@ test "calls with different keys don't see each other" {
 }
 
 expect not accepts([:finish(1, :done)], [1])
+
+test "a rejected call has to be left out, once it has returned" {
+  model = register.busy_model()
+  history: History = [:start(1, :set(5)), :start(2, :get), :finish(2, :value(0)), :finish(1, :busy)]
+  expect verify(history, model, same_key, [2])
+  expect not verify(history, model, same_key, [2, 1]) and not verify(history, model, same_key, [])
+  expect verify(history[..3], model, same_key, [2, 1])
+  expect not accepts(history, [2])
+}

@@ -3,6 +3,7 @@
 
 import ./history { Span, are_spans_of, find_spans, is_well_formed }
 import ./legal { call_of, has_the_calls, respects_real_time, verify_calls, verify_real_time }
+import ./model { no_rejections }
 import ./trace { Call, Event, Reply }
 
 pub spec fn is_fifo<Queue: Key + Copy, Item: Key + Copy>(
@@ -10,7 +11,7 @@ pub spec fn is_fifo<Queue: Key + Copy, Item: Key + Copy>(
   order: [Int],
 ) -> Bool {
   opaque
-  has_the_calls(trace, order)
+  has_the_calls(trace, order, no_rejections)
     and respects_real_time(trace, order)
     and gives_the_results(trace, order)
 }
@@ -78,7 +79,7 @@ pub fn verify<Queue: Key + Copy, Item: Key + Copy>(
   claim result == (is_well_formed(trace) and is_fifo(trace, order))
 
   spans = find_spans(trace) catch _ { return false }
-  verify_calls(trace, spans, order)
+  verify_calls(trace, spans, order, no_rejections)
     and verify_real_time(trace, spans, order)
     and verify_results(trace, spans, order)
 }

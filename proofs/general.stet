@@ -2,7 +2,7 @@
 
 import ../history { is_well_formed }
 import ../legal { call_of, has_the_calls, is_legal, replays, respects_real_time, state_after }
-import ../model { Model }
+import ../model { Model, no_rejections }
 import ../plain { gives_the_results, is_fifo, items_after }
 import ../trace { Call, Event, Reply }
 
@@ -58,6 +58,6 @@ pub proof fn failure_lasts<Queue: Key + Copy, Item: Key + Copy>(
     }
   }
 
-  prove has_the_calls(prefix, shorter)
+  prove has_the_calls(prefix, shorter, no_rejections)
   prove gives_the_results(prefix, shorter)
 }
