@@ -37,7 +37,7 @@ pub fn Parts.new<State, Call, Result, Part: Key + Copy + Owned>(
 
   claim if succeeds { result.is_exhaustive(model) and result.is_sound(model) }
 
-  timelines = split(history, find_spans(history), key)
+  timelines = split(history, find_spans(history), key, model.is_rejection)
   spec entries = timelines.entry_list()
   var searches = List<Search<State, Call, Result>>()
   var owners = List<Size?>.filled(history.size, none)
@@ -88,6 +88,7 @@ fn split<Call: Equal + Copy + Owned, Result: Copy + Owned, Part: Key + Copy + Ow
   history: [Event<Call, Result>],
   spans: Map<Int, Span>,
   key: fn(Call) -> Part,
+  is_rejection: fn(Result) -> Bool,
 ) -> Map<Part, Timeline<Call, Result>> {
   proved require are_spans_of(history, spans)
   claim never panics
@@ -114,7 +115,8 @@ fn split<Call: Equal + Copy + Owned, Result: Copy + Owned, Part: Key + Copy + Ow
     edit timeline = timelines.get_or_insert(key(call), Timeline { end: history.size })
     if spans[id].finish is some(finish) {
       :finish(_, recorded) = history[finish] else panic("a span ends at a return")
-      timeline.finished.push(Operation { id, call, start, finish, result: recorded })
+      operation = Operation { id, call, start, finish, result: recorded }
+      if not is_rejection(recorded) { timeline.finished.push(operation) }
     } else {
       timeline.add_unfinished(call, Unfinished { id, start })
     }

@@ -7,6 +7,9 @@ import /model { Model }
 // A client gives up on a call with the chance `timeouts`. Half of those calls have taken effect.
 pub data Load { calls: Size, clients: Size, timeouts: F64 = 0.0 }
 
+// With this chance, the system does nothing for a call, and returns `result`.
+pub data Rejection<Result> { chance: F64, result: Result }
+
 type Client<Call, Result> = idle | calling(Int, Call) | answered(Int, Result)
 
 pub fn record<State: Copy + Owned, Call: Copy + Owned, Result: Copy + Owned>(
@@ -14,6 +17,7 @@ pub fn record<State: Copy + Owned, Call: Copy + Owned, Result: Copy + Owned>(
   load: Load,
   edit rng: Rng,
   choose: fn(edit Rng, Int, State) -> Call,
+  rejection: Rejection<Result>? = none,
 ) -> List<Event<Call, Result>> {
   var history = List<Event<Call, Result>>(), state = copy model.initial, started = 0
   var clients = List.filled(load.clients, Client<Call, Result>.idle)
@@ -31,6 +35,8 @@ pub fn record<State: Copy + Owned, Call: Copy + Owned, Result: Copy + Owned>(
         client = :calling(started, call)
         started += 1
       }
+      :calling(id, _) if rejection is some(Rejection { chance, result }) and rng.chance(chance) =>
+        client = :answered(id, result)
       :calling(id, call) => {
         (next, result) = model.step(state, call)
         state = next

@@ -1,0 +1,127 @@
+// Calls that the server rejected. agreement.tests has the random histories with those.
+
+import random
+import ./linearisable { Malformed, Model, Prefix, Verdict, check, check_by_key }
+import ./register { History }
+import ./store
+import ./test/support/simulation { Load, Rejection }
+
+const budget = 10_000_000
+
+fn verdict(history: History) -> Verdict { check(history, register.busy_model(), budget) }
+
+fn split_verdict(history: store.History) -> Verdict {
+  model = Model { ..store.model(), is_rejection: register.is_busy }
+  check_by_key(history, model, store.key, budget)
+}
+
+fn on(name: Str, action: register.Call) -> store.Call { store.Call { name, action } }
+
+fn read_after_a_rejected_write(seen: Int) -> History {
+  [
+    :start(1, :set(7)),
+    :finish(1, :done),
+    :start(2, :set(8)),
+    :finish(2, :busy),
+    :start(3, :get),
+    :finish(3, :value(seen)),
+  ]
+}
+
+test "a rejected write changes nothing, and is left out of the ordering" {
+  expect verdict(read_after_a_rejected_write(7)) == :legal([1, 3])
+}
+
+test "by default, no result is a rejection" {
+  expect check(read_after_a_rejected_write(7), register.model(), budget)
+    == :illegal(Prefix { size: 4, order: [1] })
+}
+
+test "a read of a rejected write fails, at a size that counts the write's events" {
+  expect verdict(read_after_a_rejected_write(8)) == :illegal(Prefix { size: 6, order: [1] })
+}
+
+test "an undecided size counts a rejected call's events" {
+  expect check(read_after_a_rejected_write(7), register.busy_model(), 1) == :undecided(5)
+}
+
+test "a read can be rejected too, and a call that never returned may still take effect" {
+  history: History = [
+    :start(1, :set(7)),
+    :start(2, :get),
+    :finish(2, :busy),
+    :start(3, :get),
+    :finish(3, :value(7)),
+  ]
+  expect verdict(history) == :legal([1, 3])
+}
+
+test "a rejected call is left out when it overlaps others, or is the only one" {
+  history: History = [
+    :start(1, :set(7)),
+    :start(2, :get),
+    :finish(2, :value(0)),
+    :finish(1, :busy),
+    :start(3, :get),
+    :finish(3, :value(0)),
+  ]
+  expect verdict(history) == :legal([2, 3])
+  expect verdict([:start(1, :set(7)), :finish(1, :busy)]) == :legal([])
+}
+
+test "a rejected call is left out of a history that's split by key" {
+  history: store.History = [
+    :start(1, on("x", :set(7))),
+    :finish(1, :busy),
+    :start(2, on("y", :set(7))),
+    :finish(2, :done),
+    :start(3, on("y", :get)),
+    :finish(3, :value(7)),
+    :start(4, on("x", :get)),
+    :finish(4, :value(7)),
+    :start(5, on("x", :get)),
+    :finish(5, :value(0)),
+  ]
+  expect split_verdict(history) == :illegal(Prefix { size: 8, order: [2, 3] })
+}
+
+test "a rejected call's events still have to pair up, and its id can't be used again" {
+  rejected: History = [:start(1, :set(7)), :finish(1, :busy)]
+  expect verdict(rejected + [:finish(1, :done)]) fails Malformed {
+    at: 2,
+    id: 1,
+    reason: :finished_twice,
+  }
+
+  expect verdict(rejected + [:start(1, :set(7))]) fails Malformed {
+    at: 2,
+    id: 1,
+    reason: :started_twice,
+  }
+
+  expect verdict(rejected + [:finish(2, :busy)]) fails Malformed {
+    at: 2,
+    id: 2,
+    reason: :never_started,
+  }
+}
+
+test "20,000 calls by 5 clients, with one in five rejected, are decided either way" {
+  var rng = random.new(1)
+  history = simulation.record(
+    register.model(),
+    Load { calls: 20_000, clients: 5 },
+    edit rng,
+    (edit dice, id, _) => if dice.chance(0.5) { :get } else { :set(id) },
+    Rejection<register.Reply> { chance: 0.2, result: :busy },
+  )
+  made = history.filter_map(event => match event {
+    :finish(id, reply) if reply is not :busy => some(id)
+    else => none
+  })
+
+  expect 15_500 < made.size < 16_500
+  expect verdict(history) is :legal(order) and order.sorted() == made.sorted()
+  expect verdict(history + [:start(-1, :get), :finish(-1, :value(-1))])
+    is :illegal(Prefix { size: 40_002, .. })
+}
