@@ -75,6 +75,7 @@ fn assign_returns<Call, Result>(
   owner: Size,
 ) {
   proved require every operation in timeline.finished { operation.finish < owners.size }
+  proved require every operation in timeline.rejected { operation.finish < owners.size }
   claim never panics
   claim owners.size == old owners.size
   claim every at in 0..owners.size {
@@ -82,6 +83,7 @@ fn assign_returns<Call, Result>(
   }
 
   for operation in timeline.finished { owners[operation.finish] = owner }
+  for operation in timeline.rejected { owners[operation.finish] = owner }
 }
 
 fn split<Call: Equal + Copy + Owned, Result: Copy + Owned, Part: Key + Copy + Owned>(
@@ -116,7 +118,11 @@ fn split<Call: Equal + Copy + Owned, Result: Copy + Owned, Part: Key + Copy + Ow
     if spans[id].finish is some(finish) {
       :finish(_, recorded) = history[finish] else panic("a span ends at a return")
       operation = Operation { id, call, start, finish, result: recorded }
-      if not is_rejection(recorded) { timeline.finished.push(operation) }
+      if is_rejection(recorded) {
+        timeline.rejected.push(operation)
+      } else {
+        timeline.finished.push(operation)
+      }
     } else {
       timeline.add_unfinished(call, Unfinished { id, start })
     }

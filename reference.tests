@@ -1,5 +1,5 @@
 // A slow checker, written from the words of SPEC.md. It tries every ordering of every prefix, and
-// shares no code with the package.
+// shares no code with the package. It deletes the calls that were rejected within a prefix first.
 
 import ./history { Event }
 import ./model { Model }
@@ -10,7 +10,9 @@ pub fn shortest_failure<State: Copy + Owned, Call: Copy, Result: Equal + Copy>(
   model: Model<State, Call, Result>,
 ) -> Int? {
   for size in 0..=history.size {
-    if not can_complete(history[..size], model, model.initial, []) { return size }
+    if not can_complete(without_rejected(history[..size], model), model, model.initial, []) {
+      return size
+    }
   }
 
   none
@@ -21,12 +23,25 @@ pub fn is_legal<State: Copy + Owned, Call: Copy, Result: Equal + Copy>(
   model: Model<State, Call, Result>,
   order: [Int],
 ) -> Bool {
+  kept = without_rejected(history, model)
   var state = copy model.initial
   for place, id in order {
-    state = make_next(history, model, state, order[..place], id) else return false
+    state = make_next(kept, model, state, order[..place], id) else return false
   }
 
-  has_all_returns(history, order)
+  has_all_returns(kept, order)
+}
+
+pub fn without_rejected<State, Call: Copy, Result: Copy>(
+  history: [Event<Call, Result>],
+  model: Model<State, Call, Result>,
+) -> List<Event<Call, Result>> {
+  var rejected = Set<Int>()
+  for event in history {
+    if event is :finish(id, result) and model.is_rejection(result) { rejected.add(id) }
+  }
+
+  history.filter(event => event is :start(id, _) | :finish(id, _) and not rejected.has(id))
 }
 
 fn can_complete<State: Copy + Owned, Call: Copy, Result: Equal + Copy>(

@@ -125,3 +125,35 @@ test "20,000 calls by 5 clients, with one in five rejected, are decided either w
   expect verdict(history + [:start(-1, :get), :finish(-1, :value(-1))])
     is :illegal(Prefix { size: 40_002, .. })
 }
+
+test "a write that's read and then rejected fails at its rejection" {
+  // Until then, the write is open, and the history is legal.
+  history: History = [:start(1, :set(7)), :start(2, :get), :finish(2, :value(7)), :finish(1, :busy)]
+  expect verdict(history[..3].list()) == :legal([1, 2])
+  expect verdict(history) == :illegal(Prefix { size: 4, order: [1, 2] })
+}
+
+test "a read that either of two rejected writes explains fails at the later rejection" {
+  (first, second) = each((1, 2), (2, 1))
+  history: History = [
+    :start(1, :set(7)),
+    :start(2, :set(7)),
+    :start(3, :get),
+    :finish(3, :value(7)),
+    :finish(first, :busy),
+    :finish(second, :busy),
+  ]
+  expect verdict(history) == :illegal(Prefix { size: 6, order: [second, 3] })
+}
+
+test "another key can fail between a write's being read and its rejection" {
+  history: store.History = [
+    :start(1, on("x", :set(7))),
+    :start(2, on("x", :get)),
+    :finish(2, :value(7)),
+    :start(3, on("y", :get)),
+    :finish(3, :value(9)),
+    :finish(1, :busy),
+  ]
+  expect split_verdict(history) == :illegal(Prefix { size: 5, order: [1, 2] })
+}

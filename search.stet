@@ -7,6 +7,10 @@
 //
 // In a prefix, a call that's still open may have any result. So an ordering that gives a call the
 // wrong result isn't dropped: it's good until that call's return, and is tried after the others.
+//
+// Likewise, a rejected call may have taken effect in a prefix that ends before its return. That
+// can't make a history legal, but it can make it fail later. So those calls are only tried once
+// there are no other moves.
 
 part proofs/complete, proofs/exhaustive, proofs/path, proofs/rebuild, proofs/sound, proofs/work
 
@@ -17,7 +21,7 @@ import ./model { Model }
 import ./proofs/run { Run, legal_order_is_a_run, run_of }
 import ./proofs/trail { final_state, has_call, is_trail }
 import ./states { States }
-import ./timeline { Frontier, Timeline, Unfinished }
+import ./timeline { Frontier, Operation, Timeline, Unfinished }
 
 // A call that takes effect just before the event at position `at`.
 pub data Effect { id: Int, at: Size }
@@ -26,7 +30,9 @@ pub data Effect { id: Int, at: Size }
 type Node<State> {
   known: ProofOnly<Known<State>>,  // Code gets the state from the search's `states`.
   frontier: Frozen<Frontier>,
-  used: Frozen<List<Size>>,  // The group of each unfinished call that it has made, sorted.
+  // The group of each unfinished call that it has made, sorted. A rejected call counts as a group
+  // by itself, and those are numbered after the others.
+  used: Frozen<List<Size>>,
   refuted_at: Size,  // The first return that has another result than it gave, or else the end.
   last: Link?,
 }
@@ -37,7 +43,7 @@ type Known<State> { state: State }
 type Link { parent: Size, id: Int, source: Source }
 
 // Where the timeline has a call.
-type Source = finished(Size) | group(Size)
+type Source = finished(Size) | group(Size) | rejected(Size)
 
 // A node that has moves left. Those before the waiting call at `next` have been tried, and the
 // unfinished calls come after all the waiting ones.
@@ -58,6 +64,9 @@ pub type Search<State: Equal + Copy + Owned, Call: Equal + Copy + Owned, Result:
   // The nodes, by frontier and hash of state.
   visited: Map<(Frozen<Frontier>, u64), List<Size>>,
   agenda: Heap<Task> = Heap(),
+  // The rejected calls, latest start first. One may be dropped once `reach` is at its return.
+  suspects: List<Size>,
+  revisited: Size = 0,  // The suspects have been tried after this many of the nodes.
   best: Size = 0,
   pub readonly reach: Size,  // The size of the longest prefix that the best node is legal for.
 }
@@ -91,7 +100,17 @@ pub fn Search.new(
   visited[(frontier, model.hash(model.initial))] = [0]
   reach = min(timeline.now(frontier), timeline.end)
   states = States<State>.new(model.initial, timeline.finished.size)
-  var search = Search { timeline, nodes: [root], states, is_retired: [false], visited, reach }
+  suspects = List<Size>.filled_by(timeline.rejected.size, at => timeline.rejected.size - 1 - at)
+  var search = Search {
+    timeline,
+    nodes: [root],
+    states,
+    is_retired: [false],
+    visited,
+    suspects,
+    reach,
+  }
+
   search.schedule(0, 0)
   search
 }
@@ -121,13 +140,18 @@ pub fn Search.extend_to(
     // No move has been missed, and none that isn't allowed has been made.
     invariant if was_exhaustive { @is_exhaustive(model) }
     invariant if was_sound { @is_sound(model) }
-    decreases (budget.left, @agenda.size)
+    decreases (budget.left, @agenda.size, @nodes.size - @revisited)
 
     spec before = self
-    task = @agenda.pop(is_more_promising) else return false
-    spec popped = self
-    @pursue(task, model, edit budget)
-    proof if was_exhaustive { stays_exhaustive(before, task, popped, self, model) }
+    if @agenda.pop(is_more_promising) is some(task) {
+      spec popped = self
+      @pursue(task, model, edit budget)
+      proof if was_exhaustive { stays_exhaustive(before, task, popped, self, model) }
+    } else if @revisited < @nodes.size {
+      @revisit(model, edit budget)
+    } else {
+      return false
+    }
   }
 
   true
@@ -300,14 +324,70 @@ fn Search.try_group(
   if unfinished.start > @timeline.now(from.frontier) { return }
 
   (state, _) = from.step(@states.get(parent), group.call, model)
-  var used = copy from.used[..]
-  used.insert(used.partition_point(other => other < index), index)
   node = Node<State> {
     known: proof_only(Known { state }),
     frontier: from.frontier,
-    used: Frozen.of(used),
+    used: from.used_with(index),
     refuted_at: from.refuted_at,
     last: Link { parent, id: unfinished.id, source: :group(index) },
+  }
+
+  @offer(node, state, model, edit budget)
+}
+
+// After the next node, makes each rejected call that could lead further than the search has got.
+fn Search.revisit(edit self, model: Model<State, Call, Result>, edit budget: Budget) {
+  require @revisited < @nodes.size
+
+  parent = @revisited
+  if @nodes[parent].refuted_at > @reach and not @is_retired[parent] {
+    now = @timeline.now(@nodes[parent].frontier)
+    open = open_suspects(edit @suspects, @timeline.rejected, now, @reach)
+    for index in open { @try_rejected(parent, index, model, edit budget) }
+  }
+
+  @revisited += 1
+}
+
+// The suspects that have started by `now`, and return after `reach`. Those that return sooner are
+// dropped for good, since the budget doesn't pay for passing over them.
+fn open_suspects<Call, Result>(
+  edit suspects: List<Size>,
+  rejected: [Operation<Call, Result>],
+  now: Size,
+  reach: Size,
+) -> List<Size> {
+  var open = suspects.split_off(suspects.partition_point(index => rejected[index].start > now))
+  open.retain(index => rejected[index].finish > reach)
+  suspects.extend(open)
+  open
+}
+
+// Makes a rejected call, unless the node already has. That's good until the call returns.
+fn Search.try_rejected(
+  edit self,
+  parent: Size,
+  index: Size,
+  model: Model<State, Call, Result>,
+  edit budget: Budget,
+) {
+  require parent < @nodes.size, index < @timeline.rejected.size
+
+  from = @nodes[parent]
+  group = @timeline.groups.size + index
+  if from.used.has(group) { return }
+
+  @states.sweep(from.depth())
+  restore(edit @states, parent, @nodes, @timeline, model, edit budget)
+  budget.spend(from.cost())
+  operation = @timeline.rejected[index]
+  (state, _) = from.step(@states.get(parent), operation.call, model)
+  node = Node<State> {
+    known: proof_only(Known { state }),
+    frontier: from.frontier,
+    used: from.used_with(group),
+    refuted_at: min(from.refuted_at, operation.finish),
+    last: Link { parent, id: operation.id, source: :rejected(index) },
   }
 
   @offer(node, state, model, edit budget)
@@ -442,7 +522,14 @@ fn Link.call<Call, Result>(self, timeline: Timeline<Call, Result>) -> read Call 
   match @source {
     :finished(index) => timeline.finished[index].call
     :group(index) => timeline.groups[index].call
+    :rejected(index) => timeline.rejected[index].call
   }
+}
+
+fn Node.used_with(self, group: Size) -> Frozen<List<Size>> {
+  var used = copy @used[..]
+  used.insert(used.partition_point(other => other < group), group)
+  Frozen.of(used)
 }
 
 // The number of finished calls that it has made.

@@ -14,10 +14,12 @@ pub data Unfinished { id: Int, start: Size }
 // missed costs the search some work, and doesn't change its answer.
 const groups_compared = 64
 
-// Both lists are in the order that their calls started. `end` is the size of the history.
+// Each list is in the order that its calls started, and a call is in just one of them. `end` is the
+// size of the history.
 pub data Timeline<Call, Result> {
   finished: List<Operation<Call, Result>> = [],
   groups: List<Group<Call>> = [],
+  rejected: List<Operation<Call, Result>> = [],
   end: Size,
 }
 

@@ -26,6 +26,7 @@ spec fn Source.is_in<Call, Result>(self, timeline: Timeline<Call, Result>) -> Bo
   match self {
     :finished(index) => index < timeline.finished.size
     :group(index) => index < timeline.groups.size
+    :rejected(index) => index < timeline.rejected.size
   }
 }
 
@@ -55,6 +56,8 @@ spec fn Node.follows_its_link<State, Call, Result>(
       and identical(@known.state, model.step(parent.known.state, operation.call).0)
     :group(index) => timeline.groups.get(index) is some(group)
       and identical(@known.state, model.step(parent.known.state, group.call).0)
+    :rejected(index) => timeline.rejected.get(index) is some(operation)
+      and identical(@known.state, model.step(parent.known.state, operation.call).0)
   }
 }
 
