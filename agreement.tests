@@ -5,7 +5,7 @@ import ./linearisable { Event, Model, Verdict, check, check_by_key }
 import ./reference
 import ./register { History, Reply }
 import ./store
-import ./test/support/simulation { Load }
+import ./test/support/simulation { Load, Rejection }
 
 const plenty = 10_000_000
 
@@ -30,7 +30,9 @@ fn expect_agreement<State: Equal + Copy + Owned, Call: Equal + Copy + Owned, Res
 
 // Tries every way to go on from `history` with up to `calls_left` more calls.
 fn try_every_continuation(history: History, open: List<(Int, register.Call)>, calls_left: Int) {
-  _ = expect_agreement(history, register.model(), check(history, register.model(), plenty))
+  is_any_busy = history.any(event => event is :finish(_, :busy))
+  model = if is_any_busy { register.busy_model() } else { register.model() }
+  _ = expect_agreement(history, model, check(history, model, plenty))
   if calls_left > 0 {
     for call in [register.Call.get, :set(1), :swap(0, 1), :swap(1, 0)] {
       id = history.size
@@ -45,7 +47,7 @@ fn try_every_continuation(history: History, open: List<(Int, register.Call)>, ca
       :swap(_, _) => [:done, :refused]
     }
 
-    for reply in replies {
+    for reply in replies + [:busy] {
       try_every_continuation(
         history + [:finish(id, reply)],
         open[..at] + open[at + 1..],
@@ -76,9 +78,14 @@ fn random_machine(edit rng: Rng) -> Model<Int, Int, Int> {
 }
 
 // A legal history, in which some results have then been changed.
-fn random_history(model: Model<Int, Int, Int>, edit rng: Rng) -> List<Event<Int, Int>> {
+fn random_history(
+  model: Model<Int, Int, Int>,
+  edit rng: Rng,
+  rejection: Rejection<Int>? = none,
+) -> List<Event<Int, Int>> {
   load = Load { calls: 1 + rng.below(9), clients: 1 + rng.below(4), timeouts: rng.float() * 0.6 }
-  var history = simulation.record(model, load, edit rng, (edit dice, _, _) => dice.below(calls))
+  var history =
+    simulation.record(model, load, edit rng, (edit dice, _, _) => dice.below(calls), rejection)
   for edit event in history {
     if event is :finish(id, _) and rng.chance(0.4) { event = :finish(id, rng.below(results)) }
   }
@@ -97,9 +104,36 @@ test "random histories of random machines get the slow checker's verdict" (seed:
   expect 10 <= legal <= 90  // Both verdicts are being tried.
 }
 
+// The machine may give this result too. So some calls that return it did nothing, and some didn't.
+fn is_zero(result: Int) -> Bool { result == 0 }
+
+test "random histories with rejections get the slow checker's verdict" (seed: Int) {
+  var rng = random.new(seed), legal = 0
+  for _ in 0..100 {
+    model = Model { ..random_machine(edit rng), is_rejection: is_zero }
+    history = random_history(model, edit rng, Rejection { chance: 0.1, result: 0 })
+    verdict = check(history, model, plenty)
+    legal += Int(expect_agreement(history, model, verdict))
+
+    // A call that's rejected later is only in a prefix's ordering if some such call has to be.
+    if verdict is :illegal(prefix) {
+      kept = reference.without_rejected(history, model)
+      cut = history[..prefix.size - 1].filter(event => kept.has(event))
+      expect reference.is_legal(cut, model, prefix.order)
+        or reference.shortest_failure(cut, model) is not none
+    }
+  }
+
+  expect 10 <= legal <= 90
+}
+
+fn maybe_rejecting(model: Model<Int, Int, Int>) -> Model<Int, Int, Int> {
+  if each(false, true) { Model { ..model, is_rejection: is_zero } } else { model }
+}
+
 test "a larger budget gets further, and never changes a definite verdict" (seed: Int) {
   var rng = random.new(seed)
-  model = random_machine(edit rng)
+  model = maybe_rejecting(random_machine(edit rng))
   history = random_history(model, edit rng)
   failure = reference.shortest_failure(history, model) else history.size + 1
   var budget = 0, reached = 0
@@ -237,6 +271,20 @@ test "splitting by independent keys changes neither the verdict nor the failing 
   model = store.model()
   for _ in 0..20 {
     history = random_store_history(edit rng)
+    _ = expect_agreement(history, model, check(history, model, plenty))
+    _ = expect_agreement(history, model, check_by_key(history, model, store.key, plenty))
+  }
+}
+
+test "a split history with rejections, true or false, gets the slow checker's verdict" (seed: Int) {
+  var rng = random.new(seed)
+  model = Model { ..store.model(), is_rejection: register.is_busy }
+  for _ in 0..20 {
+    var history = random_store_history(edit rng)
+    for edit event in history {
+      if event is :finish(id, _) and rng.chance(0.3) { event = :finish(id, :busy) }
+    }
+
     _ = expect_agreement(history, model, check(history, model, plenty))
     _ = expect_agreement(history, model, check_by_key(history, model, store.key, plenty))
   }

@@ -2,9 +2,10 @@
 
 import random
 import ./linearisable { Event, Model, Verdict, check, check_by_key }
+import ./reference
 import ./register
 import ./store
-import ./test/support/simulation { Load }
+import ./test/support/simulation { Load, Rejection }
 
 // The smallest budget that gives a definite verdict.
 fn least_budget<E>(run: fn(Size) -> Verdict fails E) -> Size {
@@ -124,4 +125,30 @@ test "a split history is undecided at the first return that the budget doesn't r
   }
 
   expect check_by_key(history, store.model(), store.key, 9) is :legal(_)
+}
+
+test "rejected calls cost nothing, unless they're open where the history fails" (seed: Int) {
+  var rng = random.new(seed)
+  model = register.busy_model()
+  legal = simulation.record(
+    model,
+    Load { calls: 12, clients: 4, timeouts: 0.1 },
+    edit rng,
+    (edit dice, _, _) => random_call(edit dice).action,
+    Rejection<register.Reply> { chance: 0.3, result: :busy },
+  )
+
+  for history in [legal, legal + [:start(-1, :get), :finish(-1, :value(-1))]] {
+    deleted = reference.without_rejected(history, model)
+    expect least_budget(budget => check(history, model, budget))
+      == least_budget(budget => check(deleted, register.model(), budget))
+  }
+}
+
+fn is_negative(total: Int) -> Bool { total < 0 }
+
+test "a rejected call that's open where the history fails costs a step wherever it could go" {
+  // The read is tried, then the rejected add is made, and then the read is tried again.
+  history: List<Event<Int, Int>> = [:start(1, 1), :start(2, 0), :finish(2, 9), :finish(1, -1)]
+  expect cost_of(history, Model { ..counter(), is_rejection: is_negative }) == 3
 }
