@@ -4,7 +4,7 @@ import linearisable { Event, Verdict, check, check_by_key }
 import random { Rng }
 import /demo/database { Call, Reply }
 import /demo/queue
-import ./support/simulation { Load }
+import ./support/simulation { Load, Rejection }
 
 const budget = 50_000_000
 
@@ -62,6 +62,51 @@ fn check_database(name: Str, keys: Size, load: Load, edit rng: Rng) {
   )
 }
 
+fn check_one_key(name: Str, log: [Event<Call, Reply>], failure: Size?) {
+  measure(name, failure, () => check(log, database.model(), budget))
+}
+
+fn read_of(value: Int) -> List<Event<Call, Reply>> {
+  [:start(-1, Call { key: "", action: :get }), :finish(-1, :value(value))]
+}
+
+fn write_of(id: Int, value: Int) -> List<Event<Call, Reply>> {
+  [:start(id, Call { key: "", action: :put(value) }), :finish(id, :done)]
+}
+
+fn check_rejections(calls: Size, edit rng: Rng) {
+  start = Clock.monotonic()
+  log = simulation.record(
+    database.model(),
+    Load { calls, clients: 5 },
+    edit rng,
+    (edit dice, id, _) => {
+      Call { key: "", action: if dice.chance(0.5) { :get } else { :put(id) } }
+    },
+    Rejection<Reply> { chance: 0.2, result: :busy },
+  )
+
+  name = "{calls.with_commas()} calls on one key, 20% rejected"
+  check_one_key("{name}, legal", log, none)
+  check_one_key("{name}, failing", log + read_of(-1), log.size + 2)
+
+  // A write that's open throughout explains a read until the very last event.
+  for (place, middle) in [
+    ("first", read_of(-1) + write_of(-3, 0) + log),
+    ("last", log + read_of(-1)),
+  ] {
+    dirty = write_of(-2, -1)[..1] + middle + [:finish(-2, :busy)]
+    check_one_key("{name}, whose {place} read is of a rejected write", dirty, dirty.size)
+  }
+
+  var overlapping =
+    List.filled_by(calls, id => Event<Call, Reply>.start(id, Call { key: "", action: :put(id) }))
+  overlapping += read_of(0)
+  for id in 0..calls { overlapping.push(:finish(id, :busy)) }
+  check_one_key("{calls.with_commas()} rejected writes, all open at once", overlapping, none)
+  if Clock.monotonic() - start > 10s * calls / 20_000 { fail TooSlow { name } }
+}
+
 fn check_queue(name: Str, load: Load, edit rng: Rng) {
   var trace = simulation.record(queue.model(), load, edit rng, (edit dice, id, items) => {
     if dice.below(4) < items.size { :pop } else { :push(id) }
@@ -96,10 +141,7 @@ fn check_reading(calls: Size, edit rng: Rng) {
   returns.reverse()
   nested = starts + returns
   rng.shuffle(edit returns)
-  read: List<Event<Call, Reply>> = [
-    :start(-1, Call { key: "", action: :get }),
-    :finish(-1, :value(0)),
-  ]
+  read = read_of(0)
   for (shape, log, units) in [
     ("that return in reverse", nested, 0),
     ("that return at random, after a read", read + starts + returns, 1),
@@ -122,4 +164,5 @@ fn main() {
   check_database("100,000 calls on one key", 1, Load { calls: 100_000, clients: 5 }, edit rng)
   check_queue("100,000 calls on a short queue", Load { calls: 100_000, clients: 4 }, edit rng)
   check_reading(800_000, edit rng)
+  for calls in [20_000, 100_000] { check_rejections(calls, edit rng) }
 }
