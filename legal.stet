@@ -15,24 +15,29 @@ pub spec fn is_legal<State: Copy, Call: Copy, Result: Equal + Copy, Part: Key>(
   order: [Int],
 ) -> Bool {
   opaque
-  has_the_calls(history, order, model.is_rejection)
+  has_the_calls(history, model, order)
     and respects_real_time(history, order)
     and replays(history, model, key, order)
 }
 
-// Of the calls that finished, it has just those that weren't rejected. It has only calls that
-// started, and none of them twice.
-pub spec fn has_the_calls<Call, Result>(
+// Of the calls that finished, it has just those that weren't rejected.
+pub spec fn has_the_calls<State, Call, Result>(
   history: [Event<Call, Result>],
+  model: Model<State, Call, Result>,
   order: [Int],
-  is_rejection: fn(Result) -> Bool,
 ) -> Bool {
-  (every event in history {
-    if event is :finish(id, recorded) { order.has(id) != is_rejection(recorded) }
+  are_distinct_calls(history, order) and every event in history {
+    if event is :finish(id, recorded) {
+      if model.is_rejection(recorded) { not order.has(id) } else { order.has(id) }
+    }
+  }
+}
+
+// It has only calls that started, and none of them twice.
+pub spec fn are_distinct_calls<Call, Result>(history: [Event<Call, Result>], order: [Int]) -> Bool {
+  (every id in order {
+    any event in history { event.starts(id) }
   })
-    and (every id in order {
-      any event in history { event.starts(id) }
-    })
     and every later in 0..order.size {
       every earlier in 0..later { order[earlier] != order[later] }
     }
@@ -91,6 +96,16 @@ pub spec fn call_of<Call: Copy, Result>(history: [Event<Call, Result>], id: Int)
   if history[at] is :start(_, call) { call } else { none }
 }
 
+pub spec fn is_rejected<State, Call, Result>(
+  history: [Event<Call, Result>],
+  model: Model<State, Call, Result>,
+  id: Int,
+) -> Bool {
+  any event in history {
+    event is :finish(own, recorded) and own == id and model.is_rejection(recorded)
+  }
+}
+
 // Takes time in proportion to the history's size.
 pub fn verify<State: Copy + Owned, Call: Copy, Result: Equal + Copy, Part: Key + Copy + Owned>(
   history: [Event<Call, Result>],
@@ -102,7 +117,7 @@ pub fn verify<State: Copy + Owned, Call: Copy, Result: Equal + Copy, Part: Key +
   claim never panics
 
   spans = find_spans(history) catch _ { return false }
-  verify_calls(history, spans, order, model.is_rejection)
+  verify_calls(history, spans, order, recorded => model.is_rejection(recorded))
     and verify_real_time(history, spans, order)
     and verify_replay(history, spans, model, key, order)
 }
@@ -114,10 +129,16 @@ internal fn verify_calls<Call, Result>(
   is_rejection: fn(Result) -> Bool,
 ) -> Bool {
   proved require are_spans_of(history, spans)
-  claim result == has_the_calls(history, order, is_rejection)
+  claim result
+    == (are_distinct_calls(history, order) and every event in history {
+      if event is :finish(id, recorded) { order.has(id) != is_rejection(recorded) }
+    })
 
   var listed = Set<Int>()
-  for id in order {
+  for place, id in order {
+    invariant are_distinct_calls(history, order[..place])
+    invariant every other: Int { listed.has(other) == order[..place].has(other) }
+
     if not spans.has(id) or not listed.add(id) { return false }
   }
 

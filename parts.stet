@@ -32,12 +32,12 @@ pub fn Parts.new<State, Call, Result, Part: Key + Copy + Owned>(
   claim succeeds == is_well_formed(history)
   claim if succeeds { result.owners.size == history.size }
   claim if succeeds {
-    result.is_split_of(history, key) and result.shares_out(history)
+    result.is_split_of(history, model, key) and result.shares_out(history)
   }
 
   claim if succeeds { result.is_exhaustive(model) and result.is_sound(model) }
 
-  timelines = split(history, find_spans(history), key, model.is_rejection)
+  timelines = split(history, find_spans(history), model, key)
   spec entries = timelines.entry_list()
   var searches = List<Search<State, Call, Result>>()
   var owners = List<Size?>.filled(history.size, none)
@@ -54,12 +54,8 @@ pub fn Parts.new<State, Call, Result, Part: Key + Copy + Owned>(
 
     invariant owners.size == history.size and are_owners_of(owners, searches)
 
-    prove every earlier in 0..index {
-      every operation in entries[earlier].value.finished {
-        not timeline.has_finish(operation.finish)
-      }
-    } by {
-      returns_are_apart(history, key, entries[earlier], entries[index])
+    prove every earlier in 0..index { have_other_returns(entries[earlier].value, timeline) } by {
+      returns_are_apart(history, model, key, entries[earlier], entries[index])
     }
 
     assign_returns(edit owners, timeline, searches.size)
@@ -86,15 +82,15 @@ fn assign_returns<Call, Result>(
   for operation in timeline.rejected { owners[operation.finish] = owner }
 }
 
-fn split<Call: Equal + Copy + Owned, Result: Copy + Owned, Part: Key + Copy + Owned>(
+fn split<State, Call: Equal + Copy + Owned, Result: Copy + Owned, Part: Key + Copy + Owned>(
   history: [Event<Call, Result>],
   spans: Map<Int, Span>,
+  model: Model<State, Call, Result>,
   key: fn(Call) -> Part,
-  is_rejection: fn(Result) -> Bool,
 ) -> Map<Part, Timeline<Call, Result>> {
   proved require are_spans_of(history, spans)
   claim never panics
-  claim every part, timeline in result { timeline.lays_out(history, key, part) }
+  claim every part, timeline in result { timeline.lays_out(history, model, key, part) }
   claim every event in history {
     if event is :start(_, call) { result.has(key(call)) }
   }
@@ -102,6 +98,7 @@ fn split<Call: Equal + Copy + Owned, Result: Copy + Owned, Part: Key + Copy + Ow
   var timelines = Map<Part, Timeline<Call, Result>>()
   for start, event in history {
     invariant every _, timeline in timelines { timeline.is_drawn_from(history, start) }
+    invariant every _, timeline in timelines { timeline.sets_rejections_apart(model) }
     invariant every at in 0..start {
       if history[at] is :start(_, call) { timelines.has(key(call)) }
     }
@@ -118,7 +115,7 @@ fn split<Call: Equal + Copy + Owned, Result: Copy + Owned, Part: Key + Copy + Ow
     if spans[id].finish is some(finish) {
       :finish(_, recorded) = history[finish] else panic("a span ends at a return")
       operation = Operation { id, call, start, finish, result: recorded }
-      if is_rejection(recorded) {
+      if model.is_rejection(recorded) {
         timeline.rejected.push(operation)
       } else {
         timeline.finished.push(operation)
@@ -196,13 +193,15 @@ pub proof fn Parts.has_missed_nothing<State, Call, Result, Part: Key>(
   key: fn(Call) -> Part,
   order: [Int],
 ) {
-  require is_well_formed(history), @is_split_of(history, key), @has_failed_within(failure, model)
+  require is_well_formed(history),
+    @is_split_of(history, model, key),
+    @has_failed_within(failure, model)
   require failure <= size <= history.size
   claim not is_legal(history[..size], model, key, order)
 
   if is_legal(history[..size], model, key, order) {
     prove every search in @searches { not search.has_failed_within(failure, model) } by {
-      prove every part: Part { not search.timeline.lays_out(history, key, part) } by {
+      prove every part: Part { not search.timeline.lays_out(history, model, key, part) } by {
         search.has_missed_nothing(history, size, model, key, order, part)
       }
     }
@@ -212,17 +211,19 @@ pub proof fn Parts.has_missed_nothing<State, Call, Result, Part: Key>(
 pub spec fn Parts.is_split_of<State, Call, Result, Part: Key>(
   self,
   history: [Event<Call, Result>],
+  model: Model<State, Call, Result>,
   key: fn(Call) -> Part,
 ) -> Bool {
-  every search in @searches { is_a_part(search.timeline, history, key) }
+  every search in @searches { is_a_part(search.timeline, history, model, key) }
 }
 
-spec fn is_a_part<Call, Result, Part: Key>(
+spec fn is_a_part<State, Call, Result, Part: Key>(
   timeline: Timeline<Call, Result>,
   history: [Event<Call, Result>],
+  model: Model<State, Call, Result>,
   key: fn(Call) -> Part,
 ) -> Bool {
-  any part: Part { timeline.lays_out(history, key, part) }
+  any part: Part { timeline.lays_out(history, model, key, part) }
 }
 
 pub spec fn Parts.is_exhaustive(self, model: Model<State, Call, Result>) -> Bool {

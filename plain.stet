@@ -2,7 +2,7 @@
 // sweep. The general one in legal.stet would copy the whole queue for each call.
 
 import ./history { Span, are_spans_of, find_spans, is_well_formed }
-import ./legal { call_of, has_the_calls, respects_real_time, verify_calls, verify_real_time }
+import ./legal { are_distinct_calls, call_of, respects_real_time, verify_calls, verify_real_time }
 import ./model { no_rejections }
 import ./trace { Call, Event, Reply }
 
@@ -11,9 +11,16 @@ pub spec fn is_fifo<Queue: Key + Copy, Item: Key + Copy>(
   order: [Int],
 ) -> Bool {
   opaque
-  has_the_calls(trace, order, no_rejections)
+  has_every_call(trace, order)
     and respects_real_time(trace, order)
     and gives_the_results(trace, order)
+}
+
+// It has every call that finished, since a queue rejects none.
+pub spec fn has_every_call<Queue, Item>(trace: [Event<Queue, Item>], order: [Int]) -> Bool {
+  (every event in trace {
+    if event is :finish(id, _) { order.has(id) }
+  }) and are_distinct_calls(trace, order)
 }
 
 // Each recorded result is the one that its queue gives after the calls that are ahead of it.

@@ -73,6 +73,7 @@ pub type Search<State: Equal + Copy + Owned, Call: Equal + Copy + Owned, Result:
   // Each index that it has stored is in range, and a parent comes before its children.
   claim @best < @nodes.size and @is_retired.size == @nodes.size
   claim every task in @agenda.items() { task.node < @nodes.size }
+  claim @revisited <= @nodes.size and every index in @suspects { index < @timeline.rejected.size }
   claim every _, rivals in @visited {
     every rival in rivals { rival < @nodes.size }
   }
@@ -101,6 +102,10 @@ pub fn Search.new(
   reach = min(timeline.now(frontier), timeline.end)
   states = States<State>.new(model.initial, timeline.finished.size)
   suspects = List<Size>.filled_by(timeline.rejected.size, at => timeline.rejected.size - 1 - at)
+  prove every index in 0..suspects.size { suspects.has(index) } by {
+    prove suspects[suspects.size - 1 - index] == index
+  }
+
   var search = Search {
     timeline,
     nodes: [root],
@@ -140,6 +145,7 @@ pub fn Search.extend_to(
     // No move has been missed, and none that isn't allowed has been made.
     invariant if was_exhaustive { @is_exhaustive(model) }
     invariant if was_sound { @is_sound(model) }
+    invariant keeps_account(old budget, budget, false)
     decreases (budget.left, @agenda.size, @nodes.size - @revisited)
 
     spec before = self
@@ -332,21 +338,49 @@ fn Search.try_group(
     last: Link { parent, id: unfinished.id, source: :group(index) },
   }
 
+  spec offered = node
+  prove if (old self).is_consistent(model) or (old self).is_sound(model) {
+    node.makes_unfinished(from, index, unfinished.id, @timeline, model)
+  }
+
+  spec id = unfinished.id
   @offer(node, state, model, edit budget)
+  proof if (old self).is_consistent(model) {
+    offer_is_a_try(self, @nodes[parent], offered, index, id, model)
+  }
 }
 
 // After the next node, makes each rejected call that could lead further than the search has got.
 fn Search.revisit(edit self, model: Model<State, Call, Result>, edit budget: Budget) {
   require @revisited < @nodes.size
+  spec was_exhaustive = (old self).is_exhaustive(model) and old @agenda.size == 0
+  claim never panics
+  claim keeps_account(old budget, budget, fails)
+  claim before Budget.spend(purse, _) { is_what_is_left(purse, old budget.left) }
+  claim before Node<State>.step<Call, Result>(node) { has_just_paid(node.price()) }
+  claim identical(@timeline, old @timeline) and @reach >= old @reach
+  claim if (old self).is_sound(model) { @is_sound(model) }
+  claim if succeeds {
+    @has_paid_for_nodes(budget, old self, old budget) and @revisited == old @revisited + 1
+  }
+
+  claim if succeeds and was_exhaustive { @is_exhaustive(model) }
 
   parent = @revisited
   if @nodes[parent].refuted_at > @reach and not @is_retired[parent] {
     now = @timeline.now(@nodes[parent].frontier)
     open = open_suspects(edit @suspects, @timeline.rejected, now, @reach)
-    for index in open { @try_rejected(parent, index, model, edit budget) }
+    if not open.is_empty() { @states.sweep(@nodes[parent].depth()) }
+    @try_suspects(parent, open, model, edit budget)
   }
 
+  spec tried = self
+  prove if was_exhaustive { @has_revisited(parent, model) }
   @revisited += 1
+  proof if was_exhaustive {
+    stays_revisited(tried, self, parent, model)
+    revisit_stays_exhaustive(old self, self, model)
+  }
 }
 
 // The suspects that have started by `now`, and return after `reach`. Those that return sooner are
@@ -357,10 +391,64 @@ fn open_suspects<Call, Result>(
   now: Size,
   reach: Size,
 ) -> List<Size> {
-  var open = suspects.split_off(suspects.partition_point(index => rejected[index].start > now))
+  proved require every index in suspects { index < rejected.size }
+  claim never panics
+  claim every index in suspects { index < rejected.size }
+  claim every index in result { index < rejected.size and rejected[index].start <= now }
+  claim if are_suspects(old suspects, rejected, reach) {
+    are_suspects(suspects, rejected, reach) and every index, operation in rejected {
+      if operation.start <= now and operation.finish > reach { result.has(index) }
+    }
+  }
+
+  next_to_start = suspects.find_last_where(index => rejected[index].start > now) else -1
+  var open = suspects.split_off(next_to_start + 1)
   open.retain(index => rejected[index].finish > reach)
   suspects.extend(open)
   open
+}
+
+fn Search.try_suspects(
+  edit self,
+  parent: Size,
+  open: [Size],
+  model: Model<State, Call, Result>,
+  edit budget: Budget,
+) {
+  require parent < @nodes.size
+  proved require every index in open {
+    index < @timeline.rejected.size
+      and @timeline.rejected[index].start <= @timeline.now(@nodes[parent].frontier)
+  }
+
+  spec was_consistent = (old self).is_consistent(model)
+  claim never panics
+  claim keeps_account(old budget, budget, fails)
+  claim @has_grown_from(old self)
+  claim if (old self).is_sound(model) { @is_sound(model) }
+  claim if succeeds { @has_paid_for_nodes(budget, old self, old budget) }
+  claim if succeeds and was_consistent {
+    @is_consistent(model)
+      and every made in open { @has_tried_rejected(@nodes[parent], made, model) }
+  }
+
+  for at, index in open {
+    invariant keeps_account(old budget, budget, false)
+    invariant @has_grown_from(old self) and @has_paid_for_nodes(budget, old self, old budget)
+    invariant if (old self).is_sound(model) { @is_sound(model) }
+    invariant if was_consistent {
+      @is_consistent(model)
+        and every done in 0..at { @has_tried_rejected(@nodes[parent], open[done], model) }
+    }
+
+    spec before = self
+    @try_rejected(parent, index, model, edit budget)
+    proof if was_consistent {
+      prove every done in 0..at + 1 { @has_tried_rejected(@nodes[parent], open[done], model) } by {
+        rejected_stays_tried(before, self, parent, open[done], model)
+      }
+    }
+  }
 }
 
 // Makes a rejected call, unless the node already has. That's good until the call returns.
@@ -372,12 +460,20 @@ fn Search.try_rejected(
   edit budget: Budget,
 ) {
   require parent < @nodes.size, index < @timeline.rejected.size
+  proved require @timeline.rejected[index].start <= @timeline.now(@nodes[parent].frontier)
+  claim never panics
+  claim keeps_account(old budget, budget, fails)
+  claim @has_grown_from(old self)
+  claim if (old self).is_sound(model) { @is_sound(model) }
+  claim if succeeds { @has_paid_for_nodes(budget, old self, old budget) }
+  claim if succeeds and (old self).is_consistent(model) {
+    @is_consistent(model) and @has_tried_rejected(@nodes[parent], index, model)
+  }
 
   from = @nodes[parent]
   group = @timeline.groups.size + index
   if from.used.has(group) { return }
 
-  @states.sweep(from.depth())
   restore(edit @states, parent, @nodes, @timeline, model, edit budget)
   budget.spend(from.cost())
   operation = @timeline.rejected[index]
@@ -390,7 +486,16 @@ fn Search.try_rejected(
     last: Link { parent, id: operation.id, source: :rejected(index) },
   }
 
+  spec offered = node
+  prove if (old self).is_consistent(model) or (old self).is_sound(model) {
+    node.makes_rejected(from, index, operation.id, @timeline, model)
+  }
+
+  spec id = operation.id
   @offer(node, state, model, edit budget)
+  proof if (old self).is_consistent(model) {
+    offer_is_a_try(self, @nodes[parent], offered, index, id, model)
+  }
 }
 
 // Adds a node to the tree, unless one that's there can do all that it can.
@@ -527,6 +632,10 @@ fn Link.call<Call, Result>(self, timeline: Timeline<Call, Result>) -> read Call 
 }
 
 fn Node.used_with(self, group: Size) -> Frozen<List<Size>> {
+  claim every counted: Size {
+    result.count(other => other == counted) == @uses(counted) + Int(counted == group)
+  }
+
   var used = copy @used[..]
   used.insert(used.partition_point(other => other < group), group)
   Frozen.of(used)

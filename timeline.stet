@@ -1,6 +1,7 @@
 // The calls that one search has to order, and which of them real time allows to go next.
 
 import ./history { Event }
+import ./model { Model }
 
 // A call, with the positions of its events in the history.
 pub data Operation<Call, Result> { id: Int, call: Call, start: Size, finish: Size, result: Result }
@@ -153,25 +154,39 @@ pub spec fn Timeline.is_on_time(self, frontier: Frontier) -> Bool {
 }
 
 // It has exactly the calls of the history whose key is `part`.
-pub spec fn Timeline.lays_out<Call, Result, Part: Key>(
+pub spec fn Timeline.lays_out<Call, Result, State, Part: Key>(
   self,
   history: [Event<Call, Result>],
+  model: Model<State, Call, Result>,
   key: fn(Call) -> Part,
   part: Part,
 ) -> Bool {
-  @is_drawn_from(history, history.size) and every at, event in history {
-    @has_start(at) == (event is :start(_, call) and key(call) == part)
-  }
+  @is_drawn_from(history, history.size)
+    and @sets_rejections_apart(model)
+    and every at, event in history {
+      @has_start(at) == (event is :start(_, call) and key(call) == part)
+    }
+}
+
+pub spec fn Timeline.sets_rejections_apart<Call, Result, State>(
+  self,
+  model: Model<State, Call, Result>,
+) -> Bool {
+  (every operation in @finished { not model.is_rejection(operation.result) })
+    and every operation in @rejected { model.is_rejection(operation.result) }
 }
 
 pub spec fn Timeline.has_start(self, at: Int) -> Bool {
-  (any operation in @finished { operation.start == at }) or any group in @groups {
-    any member in group.members { member.start == at }
-  }
+  (any operation in @finished { operation.start == at })
+    or (any operation in @rejected { operation.start == at })
+    or any group in @groups {
+      any member in group.members { member.start == at }
+    }
 }
 
 pub spec fn Timeline.has_finish(self, at: Int) -> Bool {
-  any operation in @finished { operation.finish == at }
+  (any operation in @finished { operation.finish == at })
+    or any operation in @rejected { operation.finish == at }
 }
 
 // Its calls are as the history recorded them, and started before position `limit`.
@@ -180,6 +195,7 @@ pub spec fn Timeline.is_drawn_from(self, history: [Event<Call, Result>], limit: 
     and @is_in_order()
     and @has_separate_groups()
     and (every operation in @finished { operation.is_in(history) and operation.start < limit })
+    and (every operation in @rejected { operation.is_in(history) and operation.start < limit })
     and every group in @groups {
       every member in group.members {
         is_start(history, member.start, member.id, group.call)
@@ -204,6 +220,9 @@ pub spec fn Timeline.is_in_order(self) -> Bool {
     every i in 0..j { @finished[i].start < @finished[j].start }
   })
     and (every operation in @finished { operation.start < operation.finish < @end })
+    and (every j in 0..@rejected.size {
+      every i in 0..j { @rejected[i].start < @rejected[j].start }
+    })
     and (every group in @groups { group.is_in_order() })
     and every j in 0..@groups.size {
       every i in 0..j { @groups[i].members[0].start < @groups[j].members[0].start }

@@ -15,7 +15,7 @@ pub proof fn Search.has_missed_nothing<State, Call, Result, Part: Key>(
   order: [Int],
   part: Part,
 ) {
-  require is_well_formed(history), @timeline.lays_out(history, key, part)
+  require is_well_formed(history), @timeline.lays_out(history, model, key, part)
   require @has_failed_within(size, model), size <= history.size
   claim not is_legal(history[..size], model, key, order)
 
@@ -28,7 +28,7 @@ pub proof fn Search.has_missed_nothing<State, Call, Result, Part: Key>(
 
 // It has no moves left, and hasn't accounted for the first `size` events.
 pub spec fn Search.has_failed_within(self, size: Int, model: Model<State, Call, Result>) -> Bool {
-  @is_exhaustive(model) and @agenda.size == 0 and @reach < size
+  @is_exhaustive(model) and @agenda.size == 0 and @revisited == @nodes.size and @reach < size
 }
 
 // The node can do all that the run can, once that has made `count` calls.
@@ -38,6 +38,9 @@ spec fn Search.keeps_pace(self, node: Node<State>, run: Run<State>, count: Int) 
     and node.refuted_at > @reach
     and (every index, operation in @timeline.finished {
       node.frontier.has_made(index) == run.has_made(count, operation.id)
+    })
+    and (every index, operation in @timeline.rejected {
+      if node.uses(@timeline.groups.size + index) > 0 { run.has_made(count, operation.id) }
     })
     and every index, group in @timeline.groups {
       node.uses(index) <= members_made(group.members, run, count)
@@ -88,6 +91,10 @@ proof fn no_node_keeps_pace<State: Equal + Copy + Owned, Call: Equal + Copy + Ow
       if search.timeline.finished.find_where(operation => operation.id == run.order[count])
           is some(made) {
         finished_keeps_pace(search, model, run, count, node, made)
+      } else if search.timeline.rejected.find_where(operation => operation.id == run.order[count])
+          is some(made) {
+        prove search.has_revisited(index, model)
+        rejected_keeps_pace(search, model, run, count, node, made)
       } else {
         if search.timeline.groups.find_where(
           group => group.members.any(member => member.id == run.order[count])
@@ -174,6 +181,26 @@ proof fn unfinished_keeps_pace<State: Equal + Copy + Owned, Call: Equal + Copy +
   }
 
   earliest_have_started(members, run, count + 1, node.uses(used), now)
+}
+
+proof fn rejected_keeps_pace<State: Equal + Copy + Owned, Call: Equal + Copy + Owned, Result: Equal + Copy + Owned>(
+  search: Search<State, Call, Result>,
+  model: Model<State, Call, Result>,
+  run: Run<State>,
+  count: Int,
+  node: Node<State>,
+  made: Int,
+) {
+  require search.is_midway(node, run, count, model)
+  require every operation in search.timeline.finished { operation.id != run.order[count] }
+  require 0 <= made < search.timeline.rejected.size, search.has_tried_rejected(node, made, model)
+  require search.timeline.rejected[made].id == run.order[count]
+  claim any next in search.nodes { search.keeps_pace(next, run, count + 1) }
+
+  // The call is still open in the run's prefix, which is longer than the search has reached.
+  operation = search.timeline.rejected[made]
+  prove run.follows_at(count, search.timeline, model)
+  prove operation.start <= search.timeline.now(node.frontier) and operation.finish > search.reach
 }
 
 proof fn one_more_is_made<State>(members: [Unfinished], run: Run<State>, count: Int) {

@@ -1,13 +1,39 @@
 // What the search keeps true as it goes: each move from each node is still on the agenda, or has
-// led to a node, or couldn't have got further than the search already has.
+// led to a node, or couldn't have got further than the search already has. The rejected calls
+// aren't on the agenda, and wait until their node is revisited.
 
 part of search
 
 pub spec fn Search.is_exhaustive(self, model: Model<State, Call, Result>) -> Bool {
   opaque
-  @is_consistent(model) and @is_root(@nodes[0], model) and every index, node in @nodes {
-    every move in 0..=node.frontier.waiting.size { @is_accounted_for(index, move, model) }
-  }
+  @is_consistent(model)
+    and @is_root(@nodes[0], model)
+    and (every index, node in @nodes {
+      every move in 0..=node.frontier.waiting.size { @is_accounted_for(index, move, model) }
+    })
+    and are_suspects(@suspects, @timeline.rejected, @reach)
+    and every index in 0..@revisited { @has_revisited(index, model) }
+}
+
+// They're in order, and have every rejected call that returns after `reach`.
+spec fn are_suspects<Call, Result>(
+  suspects: [Size],
+  rejected: [Operation<Call, Result>],
+  reach: Int,
+) -> Bool {
+  (every index in suspects { index < rejected.size })
+    and (every j in 0..suspects.size {
+      every i in 0..j { rejected[suspects[i]].start > rejected[suspects[j]].start }
+    })
+    and every index, operation in rejected { operation.finish <= reach or suspects.has(index) }
+}
+
+spec fn Search.has_revisited(self, index: Int, model: Model<State, Call, Result>) -> Bool {
+  opaque
+  node = @nodes.get(index) else return false
+  @is_superseded(index)
+    or node.refuted_at <= @reach
+    or every made in 0..@timeline.rejected.size { @has_tried_rejected(node, made, model) }
 }
 
 spec fn Search.is_consistent(self, model: Model<State, Call, Result>) -> Bool {
@@ -109,6 +135,24 @@ spec fn Search.has_tried_group(
   }
 }
 
+spec fn Search.has_tried_rejected(
+  self,
+  from: Node<State>,
+  made: Int,
+  model: Model<State, Call, Result>,
+) -> Bool {
+  opaque
+  operation = @timeline.rejected.get(made) else return false
+  group = @timeline.groups.size + made
+  if operation.finish <= @reach or from.uses(group) > 0 { return true }
+  if not @timeline.is_frontier(from.frontier) { return false }
+  operation.start > @timeline.now(from.frontier) or any node in @nodes {
+    identical(node.known.state, model.step(from.known.state, operation.call).0)
+      and node.refuted_at >= min(from.refuted_at, operation.finish)
+      and node.adds_unfinished(from, group)
+  }
+}
+
 spec fn Node.uses(self, group: Int) -> Int { @used.count(other => other == group) }
 
 spec fn Node.is_as_good_as(self, other: Node<State>) -> Bool {
@@ -131,10 +175,9 @@ spec fn Node.adds_unfinished(self, from: Node<State>, used: Int) -> Bool {
 
 // Nothing has been taken away, and each new node has all of its moves on the agenda.
 spec fn Search.has_grown_from(self, before: Search<State, Call, Result>) -> Bool {
-  identical(@timeline, before.timeline)
-    and @reach >= before.reach
-    and @nodes.size >= before.nodes.size
-    and (every index, node in before.nodes { identical(@nodes[index], node) })
+  @has_the_nodes_of(before)
+    and @suspects == before.suspects
+    and @revisited == before.revisited
     and (every task in before.agenda.items() { @agenda.items().has(task) })
     and every index in before.nodes.size..@nodes.size { @is_pending(index, 0) }
 }
@@ -149,6 +192,17 @@ spec fn Search.has_paid_for_tasks(
   budget.left < had.left or (budget.left == had.left and @agenda.size <= before.agenda.size)
 }
 
+// Nor do the nodes that are left to revisit grow for nothing.
+spec fn Search.has_paid_for_nodes(
+  self,
+  budget: Budget,
+  before: Search<State, Call, Result>,
+  had: Budget,
+) -> Bool {
+  @has_paid_for_tasks(budget, before, had)
+    and (budget.left < had.left or @nodes.size == before.nodes.size)
+}
+
 proof fn group_stays_tried<State: Equal + Copy + Owned, Call: Equal + Copy + Owned, Result: Equal + Copy + Owned>(
   before: Search<State, Call, Result>,
   after: Search<State, Call, Result>,
@@ -159,6 +213,87 @@ proof fn group_stays_tried<State: Equal + Copy + Owned, Call: Equal + Copy + Own
   require after.has_grown_from(before), parent < before.nodes.size
   require before.has_tried_group(before.nodes[parent], group, model)
   claim after.has_tried_group(after.nodes[parent], group, model)
+}
+
+spec fn Search.has_the_nodes_of(self, before: Search<State, Call, Result>) -> Bool {
+  identical(@timeline, before.timeline)
+    and @reach >= before.reach
+    and @nodes.size >= before.nodes.size
+    and every index, node in before.nodes { identical(@nodes[index], node) }
+}
+
+// A call has been tried even if its node wasn't kept, since another is as good.
+proof fn offer_is_a_try<State: Equal + Copy + Owned, Call: Equal + Copy + Owned, Result: Equal + Copy + Owned>(
+  search: Search<State, Call, Result>,
+  from: Node<State>,
+  node: Node<State>,
+  made: Int,
+  id: Int,
+  model: Model<State, Call, Result>,
+) {
+  require any kept in search.nodes { kept.is_as_good_as(node) }
+  claim if node.makes_unfinished(from, made, id, search.timeline, model) {
+    search.has_tried_group(from, made, model)
+  }
+
+  claim if node.makes_rejected(from, made, id, search.timeline, model) {
+    search.has_tried_rejected(from, made, model)
+  }
+}
+
+proof fn rejected_stays_tried<State: Equal + Copy + Owned, Call: Equal + Copy + Owned, Result: Equal + Copy + Owned>(
+  before: Search<State, Call, Result>,
+  after: Search<State, Call, Result>,
+  parent: Int,
+  made: Int,
+  model: Model<State, Call, Result>,
+) {
+  require after.has_the_nodes_of(before), 0 <= parent < before.nodes.size
+  claim if before.has_tried_rejected(before.nodes[parent], made, model) {
+    after.has_tried_rejected(after.nodes[parent], made, model)
+  }
+}
+
+proof fn stays_revisited<State: Equal + Copy + Owned, Call: Equal + Copy + Owned, Result: Equal + Copy + Owned>(
+  before: Search<State, Call, Result>,
+  after: Search<State, Call, Result>,
+  index: Int,
+  model: Model<State, Call, Result>,
+) {
+  require after.has_the_nodes_of(before), before.has_revisited(index, model)
+  claim after.has_revisited(index, model)
+
+  prove every made in 0..before.timeline.rejected.size {
+    if before.has_tried_rejected(before.nodes[index], made, model) {
+      after.has_tried_rejected(after.nodes[index], made, model)
+    }
+  } by {
+    rejected_stays_tried(before, after, index, made, model)
+  }
+}
+
+// One more node is revisited, when there's nothing on the agenda.
+proof fn revisit_stays_exhaustive<State: Equal + Copy + Owned, Call: Equal + Copy + Owned, Result: Equal + Copy + Owned>(
+  before: Search<State, Call, Result>,
+  after: Search<State, Call, Result>,
+  model: Model<State, Call, Result>,
+) {
+  require before.is_exhaustive(model), before.agenda.size == 0
+  require after.has_the_nodes_of(before), after.is_consistent(model)
+  require every index in before.nodes.size..after.nodes.size { after.is_pending(index, 0) }
+  require are_suspects(after.suspects, before.timeline.rejected, before.reach)
+  require after.revisited == before.revisited + 1, after.has_revisited(before.revisited, model)
+  claim after.is_exhaustive(model)
+
+  prove every index, node in after.nodes {
+    every move in 0..=node.frontier.waiting.size { after.is_accounted_for(index, move, model) }
+  } by {
+    if index < before.nodes.size { prove before.is_accounted_for(index, move, model) }
+  }
+
+  prove every index in 0..before.revisited { after.has_revisited(index, model) } by {
+    stays_revisited(before, after, index, model)
+  }
 }
 
 // A task is taken off the agenda, and then dealt with.
@@ -184,5 +319,9 @@ proof fn stays_exhaustive<State: Equal + Copy + Owned, Call: Equal + Copy + Owne
       prove before.is_accounted_for(index, move, model)
       prove popped.is_accounted_for(index, move, model)
     }
+  }
+
+  prove every index in 0..after.revisited { after.has_revisited(index, model) } by {
+    stays_revisited(before, after, index, model)
   }
 }

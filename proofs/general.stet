@@ -1,9 +1,9 @@
 // Ties what's legal for the queue check to what's legal for the general check, given a plain queue.
 
 import ../history { is_well_formed }
-import ../legal { call_of, has_the_calls, is_legal, replays, respects_real_time, state_after }
-import ../model { Model, no_rejections }
-import ../plain { gives_the_results, is_fifo, items_after }
+import ../legal { call_of, is_legal, replays, respects_real_time, state_after }
+import ../model { Model }
+import ../plain { gives_the_results, has_every_call, is_fifo, items_after }
 import ../trace { Call, Event, Reply }
 
 pub fn plain_queue<Queue: Key + Copy + Owned, Item: Key + Copy + Owned>() -> Model<List<Item>, Call<Queue, Item>, Reply<Item>> {
@@ -58,6 +58,6 @@ pub proof fn failure_lasts<Queue: Key + Copy, Item: Key + Copy>(
     }
   }
 
-  prove has_the_calls(prefix, shorter, no_rejections)
+  prove has_every_call(prefix, shorter)
   prove gives_the_results(prefix, shorter)
 }

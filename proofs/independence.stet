@@ -6,12 +6,13 @@ import ../model { Model }
 
 // Whatever calls have been made, `whole` gives the next one the result that `model` gives it after
 // just those that have its key. They may be the same model, or `model` may describe only one key.
+// Both name the same rejections.
 pub spec fn are_independent<Whole: Copy, State: Copy, Call: Copy, Result, Part: Key>(
   whole: Model<Whole, Call, Result>,
   model: Model<State, Call, Result>,
   key: fn(Call) -> Part,
 ) -> Bool {
-  every calls: List<Call> {
+  reject_alike(whole, model) and every calls: List<Call> {
     every call: Call {
       identical(
         whole.step(state_of(whole, calls), call).1,
@@ -19,6 +20,13 @@ pub spec fn are_independent<Whole: Copy, State: Copy, Call: Copy, Result, Part: 
       )
     }
   }
+}
+
+spec fn reject_alike<Whole, State, Call, Result>(
+  whole: Model<Whole, Call, Result>,
+  model: Model<State, Call, Result>,
+) -> Bool {
+  every outcome: Result { whole.is_rejection(outcome) == model.is_rejection(outcome) }
 }
 
 pub spec fn state_of<State: Copy, Call: Copy, Result>(
@@ -91,7 +99,7 @@ pub proof fn a_store_has_independent_keys<Store: Copy, State: Copy, Call: Copy, 
   key: fn(Call) -> Part,
   get: fn(Store, Part) -> State,
 ) {
-  require is_a_store(store, model, key, get)
+  require is_a_store(store, model, key, get), reject_alike(store, model)
   claim are_independent(store, model, key)
 
   prove every calls: List<Call> {

@@ -2,7 +2,9 @@
 // their calls took effect.
 
 import ../history { Event, is_well_formed }
-import ../legal { call_of, is_legal, replays, respects_real_time, state_after }
+import ../legal {
+  call_of, has_the_calls, is_legal, is_rejected, replays, respects_real_time, state_after,
+}
 import ../model { Model }
 import ../search { Effect }
 import ./trail { final_state, gives_results, has_call, has_key, is_timely, is_trail }
@@ -46,7 +48,7 @@ pub proof fn sorted_mixture_is_legal<State: Copy, Call: Copy, Result: Equal + Co
     is_stable_sort(sorted, effects)
   require every effect in effects { call_of(history, effect.id) is not none }
   require every event in history {
-    if event is :finish(id, _) { has_call(effects, id) }
+    if event is :finish(id, recorded) and not model.is_rejection(recorded) { has_call(effects, id) }
   }
 
   claim is_legal(history, model, key, ids_of(sorted))
@@ -60,7 +62,9 @@ pub proof fn sorted_mixture_is_legal<State: Copy, Call: Copy, Result: Equal + Co
   prove every effect in effects { sorted.has(effect) }
 
   mixture_replays(sorted, history, model, key)
-  prove every effect in sorted { is_timely(effect, history) } by {
+  prove every effect in sorted {
+    is_timely(effect, history) and not is_rejected(history, model, effect.id)
+  } by {
     if call_of(history, effect.id) is some(call) {
       prove with_key(sorted, history, key, key(call)).has(effect)
     }
@@ -74,6 +78,9 @@ pub proof fn sorted_mixture_is_legal<State: Copy, Call: Copy, Result: Equal + Co
     }
   }
 
+  prove every effect in sorted { ids_of(sorted).has(effect.id) }
+  prove every id in ids_of(sorted) { not is_rejected(history, model, id) }
+  prove has_the_calls(history, model, ids_of(sorted))
   prove respects_real_time(history, ids_of(sorted))
 }
 

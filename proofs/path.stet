@@ -37,7 +37,7 @@ pub proof fn Search.has_found_a_trail<State, Call, Result, Part: Key>(
   key: fn(Call) -> Part,
   part: Part,
 ) {
-  require is_well_formed(history), @timeline.lays_out(history, key, part)
+  require is_well_formed(history), @timeline.lays_out(history, model, key, part)
   require @is_sound(model), size <= @reach, size <= history.size
   claim is_trail(@best_path(size), history[..size], model, key, part)
   claim every operation in @timeline.finished {
@@ -56,7 +56,7 @@ proof fn path_is_a_trail<State: Equal + Copy + Owned, Call: Equal + Copy + Owned
   part: Part,
   index: Int,
 ) {
-  require is_well_formed(history), search.timeline.lays_out(history, key, part)
+  require is_well_formed(history), search.timeline.lays_out(history, model, key, part)
   require search.is_sound(model), size <= history.size
   require 0 <= index < search.nodes.size, size <= search.nodes[index].refuted_at
   decreases index
@@ -87,6 +87,12 @@ proof fn path_is_a_trail<State: Equal + Copy + Owned, Call: Equal + Copy + Owned
         finished_extends(
           search.timeline, history, size, model, key, part, from, node, before, effect, made,
         )
+      } else if range_list(0, search.timeline.rejected.size)
+            .first_where(made => node.makes_rejected(from, made, link.id, search.timeline, model))
+          is some(made) {
+        rejected_extends(
+          search.timeline, history, size, model, key, part, from, node, before, effect, made,
+        )
       } else {
         if range_list(0, search.timeline.groups.size).first_where(
           group => node.makes_unfinished(from, group, link.id, search.timeline, model)
@@ -97,6 +103,7 @@ proof fn path_is_a_trail<State: Equal + Copy + Owned, Call: Equal + Copy + Owned
         }
       }
 
+      prove is_trail(path, history[..size], model, key, part)
       prove node.sums_up(path, search.timeline, history[..size], model)
     }
   }
@@ -110,12 +117,16 @@ spec fn Node.sums_up<State: Copy, Call: Copy, Result>(
   prefix: [Event<Call, Result>],
   model: Model<State, Call, Result>,
 ) -> Bool {
+  opaque
   timeline.is_frontier(@frontier)
     and timeline.is_on_time(@frontier)
     and identical(@known.state, final_state(path, prefix, model))
     and (every effect in path { effect.at <= timeline.now(@frontier) })
     and (every index, operation in timeline.finished {
       has_call(path, operation.id) == @frontier.has_made(index)
+    })
+    and (every index, operation in timeline.rejected {
+      if has_call(path, operation.id) { @uses(timeline.groups.size + index) > 0 }
     })
     and every index, group in timeline.groups {
       every place, member in group.members {
@@ -137,7 +148,9 @@ proof fn finished_extends<State: Equal + Copy + Owned, Call: Equal + Copy + Owne
   effect: Effect,
   made: Int,
 ) {
-  require is_well_formed(history), timeline.lays_out(history, key, part), size <= history.size
+  require is_well_formed(history),
+    timeline.lays_out(history, model, key, part),
+    size <= history.size
   require is_trail(path, history[..size], model, key, part),
     from.sums_up(path, timeline, history[..size], model)
   require timeline.is_frontier(node.frontier), timeline.is_on_time(node.frontier)
@@ -172,7 +185,9 @@ proof fn unfinished_extends<State: Equal + Copy + Owned, Call: Equal + Copy + Ow
   effect: Effect,
   used: Int,
 ) {
-  require is_well_formed(history), timeline.lays_out(history, key, part), size <= history.size
+  require is_well_formed(history),
+    timeline.lays_out(history, model, key, part),
+    size <= history.size
   require is_trail(path, history[..size], model, key, part),
     from.sums_up(path, timeline, history[..size], model)
   require effect.at == timeline.now(from.frontier), effect.at < size
@@ -184,5 +199,34 @@ proof fn unfinished_extends<State: Equal + Copy + Owned, Call: Equal + Copy + Ow
   member = group.members[from.uses(used)]
   prove identical(call_of(history[..size], effect.id), some(group.call))
   prove every event in history { not event.finishes(effect.id) }
+  prove (path + [effect])[..path.size] == path
+}
+
+proof fn rejected_extends<State: Equal + Copy + Owned, Call: Equal + Copy + Owned, Result: Equal + Copy + Owned, Part: Key>(
+  timeline: Timeline<Call, Result>,
+  history: [Event<Call, Result>],
+  size: Size,
+  model: Model<State, Call, Result>,
+  key: fn(Call) -> Part,
+  part: Part,
+  from: Node<State>,
+  node: Node<State>,
+  path: [Effect],
+  effect: Effect,
+  made: Int,
+) {
+  require is_well_formed(history),
+    timeline.lays_out(history, model, key, part),
+    size <= history.size
+  require is_trail(path, history[..size], model, key, part),
+    from.sums_up(path, timeline, history[..size], model)
+  require effect.at == timeline.now(from.frontier), effect.at < size <= node.refuted_at
+  require node.makes_rejected(from, made, effect.id, timeline, model)
+  claim is_trail(path + [effect], history[..size], model, key, part)
+  claim node.sums_up(path + [effect], timeline, history[..size], model)
+
+  operation = timeline.rejected[made]
+  prove identical(call_of(history[..size], effect.id), some(operation.call))
+  prove every event in history[..size] { not event.finishes(effect.id) }
   prove (path + [effect])[..path.size] == path
 }

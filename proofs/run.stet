@@ -1,7 +1,7 @@
 // A legal ordering of a history, as one key's timeline sees it.
 
 import ../history { Event, is_well_formed }
-import ../legal { call_of, is_legal, state_after }
+import ../legal { call_of, has_the_calls, is_legal, respects_real_time, state_after }
 import ../model { Model }
 import ../timeline { Timeline, is_start }
 
@@ -36,6 +36,7 @@ pub spec fn Run.follows_at<State, Call, Result: Equal>(
   timeline: Timeline<Call, Result>,
   model: Model<State, Call, Result>,
 ) -> Bool {
+  opaque
   if not (0 <= place < @order.size and place + 1 < @states.size) { return false }
   (id, before, after) = (@order[place], @states[place], @states[place + 1])
   not @has_made(place, id)
@@ -45,6 +46,13 @@ pub spec fn Run.follows_at<State, Call, Result: Equal>(
           and identical(after, model.step(before, operation.call).0)
           and (operation.finish >= @size
             or model.step(before, operation.call).1 == operation.result)
+      }
+    })
+    and (every operation in timeline.rejected {
+      if operation.id == id {
+        @is_in_time(place, operation.start, timeline)
+          and identical(after, model.step(before, operation.call).0)
+          and operation.finish >= @size
       }
     })
     and (every group in timeline.groups {
@@ -57,6 +65,7 @@ pub spec fn Run.follows_at<State, Call, Result: Equal>(
     })
     and (identical(after, before)
       or (any operation in timeline.finished { operation.id == id })
+      or (any operation in timeline.rejected { operation.id == id })
       or any group in timeline.groups {
         any member in group.members { member.id == id }
       })
@@ -103,16 +112,37 @@ pub proof fn legal_order_is_a_run<State: Copy, Call: Copy, Result: Equal + Copy,
   part: Part,
   timeline: Timeline<Call, Result>,
 ) {
-  require is_well_formed(history), timeline.lays_out(history, key, part)
+  require is_well_formed(history), timeline.lays_out(history, model, key, part)
   require size <= history.size, is_legal(history[..size], model, key, order)
   claim run_of(history[..size], model, key, order, part).follows(timeline, model)
 
   run = run_of(history[..size], model, key, order, part)
+  has_the_timeline_returns(history, size, model, key, order, part, timeline)
+  prove has_the_calls(history[..size], model, order)
   prove every place in 0..order.size { run.follows_at(place, timeline, model) } by {
     if history[..size].find_where(event => event.starts(order[place])) is some(start) {
       call_follows(history, size, model, key, order, part, timeline, place, start)
     }
   }
+}
+
+proof fn has_the_timeline_returns<State: Copy, Call: Copy, Result: Equal + Copy, Part: Key>(
+  history: [Event<Call, Result>],
+  size: Size,
+  model: Model<State, Call, Result>,
+  key: fn(Call) -> Part,
+  order: [Int],
+  part: Part,
+  timeline: Timeline<Call, Result>,
+) {
+  require timeline.lays_out(history, model, key, part)
+  require size <= history.size, is_legal(history[..size], model, key, order)
+  claim every operation in timeline.finished { operation.finish >= size or order.has(operation.id) }
+  claim every operation in timeline.rejected {
+    operation.finish >= size or not order.has(operation.id)
+  }
+
+  prove has_the_calls(history[..size], model, order)
 }
 
 proof fn call_follows<State: Copy, Call: Copy, Result: Equal + Copy, Part: Key>(
@@ -126,7 +156,7 @@ proof fn call_follows<State: Copy, Call: Copy, Result: Equal + Copy, Part: Key>(
   place: Int,
   start: Int,
 ) {
-  require is_well_formed(history), timeline.lays_out(history, key, part)
+  require is_well_formed(history), timeline.lays_out(history, model, key, part)
   require size <= history.size, is_legal(history[..size], model, key, order)
   require 0 <= place < order.size, 0 <= start < size, history[start].starts(order[place])
   claim run_of(history[..size], model, key, order, part).follows_at(place, timeline, model)
@@ -136,6 +166,9 @@ proof fn call_follows<State: Copy, Call: Copy, Result: Equal + Copy, Part: Key>(
     if history[at].starts(order[place]) { at == start }
   }
 
+  has_the_timeline_returns(history, size, model, key, order, part, timeline)
+  prove has_the_calls(history[..size], model, order) and respects_real_time(history[..size], order)
+  prove not run.has_made(place, order[place])
   prove run.is_in_time(place, start, timeline)
   if history[start] is :start(_, call) {
     prove identical(call_of(history[..size], order[place]), some(call))

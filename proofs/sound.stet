@@ -14,8 +14,7 @@ pub spec fn Search.is_sound(self, model: Model<State, Call, Result>) -> Bool {
 spec fn Search.is_earned(self, node: Node<State>, model: Model<State, Call, Result>) -> Bool {
   @timeline.is_frontier(node.frontier)
     and @timeline.is_on_time(node.frontier)
-    and (node.refuted_at == @timeline.end
-      or any operation in @timeline.finished { operation.finish == node.refuted_at })
+    and (node.refuted_at == @timeline.end or @timeline.has_finish(node.refuted_at))
     and match node.last {
       none => @is_root(node, model)
       some(link) => link.parent < @nodes.size
@@ -34,6 +33,9 @@ spec fn Node.is_a_move_from<State, Call, Result: Equal>(
     and timeline.is_frontier(@frontier)
     and timeline.now(from.frontier) <= timeline.now(@frontier)
     and ((any made in from.frontier.waiting { @makes_finished(from, made, id, timeline, model) })
+      or (any made in 0..timeline.rejected.size {
+        @makes_rejected(from, made, id, timeline, model)
+      })
       or any group in 0..timeline.groups.size {
         @makes_unfinished(from, group, id, timeline, model)
       })
@@ -74,6 +76,26 @@ spec fn Node.makes_unfinished<State, Call, Result>(
     and member.start <= timeline.now(from.frontier)
     and identical(@known.state, model.step(from.known.state, group.call).0)
     and @refuted_at == from.refuted_at
+    and @frontier == from.frontier
+    and every other: Size { @uses(other) == from.uses(other) + Int(other == used) }
+}
+
+spec fn Node.makes_rejected<State, Call, Result>(
+  self,
+  from: Node<State>,
+  made: Int,
+  id: Int,
+  timeline: Timeline<Call, Result>,
+  model: Model<State, Call, Result>,
+) -> Bool {
+  operation = timeline.rejected.get(made) else return false
+  used = timeline.groups.size + made
+  id == operation.id
+    and from.uses(used) == 0
+    and timeline.is_frontier(from.frontier)
+    and operation.start <= timeline.now(from.frontier)
+    and identical(@known.state, model.step(from.known.state, operation.call).0)
+    and @refuted_at == min(from.refuted_at, operation.finish)
     and @frontier == from.frontier
     and every other: Size { @uses(other) == from.uses(other) + Int(other == used) }
 }

@@ -1,11 +1,11 @@
 // What one key's search has to find: when each of its calls took effect, and in which order.
 
 import ../history { Event }
-import ../legal { call_of }
+import ../legal { call_of, is_rejected }
 import ../model { Model }
 import ../search { Effect }
 
-// The effects are of calls that have the key `part`, and include each of those that returned.
+// The effects are of calls that have the key `part`, and weren't rejected.
 pub spec fn is_trail<State: Copy, Call: Copy, Result: Equal + Copy, Part: Key>(
   effects: [Effect],
   history: [Event<Call, Result>],
@@ -14,7 +14,9 @@ pub spec fn is_trail<State: Copy, Call: Copy, Result: Equal + Copy, Part: Key>(
   part: Part,
 ) -> Bool {
   (every effect in effects {
-    is_timely(effect, history) and has_key(history, effect.id, key, part)
+    is_timely(effect, history)
+      and has_key(history, effect.id, key, part)
+      and not is_rejected(history, model, effect.id)
   })
     and (every j in 0..effects.size {
       every i in 0..j {

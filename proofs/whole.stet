@@ -11,21 +11,35 @@ spec fn are_owners_of<State: Equal + Copy + Owned, Call: Equal + Copy + Owned, R
   searches: [Search<State, Call, Result>],
 ) -> Bool {
   every index, search in searches {
-    search.timeline.end == owners.size and every operation in search.timeline.finished {
-      operation.finish < owners.size and owners[operation.finish] == index
-    }
+    search.timeline.end == owners.size
+      and (every operation in search.timeline.finished {
+        operation.finish < owners.size and owners[operation.finish] == index
+      })
+      and every operation in search.timeline.rejected {
+        operation.finish < owners.size and owners[operation.finish] == index
+      }
   }
 }
 
-proof fn returns_are_apart<Call, Result, Part: Key>(
+spec fn have_other_returns<Call, Result>(
+  one: Timeline<Call, Result>,
+  other: Timeline<Call, Result>,
+) -> Bool {
+  (every operation in one.finished { not other.has_finish(operation.finish) })
+    and every operation in one.rejected { not other.has_finish(operation.finish) }
+}
+
+proof fn returns_are_apart<State, Call, Result, Part: Key>(
   history: [Event<Call, Result>],
+  model: Model<State, Call, Result>,
   key: fn(Call) -> Part,
   one: MapEntry<Part, Timeline<Call, Result>>,
   other: MapEntry<Part, Timeline<Call, Result>>,
 ) {
   require is_well_formed(history), one.key != other.key
-  require one.value.lays_out(history, key, one.key), other.value.lays_out(history, key, other.key)
-  claim every operation in one.value.finished { not other.value.has_finish(operation.finish) }
+  require one.value.lays_out(history, model, key, one.key),
+    other.value.lays_out(history, model, key, other.key)
+  claim have_other_returns(one.value, other.value)
 }
 
 // Each call is in exactly one part.
@@ -72,21 +86,44 @@ pub proof fn Parts.has_found_a_legal_order<State, Call, Result, Part: Key>(
 ) {
   spec effects = paths_of(@searches, size)
 
-  require is_well_formed(history), @is_split_of(history, key), @shares_out(history)
+  require is_well_formed(history), @is_split_of(history, model, key), @shares_out(history)
   require @is_sound(model), @has_reached(size), size <= history.size
   require any sorted: List<Effect> { is_stable_sort(sorted, effects) and order == ids_of(sorted) }
 
   claim is_legal(history[..size], model, key, order)
 
   paths_mix(self, history, size, model, key, @searches.size)
-  prove every event in history[..size] {
-    if event is :finish(id, _) { has_call(effects, id) }
+  prove every at, event in history[..size] {
+    if event is :finish(id, recorded) and not model.is_rejection(recorded) { has_call(effects, id) }
+  } by {
+    if event is :finish(id, _) { return_has_a_search(self, history, model, key, at, id) }
   }
 
   prove every sorted: List<Effect> {
     if is_stable_sort(sorted, effects) { is_legal(history[..size], model, key, ids_of(sorted)) }
   } by {
     sorted_mixture_is_legal(sorted, effects, history[..size], model, key)
+  }
+}
+
+proof fn return_has_a_search<State: Equal + Copy + Owned, Call: Equal + Copy + Owned, Result: Equal + Copy + Owned, Part: Key>(
+  parts: Parts<State, Call, Result>,
+  history: [Event<Call, Result>],
+  model: Model<State, Call, Result>,
+  key: fn(Call) -> Part,
+  at: Int,
+  id: Int,
+) {
+  require is_well_formed(history), parts.is_split_of(history, model, key), parts.shares_out(history)
+  require 0 <= at < history.size, history[at].finishes(id)
+  claim if history[at] is :finish(_, recorded) and not model.is_rejection(recorded) {
+    any search in parts.searches {
+      any operation in search.timeline.finished { operation.id == id and operation.finish == at }
+    }
+  }
+
+  if history.find_where(event => event.starts(id)) is some(start) {
+    prove any search in parts.searches { search.timeline.has_start(start) }
   }
 }
 
@@ -99,7 +136,7 @@ proof fn paths_mix<State: Equal + Copy + Owned, Call: Equal + Copy + Owned, Resu
   key: fn(Call) -> Part,
   count: Int,
 ) {
-  require is_well_formed(history), parts.is_split_of(history, key), parts.shares_out(history)
+  require is_well_formed(history), parts.is_split_of(history, model, key), parts.shares_out(history)
   require parts.is_sound(model), parts.has_reached(size), size <= history.size
   require 0 <= count <= parts.searches.size
   decreases count
@@ -122,7 +159,7 @@ proof fn paths_mix<State: Equal + Copy + Owned, Call: Equal + Copy + Owned, Resu
     earlier = paths_of(parts.searches[..count - 1], size)
     path = search.best_path(size)
     prove every part: Part {
-      if search.timeline.lays_out(history, key, part) {
+      if search.timeline.lays_out(history, model, key, part) {
         is_mixture(effects, history[..size], model, key)
           and (every effect in path { is_among(effect.id, [search], history[..size]) })
           and every operation in search.timeline.finished {
