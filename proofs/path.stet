@@ -81,28 +81,7 @@ proof fn path_is_a_trail<State: Equal + Copy + Owned, Call: Equal + Copy + Owned
       before = search.path(link.parent, size)
       effect = Effect { id: link.id, at: search.moment(link.parent) }
       prove path == before + [effect]
-      if from.frontier.waiting.first_where(
-        made => node.makes_finished(from, made, link.id, search.timeline, model)
-      ) is some(made) {
-        finished_extends(
-          search.timeline, history, size, model, key, part, from, node, before, effect, made,
-        )
-      } else if range_list(0, search.timeline.rejected.size)
-            .first_where(made => node.makes_rejected(from, made, link.id, search.timeline, model))
-          is some(made) {
-        rejected_extends(
-          search.timeline, history, size, model, key, part, from, node, before, effect, made,
-        )
-      } else {
-        if range_list(0, search.timeline.groups.size).first_where(
-          group => node.makes_unfinished(from, group, link.id, search.timeline, model)
-        ) is some(group) {
-          unfinished_extends(
-            search.timeline, history, size, model, key, part, from, node, before, effect, group,
-          )
-        }
-      }
-
+      move_extends(search.timeline, history, size, model, key, part, from, node, before, effect)
       prove is_trail(path, history[..size], model, key, part)
       prove node.sums_up(path, search.timeline, history[..size], model)
     }
@@ -133,6 +112,43 @@ spec fn Node.sums_up<State: Copy, Call: Copy, Result>(
         if has_call(path, member.id) { place < @uses(index) }
       }
     }
+}
+
+proof fn move_extends<State: Equal + Copy + Owned, Call: Equal + Copy + Owned, Result: Equal + Copy + Owned, Part: Key>(
+  timeline: Timeline<Call, Result>,
+  history: [Event<Call, Result>],
+  size: Size,
+  model: Model<State, Call, Result>,
+  key: fn(Call) -> Part,
+  part: Part,
+  from: Node<State>,
+  node: Node<State>,
+  path: [Effect],
+  effect: Effect,
+) {
+  require is_well_formed(history),
+    timeline.lays_out(history, model, key, part),
+    size <= history.size
+  require is_trail(path, history[..size], model, key, part),
+    from.sums_up(path, timeline, history[..size], model)
+  require timeline.is_on_time(node.frontier), node.is_a_move_from(from, effect.id, timeline, model)
+  require effect.at == timeline.now(from.frontier), effect.at < size <= node.refuted_at
+  claim is_trail(path + [effect], history[..size], model, key, part)
+  claim node.sums_up(path + [effect], timeline, history[..size], model)
+
+  if from.frontier.waiting.first_where(
+    made => node.makes_finished(from, made, effect.id, timeline, model)
+  ) is some(made) {
+    finished_extends(timeline, history, size, model, key, part, from, node, path, effect, made)
+  } else if range_list(0, timeline.rejected.size)
+        .first_where(made => node.makes_rejected(from, made, effect.id, timeline, model))
+      is some(made) {
+    rejected_extends(timeline, history, size, model, key, part, from, node, path, effect, made)
+  } else if range_list(0, timeline.groups.size)
+        .first_where(group => node.makes_unfinished(from, group, effect.id, timeline, model))
+      is some(group) {
+    unfinished_extends(timeline, history, size, model, key, part, from, node, path, effect, group)
+  }
 }
 
 proof fn finished_extends<State: Equal + Copy + Owned, Call: Equal + Copy + Owned, Result: Equal + Copy + Owned, Part: Key>(
