@@ -1,11 +1,14 @@
 // The rules that compare one check with another. Nothing here is built.
 
 import ./fifo
-import ./history { Event }
+import ./history { Event, is_well_formed }
 import ./legal { is_legal, same_key }
 import ./linearisable { Prefix, Verdict, check, check_by_key, is_right }
 import ./model { Model }
 import ./plain { is_fifo }
+import ./proofs/deletion {
+  deletion_keeps_the_orderings, deletion_keeps_the_pairs, is_plain_version, without_rejected,
+}
 import ./proofs/general { failure_lasts, fifo_is_legal, plain_queue, queue_of }
 import ./proofs/independence { are_independent, same_orderings_are_legal }
 
@@ -71,6 +74,60 @@ pub proof fn budget_and_hash_keep_the_verdict<State: Equal + Copy + Owned, Call:
         == is_legal(history[..size], rehashed, key, order)
     }
   }
+}
+
+// A history is legal exactly when it's legal with its rejected calls deleted, for a model that
+// knows nothing of rejections. An ordering of either is one of the other.
+pub proof fn rejected_calls_were_never_made<State: Equal + Copy + Owned, Call: Equal + Copy + Owned, Result: Equal + Copy + Owned, Part: Key + Copy + Owned>(
+  history: [Event<Call, Result>],
+  kept: [Event<Call, Result>],
+  model: Model<State, Call, Result>,
+  plain_model: Model<State, Call, Result>,
+  key: fn(Call) -> Part,
+  budget: Size,
+  other_budget: Size,
+) {
+  require is_well_formed(history), identical(kept, without_rejected(history, model))
+  require is_plain_version(plain_model, model)
+  claim is_well_formed(kept)
+  claim if check_by_key(history, model, key, budget) returns whole
+      and check_by_key(kept, plain_model, key, other_budget) returns cut {
+    (if whole is :legal(order) {
+      is_legal(kept, plain_model, key, order) and cut is not :illegal(_)
+    })
+      and if cut is :legal(order) {
+        is_legal(history, model, key, order) and whole is not :illegal(_)
+      }
+  }
+
+  deletion_keeps_the_pairs(history, kept, model)
+  prove every order: List<Int> {
+    is_legal(history, model, key, order) == is_legal(kept, plain_model, key, order)
+  } by {
+    deletion_keeps_the_orderings(history, kept, model, plain_model, key, order)
+  }
+
+  if check_by_key(history, model, key, budget) returns whole {
+    failure_rules_out_the_history(whole, history, model, key)
+  }
+
+  if check_by_key(kept, plain_model, key, other_budget) returns cut {
+    failure_rules_out_the_history(cut, kept, plain_model, key)
+  }
+}
+
+proof fn failure_rules_out_the_history<State: Copy, Call: Copy, Result: Equal + Copy, Part: Key>(
+  verdict: Verdict,
+  history: [Event<Call, Result>],
+  model: Model<State, Call, Result>,
+  key: fn(Call) -> Part,
+) {
+  require is_right(verdict, history, model, key)
+  claim if verdict is :illegal(_) {
+    every order: List<Int> { not is_legal(history, model, key, order) }
+  }
+
+  prove identical(history[..history.size], history)
 }
 
 // The queue check's verdict is one that the general check could give, with a plain queue as its
