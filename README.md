@@ -78,6 +78,56 @@ working. If it comes back for one, it pays for the steps that rebuild it.
 Reading the history and replaying the answer aren't charged. They take about as long as sorting it,
 however its calls overlap: 800,000 writes that are all open at once are read in 0.2 s.
 
+## Rejected calls
+
+An error such as "not the leader" or "aborted" promises that its call did nothing. Record the return
+as usual, and give the model an `is_rejection` that says which results those are. By default none is.
+
+```stet
+import me/linearisable { Event, Model, check }
+
+type Call = get | put(Int)
+type Reply = value(Int) | done | busy
+
+fn step(value: Int, call: Call) -> (Int, Reply) {
+  match call {
+    :get => (value, :value(value))
+    :put(next) => (next, :done)
+  }
+}
+
+fn is_busy(reply: Reply) -> Bool { reply is :busy }
+
+fn main() {
+  history: List<Event<Call, Reply>> = [
+    :start(1, :put(7)),
+    :finish(1, :done),
+    :start(2, :put(8)),
+    :finish(2, :busy),
+    :start(3, :get),
+    :finish(3, :value(7)),
+  ]
+
+  model = Model { initial: 0, step, is_rejection: is_busy }
+  Console.print("{check(history, model, 1_000_000)}")
+}
+```
+
+That prints `legal([1, 3])`. A rejected call counts as never made: it changes no state, its result
+isn't compared with the model's, and it's left out of the ordering. Its start and its return still
+have to pair up, and every size and position counts them, so those match your log.
+
+**An error that leaves the effect unknown, such as a timeout, isn't a rejection.** Record that call
+with no return, or a correct system may fail. Nor should you name a result that says something about
+the state, such as a compare-and-swap's mismatch, since it would then go unchecked.
+
+In a prefix that ends before its rejection, a call is still open, and may have taken effect. So if a
+write is read and then rejected, the history fails at the rejection, and `prefix.order` has the write.
+That ordering only has calls that are rejected later if it can't do without them all.
+
+Rejected calls cost none of the budget, unless they're open at a result that nothing else explains.
+Those are then tried as calls that never returned would be, to find where the history fails.
+
 ## What it can decide
 
 The work grows exponentially with the calls that overlap on one key, and with those that never
@@ -88,9 +138,11 @@ These are from test/large.stet, on one core. Its largest history takes 1.2 GB.
 |-|-|-|
 | 1,000,000 calls on 2,000 keys, 5 clients each, 5% timed out | 5 s | 6 s |
 | 100,000 calls on one key, 5 clients | 0.2 s | 1.4 s |
+| 100,000 calls on one key, 5 clients, 20% rejected | 0.3 s | 1 s |
 | 100,000 calls on a short queue, 4 clients | 0.2 s | 1.4 s |
 
 Expect a failing history to be undecided if one key has some 16 busy clients or hundreds of timeouts.
+Rejected calls that are open where it goes wrong count as timeouts.
 So may a legal one be, if a queue stays long while its pushes overlap, so give that to the queue check.
 Fault tests do best with many short-lived keys.
 
@@ -174,21 +226,26 @@ its length. These are from test/large_fifo.stet, on one core. It takes 0.4 GB.
 
 ### The general check
 
-The proofs hold for any step, key and hash functions that return, with Int standing for your types,
-and for the demo's models. For `check_by_key`, "legal" means that each key's calls replay by
-themselves. legal.stet defines it, and the main claims are in linearisable.stet and proved.stet. The
-proofs take the claims of Stet's own library, such as its sort, as given.
+The proofs hold for any step, key, hash and `is_rejection` functions that return, with Int standing
+for your types, and for the demo's models. For `check_by_key`, "legal" means that each key's calls
+replay by themselves. legal.stet defines it, and the main claims are in linearisable.stet and
+proved.stet. The proofs take the claims of Stet's own library, such as its sort, as given.
 
-- **An ordering is legal.** It has every call that returned, has no call twice, gives every recorded
-  result, and never puts a call ahead of one that finished before it began.
+- **An ordering is legal.** Of the calls that returned in the events that it orders, it has just those
+  that weren't rejected, and gives their recorded results. It has no call twice, and never puts a call
+  ahead of one that finished before it began.
+- **A rejected call counts as never made.** Delete those calls from a history that pairs up, and check
+  it with no rejections named. If both checks decide, both are legal or neither is, and a legal
+  ordering of either history is one of the other.
 - **No false alarm.** If a prefix is called illegal, it has no legal ordering, and nor has any longer
   one, including the whole history.
 - **A failing prefix is the shortest:** without its last event, it has a legal ordering. So has the
   prefix in an undecided verdict.
 - **Splitting by independent keys never changes a definite verdict,** or where the history fails, and
   the merged ordering is legal for a model of all the keys. Independent means that each call gets the
-  result that it would after just the earlier calls with its key. That's proved of any store whose
-  calls each read and change only their own key's state. Nothing checks that your keys are.
+  result that it would after just the earlier calls with its key, and both models name the same
+  rejections. The first is proved of any store whose calls each read and change only their own key's
+  state. Nothing checks that your keys are independent.
 - Nor does another budget or another hash change a definite verdict, or where the history fails.
 - **A whole check keeps within its budget.** The search's steps and comparisons come to no more than
   the budget, each is charged at the price above, and all the charges come out of one budget. The
@@ -213,6 +270,8 @@ unfinished calls.
 - That a large enough budget reaches a definite verdict, and a larger one reaches the same. The proofs
   would allow a search that wasted its budget.
 - What small histories cost, to the unit, and how long large ones take to read.
+- That rejected calls cost nothing unless they're open where a history goes wrong, and that a failing
+  prefix's ordering leaves out the calls that are rejected later if it can.
 - That a long history with a large state needs far less memory than a state for each call.
 - States that are Maps or Sets, a hash that differs for equal states, and NaNs.
 - Which event a refusal names, and why.

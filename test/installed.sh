@@ -37,6 +37,8 @@ example() {
 example 1 > src/main.stet
 echo 'nothing explains finish(3, value(0))' | expect_output
 example 2 > src/main.stet
+echo 'legal([1, 3])' | expect_output
+example 3 > src/main.stet
 echo 'out_of_order, as calls [1, 2, 4] show' | expect_output
 
 # Each type that the package gives its users can be printed, even if it holds strings and lists.
