@@ -416,11 +416,7 @@ fn Search.try_suspects(
   edit budget: Budget,
 ) {
   require parent < @nodes.size
-  proved require every index in open {
-    index < @timeline.rejected.size
-      and @timeline.rejected[index].start <= @timeline.now(@nodes[parent].frontier)
-  }
-
+  proved require every index in open { index < @timeline.rejected.size }
   spec was_consistent = (old self).is_consistent(model)
   claim never panics
   claim keeps_account(old budget, budget, fails)
@@ -451,7 +447,8 @@ fn Search.try_suspects(
   }
 }
 
-// Makes a rejected call, unless the node already has. That's good until the call returns.
+// Makes a rejected call, if it has started and the node hasn't used it. The new node is good until
+// that call returns.
 fn Search.try_rejected(
   edit self,
   parent: Size,
@@ -460,7 +457,6 @@ fn Search.try_rejected(
   edit budget: Budget,
 ) {
   require parent < @nodes.size, index < @timeline.rejected.size
-  proved require @timeline.rejected[index].start <= @timeline.now(@nodes[parent].frontier)
   claim never panics
   claim keeps_account(old budget, budget, fails)
   claim @has_grown_from(old self)
@@ -471,12 +467,12 @@ fn Search.try_rejected(
   }
 
   from = @nodes[parent]
+  operation = @timeline.rejected[index]
   group = @timeline.groups.size + index
-  if from.used.has(group) { return }
+  if from.used.has(group) or operation.start > @timeline.now(from.frontier) { return }
 
   restore(edit @states, parent, @nodes, @timeline, model, edit budget)
   budget.spend(from.cost())
-  operation = @timeline.rejected[index]
   (state, _) = from.step(@states.get(parent), operation.call, model)
   node = Node<State> {
     known: proof_only(Known { state }),
