@@ -153,8 +153,10 @@ pub fn Parts.search(edit self, model: Model<State, Call, Result>, units: Size) -
   for at, event_owner in @owners {
     invariant has_worked_within(units - budget.left) and not has_run_out()
 
-    // No search has missed a move, and each has accounted for all of its returns so far.
+    // No search has missed a move.
     invariant if was_exhaustive { @is_exhaustive(model) }
+
+    // Each has accounted for all of its returns so far.
     invariant if was_sound { @is_sound(model) and @has_reached(at) }
 
     owner = event_owner else continue

@@ -126,8 +126,6 @@ proof fn failure_rules_out_the_history<State: Copy, Call: Copy, Result: Equal + 
   claim if verdict is :illegal(_) {
     every order: List<Int> { not is_legal(history, model, key, order) }
   }
-
-  prove identical(history[..history.size], history)
 }
 
 // The queue check's verdict is one that the general check could give, with a plain queue as its

@@ -93,7 +93,6 @@ proof fn no_node_keeps_pace<State: Equal + Copy + Owned, Call: Equal + Copy + Ow
         finished_keeps_pace(search, model, run, count, node, made)
       } else if search.timeline.rejected.find_where(operation => operation.id == run.order[count])
           is some(made) {
-        prove search.has_revisited(index, model)
         rejected_keeps_pace(search, model, run, count, node, made)
       } else {
         if search.timeline.groups.find_where(

@@ -1,10 +1,7 @@
 // Deleting a history's rejected calls doesn't change which orderings are legal.
 
 import ../history { Event, is_well_formed }
-import ../legal {
-  are_distinct_calls, call_of, has_the_calls, is_legal, is_rejected, replays, respects_real_time,
-  state_after,
-}
+import ../legal { call_of, has_the_calls, is_legal, is_rejected, replays, respects_real_time }
 import ../model { Model }
 
 pub spec fn without_rejected<State, Call: Copy, Result: Copy>(
@@ -30,9 +27,6 @@ pub proof fn deletion_keeps_the_pairs<State, Call: Copy, Result: Copy>(
 ) {
   require is_well_formed(history), identical(kept, without_rejected(history, model))
   claim is_well_formed(kept)
-
-  origins_are_right(history, model, history.size)
-  prove are_origins(origins_of(history, model, history.size), kept, history, model, history.size)
 }
 
 pub proof fn deletion_keeps_the_orderings<State: Copy, Call: Copy, Result: Equal + Copy, Part: Key>(
@@ -49,10 +43,9 @@ pub proof fn deletion_keeps_the_orderings<State: Copy, Call: Copy, Result: Equal
 
   origins = origins_of(history, model, history.size)
   origins_are_right(history, model, history.size)
-  deletion_keeps_the_pairs(history, kept, model)
   same_calls(history, kept, model, plain, origins, order)
   if has_the_calls(history, model, order) {
-    prove every id in order { not is_rejected(history, model, id) }
+    // The ordering has no rejected call, so the other two rules don't look at the deleted events.
     same_real_time(history, kept, model, origins, order)
     same_replay(history, kept, model, plain, key, origins, order)
   }
@@ -104,10 +97,7 @@ proof fn origins_are_right<State, Call: Copy, Result: Copy>(
   spec kept = history[..size].filter(event => not is_rejected(history, model, event.id()))
   claim are_origins(origins_of(history, model, size), kept, history, model, size)
 
-  if size > 0 {
-    origins_are_right(history, model, size - 1)
-    prove identical(history[..size], history[..size - 1] + [history[size - 1]])
-  }
+  if size > 0 { origins_are_right(history, model, size - 1) }
 }
 
 proof fn same_calls<State: Copy, Call: Copy, Result: Copy>(
@@ -121,12 +111,6 @@ proof fn same_calls<State: Copy, Call: Copy, Result: Copy>(
   require is_well_formed(history), are_origins(origins, kept, history, model, history.size)
   require is_plain_version(plain, model)
   claim has_the_calls(history, model, order) == has_the_calls(kept, plain, order)
-
-  prove every event in history {
-    if event is :finish(id, recorded) {
-      is_rejected(history, model, id) == model.is_rejection(recorded)
-    }
-  }
 }
 
 proof fn same_real_time<State, Call: Copy, Result: Copy>(
@@ -155,12 +139,4 @@ proof fn same_replay<State: Copy, Call: Copy, Result: Equal + Copy, Part: Key>(
   claim replays(history, model, key, order) == replays(kept, plain, key, order)
 
   prove every id in order { identical(call_of(history, id), call_of(kept, id)) }
-  prove every place in 0..order.size {
-    every part: Part {
-      identical(
-        state_after(history, model, key, order[..place], part),
-        state_after(kept, plain, key, order[..place], part),
-      )
-    }
-  }
 }

@@ -262,14 +262,6 @@ proof fn stays_revisited<State: Equal + Copy + Owned, Call: Equal + Copy + Owned
 ) {
   require after.has_the_nodes_of(before), before.has_revisited(index, model)
   claim after.has_revisited(index, model)
-
-  prove every made in 0..before.timeline.rejected.size {
-    if before.has_tried_rejected(before.nodes[index], made, model) {
-      after.has_tried_rejected(after.nodes[index], made, model)
-    }
-  } by {
-    rejected_stays_tried(before, after, index, made, model)
-  }
 }
 
 // One more node is revisited, when there's nothing on the agenda.
@@ -321,7 +313,5 @@ proof fn stays_exhaustive<State: Equal + Copy + Owned, Call: Equal + Copy + Owne
     }
   }
 
-  prove every index in 0..after.revisited { after.has_revisited(index, model) } by {
-    stays_revisited(before, after, index, model)
-  }
+  prove every index in 0..after.revisited { after.has_revisited(index, model) }
 }

@@ -78,7 +78,6 @@ pub proof fn sorted_mixture_is_legal<State: Copy, Call: Copy, Result: Equal + Co
     }
   }
 
-  prove every effect in sorted { ids_of(sorted).has(effect.id) }
   prove every id in ids_of(sorted) { not is_rejected(history, model, id) }
   prove has_the_calls(history, model, ids_of(sorted))
   prove respects_real_time(history, ids_of(sorted))

@@ -117,7 +117,6 @@ pub proof fn legal_order_is_a_run<State: Copy, Call: Copy, Result: Equal + Copy,
   claim run_of(history[..size], model, key, order, part).follows(timeline, model)
 
   run = run_of(history[..size], model, key, order, part)
-  has_the_timeline_returns(history, size, model, key, order, part, timeline)
   prove has_the_calls(history[..size], model, order)
   prove every place in 0..order.size { run.follows_at(place, timeline, model) } by {
     if history[..size].find_where(event => event.starts(order[place])) is some(start) {
@@ -141,8 +140,6 @@ proof fn has_the_timeline_returns<State: Copy, Call: Copy, Result: Equal + Copy,
   claim every operation in timeline.rejected {
     operation.finish >= size or not order.has(operation.id)
   }
-
-  prove has_the_calls(history[..size], model, order)
 }
 
 proof fn call_follows<State: Copy, Call: Copy, Result: Equal + Copy, Part: Key>(

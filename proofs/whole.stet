@@ -121,10 +121,6 @@ proof fn return_has_a_search<State: Equal + Copy + Owned, Call: Equal + Copy + O
       any operation in search.timeline.finished { operation.id == id and operation.finish == at }
     }
   }
-
-  if history.find_where(event => event.starts(id)) is some(start) {
-    prove any search in parts.searches { search.timeline.has_start(start) }
-  }
 }
 
 // The paths of the first `count` searches.
