@@ -5,6 +5,9 @@
   2 gets 7, and then 1 returns busy. The ticket leaves a rejected call out of the ordering, but the
   first 3 events are legal by themselves, and only in the order 1, 2. Rules 3 and 4 are kept: all 4
   events fail, with the ordering 1, 2. Failing at the get instead would mean changing those rules.
+- Does "builds as before" cover a program that takes a `Model` apart? A pattern that lists `initial`,
+  `step` and `hash` now needs `..` at its end, as it would for any new field. I took that as the price
+  of letting the model name its rejections. Code that builds a model or reads its fields is unaffected.
 
 ## Rules that always hold
 1. An ordering that I'm given has every call that returned, once, and replays through my model with
