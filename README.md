@@ -226,49 +226,58 @@ its length. These are from test/large_fifo.stet, on one core. It takes 0.4 GB.
 
 ### The general check
 
-The proofs hold for any step, key, hash and `is_rejection` functions that return, with Int standing
-for your types, and for the demo's models. For `check_by_key`, "legal" means that each key's calls
-replay by themselves. legal.stet defines it, and the main claims are in linearisable.stet and
-proved.stet. The proofs take the claims of Stet's own library, such as its sort, as given.
+The proofs hold for any step, key, hash and `is_rejection` functions that return. They're done for
+states, calls, results and keys that are Ints, and for the demo's models. For `check_by_key`, "legal"
+means that each key's calls replay by themselves. Two gaps apply to all the rules below:
 
-- **An ordering is legal.** Of the calls that returned in the events that it orders, it has just those
-  that weren't rejected, and gives their recorded results. It has no call twice, and never puts a call
-  ahead of one that finished before it began.
-- **A rejected call counts as never made.** Delete those calls from a history that pairs up, and check
-  it with no rejections named. If both checks decide, both are legal or neither is, and a legal
-  ordering of either history is one of the other.
+- It's proved that a verdict is right, but not that you'll get a definite one. The proofs would allow
+  a search that wasted its budget and answered undecided.
+- They don't cover types whose equal values can differ, such as floats, Maps and Sets. For those, each
+  ordering is **checked on every call**, by replaying it, and the check panics rather than return a bad
+  one. Nothing confirms an illegal verdict, so a step that treats equal values differently can get a
+  false alarm.
+
+These are proved:
+
+- **An ordering is legal.** It has every call that returned, except the rejected ones, and gives their
+  recorded results. It has no call twice, and never puts a call ahead of one that finished before it
+  began. In a prefix, a call that returns later counts as unfinished, even if it's then rejected.
 - **No false alarm.** If a prefix is called illegal, it has no legal ordering, and nor has any longer
   one, including the whole history.
-- **A failing prefix is the shortest:** without its last event, it has a legal ordering. So has the
-  prefix in an undecided verdict.
-- **Splitting by independent keys never changes a definite verdict,** or where the history fails, and
-  the merged ordering is legal for a model of all the keys. Independent means that each call gets the
-  result that it would after just the earlier calls with its key, and both models name the same
-  rejections. The first is proved of any store whose calls each read and change only their own key's
-  state. Nothing checks that your keys are independent.
-- Nor does another budget or another hash change a definite verdict, or where the history fails.
-- **A whole check keeps within its budget.** The search's steps and comparisons come to no more than
-  the budget, each is charged at the price above, and all the charges come out of one budget. The
-  verdict is undecided exactly when a charge was more than what was left. This counts the calls of
-  `Node.step` and `Node.covers`, so the search has to go through those. It doesn't limit time or memory.
+- **A failing prefix is the shortest:** without its last event, it has a legal ordering. The prefix in
+  an undecided verdict has one too.
+- **Rejected calls don't change whether a history is legal.** Delete them, and check what's left with no
+  rejections named. If both checks decide, both are legal or neither is, and a legal ordering of either
+  history is one of the other. They may fail at different calls, as when a write is read and then
+  rejected.
+- **Splitting by independent keys doesn't change whether a history is legal,** or where it fails, if
+  both checks decide. The ordering may differ, but is legal for a model of all the keys that names the
+  same rejections. Keys are independent if no call can change the result of one with another key. That
+  holds for any store whose calls each read and change only their own key's state. Nothing checks that
+  yours are, and if they aren't, the verdict may be wrong.
+- **Another budget or hash doesn't change whether a history is legal,** or where it fails, if both
+  checks decide.
+- **A check keeps within its budget.** The search's steps and comparisons, for all the keys together,
+  come to no more than the budget, and each is charged at the price above. The verdict is undecided
+  exactly when a charge was more than what was left. This doesn't limit time or memory.
 - **A check ends, and doesn't panic,** unless memory runs out.
-- A history is refused exactly when its starts and returns don't pair up.
+- **A history is refused** exactly when its starts and returns don't pair up.
+
+legal.stet defines what's legal, and the main claims are in linearisable.stet and proved.stet. The
+proofs take the claims of Stet's own library, such as its sort, as given. The budget's proof only counts
+work that goes through `Node.step` and `Node.covers`, as all of the search's steps and comparisons do.
 
 `stet add` still reports some guards that could panic and a loop that may not end. Some are the queue
 check's, and it doesn't read the claims that rule out the rest. A program that says `must not panic`
 and `must terminate` proves those again for its own types. That works for a model of Ints, but not for
 a state that's a Map, where the prover gives up.
 
-**Checked on every call.** Each ordering is also replayed before you get it, which covers types whose
-equal values can differ, such as floats and Maps. If your step doesn't treat equal calls alike, the
-check panics rather than return a bad ordering. Such a step could still get a false alarm.
-
 **Only tested,** mostly against a checker that tries every ordering. It sees all of a register's
 three-call histories, and random histories of random models, some padded with dozens of open or
 unfinished calls.
 
-- That a large enough budget reaches a definite verdict, and a larger one reaches the same. The proofs
-  would allow a search that wasted its budget.
+- That a large enough budget reaches a definite verdict, and that a larger one still does, with the same
+  ordering.
 - What small histories cost, to the unit, and how long large ones take to read.
 - That rejected calls cost nothing unless they're open where a history goes wrong, and that a failing
   prefix's ordering leaves out the calls that are rejected later if it can.
@@ -278,8 +287,8 @@ unfinished calls.
 
 ### The queue check
 
-These proofs also have Int standing for your types. plain.stet defines what's legal, and the main
-claims are in fifo.stet and proved.stet.
+These proofs are done for queue names and items that are Ints. plain.stet defines what's legal, and the
+main claims are in fifo.stet and proved.stet.
 
 **Proved.** A trace is refused exactly when its events don't pair up, an item is pushed onto a queue
 twice, or a result doesn't suit its call.
