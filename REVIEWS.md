@@ -20,7 +20,8 @@ timeouts", of which it takes "hundreds" to leave a failing history undecided. Le
 they are timeouts, and that answer takes about 120 units.
 
 **What it did.** `check(history, model, 10_000_000)` gave `undecided(14)`. So recording the rejections
-loses a verdict that the ticket's "no return" workaround gets. With n such calls, and a get of -1:
+loses a verdict that the ticket's "no return" workaround gets. Here are n such calls and a get of -1, with
+the total as the model's hash:
 
 | n | Rejected, on ten million units | Rejected, on a budget of 10^13 | With no returns |
 |-|-|-|-|
