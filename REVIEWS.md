@@ -69,3 +69,71 @@ All of it was from a separate program that had added the package.
 - 300,000 calls or more, with awkward ids, a key each, or all rejected. Also 300,000 failing queues,
   300,000 open pops, and evidence that spans 300,000 items. None took much over a second.
 - An empty history, and budgets of 0 and 2^56.
+
+## 2027-01-07, at 6000599
+
+A second look at the same code, where the first didn't go. One more bug, also in how much work rejected
+calls take. I saw no panic and no wrong verdict.
+
+### Bug: one stuck write that's read and then rejected takes minutes, and is left undecided
+
+The first review's bug needs many equal calls. This needs only one call, and no two are equal.
+
+**Input.** A log starts empty. `append(x)` returns done, `get` returns the whole log, and the model names
+busy as a rejection. Its hash is the one in demo/queue.stet. A request is stuck behind a partition, lands
+when that heals, and is then reported as aborted, which is the kind of fault that a test is run to find.
+
+1. Call -1 starts `append(-1)`.
+2. Calls 1 to n append 1 to n, one at a time.
+3. Call 0 is a get, and returns `[1, …, n, -1]`.
+4. Call -1 returns busy.
+
+**The right answer** is that all 2n + 4 events fail, with the ordering 1 to n, -1, 0, on a small budget.
+README.md says that such a call is "tried as calls that never returned would be". The package finds the
+history legal without step 4, and failing with call -1 deleted, in about n units each. Those two answers
+settle it.
+
+**What it did.** With n = 5,000, `check(history, model, 10_000_000)` ran for 105 s, took 6.6 GB, and gave
+`undecided(10002)`. These are all on ten million units:
+
+| History | As above | Without step 4 |
+|-|-|-|
+| n = 1,000 | illegal, in 1.2 s | legal, in 4 ms and 1,003 units |
+| n = 2,000 | illegal, in 11 s | legal, in 16 ms and 2,003 units |
+| n = 5,000 | undecided, in 105 s | legal, in 61 ms and 5,003 units |
+| n = 400, with no hash | undecided, in 2.5 s | legal, in 1 ms and 404 units |
+| n = 100, with calls -1 to -4 stuck | stopped at 14 GB, after 7 s | legal, in under 1 ms and 109 units |
+
+In the last row, all four start first and are rejected last, in that order, and the get sees only -1.
+It has 210 events, and should fail at the 207th. Reading the log along the way helps with one stuck call,
+but not with three: with n = 1,000 and a get after every 100 appends, I stopped that at 14 GB too.
+
+### For the owner to decide
+
+- **One timeout can leave a legal history of one client undecided.** Leave out step 4 above, and have the
+  get return `[-1, 1, …, n]`, so that the timed-out append landed at once. With n = 5,000 that's undecided
+  after 75 s and over 13 GB, and with no hash, n = 400 is undecided. With step 4, each fails in under 0.1 s.
+  So the bug's history and this one are slow in opposite cases, and a cure should be tried on both. I
+  don't count this as a bug, since no rule promises a verdict, but "What it can decide" doesn't warn of it.
+- **A refusal counts events from 0, and README.md doesn't say so.** The ticket's case 6 is refused "at its
+  third event", and the message is `event 2: call 1 has already finished`. Someone who looks that up by
+  line number lands one line early, though a failing prefix's size is the line's own number.
+
+### What else I tried
+
+All of it was from separate programs that had added the package.
+
+- The ticket's "answers as before, on the same budget". 5,000 random histories of up to 600 calls, with
+  timeouts and paused clients, gave the same verdicts and orderings as at 747eb44, with and without a key
+  and a hash. The budgets were small enough that about half were undecided.
+- A million traces of 15 to 214 calls through the queue check, from up to 25 threads on queues that lose,
+  reorder, repeat or invent items, or wrongly return empty. None panicked. Each failure's evidence, of up
+  to 41 calls, had the shape that NOTES.md gives. By the queue check's own verdicts, it failed by itself
+  and had nothing to spare.
+- Types that the proofs don't cover: optionals and `()` as states, calls, results, keys, queues and items,
+  and also trees, Deques, arrays, Frozen values, NaNs, ranged Ints, and a step and an `is_rejection` with
+  bound arguments. The answers were right, and the program was released without any proofs of its own.
+- 20,000 calls on registers and counters by 5 to 10 clients, some paused for hundreds of calls, and the
+  same with timeouts. None took over 4 s on ten million units, though some were undecided.
+- 200,000 equal timeouts before a bad read, the least and greatest ids, and a check of 20,000 calls inside
+  an importer's `stet test`. All were quick.
