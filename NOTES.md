@@ -1,13 +1,7 @@
 # Notes
 
 ## Open questions
-- Where does a history fail if a call's effect is seen before it's rejected? Say 1 starts to put 7,
-  2 gets 7, and then 1 returns busy. The ticket leaves a rejected call out of the ordering, but the
-  first 3 events are legal by themselves, and only in the order 1, 2. Rules 3 and 4 are kept: all 4
-  events fail, with the ordering 1, 2. Failing at the get instead would mean changing those rules.
-- Does "builds as before" cover a program that takes a `Model` apart? A pattern that lists `initial`,
-  `step` and `hash` now needs `..` at its end, as it would for any new field. I took that as the price
-  of letting the model name its rejections. Code that builds a model or reads its fields is unaffected.
+None.
 
 ## Rules that always hold
 1. An ordering that I'm given has every call that returned, once, and replays through my model with
@@ -49,10 +43,15 @@ A model may name some results as rejections, and by default names none. The queu
 20. A rejected call's start and return still have to pair up, its id can't be used again, and every
     size and position that I'm given counts them.
 21. A model that names no rejections pays none of its budget for them.
+22. When I ask only whether a history is legal, I get the answer that it gets with its rejected calls
+    deleted, on the same budget, with or without splitting by key. The same histories are refused.
+23. If that answer is no, I'm told where my log has the first return that nothing explains once they're
+    deleted. That place is never given as a prefix or a size.
 
 ## Other rules
 - If the budget runs out after the history is known to fail, but before the shortest failing prefix
   is known, the verdict is undecided.
+- A pattern that takes a `Model` apart needs `..` at its end, unless it lists `is_rejection` too.
 - A malformed event is refused even if the history has already failed before it.
 - The same history, model and budget always give the same verdict and ordering, and the same queue
   trace always gives the same fault and evidence too.
