@@ -1,23 +1,12 @@
 // What a check is charged. The prices here are worked out by hand, from README.md.
 
 import random
-import ./linearisable { Event, Model, Verdict, check, check_by_key }
+import ./cost { least_budget }
+import ./linearisable { Event, Model, check, check_by_key }
 import ./reference
 import ./register
 import ./store
 import ./test/support/simulation { Load, Rejection }
-
-// The smallest budget that gives a definite verdict.
-fn least_budget<E>(run: fn(Size) -> Verdict fails E) -> Size {
-  var low: Size = 0, high: Size = 1_000_000
-  expect run(high) is not :undecided(_)
-  while low < high {
-    middle = (low + high) / 2
-    if run(middle) is :undecided(_) { low = middle + 1 } else { high = middle }
-  }
-
-  low
-}
 
 // A call adds to a counter, and returns the new total.
 fn add(total: Int, amount: Int) -> (Int, Int) { (total + amount, total + amount) }

@@ -1,7 +1,10 @@
 // What a partition leaves: calls that hang while others go by, and are then rejected. These are
 // about the work that it takes to find where such a history fails.
 
-import ./linearisable { Prefix, check }
+import random
+import ./cost { least_budget }
+import ./linearisable { Event, Model, Prefix, check }
+import ./reference
 import ./test/support/append_log { items_with_stuck, stuck_write }
 
 test "a stuck write that's read and then rejected is found, whether it landed first or late" {
@@ -13,4 +16,44 @@ test "a stuck write that's read and then rejected is found, whether it landed fi
 test "a stuck write that landed last is found without a hash" {
   expect check(stuck_write(400, 400), append_log.unhashed_model(), 20_000)
     == :illegal(Prefix { size: 804, order: items_with_stuck(400, 400) + [0] })
+}
+
+// The same history, but its rejected calls never return.
+fn as_timeouts<State, Call: Copy, Result: Copy>(
+  history: [Event<Call, Result>],
+  model: Model<State, Call, Result>,
+) -> List<Event<Call, Result>> {
+  history.filter(event => not (event is :finish(_, result) and model.is_rejection(result)))
+}
+
+// Up to three writes hang, from any point in the log's first half. The one that's rejected last
+// lands `distance` calls from its start or from the read.
+test "a stuck write that landed near either end costs a few passes for each place nearer" (
+  seed: Int,
+) {
+  var rng = random.new(seed)
+  model = if rng.chance(0.5) { append_log.model() } else { append_log.unhashed_model() }
+  appends = 100 + rng.below(100)
+  (stuck, before, distance) = (1 + rng.below(3), rng.below(appends / 2), rng.below(6))
+  is_late = each(false, true)
+  ahead = if is_late { appends - distance } else { before + distance }
+
+  var history = stuck_write(appends, ahead)[1..].list()
+  for id in reverse -stuck..0 { history.insert(2 * before, :start(id, :append(id))) }
+  for id in -stuck..-1 { history.insert(history.size - 1, :finish(id, :busy)) }
+
+  // A pass makes each call once. A late write should cost what it does as a timeout, once the
+  // history is known to fail without it. An early one takes a pass for each place ahead of it, and
+  // with no hash, each point in that pass is compared with those of the others.
+  deleted = reference.without_rejected(history, model)
+  pass = least_budget(budget => check(deleted, model, budget))
+  passes = stuck * (distance + 1)
+  enough = if is_late {
+    pass + stuck * pass + least_budget(budget => check(as_timeouts(history, model), model, budget))
+  } else {
+    pass + passes * passes * pass
+  }
+
+  expect check(history, model, 4 * enough)
+    == :illegal(Prefix { size: history.size, order: items_with_stuck(appends, ahead) + [0] })
 }
