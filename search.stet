@@ -10,7 +10,7 @@
 //
 // Likewise, a rejected call may have taken effect in a prefix that ends before its return. That
 // can't make a history legal, but it can make it fail later. So those calls are only tried once
-// there are no other moves.
+// there are no other moves, by revisiting the orderings that it has.
 
 part proofs/complete, proofs/exhaustive, proofs/path, proofs/rebuild, proofs/sound, proofs/work
 
@@ -22,6 +22,7 @@ import ./proofs/run { Run, legal_order_is_a_run, run_of }
 import ./proofs/trail { final_state, has_call, is_trail }
 import ./states { States }
 import ./timeline { Frontier, Operation, Timeline, Unfinished }
+import ./turn { Order, Turn, next_turn }
 
 // A call that takes effect just before the event at position `at`.
 pub data Effect { id: Int, at: Size }
@@ -66,13 +67,18 @@ pub type Search<State: Equal + Copy + Owned, Call: Equal + Copy + Owned, Result:
   agenda: Heap<Task> = Heap(),
   // The rejected calls, latest start first. One may be dropped once `reach` is at its return.
   suspects: List<Size>,
-  revisited: Size = 0,  // The suspects have been tried after this many of the nodes.
+  revisited: Size = 0,                 // The suspects have been tried after this many of the nodes,
+  revisited_early: Set<Size> = Set(),  // and after these.
+  // The nodes to revisit early, out of the first `ranked`. They're only ranked once that's needed.
+  leads: Heap<Task> = Heap(),
+  ranked: Size = 0,
   best: Size = 0,
   pub readonly reach: Size,  // The size of the longest prefix that the best node is legal for.
 }
   // Each index that it has stored is in range, and a parent comes before its children.
   claim @best < @nodes.size and @is_retired.size == @nodes.size
   claim every task in @agenda.items() { task.node < @nodes.size }
+  claim @ranked <= @nodes.size and every task in @leads.items() { task.node < @nodes.size }
   claim @revisited <= @nodes.size and every index in @suspects { index < @timeline.rejected.size }
   claim every _, rivals in @visited {
     every rival in rivals { rival < @nodes.size }
@@ -141,12 +147,13 @@ pub fn Search.extend_to(
   claim if succeeds and was_exhaustive { @is_exhaustive(model) }
   claim if succeeds and not result and was_exhaustive { @has_failed_within(size, model) }
 
+  var turn: Turn? = none
   while @reach < size {
     // No move has been missed, and none that isn't allowed has been made.
     invariant if was_exhaustive { @is_exhaustive(model) }
     invariant if was_sound { @is_sound(model) }
     invariant keeps_account(old budget, budget, false)
-    decreases (budget.left, @agenda.size, @nodes.size - @revisited)
+    decreases (budget.left, @agenda.size, @revisits_left())
 
     spec before = self
     if @agenda.pop(is_more_promising) is some(task) {
@@ -154,7 +161,9 @@ pub fn Search.extend_to(
       @pursue(task, model, edit budget)
       proof if was_exhaustive { stays_exhaustive(before, task, popped, self, model) }
     } else if @revisited < @nodes.size {
-      @revisit(model, edit budget)
+      next = next_turn(turn, budget.left)
+      turn = next
+      @revisit(next.order, model, edit budget)
     } else {
       return false
     }
@@ -187,10 +196,13 @@ pub fn Search.effects(self, size: Size) -> List<Effect> {
 fn Search.schedule(edit self, index: Size, next: Size) {
   require index < @nodes.size
 
-  node = @nodes[index]
-  unfinished = node.used.size + Int(next == node.frontier.waiting.size)
-  score = node.frontier.started - unfinished_penalty * unfinished
-  @agenda.push(Task { node: index, next, refuted_at: node.refuted_at, score }, is_more_promising)
+  @agenda.push(@nodes[index].task(index, next), is_more_promising)
+}
+
+fn Node.task(self, index: Size, next: Size) -> Task {
+  unfinished = @used.size + Int(next == @frontier.waiting.size)
+  score = @frontier.started - unfinished_penalty * unfinished
+  Task { node: index, next, refuted_at: @refuted_at, score }
 }
 
 // Roughly depth first: an ordering with no wrong result, then the best score, then the newest.
@@ -350,8 +362,9 @@ fn Search.try_group(
   }
 }
 
-// After the next node, makes each rejected call that could lead further than the search has got.
-fn Search.revisit(edit self, model: Model<State, Call, Result>, edit budget: Budget) {
+// After the next node in this order, makes each rejected call that could lead further than the
+// search has got.
+fn Search.revisit(edit self, order: Order, model: Model<State, Call, Result>, edit budget: Budget) {
   require @revisited < @nodes.size
   spec was_exhaustive = (old self).is_exhaustive(model) and old @agenda.size == 0
   claim never panics
@@ -361,13 +374,16 @@ fn Search.revisit(edit self, model: Model<State, Call, Result>, edit budget: Bud
   claim identical(@timeline, old @timeline) and @reach >= old @reach
   claim if (old self).is_sound(model) { @is_sound(model) }
   claim if succeeds {
-    @has_paid_for_nodes(budget, old self, old budget) and @revisited == old @revisited + 1
+    @has_paid_for_nodes(budget, old self, old budget)
+      and (budget.left < old budget.left or @revisits_left() < (old self).revisits_left())
   }
 
   claim if succeeds and was_exhaustive { @is_exhaustive(model) }
 
-  parent = @revisited
-  if @nodes[parent].refuted_at > @reach and not @is_retired[parent] {
+  lead = if order is :likeliest { @next_lead() } else { none }
+  parent = lead else @revisited
+  is_done = parent < @revisited or @revisited_early.has(parent)
+  if not is_done and @nodes[parent].refuted_at > @reach and not @is_retired[parent] {
     now = @timeline.now(@nodes[parent].frontier)
     open = open_suspects(edit @suspects, @timeline.rejected, now, @reach)
     if not open.is_empty() { @states.sweep(@nodes[parent].depth()) }
@@ -376,11 +392,18 @@ fn Search.revisit(edit self, model: Model<State, Call, Result>, edit budget: Bud
 
   spec tried = self
   prove if was_exhaustive { @has_revisited(parent, model) }
-  @revisited += 1
+  if lead is none { @revisited += 1 } else { @revisited_early.add(parent) }
   proof if was_exhaustive {
     stays_revisited(tried, self, parent, model)
     revisit_stays_exhaustive(old self, self, model)
   }
+}
+
+// The most promising node that this hasn't given before.
+fn Search.next_lead(edit self) -> Size? {
+  for index in @ranked..@nodes.size { @leads.push(@nodes[index].task(index, 0), is_more_promising) }
+  @ranked = @nodes.size
+  @leads.pop(is_more_promising)?.node
 }
 
 // The suspects that have started by `now`, and return after `reach`. Those that return sooner are

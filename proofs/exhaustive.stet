@@ -192,6 +192,11 @@ spec fn Search.has_paid_for_tasks(
   budget.left < had.left or (budget.left == had.left and @agenda.size <= before.agenda.size)
 }
 
+// Each node comes up once in each order.
+spec fn Search.revisits_left(self) -> Int {
+  (@nodes.size - @revisited) + (@nodes.size - @ranked) + @leads.size
+}
+
 // Nor do the nodes that are left to revisit grow for nothing.
 spec fn Search.has_paid_for_nodes(
   self,

@@ -4,6 +4,7 @@ import linearisable { Event, Model, Verdict, check }
 import random { Rng }
 import tasks
 import /demo/queue
+import ./support/append_log
 import ./support/simulation { Load }
 
 const budget = 10_000_000
@@ -48,6 +49,14 @@ fn check_filled_queue() {
   check_within(500, "a queue that's filled and then emptied", trace, queue.model(), none)
 }
 
+// Every place for the write gives other states, of up to 40 KB.
+fn check_stuck_write() {
+  for ahead in [5_000, 4_990, 0] {
+    log = append_log.stuck_write(5_000, ahead)
+    check_within(200, "a stuck write after {ahead} others", log, append_log.model(), log.size)
+  }
+}
+
 // A disk of 64 KB. A call returns what a word held, and may write to it. Past the end, it reads 0.
 data Access { word: Size, write: Int? }
 
@@ -76,6 +85,7 @@ fn check_disk(load: Load, is_failing: Bool, edit rng: Rng) {
 
 fn main() {
   check_filled_queue()
+  check_stuck_write()
 
   var rng = random.new(1)
   for clients in 1..=3 {

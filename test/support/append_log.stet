@@ -36,8 +36,8 @@ pub fn items_with_stuck(appends: Size, ahead: Size) -> List<Int> {
   items
 }
 
-// Each call appends its own id. Call -1 hangs while `appends` others go by, one at a time, and lands
-// after `ahead` of them. Call 0 then reads the log, and -1 is rejected.
+// Each call appends its own id. Call -1 hangs while `appends` others go by, one at a time, and
+// lands after `ahead` of them. Call 0 then reads the log, and -1 is rejected.
 pub fn stuck_write(appends: Size, ahead: Size) -> History {
   var history: History = [:start(-1, :append(-1))]
   for id in 1..=appends { history += [:start(id, :append(id)), :finish(id, :done)] }
