@@ -6,6 +6,7 @@ import ./cost { least_budget }
 import ./linearisable { Event, Model, Prefix, check }
 import ./reference
 import ./test/support/append_log { items_with_stuck, stuck_write }
+import ./test/support/counter { stuck_adds }
 
 test "a stuck write that's read and then rejected is found, whether it landed first or late" {
   ahead = each(5_000, 4_990, 0)
@@ -56,4 +57,22 @@ test "a stuck write that landed near either end costs a few passes for each plac
 
   expect check(history, model, 4 * enough)
     == :illegal(Prefix { size: history.size, order: items_with_stuck(appends, ahead) + [0] })
+}
+
+test "equal rejected calls that can't explain a read fail at that read" {
+  model = each(counter.model(), counter.unhashed_model())
+  (adds, budget) = each((13, 10_000), (300, 10_000_000))
+  expect check(stuck_adds(List.filled(adds, 1), adds + 1), model, budget)
+    == :illegal(Prefix { size: adds + 2, order: [] })
+}
+
+test "a read of half of some equal rejected calls fails once too few are open" {
+  model = each(counter.model(), counter.unhashed_model())
+  (adds, budget, failure) = each((14, 10_000, 24), (300, 10_000_000, 453))
+  seen = adds / 2
+  expect check(stuck_adds(List.filled(adds, 1), seen), model, budget)
+      is :illegal(Prefix { size, order })
+    and size == failure
+    and order[..seen].sorted() == List.filled_by(seen, at => seen + 1 + at)
+    and order[seen..] == [0]
 }

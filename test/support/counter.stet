@@ -1,0 +1,34 @@
+// A model of a counter, on a server that may turn a call away.
+
+import /history { Event }
+import /model { Model }
+
+pub type Call = add(Int) | get
+pub type Reply = done | total(Int) | busy
+pub type History = List<Event<Call, Reply>>
+
+pub fn model() -> Model<Int, Call, Reply> { Model { ..unhashed_model(), hash } }
+
+pub fn unhashed_model() -> Model<Int, Call, Reply> {
+  Model { initial: 0, step, is_rejection: is_busy }
+}
+
+fn is_busy(reply: Reply) -> Bool { reply is :busy }
+
+fn step(total: Int, call: Call) -> (Int, Reply) {
+  match call {
+    :add(amount) => (total + amount, :done)
+    :get => (total, :total(total))
+  }
+}
+
+fn hash(total: Int) -> u64 { u64.wrap(total) }
+
+// Calls 1 and up start to add these amounts. Call 0 gets `seen`, and they're rejected in turn.
+pub fn stuck_adds(amounts: [Int], seen: Int) -> History {
+  var history = History()
+  for at, amount in amounts { history.push(:start(at + 1, :add(amount))) }
+  history += [:start(0, :get), :finish(0, :total(seen))]
+  for id in 1..=amounts.size { history.push(:finish(id, :busy)) }
+  history
+}
