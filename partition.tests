@@ -1,7 +1,7 @@
 // What a partition leaves: calls that hang while others go by, and are then rejected. These are
 // about the work that it takes to find where such a history fails.
 
-import random
+import random { Rng }
 import ./cost { least_budget }
 import ./linearisable { Event, Model, Prefix, check }
 import ./reference
@@ -75,4 +75,66 @@ test "a read of half of some equal rejected calls fails once too few are open" {
     and size == failure
     and order[..seen].sorted() == List.filled_by(seen, at => seen + 1 + at)
     and order[seen..] == [0]
+}
+
+// Adds of 1, or of 1 and 2, that hang. Between their starts, other adds succeed, and different ones
+// are rejected at once. Returns the events, the amounts that hang by their ids, and the total.
+fn hanging_adds(edit rng: Rng) -> (counter.History, Map<Int, Int>, Int) {
+  (amounts, successes, rejections) = (1 + rng.below(2), rng.below(3), 20 * rng.below(2))
+  var history = counter.History(), hanging = Map<Int, Int>(), total = 0
+  for _ in 0..16 + rng.below(8) {
+    amount = 1 + rng.below(amounts)
+    hanging[history.size] = amount
+    history.push(:start(history.size, :add(amount)))
+    for _ in 0..rng.below(successes + 1) {
+      history += [:start(history.size, :add(1)), :finish(history.size, :done)]
+      total += 1
+    }
+
+    for _ in 0..rejections {
+      history += [:start(history.size, :add(100 + history.size)), :finish(history.size, :busy)]
+    }
+  }
+
+  (history, hanging, total)
+}
+
+// Whether some of these ones and twos add up to `sum`.
+fn can_make(sum: Int, amounts: [Int]) -> Bool {
+  0 <= sum <= amounts.sum() and (sum % 2 == 0 or amounts.has(1))
+}
+
+test "equal calls cost about what timeouts do, however they start and are rejected" (seed: Int) {
+  var rng = random.new(seed)
+  model = if rng.chance(0.5) { counter.model() } else { counter.unhashed_model() }
+  (starts, hanging, total) = hanging_adds(edit rng)
+
+  // To rule out a read, the search has to try all that the timeouts could have done.
+  timeouts = starts + [:start(-1, :get), :finish(-1, :total(-1))]
+  var enough: Size = 100
+  while check(timeouts, model, enough) is :undecided(_) { enough += enough / 2 }
+
+  // Some may never return. The read may see any number of them, or more than there are.
+  var rejected = hanging.keys()
+  match rng.below(3) {
+    0 => rejected.reverse()
+    1 => rng.shuffle(edit rejected)
+    else => {}
+  }
+
+  if rng.chance(0.5) { rejected.retain(id => id % 3 != 0) }
+  seen = rng.below(hanging.values().sum() + 5)
+  var history = starts + [:start(-1, :get), :finish(-1, :total(total + seen))], open = copy hanging
+  var failure = if can_make(seen, open.values()) { none } else { some(history.size) }
+  for id in rejected {
+    history.push(:finish(id, :busy))
+    _ = open.swap_remove(id)
+    if failure is none and not can_make(seen, open.values()) { failure = history.size }
+  }
+
+  match check(history, model, 4 * enough) {
+    :undecided(_) => panic("the budget should be enough")
+    :legal(_) => expect failure is none
+    :illegal(prefix) => expect failure == prefix.size
+  }
 }
