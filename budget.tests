@@ -141,3 +141,15 @@ test "a rejected call that's open where the history fails costs a step wherever 
   history: List<Event<Int, Int>> = [:start(1, 1), :start(2, 0), :finish(2, 9), :finish(1, -1)]
   expect cost_of(history, Model { ..counter(), is_rejection: is_negative }) == 3
 }
+
+test "equal rejected calls cost one step at a point, and a unit for every 32 that are open" {
+  // A read is tried at each point. Each rejected add leads to a new one, which costs a unit more to
+  // leave once it has the read waiting and 31 adds made.
+  model = Model { ..counter(), is_rejection: is_negative }
+  for (adds, price) in [(30, 31 + 30), (31, 33 + 31), (32, 35 + 33 + 33)] {
+    history = List.filled_by(adds, id => Event<Int, Int>.start(id, 1))
+      + [:start(-1, 0), :finish(-1, 99)]
+      + List.filled_by(adds, id => Event<Int, Int>.finish(id, -1))
+    expect cost_of(history, model) == price
+  }
+}

@@ -5,6 +5,7 @@ import random { Rng }
 import ./cost { least_budget }
 import ./linearisable { Event, Model, Prefix, check }
 import ./reference
+import ./register
 import ./test/support/append_log { items_with_stuck, stuck_write }
 import ./test/support/counter { stuck_adds }
 
@@ -137,4 +138,15 @@ test "equal calls cost about what timeouts do, however they start and are reject
     :legal(_) => expect failure is none
     :illegal(prefix) => expect failure == prefix.size
   }
+}
+
+test "equal rejected calls still count if too many others are open between them to be matched" {
+  var history: register.History = [:start(1, :swap(0, 1))]
+  for id in 100..170 { history.push(:start(id, :swap(id, 0))) }
+  history += [:start(2, :swap(0, 1)), :start(3, :get), :finish(3, :value(1))]
+  for id in 100..170 { history.push(:finish(id, :busy)) }
+  (first, second) = each((1, 2), (2, 1))
+  history += [:finish(first, :busy), :finish(second, :busy)]
+  expect check(history, register.busy_model(), 1_000_000)
+    == :illegal(Prefix { size: history.size, order: [second, 3] })
 }

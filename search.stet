@@ -16,6 +16,7 @@ part proofs/complete, proofs/exhaustive, proofs/path, proofs/rebuild, proofs/sou
 
 import ./budget { Budget, Exhausted }
 import ./history { Event, is_well_formed }
+import ./kinds { Kinds }
 import ./legal { call_of, is_legal }
 import ./model { Model }
 import ./proofs/run { Run, legal_order_is_a_run, run_of }
@@ -31,8 +32,7 @@ pub data Effect { id: Int, at: Size }
 type Node<State> {
   known: ProofOnly<Known<State>>,  // Code gets the state from the search's `states`.
   frontier: Frozen<Frontier>,
-  // The group of each unfinished call that it has made, sorted. A rejected call counts as a group
-  // by itself, and those are numbered after the others.
+  // The group of each unfinished or rejected call that it has made, sorted by kind.
   used: Frozen<List<Size>>,
   refuted_at: Size,  // The first return that has another result than it gave, or else the end.
   last: Link?,
@@ -59,6 +59,7 @@ const calls_per_unit = 32
 
 pub type Search<State: Equal + Copy + Owned, Call: Equal + Copy + Owned, Result: Equal + Copy + Owned> {
   pub readonly timeline: Timeline<Call, Result>,
+  kinds: Kinds,
   nodes: List<Node<State>>,
   states: States<State>,
   is_retired: List<Bool>,  // For each node, whether a later one covers it.
@@ -112,8 +113,10 @@ pub fn Search.new(
     prove suspects[suspects.size - 1 - index] == index
   }
 
+  kinds = Kinds.new(timeline)
   var search = Search {
     timeline,
+    kinds,
     nodes: [root],
     states,
     is_retired: [false],
@@ -345,7 +348,7 @@ fn Search.try_group(
   node = Node<State> {
     known: proof_only(Known { state }),
     frontier: from.frontier,
-    used: from.used_with(index),
+    used: from.used_with(index, @kinds),
     refuted_at: from.refuted_at,
     last: Link { parent, id: unfinished.id, source: :group(index) },
   }
@@ -386,8 +389,13 @@ fn Search.revisit(edit self, order: Order, model: Model<State, Call, Result>, ed
   if not is_done and @nodes[parent].refuted_at > @reach and not @is_retired[parent] {
     now = @timeline.now(@nodes[parent].frontier)
     open = open_suspects(edit @suspects, @timeline.rejected, now, @reach)
-    if not open.is_empty() { @states.sweep(@nodes[parent].depth()) }
-    @try_suspects(parent, open, model, edit budget)
+    if not open.is_empty() {
+      // Only one of a kind is tried, so the steps may not pay for looking at them all.
+      budget.spend(open.size / calls_per_unit)
+      chosen = @kinds.last_to_return(open, @nodes[parent].used, @timeline.rejected)
+      @states.sweep(@nodes[parent].depth())
+      @try_suspects(parent, chosen, model, edit budget)
+    }
   }
 
   spec tried = self
@@ -500,7 +508,7 @@ fn Search.try_rejected(
   node = Node<State> {
     known: proof_only(Known { state }),
     frontier: from.frontier,
-    used: from.used_with(group),
+    used: from.used_with(group, @kinds),
     refuted_at: min(from.refuted_at, operation.finish),
     last: Link { parent, id: operation.id, source: :rejected(index) },
   }
@@ -551,7 +559,7 @@ fn Search.offer(
 
   // Asking whether the new node covers a rival is the second half of a comparison that was paid
   // for.
-  claim before Node<State>.covers(a, _, b, _) {
+  claim before Node<State>.covers(a, _, b, _, _) {
     identical(a, old node) or has_just_paid(max(a.price(), b.price()))
   }
 
@@ -566,7 +574,7 @@ fn Search.offer(
 
     restore(edit @states, rival, @nodes, @timeline, model, edit budget)
     budget.spend(max(node.cost(), @nodes[rival].cost()))
-    if @nodes[rival].covers(@states.get(rival), node, state) { return }
+    if @nodes[rival].covers(@states.get(rival), node, state, @kinds) { return }
   }
 
   for at, rival in rivals {
@@ -578,7 +586,7 @@ fn Search.offer(
       }
     }
 
-    if node.covers(state, @nodes[rival], @states.get(rival)) { @is_retired[rival] = true }
+    if node.covers(state, @nodes[rival], @states.get(rival), @kinds) { @is_retired[rival] = true }
   }
 
   rivals.retain(rival => not @is_retired[rival])
@@ -650,13 +658,13 @@ fn Link.call<Call, Result>(self, timeline: Timeline<Call, Result>) -> read Call 
   }
 }
 
-fn Node.used_with(self, group: Size) -> Frozen<List<Size>> {
+fn Node.used_with(self, group: Size, kinds: Kinds) -> Frozen<List<Size>> {
   claim every counted: Size {
     result.count(other => other == counted) == @uses(counted) + Int(counted == group)
   }
 
   var used = copy @used[..]
-  used.insert(used.partition_point(other => other < group), group)
+  used.insert(used.partition_point(other => kinds.of(other) < kinds.of(group)), group)
   Frozen.of(used)
 }
 
@@ -680,19 +688,25 @@ fn Node.step<State: Owned, Call, Result: Owned>(
 fn Node.cost(self) -> Size { 1 + (@frontier.waiting.size + @used.size) / calls_per_unit }
 
 // Whether every way to go on from `other` is open to this node too.
-fn Node.covers<State: Equal>(self, state: State, other: Node<State>, other_state: State) -> Bool {
+fn Node.covers<State: Equal>(
+  self,
+  state: State,
+  other: Node<State>,
+  other_state: State,
+  kinds: Kinds,
+) -> Bool {
   claim if result and identical(state, @known.state) and identical(other_state, other.known.state) {
     @is_as_good_as(other)
   }
 
   @refuted_at >= other.refuted_at
-    and is_subset(@used, other.used)
+    and is_subset(@used, other.used, kinds)
     and state == other_state
     and @frontier == other.frontier
 }
 
-// Both lists are sorted.
-fn is_subset(few: [Size], many: [Size]) -> Bool {
+// Whether `few` has no more of any kind than `many` has. Both are sorted by kind.
+fn is_subset(few: [Size], many: [Size], kinds: Kinds) -> Bool {
   claim if result {
     every item: Size {
       few.count(other => other == item) <= many.count(other => other == item)
@@ -705,7 +719,7 @@ fn is_subset(few: [Size], many: [Size]) -> Bool {
       few[..found].count(other => other == item) <= many[..at].count(other => other == item)
     }
 
-    if few.get(found) == next { found += 1 }
+    if few.get(found) is some(wanted) and kinds.of(wanted) == kinds.of(next) { found += 1 }
   }
 
   found == few.size

@@ -13,7 +13,7 @@ pub data Unfinished { id: Int, start: Size }
 
 // A call is only compared with this many groups, so that grouping takes linear time. A match that's
 // missed costs the search some work, and doesn't change its answer.
-const groups_compared = 64
+pub const groups_compared = 64
 
 // Each list is in the order that its calls started, and a call is in just one of them. `end` is the
 // size of the history.
