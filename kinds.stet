@@ -56,7 +56,7 @@ pub fn Kinds.last_to_return<Call, Result>(
   used: [Size],
   rejected: [Operation<Call, Result>],
 ) -> List<Size> {
-  proved require every index in open { index < rejected.size }
+  require every index in open { index < rejected.size }
 
   made = Set.of(used)
   var last = Map<Size, Size>()
