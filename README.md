@@ -49,7 +49,8 @@ That prints `nothing explains finish(3, value(0))`. demo/ has a queue and a key-
 | `check(history, model, budget)` | Checks the history as a whole. |
 | `check_by_key(history, model, key, budget)` | Checks the calls with each `key(call)` separately, from the initial state. That's far quicker, and is right if no call can change the result of one with another key. The verdict is still about the whole history. |
 
-Both fail with `Malformed` at the first event that doesn't pair up. Otherwise they give a verdict:
+Both fail with `Malformed` at the first event that doesn't pair up. Otherwise they give a verdict.
+If your log has rejected calls, you can also [ask only whether it's legal](#asking-only-whether-its-legal).
 
 | Verdict | What it means |
 |-|-|
@@ -126,7 +127,58 @@ write is read and then rejected, the history fails at the rejection, and `prefix
 That ordering only has calls that are rejected later if it can't do without them all.
 
 Rejected calls cost none of the budget, unless they're open at a result that nothing else explains.
-Those are then tried as calls that never returned would be, to find where the history fails.
+The history isn't legal then, but they have to be tried to find where it fails. Equal ones are counted,
+as equal calls that never returned are, and half of the work goes on early places for them and half on
+late ones. At each point where they're tried, it also costs a unit for every 32 that are open.
+
+### Asking only whether it's legal
+
+To find the shortest failing prefix can take far more work than to find that there is one. So if a log
+with rejected calls is undecided, or you only need a pass or a fail, call `check_legality` or
+`check_legality_by_key`. They take the same arguments as `check` and `check_by_key`, and refuse the
+same histories. Give them your log as it is. They answer as those would with its rejected calls deleted,
+on the same budget.
+
+```stet
+import me/linearisable { Event, Model, check_legality }
+
+type Call = get | add(Int)
+type Reply = total(Int) | done | busy
+
+fn step(total: Int, call: Call) -> (Int, Reply) {
+  match call {
+    :get => (total, :total(total))
+    :add(amount) => (total + amount, :done)
+  }
+}
+
+fn is_busy(reply: Reply) -> Bool { reply is :busy }
+
+fn main() {
+  // Thirty adds hang at a bad read, and are then rejected. `check` would try every set of them.
+  var history = List<Event<Call, Reply>>()
+  for id in 1..=30 { history.push(:start(id, :add(id))) }
+  history += [:start(0, :get), :finish(0, :total(999))]
+  for id in 1..=30 { history.push(:finish(id, :busy)) }
+
+  match check_legality(history, Model { initial: 0, step, is_rejection: is_busy }, 10_000) {
+    :legal(order) => Console.print("legal, in the order {order}")
+    :not_legal(place) => Console.print("not legal: see call {place.id}, on line {place.at + 1}")
+    :undecided(_) => Console.print("try a larger budget")
+  }
+}
+```
+
+That prints `not legal: see call 0, on line 32`. The answer is a `Legality`, which can be printed:
+
+| Answer | What it means |
+|-|-|
+| `:legal(order)` | The same as the verdict. |
+| `:not_legal(place)` | The history certainly fails. With its rejected calls deleted, the first return that nothing explains is `history[place.at]`, which is call `place.id`'s. |
+| `:undecided(place)` | The budget ran out on the return at that place. **This isn't a pass.** |
+
+**A place isn't a failing prefix.** If a write is read and then rejected, the place is the read, but the
+log is legal until the rejection. The shortest failing prefix ends at the place or after it.
 
 ## What it can decide
 

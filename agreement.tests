@@ -1,7 +1,10 @@
 // Compares the package with the slow checker, on histories small enough for that.
 
 import random { Rng }
-import ./linearisable { Event, Model, Verdict, check, check_by_key }
+import ./linearisable {
+  Event, Legality, Model, Place, Verdict, check, check_by_key, check_legality,
+  check_legality_by_key,
+}
 import ./reference
 import ./register { History, Reply }
 import ./store
@@ -146,6 +149,51 @@ test "a larger budget gets further, and never changes a definite verdict" (seed:
   expect check(history, model, budget) == check(history, model, plenty)
 }
 
+// Compares an answer with the verdict on the history with its rejected calls deleted, and with the
+// slow checker's. No two events of a history are equal, so each can be found in the other.
+fn expect_as_if_deleted<State: Equal + Copy + Owned, Call: Equal + Copy + Owned, Result: Equal + Copy + Owned>(
+  history: [Event<Call, Result>],
+  model: Model<State, Call, Result>,
+  answer: Legality,
+  deleted: Verdict,
+) {
+  kept = reference.without_rejected(history, model)
+  match (answer, deleted) {
+    (:legal(order), :legal(expected)) =>
+      expect order == expected and reference.is_legal(history, model, order)
+    (:not_legal(place), :illegal(prefix)) => {
+      expect is_return_at(place, history, kept[prefix.size - 1])
+      expect reference.shortest_failure(kept, model) == prefix.size
+    }
+    (:undecided(place), :undecided(size)) => expect is_return_at(place, history, kept[size])
+    else => panic("deleting the rejected calls gives another answer")
+  }
+}
+
+fn is_return_at<Call: Equal, Result: Equal>(
+  place: Place,
+  history: [Event<Call, Result>],
+  event: Event<Call, Result>,
+) -> Bool {
+  history[place.at] == event and event is :finish(id, _) and id == place.id
+}
+
+test "asking only about legality is checking without the rejected calls, on any budget" (
+  seed: Int,
+) {
+  var rng = random.new(seed)
+  plain = random_machine(edit rng)
+  model = Model { ..plain, is_rejection: is_zero }
+  history = random_history(model, edit rng, Rejection { chance: 0.1, result: 0 })
+  kept = reference.without_rejected(history, model)
+  for budget in range_of_budgets() {
+    answer = check_legality(history, model, budget)
+    expect_as_if_deleted(history, model, answer, check(kept, plain, budget))
+  }
+}
+
+fn range_of_budgets() -> List<Size> { List.filled_by(30, budget => budget) + [plenty] }
+
 // The slow checker can't try a wide history. So a small one is padded with calls that are always
 // legal and leave its machine alone, which can't change the event that it fails at.
 type Padded = machine(Int) | count | idle(Int)
@@ -287,6 +335,26 @@ test "a split history with rejections, true or false, gets the slow checker's ve
 
     _ = expect_agreement(history, model, check(history, model, plenty))
     _ = expect_agreement(history, model, check_by_key(history, model, store.key, plenty))
+  }
+}
+
+test "asking only about a split history is checking it without the rejected calls" (seed: Int) {
+  var rng = random.new(seed)
+  model = Model { ..store.model(), is_rejection: register.is_busy }
+  var history = random_store_history(edit rng)
+  for edit event in history {
+    if event is :finish(id, _) and rng.chance(0.3) { event = :finish(id, :busy) }
+  }
+
+  kept = reference.without_rejected(history, model)
+  for budget in range_of_budgets() {
+    answer = check_legality_by_key(history, model, store.key, budget)
+    expect_as_if_deleted(
+      history,
+      model,
+      answer,
+      check_by_key(kept, store.model(), store.key, budget),
+    )
   }
 }
 

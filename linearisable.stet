@@ -3,9 +3,10 @@
 pub module
 
 import ./budget { Budget }
+import ./deleted { find_kept }
 import ./history as events { is_well_formed }
 import ./legal { is_legal, same_key, verify }
-import ./model as models
+import ./model as models { no_rejections }
 import ./parts { Parts }
 import ./search { has_run_out, has_worked_within, is_what_is_left }
 
@@ -21,7 +22,15 @@ pub type Verdict = legal(List<Int>) | illegal(Prefix) | undecided(Size)
 // The first `size` events have no legal ordering. Without the last of them, `order` is one.
 pub data Prefix { size: Size, order: List<Int> }
 
-// Without these lines, another package couldn't print either, since they hold a list.
+// Whether a history is legal, and no more. With its rejected calls deleted, the place is the first
+// return that nothing explains, or the one that the budget ran out on. The events up to a place may
+// well be legal as they were recorded, so it isn't a failing prefix.
+pub type Legality = legal(List<Int>) | not_legal(Place) | undecided(Place)
+
+// The return of the call `id`, which is `history[at]`.
+pub data Place { at: Size, id: Int }
+
+// Without these lines, another package couldn't print these types, since they hold a list.
 Verdict is Shown {
   fn text(self) -> Text {
     match self {
@@ -34,6 +43,16 @@ Verdict is Shown {
 
 Prefix is Shown {
   fn text(self) -> Text { "Prefix \{ size: {@size}, order: {@order} }" }
+}
+
+Legality is Shown {
+  fn text(self) -> Text {
+    match self {
+      :legal(order) => "legal({order})"
+      :not_legal(place) => "not_legal({place})"
+      :undecided(place) => "undecided({place})"
+    }
+  }
 }
 
 // Searches for a legal ordering, doing at most `budget` units of work.
@@ -97,6 +116,38 @@ pub fn check_by_key<State: Equal + Copy + Owned, Call: Equal + Copy + Owned, Res
     :no_ordering => :illegal(Prefix { size: size + 1, order })
     :out_of_budget => :undecided(size)
   }
+}
+
+// Asks only whether a history is legal, which takes the work that `check` does with its rejected
+// calls deleted. Finding the shortest failing prefix can take far more.
+pub fn check_legality<State: Equal + Copy + Owned, Call: Equal + Copy + Owned, Result: Equal + Copy + Owned>(
+  history: [Event<Call, Result>],
+  model: Model<State, Call, Result>,
+  budget: Size,
+) -> Legality fails Malformed {
+  check_legality_by_key(history, model, same_key, budget)
+}
+
+// The same, but split by key as in `check_by_key`.
+pub fn check_legality_by_key<State: Equal + Copy + Owned, Call: Equal + Copy + Owned, Result: Equal + Copy + Owned, Part: Key + Copy + Owned>(
+  history: [Event<Call, Result>],
+  model: Model<State, Call, Result>,
+  key: fn(Call) -> Part,
+  budget: Size,
+) -> Legality fails Malformed {
+  origins = find_kept(history, model)
+  kept = origins.map(at => history[at])
+  match check_by_key(kept, Model { ..model, is_rejection: no_rejections }, key, budget) {
+    :legal(order) => :legal(order)
+    :illegal(prefix) => :not_legal(place_of(history, origins[prefix.size - 1]))
+    :undecided(size) => :undecided(place_of(history, origins[size]))
+  }
+}
+
+fn place_of<Call, Result>(history: [Event<Call, Result>], at: Size) -> Place {
+  require at < history.size
+
+  Place { at, id: history[at].id() }
 }
 
 // What a verdict calls legal is legal, and a failing prefix isn't, nor any that's longer.

@@ -39,11 +39,13 @@ echo 'nothing explains finish(3, value(0))' | expect_output
 example 2 > src/main.stet
 echo 'legal([1, 3])' | expect_output
 example 3 > src/main.stet
+echo 'not legal: see call 0, on line 32' | expect_output
+example 4 > src/main.stet
 echo 'out_of_order, as calls [1, 2, 4] show' | expect_output
 
 # Each type that the package gives its users can be printed, even if it holds strings and lists.
 cat > src/main.stet <<'END'
-import me/linearisable { Event, Model, check }
+import me/linearisable { Event, Model, check, check_legality }
 
 fn append(lines: List<Text>, line: Text) -> (List<Text>, List<Text>) { (lines + [line], lines) }
 
@@ -58,6 +60,10 @@ fn main() {
   if verdict is :illegal(prefix) { Console.print("{verdict} {prefix}") }
   _ = check(history[1..], model, 10) catch refusal { Console.print("{refusal} {refusal.reason}") }
 
+  Console.print("{check_legality(history[..2], model, 10)} {check_legality(history, model, 0)}")
+  answer = check_legality(history, model, 10)
+  if answer is :not_legal(place) { Console.print("{answer} {place}") }
+
   // An optional or () can't be printed by itself, so these events go by their parts.
   plain: List<Event<Int?, ()>> = [:start(1, none), :finish(1, ())]
   Console.print("{plain}")
@@ -69,6 +75,8 @@ start(2, "b") finish(2, ["c"])
 legal([1]) undecided(1)
 illegal(Prefix { size: 4, order: [1] }) Prefix { size: 4, order: [1] }
 event 0: call 1 finishes, but hasn't started never_started
+legal([1]) undecided(Place { at: 1, id: 1 })
+not_legal(Place { at: 3, id: 2 }) Place { at: 3, id: 2 }
 [start(1, none), finish(1, ())]
 END
 
@@ -124,7 +132,7 @@ END
 # A user can release a program whose equal states or calls may differ, as Maps and floats can. The
 # package's proofs don't hold for those, so it mustn't ask its importers to prove anything.
 cat > src/main.stet <<'END'
-import me/linearisable { Event, Model, check, check_by_key }
+import me/linearisable { Event, Model, check, check_by_key, check_legality }
 
 fn put(values: Map<Text, F64>, call: (Text, F64)) -> (Map<Text, F64>, F64) {
   var next = copy values
@@ -137,8 +145,12 @@ fn main() {
   history: List<Event<(Text, F64), F64>> =
     [:start(1, ("a", 1.5)), :start(2, ("a", 2.5)), :finish(2, 1.5)]
   Console.print("{check(history, model, 100)} {check_by_key(history, model, call => call.0, 100)}")
+  Console.print("{check_legality(history, model, 100)}")
 }
 END
 
 stet release
-echo 'legal([1, 2]) legal([1, 2])' | expect_output
+expect_output <<'END'
+legal([1, 2]) legal([1, 2])
+legal([1, 2])
+END
