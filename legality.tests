@@ -4,7 +4,7 @@ import ./linearisable {
   Event, Legality, Malformed, Model, Place, Prefix, check, check_by_key, check_legality,
   check_legality_by_key,
 }
-import ./test/support/append_log { stuck_write }
+import ./test/support/append_log { stuck_write, stuck_writes }
 import ./test/support/counter { stuck_adds }
 
 const budget = 10_000
@@ -16,13 +16,7 @@ test "a bad read isn't legal, however many different rejected calls are open at 
 }
 
 test "a read of one of four stuck writes isn't legal, and the place is the read" {
-  var history = stuck_write(100, 100)
-  for others in 1..4 {
-    id = -1 - others
-    history.insert(others, :start(id, :append(id)))
-    history.push(:finish(id, :busy))
-  }
-
+  history = stuck_writes(4, 100)
   expect history.size == 210
   expect check_legality(history, append_log.model(), budget) == :not_legal(Place { at: 205, id: 0 })
 }

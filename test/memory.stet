@@ -1,6 +1,6 @@
 // Checks that a long history with a large state fits in far less memory than all its states would.
 
-import linearisable { Event, Model, Verdict, check }
+import linearisable { Event, Model, Verdict, check, check_legality }
 import random { Rng }
 import tasks
 import /demo/queue
@@ -57,6 +57,21 @@ fn check_stuck_write() {
   }
 }
 
+// To find the failing prefix would take gigabytes, since the other three may have gone anywhere.
+fn check_four_stuck_writes() {
+  name = "four stuck writes"
+  log = append_log.stuck_writes(4, 100)
+  limits = tasks.Limits { memory: 10 << 20 }
+  answer = tasks.isolated(
+    limits: limits,
+    () => check_legality(log, append_log.model(), budget),
+  ) catch tasks.StopReport(_) {
+    fail TooLarge { name }
+  }
+
+  if answer is not :not_legal(_) { fail WrongVerdict { name } }
+}
+
 // A disk of 64 KB. A call returns what a word held, and may write to it. Past the end, it reads 0.
 data Access { word: Size, write: Int? }
 
@@ -86,6 +101,7 @@ fn check_disk(load: Load, is_failing: Bool, edit rng: Rng) {
 fn main() {
   check_filled_queue()
   check_stuck_write()
+  check_four_stuck_writes()
 
   var rng = random.new(1)
   for clients in 1..=3 {

@@ -44,3 +44,15 @@ pub fn stuck_write(appends: Size, ahead: Size) -> History {
   history
     + [:start(0, :get), :finish(0, :items(items_with_stuck(appends, ahead))), :finish(-1, :busy)]
 }
+
+// The same, but calls -1 to `-stuck` all hang and are rejected in turn. Only -1 lands, and last.
+pub fn stuck_writes(stuck: Size, appends: Size) -> History {
+  var history = stuck_write(appends, appends)
+  for others in 1..stuck {
+    id = -1 - others
+    history.insert(others, :start(id, :append(id)))
+    history.push(:finish(id, :busy))
+  }
+
+  history
+}
