@@ -385,8 +385,7 @@ fn Search.revisit(edit self, order: Order, model: Model<State, Call, Result>, ed
 
   lead = if order is :likeliest { @next_lead() } else { none }
   parent = lead else @revisited
-  is_done = parent < @revisited or @revisited_early.has(parent)
-  if not is_done and @nodes[parent].refuted_at > @reach and not @is_retired[parent] {
+  if not @is_revisited(parent) and @nodes[parent].refuted_at > @reach and not @is_retired[parent] {
     now = @timeline.now(@nodes[parent].frontier)
     open = open_suspects(edit @suspects, @timeline.rejected, now, @reach)
     if not open.is_empty() {
@@ -395,21 +394,40 @@ fn Search.revisit(edit self, order: Order, model: Model<State, Call, Result>, ed
       chosen = @kinds.last_to_return(open, @nodes[parent].used, @timeline.rejected)
       @states.sweep(@nodes[parent].depth())
       @try_suspects(parent, chosen, model, edit budget)
+      proof if was_exhaustive { chosen_stand_in(self, @nodes[parent], open, chosen, model) }
     }
   }
 
   spec tried = self
-  prove if was_exhaustive { @has_revisited(parent, model) }
+  prove if was_exhaustive { @has_revisited(parent, model) } by {
+    if (old self).is_revisited(parent) { stays_revisited(old self, self, parent, model) }
+  }
+
   if lead is none { @revisited += 1 } else { @revisited_early.add(parent) }
   proof if was_exhaustive {
     stays_revisited(tried, self, parent, model)
-    revisit_stays_exhaustive(old self, self, model)
+    revisit_stays_exhaustive(old self, self, parent, model)
   }
+}
+
+fn Search.is_revisited(self, index: Size) -> Bool {
+  index < @revisited or @revisited_early.has(index)
 }
 
 // The most promising node that this hasn't given before.
 fn Search.next_lead(edit self) -> Size? {
-  for index in @ranked..@nodes.size { @leads.push(@nodes[index].task(index, 0), is_more_promising) }
+  claim never panics
+  claim identical(self, Search { ..old self, leads: @leads, ranked: @ranked })
+  claim if result is some(index) { index < @nodes.size }
+  claim @revisits_left() == (old self).revisits_left() - Int(result is not none)
+
+  for index in @ranked..@nodes.size {
+    invariant @leads.size == old @leads.size + index - @ranked
+    invariant every task in @leads.items() { task.node < @nodes.size }
+
+    @leads.push(@nodes[index].task(index, 0), is_more_promising)
+  }
+
   @ranked = @nodes.size
   @leads.pop(is_more_promising)?.node
 }
@@ -547,7 +565,7 @@ fn Search.offer(
   }
 
   claim if succeeds and could_rebuild {
-    any kept in @nodes { kept.is_as_good_as(old node) }
+    any kept in @nodes { kept.is_as_good_as(old node, @kinds) }
   }
 
   claim if succeeds
@@ -582,7 +600,7 @@ fn Search.offer(
     invariant @is_retired.size == old @is_retired.size
     invariant every index, is_retired in @is_retired {
       if could_rebuild and is_retired and not (old @is_retired)[index] {
-        index < @nodes.size and node.is_as_good_as(@nodes[index])
+        index < @nodes.size and node.is_as_good_as(@nodes[index], @kinds)
       }
     }
 
@@ -663,6 +681,10 @@ fn Node.used_with(self, group: Size, kinds: Kinds) -> Frozen<List<Size>> {
     result.count(other => other == counted) == @uses(counted) + Int(counted == group)
   }
 
+  claim every kind: Size {
+    kinds.count(result, kind) == kinds.count(@used, kind) + Int(kind == kinds.of(group))
+  }
+
   var used = copy @used[..]
   used.insert(used.partition_point(other => kinds.of(other) < kinds.of(group)), group)
   Frozen.of(used)
@@ -696,7 +718,7 @@ fn Node.covers<State: Equal>(
   kinds: Kinds,
 ) -> Bool {
   claim if result and identical(state, @known.state) and identical(other_state, other.known.state) {
-    @is_as_good_as(other)
+    @is_as_good_as(other, kinds)
   }
 
   @refuted_at >= other.refuted_at
@@ -708,15 +730,13 @@ fn Node.covers<State: Equal>(
 // Whether `few` has no more of any kind than `many` has. Both are sorted by kind.
 fn is_subset(few: [Size], many: [Size], kinds: Kinds) -> Bool {
   claim if result {
-    every item: Size {
-      few.count(other => other == item) <= many.count(other => other == item)
-    }
+    every kind: Size { kinds.count(few, kind) <= kinds.count(many, kind) }
   }
 
   var found = 0
   for at, next in many {
-    invariant every item: Size {
-      few[..found].count(other => other == item) <= many[..at].count(other => other == item)
+    invariant every kind: Size {
+      kinds.count(few[..found], kind) <= kinds.count(many[..at], kind)
     }
 
     if few.get(found) is some(wanted) and kinds.of(wanted) == kinds.of(next) { found += 1 }

@@ -39,12 +39,29 @@ spec fn Search.keeps_pace(self, node: Node<State>, run: Run<State>, count: Int) 
     and (every index, operation in @timeline.finished {
       node.frontier.has_made(index) == run.has_made(count, operation.id)
     })
-    and (every index, operation in @timeline.rejected {
-      if node.uses(@timeline.groups.size + index) > 0 { run.has_made(count, operation.id) }
-    })
-    and every index, group in @timeline.groups {
-      node.uses(index) <= members_made(group.members, run, count)
+    and every kind: Size {
+      @kinds.count(node.used, kind) <= @kind_made(kind, run, count)
     }
+}
+
+// How many calls of a kind are among the run's first `count`.
+spec fn Search.kind_made(self, kind: Int, run: Run<State>, count: Int) -> Int {
+  @group_made(kind, run, count) + @rejected_made(kind, run, count)
+}
+
+spec fn Search.group_made(self, kind: Int, run: Run<State>, count: Int) -> Int {
+  group = @timeline.groups.get(kind) else return 0
+  members_made(group.members, run, count)
+}
+
+spec fn Search.rejected_made(self, kind: Int, run: Run<State>, count: Int) -> Int {
+  range_list(0, @timeline.rejected.size).count(index => @is_made(index, kind, run, count))
+}
+
+spec fn Search.is_made(self, index: Int, kind: Int, run: Run<State>, count: Int) -> Bool {
+  @timeline.rejected.get(index) is some(operation)
+    and @kinds.of_call(index) == kind
+    and run.has_made(count, operation.id)
 }
 
 spec fn members_made<State>(members: [Unfinished], run: Run<State>, count: Int) -> Int {
@@ -71,7 +88,7 @@ proof fn no_node_keeps_pace<State: Equal + Copy + Owned, Call: Equal + Copy + Ow
     prove search.timeline.now(node.frontier) <= search.reach and count < run.order.size
     if search.is_superseded(index) {
       prove every later in index + 1..search.nodes.size {
-        not search.nodes[later].is_as_good_as(node)
+        not search.nodes[later].is_as_good_as(node, search.kinds)
       } by {
         no_node_keeps_pace(search, model, run, count, later)
       }
@@ -84,8 +101,12 @@ proof fn no_node_keeps_pace<State: Equal + Copy + Owned, Call: Equal + Copy + Ow
 
       prove every move in 0..=node.frontier.waiting.size { search.has_tried(node, move, model) }
 
-      prove every group in search.timeline.groups {
-        members_made(group.members, run, count) <= members_made(group.members, run, count + 1)
+      prove search.has_tried(node, node.frontier.waiting.size, model)
+      prove search.has_revisited(index, model)
+      prove every kind: Size {
+        search.kind_made(kind, run, count) <= search.kind_made(kind, run, count + 1)
+      } by {
+        made_only_grows(search, kind, run, count)
       }
 
       if search.timeline.finished.find_where(operation => operation.id == run.order[count])
@@ -93,13 +114,14 @@ proof fn no_node_keeps_pace<State: Equal + Copy + Owned, Call: Equal + Copy + Ow
         finished_keeps_pace(search, model, run, count, node, made)
       } else if search.timeline.rejected.find_where(operation => operation.id == run.order[count])
           is some(made) {
-        rejected_keeps_pace(search, model, run, count, node, made)
+        rejected_is_a_kind(search, model, run, count, node, made)
+        kind_keeps_pace(search, model, run, count, node, search.kinds.of_call(made))
       } else {
         if search.timeline.groups.find_where(
           group => group.members.any(member => member.id == run.order[count])
         ) is some(used) {
-          prove search.has_tried(node, node.frontier.waiting.size, model)
-          unfinished_keeps_pace(search, model, run, count, node, used)
+          unfinished_is_a_kind(search, model, run, count, node, used)
+          kind_keeps_pace(search, model, run, count, node, used)
         } else {
           // The run's next call has another key, so the node stays where it is.
           prove search.keeps_pace(node, run, count + 1)
@@ -124,8 +146,9 @@ spec fn Search.is_midway(
     and @timeline.is_frontier(node.frontier)
     and node.frontier.waiting.size > 0
     and @reach < run.size
-    and every group in @timeline.groups {
-      members_made(group.members, run, count) <= members_made(group.members, run, count + 1)
+    and @kinds.fit(@timeline)
+    and every kind: Size {
+      @kind_made(kind, run, count) <= @kind_made(kind, run, count + 1)
     }
 }
 
@@ -151,7 +174,30 @@ proof fn finished_keeps_pace<State: Equal + Copy + Owned, Call: Equal + Copy + O
   if node.frontier.waiting.find(made) is some(move) { prove search.has_tried(node, move, model) }
 }
 
-proof fn unfinished_keeps_pace<State: Equal + Copy + Owned, Call: Equal + Copy + Owned, Result: Equal + Copy + Owned>(
+// The run's next call is of this kind, and isn't a finished one.
+spec fn Search.makes_kind(
+  self,
+  kind: Int,
+  run: Run<State>,
+  count: Int,
+  model: Model<State, Call, Result>,
+) -> Bool {
+  0 <= count < run.states.size - 1
+    and count < run.order.size
+    and 0 <= kind < @timeline.groups.size + @timeline.rejected.size
+    and (every operation in @timeline.finished { operation.id != run.order[count] })
+    and @kind_made(kind, run, count) < @kind_made(kind, run, count + 1)
+    and (if @timeline.groups.get(kind) is some(group) {
+      identical(run.states[count + 1], model.step(run.states[count], group.call).0)
+    })
+    and every index, operation in @timeline.rejected {
+      if @kinds.of_call(index) == kind {
+        identical(run.states[count + 1], model.step(run.states[count], operation.call).0)
+      }
+    }
+}
+
+proof fn unfinished_is_a_kind<State: Equal + Copy + Owned, Call: Equal + Copy + Owned, Result: Equal + Copy + Owned>(
   search: Search<State, Call, Result>,
   model: Model<State, Call, Result>,
   run: Run<State>,
@@ -161,14 +207,115 @@ proof fn unfinished_keeps_pace<State: Equal + Copy + Owned, Call: Equal + Copy +
 ) {
   require search.is_midway(node, run, count, model)
   require every operation in search.timeline.finished { operation.id != run.order[count] }
-  require 0 <= used < search.timeline.groups.size, search.has_tried_group(node, used, model)
+  require 0 <= used < search.timeline.groups.size
   require search.timeline.groups[used].members.any(member => member.id == run.order[count])
+  claim search.makes_kind(used, run, count, model)
+
+  prove run.follows_at(count, search.timeline, model)
+
+  one_more_is_made(search.timeline.groups[used].members, run, count)
+  made_only_grows(search, used, run, count)
+}
+
+proof fn rejected_is_a_kind<State: Equal + Copy + Owned, Call: Equal + Copy + Owned, Result: Equal + Copy + Owned>(
+  search: Search<State, Call, Result>,
+  model: Model<State, Call, Result>,
+  run: Run<State>,
+  count: Int,
+  node: Node<State>,
+  made: Int,
+) {
+  require search.is_midway(node, run, count, model)
+  require every operation in search.timeline.finished { operation.id != run.order[count] }
+  require 0 <= made < search.timeline.rejected.size
+  require search.timeline.rejected[made].id == run.order[count]
+
+  spec kind = search.kinds.of_call(made)
+  claim search.makes_kind(kind, run, count, model)
+
+  prove run.follows_at(count, search.timeline, model)
+  prove not search.is_made(made, kind, run, count) and search.is_made(made, kind, run, count + 1)
+  prove search.rejected_made(kind, run, count) < search.rejected_made(kind, run, count + 1)
+  made_only_grows(search, kind, run, count)
+}
+
+proof fn made_only_grows<State: Equal + Copy + Owned, Call: Equal + Copy + Owned, Result: Equal + Copy + Owned>(
+  search: Search<State, Call, Result>,
+  kind: Int,
+  run: Run<State>,
+  count: Int,
+) {
+  claim search.group_made(kind, run, count) <= search.group_made(kind, run, count + 1)
+  claim search.rejected_made(kind, run, count) <= search.rejected_made(kind, run, count + 1)
+}
+
+// The run has now made more of a kind than the node has. So the node has one of those to spare,
+// though it may not be the one that the run makes next.
+proof fn kind_keeps_pace<State: Equal + Copy + Owned, Call: Equal + Copy + Owned, Result: Equal + Copy + Owned>(
+  search: Search<State, Call, Result>,
+  model: Model<State, Call, Result>,
+  run: Run<State>,
+  count: Int,
+  node: Node<State>,
+  kind: Int,
+) {
+  require search.is_midway(node, run, count, model), search.makes_kind(kind, run, count, model)
+  require every group in 0..search.timeline.groups.size {
+    search.has_tried_group(node, group, model)
+  }
+
+  require every made in 0..search.timeline.rejected.size {
+    search.has_tried_rejected(node, made, model)
+  }
+
+  claim any next in search.nodes { search.keeps_pace(next, run, count + 1) }
+
+  if kind < search.timeline.groups.size
+      and node.uses(kind) < search.group_made(kind, run, count + 1) {
+    unfinished_keeps_pace(search, model, run, count, node, kind)
+  } else if range_list(0, search.timeline.rejected.size).first_where(
+    index => search.is_made(index, kind, run, count + 1)
+      and not is_used(search.kinds, node.used, kind, index)
+  ) is some(made) {
+    rejected_keeps_pace(search, model, run, count, node, kind, made)
+  } else {
+    used_are_counted(search.kinds, node.used, kind, search.timeline.rejected.size)
+    prove search.rejected_made(kind, run, count + 1)
+      <= range_list(0, search.timeline.rejected.size)
+        .count(index => is_used(search.kinds, node.used, kind, index))
+  }
+}
+
+spec fn is_used(kinds: Kinds, used: [Size], kind: Int, index: Int) -> Bool {
+  kinds.of_call(index) == kind and any group in used { group == kinds.groups + index }
+}
+
+// The count of a kind takes in its own group, and each of its first `size` rejected calls.
+proof fn used_are_counted(kinds: Kinds, used: [Size], kind: Int, size: Size) {
+  decreases size
+  claim used.count(group => kinds.of(group) == kind and group < kinds.groups + size)
+    >= (if kind < kinds.groups { used.count(group => group == kind) } else { 0 })
+      + range_list(0, size).count(index => is_used(kinds, used, kind, index))
+
+  if size > 0 { used_are_counted(kinds, used, kind, size - 1) }
+}
+
+proof fn unfinished_keeps_pace<State: Equal + Copy + Owned, Call: Equal + Copy + Owned, Result: Equal + Copy + Owned>(
+  search: Search<State, Call, Result>,
+  model: Model<State, Call, Result>,
+  run: Run<State>,
+  count: Int,
+  node: Node<State>,
+  used: Int,
+) {
+  require search.is_midway(node, run, count, model), search.makes_kind(used, run, count, model)
+  require used < search.timeline.groups.size, search.has_tried_group(node, used, model)
+  require node.uses(used) < search.group_made(used, run, count + 1)
   claim any next in search.nodes { search.keeps_pace(next, run, count + 1) }
 
   members = search.timeline.groups[used].members
   now = search.timeline.now(node.frontier)
   prove run.follows_at(count, search.timeline, model)
-  one_more_is_made(members, run, count)
 
   // The run has made more of the group than the node has, and all of those have started.
   prove every place in 0..count + 1 {
@@ -188,18 +335,23 @@ proof fn rejected_keeps_pace<State: Equal + Copy + Owned, Call: Equal + Copy + O
   run: Run<State>,
   count: Int,
   node: Node<State>,
+  kind: Int,
   made: Int,
 ) {
-  require search.is_midway(node, run, count, model)
-  require every operation in search.timeline.finished { operation.id != run.order[count] }
-  require 0 <= made < search.timeline.rejected.size, search.has_tried_rejected(node, made, model)
-  require search.timeline.rejected[made].id == run.order[count]
+  require search.is_midway(node, run, count, model), search.makes_kind(kind, run, count, model)
+  require search.is_made(made, kind, run, count + 1), search.has_tried_rejected(node, made, model)
+  require node.uses(search.timeline.groups.size + made) == 0
   claim any next in search.nodes { search.keeps_pace(next, run, count + 1) }
 
   // The call is still open in the run's prefix, which is longer than the search has reached.
   operation = search.timeline.rejected[made]
-  prove run.follows_at(count, search.timeline, model)
-  prove operation.start <= search.timeline.now(node.frontier) and operation.finish > search.reach
+  prove every place in 0..count + 1 {
+    if operation.id == run.order[place] {
+      operation.start <= search.timeline.now(node.frontier) and operation.finish > search.reach
+    }
+  } by {
+    prove run.follows_at(place, search.timeline, model)
+  }
 }
 
 proof fn one_more_is_made<State>(members: [Unfinished], run: Run<State>, count: Int) {

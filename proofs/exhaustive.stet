@@ -12,7 +12,9 @@ pub spec fn Search.is_exhaustive(self, model: Model<State, Call, Result>) -> Boo
       every move in 0..=node.frontier.waiting.size { @is_accounted_for(index, move, model) }
     })
     and are_suspects(@suspects, @timeline.rejected, @reach)
-    and every index in 0..@revisited { @has_revisited(index, model) }
+    and every index: Size {
+      if @is_revisited(index) { @has_revisited(index, model) }
+    }
 }
 
 // They're in order, and have every rejected call that returns after `reach`.
@@ -38,6 +40,7 @@ spec fn Search.has_revisited(self, index: Int, model: Model<State, Call, Result>
 
 spec fn Search.is_consistent(self, model: Model<State, Call, Result>) -> Bool {
   @timeline.is_in_order()
+    and @kinds.fit(@timeline)
     and can_rebuild(@states, @nodes, @timeline, model)
     and (every node in @nodes {
       @timeline.is_frontier(node.frontier)
@@ -80,7 +83,8 @@ spec fn Search.is_pending(self, index: Int, move: Int) -> Bool {
 }
 
 spec fn Search.is_superseded(self, index: Int) -> Bool {
-  0 <= index and any later in index + 1..@nodes.size { @nodes[later].is_as_good_as(@nodes[index]) }
+  0 <= index
+    and any later in index + 1..@nodes.size { @nodes[later].is_as_good_as(@nodes[index], @kinds) }
 }
 
 spec fn Search.has_tried(
@@ -114,7 +118,7 @@ spec fn Search.has_tried_waiting(
   refuted_at <= @reach or any node in @nodes {
     identical(node.known.state, state)
       and node.refuted_at >= refuted_at
-      and node.adds_finished(from, made)
+      and node.adds_finished(from, made, @kinds)
   }
 }
 
@@ -131,7 +135,7 @@ spec fn Search.has_tried_group(
   member.start > @timeline.now(from.frontier) or any node in @nodes {
     identical(node.known.state, model.step(from.known.state, group.call).0)
       and node.refuted_at >= from.refuted_at
-      and node.adds_unfinished(from, index)
+      and node.adds_unfinished(from, index, @kinds)
   }
 }
 
@@ -149,28 +153,29 @@ spec fn Search.has_tried_rejected(
   operation.start > @timeline.now(from.frontier) or any node in @nodes {
     identical(node.known.state, model.step(from.known.state, operation.call).0)
       and node.refuted_at >= min(from.refuted_at, operation.finish)
-      and node.adds_unfinished(from, group)
+      and node.adds_unfinished(from, @kinds.of_call(made), @kinds)
   }
 }
 
 spec fn Node.uses(self, group: Int) -> Int { @used.count(other => other == group) }
 
-spec fn Node.is_as_good_as(self, other: Node<State>) -> Bool {
+spec fn Node.is_as_good_as(self, other: Node<State>, kinds: Kinds) -> Bool {
   identical(@known.state, other.known.state)
     and @frontier == other.frontier
     and @refuted_at >= other.refuted_at
-    and every group: Size { @uses(group) <= other.uses(group) }
+    and every kind: Size { kinds.count(@used, kind) <= kinds.count(other.used, kind) }
 }
 
-spec fn Node.adds_finished(self, from: Node<State>, made: Int) -> Bool {
+spec fn Node.adds_finished(self, from: Node<State>, made: Int, kinds: Kinds) -> Bool {
   (every index: Size {
     @frontier.has_made(index) == (from.frontier.has_made(index) or index == made)
-  }) and every group: Size { @uses(group) <= from.uses(group) }
+  }) and every kind: Size { kinds.count(@used, kind) <= kinds.count(from.used, kind) }
 }
 
-spec fn Node.adds_unfinished(self, from: Node<State>, used: Int) -> Bool {
-  @frontier == from.frontier
-    and every group: Size { @uses(group) <= from.uses(group) + Int(group == used) }
+spec fn Node.adds_unfinished(self, from: Node<State>, used: Int, kinds: Kinds) -> Bool {
+  @frontier == from.frontier and every kind: Size {
+    kinds.count(@used, kind) <= kinds.count(from.used, kind) + Int(kind == used)
+  }
 }
 
 // Nothing has been taken away, and each new node has all of its moves on the agenda.
@@ -178,6 +183,9 @@ spec fn Search.has_grown_from(self, before: Search<State, Call, Result>) -> Bool
   @has_the_nodes_of(before)
     and @suspects == before.suspects
     and @revisited == before.revisited
+    and identical(@revisited_early, before.revisited_early)
+    and @ranked == before.ranked
+    and @leads.size == before.leads.size
     and (every task in before.agenda.items() { @agenda.items().has(task) })
     and every index in before.nodes.size..@nodes.size { @is_pending(index, 0) }
 }
@@ -222,6 +230,7 @@ proof fn group_stays_tried<State: Equal + Copy + Owned, Call: Equal + Copy + Own
 
 spec fn Search.has_the_nodes_of(self, before: Search<State, Call, Result>) -> Bool {
   identical(@timeline, before.timeline)
+    and identical(@kinds, before.kinds)
     and @reach >= before.reach
     and @nodes.size >= before.nodes.size
     and every index, node in before.nodes { identical(@nodes[index], node) }
@@ -236,12 +245,14 @@ proof fn offer_is_a_try<State: Equal + Copy + Owned, Call: Equal + Copy + Owned,
   id: Int,
   model: Model<State, Call, Result>,
 ) {
-  require any kept in search.nodes { kept.is_as_good_as(node) }
-  claim if node.makes_unfinished(from, made, id, search.timeline, model) {
+  require any kept in search.nodes { kept.is_as_good_as(node, search.kinds) }
+  claim if node.makes_unfinished(from, made, id, search.timeline, model)
+      and node.adds_unfinished(from, made, search.kinds) {
     search.has_tried_group(from, made, model)
   }
 
-  claim if node.makes_rejected(from, made, id, search.timeline, model) {
+  claim if node.makes_rejected(from, made, id, search.timeline, model)
+      and node.adds_unfinished(from, search.kinds.of_call(made), search.kinds) {
     search.has_tried_rejected(from, made, model)
   }
 }
@@ -259,6 +270,33 @@ proof fn rejected_stays_tried<State: Equal + Copy + Owned, Call: Equal + Copy + 
   }
 }
 
+// To try the last call of each kind to return is to try them all.
+proof fn chosen_stand_in<State: Equal + Copy + Owned, Call: Equal + Copy + Owned, Result: Equal + Copy + Owned>(
+  search: Search<State, Call, Result>,
+  from: Node<State>,
+  open: [Size],
+  chosen: [Size],
+  model: Model<State, Call, Result>,
+) {
+  spec rejected = search.timeline.rejected
+
+  require search.kinds.fit(search.timeline), search.timeline.is_frontier(from.frontier)
+  require every best in chosen {
+    best < rejected.size
+      and rejected[best].start <= search.timeline.now(from.frontier)
+      and not from.used.has(search.kinds.groups + best)
+      and search.has_tried_rejected(from, best, model)
+  }
+
+  require every index in open {
+    index < rejected.size
+      and (from.used.has(search.kinds.groups + index)
+        or any best in chosen { search.kinds.can_stand_in(best, index, rejected) })
+  }
+
+  claim every index in open { search.has_tried_rejected(from, index, model) }
+}
+
 proof fn stays_revisited<State: Equal + Copy + Owned, Call: Equal + Copy + Owned, Result: Equal + Copy + Owned>(
   before: Search<State, Call, Result>,
   after: Search<State, Call, Result>,
@@ -273,13 +311,18 @@ proof fn stays_revisited<State: Equal + Copy + Owned, Call: Equal + Copy + Owned
 proof fn revisit_stays_exhaustive<State: Equal + Copy + Owned, Call: Equal + Copy + Owned, Result: Equal + Copy + Owned>(
   before: Search<State, Call, Result>,
   after: Search<State, Call, Result>,
+  parent: Size,
   model: Model<State, Call, Result>,
 ) {
   require before.is_exhaustive(model), before.agenda.size == 0
   require after.has_the_nodes_of(before), after.is_consistent(model)
   require every index in before.nodes.size..after.nodes.size { after.is_pending(index, 0) }
   require are_suspects(after.suspects, before.timeline.rejected, before.reach)
-  require after.revisited == before.revisited + 1, after.has_revisited(before.revisited, model)
+  require after.has_revisited(parent, model)
+  require every index: Size {
+    if after.is_revisited(index) { before.is_revisited(index) or index == parent }
+  }
+
   claim after.is_exhaustive(model)
 
   prove every index, node in after.nodes {
@@ -288,7 +331,9 @@ proof fn revisit_stays_exhaustive<State: Equal + Copy + Owned, Call: Equal + Cop
     if index < before.nodes.size { prove before.is_accounted_for(index, move, model) }
   }
 
-  prove every index in 0..before.revisited { after.has_revisited(index, model) } by {
+  prove every index: Size {
+    if before.is_revisited(index) { after.has_revisited(index, model) }
+  } by {
     stays_revisited(before, after, index, model)
   }
 }
@@ -318,5 +363,9 @@ proof fn stays_exhaustive<State: Equal + Copy + Owned, Call: Equal + Copy + Owne
     }
   }
 
-  prove every index in 0..after.revisited { after.has_revisited(index, model) }
+  prove every index: Size {
+    if before.is_revisited(index) { after.has_revisited(index, model) }
+  } by {
+    stays_revisited(before, after, index, model)
+  }
 }
