@@ -1,21 +1,64 @@
 // What's left of a history once its rejected calls are deleted.
 
-import ./history { Event, Malformed, find_spans }
+import ./history { Event, Malformed, find_spans, is_well_formed }
+import ./legal { is_rejected }
 import ./model { Model }
 
 // The positions of the events that are left. The deleted ones have to pair up too.
-pub fn find_kept<State, Call, Result>(
+pub fn find_kept<State, Call: Copy, Result: Copy>(
   history: [Event<Call, Result>],
   model: Model<State, Call, Result>,
 ) -> List<Size> fails Malformed {
+  claim never panics
+  claim succeeds == is_well_formed(history)
+  claim if succeeds { are_kept(result, history, model, history.size) }
+
   spans = find_spans(history)
   var origins = List<Size>()
   for at, event in history {
+    invariant are_kept(origins, history, model, at)
+
     is_deleted = spans[event.id()].finish is some(finish)
       and history[finish] is :finish(_, recorded)
       and model.is_rejection(recorded)
+    prove is_deleted == is_rejected(history, model, event.id())
     if not is_deleted { origins.push(at) }
   }
 
   origins
+}
+
+// They're where the events are that are kept, out of the history's first `size`.
+pub spec fn are_kept<State, Call: Copy, Result: Copy>(
+  origins: [Size],
+  history: [Event<Call, Result>],
+  model: Model<State, Call, Result>,
+  size: Size,
+) -> Bool {
+  size <= history.size
+    and origins.size == kept_before(history, model, size).size
+    and every index, at in origins {
+      is_kept_at(history, model, at, index)
+        and identical(history[at], kept_before(history, model, size)[index])
+    }
+}
+
+// The event at position `at` isn't deleted, and is at `index` once the others are.
+pub spec fn is_kept_at<State, Call: Copy, Result: Copy>(
+  history: [Event<Call, Result>],
+  model: Model<State, Call, Result>,
+  at: Size,
+  index: Int,
+) -> Bool {
+  at < history.size
+    and not is_rejected(history, model, history[at].id())
+    and kept_before(history, model, at).size == index
+}
+
+spec fn kept_before<State, Call: Copy, Result: Copy>(
+  history: [Event<Call, Result>],
+  model: Model<State, Call, Result>,
+  size: Size,
+) -> List<Event<Call, Result>> {
+  history[..min(size, history.size)].filter(event => not is_rejected(history, model, event.id()))
 }

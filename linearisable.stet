@@ -3,11 +3,12 @@
 pub module
 
 import ./budget { Budget }
-import ./deleted { find_kept }
+import ./deleted { find_kept, is_kept_at }
 import ./history as events { is_well_formed }
 import ./legal { is_legal, same_key, verify }
 import ./model as models { no_rejections }
 import ./parts { Parts }
+import ./proofs/deletion { deletion_keeps_the_pairs, without_rejected }
 import ./search { has_run_out, has_worked_within, is_what_is_left }
 
 pub type Event<Call, Result> = events.Event<Call, Result>
@@ -125,6 +126,14 @@ pub fn check_legality<State: Equal + Copy + Owned, Call: Equal + Copy + Owned, R
   model: Model<State, Call, Result>,
   budget: Size,
 ) -> Legality fails Malformed {
+  claim terminates
+  claim never panics
+  claim succeeds == is_well_formed(history)
+  claim if succeeds { is_right_once_deleted(result, history, model, same_key) }
+  claim if succeeds {
+    has_worked_within(budget) and (result is :undecided(_)) == has_run_out()
+  }
+
   check_legality_by_key(history, model, same_key, budget)
 }
 
@@ -135,13 +144,42 @@ pub fn check_legality_by_key<State: Equal + Copy + Owned, Call: Equal + Copy + O
   key: fn(Call) -> Part,
   budget: Size,
 ) -> Legality fails Malformed {
+  claim terminates
+  claim never panics
+  claim succeeds == is_well_formed(history)
+  claim if succeeds { is_right_once_deleted(result, history, model, key) }
+
+  // It's the very answer that the history gets with those calls deleted, on this budget.
+  claim if succeeds
+      and check_by_key(
+        without_rejected(history, model),
+        without_rejections(model),
+        key,
+        budget,
+      ) returns verdict {
+    is_same_answer(result, verdict, history, model)
+  }
+
+  claim if succeeds {
+    has_worked_within(budget) and (result is :undecided(_)) == has_run_out()
+  }
+
   origins = find_kept(history, model)
   kept = origins.map(at => history[at])
-  match check_by_key(kept, Model { ..model, is_rejection: no_rejections }, key, budget) {
+  prove identical(kept, without_rejected(history, model))
+  proof deletion_keeps_the_pairs(history, kept, model)
+  verdict = check_by_key(kept, without_rejections(model), key, budget)
+  match verdict {
     :legal(order) => :legal(order)
     :illegal(prefix) => :not_legal(place_of(history, origins[prefix.size - 1]))
     :undecided(size) => :undecided(place_of(history, origins[size]))
   }
+}
+
+internal fn without_rejections<State: Copy, Call, Result>(
+  model: Model<State, Call, Result>,
+) -> Model<State, Call, Result> {
+  Model { ..model, is_rejection: no_rejections }
 }
 
 fn place_of<Call, Result>(history: [Event<Call, Result>], at: Size) -> Place {
@@ -166,5 +204,35 @@ internal spec fn is_right<State: Copy, Call: Copy, Result: Equal + Copy, Part: K
       }
     :undecided(size) => size < history.size
       and any order: List<Int> { is_legal(history[..size], model, key, order) }
+  }
+}
+
+internal spec fn is_right_once_deleted<State: Copy, Call: Copy, Result: Equal + Copy, Part: Key>(
+  answer: Legality,
+  history: [Event<Call, Result>],
+  model: Model<State, Call, Result>,
+  key: fn(Call) -> Part,
+) -> Bool {
+  any verdict: Verdict {
+    is_right(verdict, without_rejected(history, model), without_rejections(model), key)
+      and is_same_answer(answer, verdict, history, model)
+  }
+}
+
+// `verdict` is about the history with its rejected calls deleted. The answer has the same ordering,
+// or else the place in the whole history of the event that the verdict stops at.
+spec fn is_same_answer<State, Call: Copy, Result: Copy>(
+  answer: Legality,
+  verdict: Verdict,
+  history: [Event<Call, Result>],
+  model: Model<State, Call, Result>,
+) -> Bool {
+  match (answer, verdict) {
+    (:legal(order), :legal(same)) => order == same
+    (:not_legal(place), :illegal(prefix)) =>
+      is_kept_at(history, model, place.at, prefix.size - 1) and history[place.at].id() == place.id
+    (:undecided(place), :undecided(size)) =>
+      is_kept_at(history, model, place.at, size) and history[place.at].id() == place.id
+    else => false
   }
 }

@@ -3,7 +3,10 @@
 import ./fifo
 import ./history { Event, is_well_formed }
 import ./legal { is_legal, same_key }
-import ./linearisable { Prefix, Verdict, check, check_by_key, is_right }
+import ./linearisable {
+  Legality, Prefix, Verdict, check, check_by_key, check_legality, check_legality_by_key, is_right,
+  is_right_once_deleted, without_rejections,
+}
 import ./model { Model }
 import ./plain { is_fifo }
 import ./proofs/deletion {
@@ -113,6 +116,72 @@ pub proof fn rejected_calls_were_never_made<State: Equal + Copy + Owned, Call: E
 
   if check_by_key(kept, plain_model, key, other_budget) returns cut {
     failure_rules_out_the_history(cut, kept, plain_model, key)
+  }
+}
+
+// To ask only whether a history is legal gets the truth about the history as it was recorded.
+pub proof fn legality_is_right<State: Equal + Copy + Owned, Call: Equal + Copy + Owned, Result: Equal + Copy + Owned, Part: Key + Copy + Owned>(
+  history: [Event<Call, Result>],
+  kept: [Event<Call, Result>],
+  model: Model<State, Call, Result>,
+  key: fn(Call) -> Part,
+  budget: Size,
+) {
+  require is_well_formed(history), identical(kept, without_rejected(history, model))
+  claim if check_legality_by_key(history, model, key, budget) returns answer {
+    is_true_of(answer, history, model, key)
+  }
+
+  claim if check_legality(history, model, budget) returns answer {
+    is_true_of(answer, history, model, same_key)
+  }
+
+  if check_legality_by_key(history, model, key, budget) returns answer {
+    deletion_keeps_the_answer(answer, history, kept, model, key)
+  }
+
+  if check_legality(history, model, budget) returns answer {
+    deletion_keeps_the_answer(answer, history, kept, model, same_key)
+  }
+}
+
+spec fn is_true_of<State: Copy, Call: Copy, Result: Equal + Copy, Part: Key>(
+  answer: Legality,
+  history: [Event<Call, Result>],
+  model: Model<State, Call, Result>,
+  key: fn(Call) -> Part,
+) -> Bool {
+  match answer {
+    :legal(order) => is_legal(history, model, key, order)
+    :not_legal(_) => every order: List<Int> { not is_legal(history, model, key, order) }
+    :undecided(_) => true
+  }
+}
+
+proof fn deletion_keeps_the_answer<State: Copy, Call: Copy, Result: Equal + Copy, Part: Key>(
+  answer: Legality,
+  history: [Event<Call, Result>],
+  kept: [Event<Call, Result>],
+  model: Model<State, Call, Result>,
+  key: fn(Call) -> Part,
+) {
+  require is_well_formed(history), identical(kept, without_rejected(history, model))
+  require is_right_once_deleted(answer, history, model, key)
+  claim is_true_of(answer, history, model, key)
+
+  plain_model = without_rejections(model)
+  prove every order: List<Int> {
+    is_legal(history, model, key, order) == is_legal(kept, plain_model, key, order)
+  } by {
+    deletion_keeps_the_orderings(history, kept, model, plain_model, key, order)
+  }
+
+  prove every verdict: Verdict {
+    if is_right(verdict, kept, plain_model, key) and verdict is :illegal(_) {
+      every order: List<Int> { not is_legal(kept, plain_model, key, order) }
+    }
+  } by {
+    failure_rules_out_the_history(verdict, kept, plain_model, key)
   }
 }
 

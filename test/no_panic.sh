@@ -15,7 +15,7 @@ cat > src/main.stet <<'END'
 must not panic
 must terminate
 
-import me/linearisable { Event, Model, check }
+import me/linearisable { Event, Model, check, check_legality }
 
 fn swap_in(value: Int, next: Int) -> (Int, Int) { (next, value) }
 fn is_negative(reply: Int) -> Bool { reply < 0 }
@@ -25,6 +25,7 @@ fn main() {
   model = Model { initial: 0, step: swap_in }
   Console.print("{check(history, model, 10)}")
   Console.print("{check(history, Model { ..model, is_rejection: is_negative }, 10)}")
+  Console.print("{check_legality(history, Model { ..model, is_rejection: is_negative }, 10)}")
 }
 END
 
