@@ -182,9 +182,9 @@ log is legal until the rejection. The shortest failing prefix ends at the place 
 
 ## What it can decide
 
-The work grows exponentially with the calls that overlap on one key, and with those that never
-returned. A failing history takes more than a legal one, since every order has to be ruled out.
-These are from test/large.stet, on one core. Its largest history takes 1.2 GB.
+Long histories are cheap, if few calls overlap on a key and few time out. These are from
+test/large.stet, on one core, with a budget of fifty million. Its largest history takes 1.2 GB. The keys
+are registers.
 
 | History | Legal | Failing at its last event |
 |-|-|-|
@@ -193,10 +193,46 @@ These are from test/large.stet, on one core. Its largest history takes 1.2 GB.
 | 100,000 calls on one key, 5 clients, 20% rejected | 0.3 s | 1 s |
 | 100,000 calls on a short queue, 4 clients | 0.2 s | 1.4 s |
 
-Expect a failing history to be undecided if one key has some 16 busy clients or hundreds of timeouts.
-Rejected calls that are open where it goes wrong count as timeouts.
-So may a legal one be, if a queue stays long while its pushes overlap, so give that to the queue check.
-Fault tests do best with many short-lived keys.
+But the work grows exponentially with the calls that overlap on one key, and with the different calls
+that never returned. **So a short history can be undecided, even if it's legal.** A failing one takes
+more, since every order has to be ruled out. Here's where ten million units ran out, on one key. The
+random histories have 1,000 calls, of which half are reads, and a failing one ends with a bad read.
+Each was tried on five seeds, so take these as a guide.
+
+| History | Verdict | Decided with | May be undecided with |
+|-|-|-|-|
+| A register, with a new value for each write | legal | 14 clients | 16 |
+| | failing | 12 clients | 14 |
+| The same, with 5 clients | legal | 10% timed out | 20% |
+| | failing | 2% timed out | 5% |
+| A counter with a hash, one client, adds of 1 to 100 | legal | 5% timed out | 10% |
+| | failing | 2% timed out | 5% |
+| Timed-out adds of 1 to n, and then a bad get | failing | 13 adds, or 10 with no hash | 14, or 11 |
+| Timed-out adds that are all equal, and then a bad get, with no hash | failing | 900 adds | 1,000 |
+| A log with no hash and one client, whose first append timed out but landed at once | legal | 350 appends before a read | 400 |
+
+A state that remembers the order of its calls, as a log or a queue does, is the worst case. Each place
+that's tried for a timeout costs a pass over the calls up to the read that rules it out. With a hash,
+that log is decided with 2,000 appends, but takes 12 s, and 5,000 are undecided after 13 GB. A legal
+queue may be undecided with no timeouts at all, if it stays long while its pushes overlap.
+
+Rejected calls that are open where a history goes wrong cost about what timeouts do in a failing
+history. So 14 different ones may be too many, and hundreds of equal ones aren't. One write that hung
+through 5,000 appends is found in 0.1 s if it landed first or among the last few. Further in, it takes
+longer, up to as long as that timeout. A few different ones that hang through 100 appends can fill the
+memory.
+
+**If your test meets these limits,** change the test, since a larger budget buys little:
+
+- Spread the calls over many short-lived keys, and use `check_by_key`. Keep to about 5 clients on a key,
+  and move to a new key after a few timeouts.
+- Have writes repeat a few values, since equal timeouts are only counted. A register with 5 values and 5
+  clients is decided either way with 20% timed out, and so is that counter if each add is of 1.
+- Read often, and soon after a timeout, so that a wrong order is ruled out early.
+- Give the model a `hash`, unless it has only a few states.
+- If an error promises that its call did nothing, name it as a rejection, and don't record it as a
+  timeout. If such calls hang, [ask only whether the log is legal](#asking-only-whether-its-legal).
+- Give a first-in, first-out queue to [the queue check](#checking-a-queue).
 
 **Memory.** The budget doesn't limit it, so choose a smaller one if your states are large. A hard
 history can hold a state for each unit: a queue that two clients fill with 1,000 items takes 1.8 GB
