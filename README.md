@@ -61,6 +61,20 @@ If your log has rejected calls, you can also [ask only whether it's legal](#aski
 A verdict can be printed, and so can an event, by `event.text()`. If its call or result is an optional
 or `()`, match on the event, or write `"{event}"`, which works if it holds no string or collection.
 
+**Finding the line in your log.** A size counts events, and a position counts from 0. So if your log has
+an event on each line, and its first line is line 1:
+
+| What you're given | The event that it's about | Its line |
+|-|-|-|
+| `prefix.size`, or the queue check's `failure.size` | The last of the failing prefix, `history[size - 1]` | `size` |
+| The `size` in the verdict `:undecided(size)` | The one that the search was stuck on, `history[size]` | `size + 1` |
+| `place.at`, when you ask only whether it's legal | That return, `history[at]` | `at + 1` |
+| The `at` of a `Malformed` or of the queue check's `Refusal`, which its message gives as "event 2" | The one that's refused, `history[at]` | `at + 1`, so "event 2" is line 3 |
+
+They all count the events of rejected calls, and of every key or queue. If your log has lines that aren't
+events, such as a header or a timeout's error, keep each event's line number in a list as you read it,
+and index that as you would `history`. The numbers in an ordering or in evidence are ids, not positions.
+
 **The model.** States, calls and results need `==`, and `step` has to treat equal values alike. It's
 tried on orders that never happened, so it needs an answer for every call in every state. If the same
 calls can lead to many states, as in a queue, give the model a `hash`, as demo/queue.stet does.
@@ -297,7 +311,8 @@ always gets the same answer.
 
 The check fails with a `Refusal` at the first event that doesn't pair up, that starts a second push of
 an item onto a queue (`:pushed_twice`), or whose result doesn't suit its call (`:wrong_result`), even
-if the trace has failed before it. A verdict, a failure, a fault and a refusal can all be printed. So
+if the trace has failed before it. Its `at` and its message count from 0, so "event 2" is line 3 of a log.
+A verdict, a failure, a fault and a refusal can all be printed. So
 can an event, by `event.text()`, unless its queue or item is an optional, `()` or a list of bytes.
 
 **Size.** Depth, overlap and calls that never return make little difference. Memory grows in step with
