@@ -353,6 +353,11 @@ These are proved:
   rejections named. If both checks decide, both are legal or neither is, and a legal ordering of either
   history is one of the other. They may fail at different calls, as when a write is read and then
   rejected.
+- **Asking only whether a history is legal gets the right answer.** A legal ordering is one of the history
+  as you recorded it, and a history that isn't legal has none. The place is where your history has the last
+  event of the shortest failing prefix, once the rejected calls are deleted. `check_legality_by_key` gives
+  the very answer that `check_by_key` does with them deleted, on the same budget. For `check_legality`,
+  that last part is only tested.
 - **Splitting by independent keys doesn't change whether a history is legal,** or where it fails, if
   both checks decide. The ordering may differ, but is legal for a model of all the keys that names the
   same rejections. Keys are independent if no call can change the result of one with another key. That
@@ -384,6 +389,8 @@ unfinished calls.
 - What small histories cost, to the unit, and how long large ones take to read.
 - That rejected calls cost nothing unless they're open where a history goes wrong, and that a failing
   prefix's ordering leaves out the calls that are rejected later if it can.
+- What it costs to find where a history with rejected calls fails, and the limits under "What it can
+  decide". That a place is always a return.
 - That a long history with a large state needs far less memory than a state for each call.
 - States that are Maps or Sets, a hash that differs for equal states, and NaNs.
 - Which event a refusal names, and why.
