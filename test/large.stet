@@ -1,6 +1,6 @@
 // Checks histories of a realistic size, and prints how long each took.
 
-import linearisable { Event, Verdict, check, check_by_key }
+import linearisable { Event, Verdict, check, check_by_key, check_legality }
 import random { Rng }
 import /demo/database { Call, Reply }
 import /demo/queue
@@ -97,6 +97,9 @@ fn check_rejections(calls: Size, edit rng: Rng) {
   ] {
     dirty = write_of(-2, -1)[..1] + middle + [:finish(-2, :busy)]
     check_one_key("{name}, whose {place} read is of a rejected write", dirty, dirty.size)
+    if not (check_legality(dirty, database.model(), budget) is :not_legal(read) and read.id == -1) {
+      fail WrongVerdict { name: "{name}, asked only whether it's legal" }
+    }
   }
 
   var overlapping =
@@ -104,6 +107,18 @@ fn check_rejections(calls: Size, edit rng: Rng) {
   overlapping += read_of(0)
   for id in 0..calls { overlapping.push(:finish(id, :busy)) }
   check_one_key("{calls.with_commas()} rejected writes, all open at once", overlapping, none)
+
+  // It only takes one of these to explain the read, and the last to return does so for longest.
+  for id in 0..calls {
+    overlapping[id] = :start(id, Call { key: "", action: :put(1) })
+  }
+
+  overlapping[calls + 1] = :finish(-1, :value(1))
+  check_one_key(
+    "{calls.with_commas()} equal rejected writes, of which one is read",
+    overlapping,
+    overlapping.size,
+  )
   if Clock.monotonic() - start > 10s * calls / 20_000 { fail TooSlow { name } }
 }
 
