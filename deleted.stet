@@ -28,6 +28,22 @@ pub fn find_kept<State, Call: Copy, Result: Copy>(
   origins
 }
 
+pub spec fn without_rejected<State, Call: Copy, Result: Copy>(
+  history: [Event<Call, Result>],
+  model: Model<State, Call, Result>,
+) -> List<Event<Call, Result>> {
+  history.filter(event => not is_rejected(history, model, event.id()))
+}
+
+pub proof fn deletion_keeps_the_pairs<State, Call: Copy, Result: Copy>(
+  history: [Event<Call, Result>],
+  kept: [Event<Call, Result>],
+  model: Model<State, Call, Result>,
+) {
+  require is_well_formed(history), identical(kept, without_rejected(history, model))
+  claim is_well_formed(kept)
+}
+
 // They're where the events are that are kept, out of the history's first `size`.
 pub spec fn are_kept<State, Call: Copy, Result: Copy>(
   origins: [Size],

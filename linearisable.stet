@@ -3,12 +3,11 @@
 pub module
 
 import ./budget { Budget }
-import ./deleted { find_kept, is_kept_at }
+import ./deleted { deletion_keeps_the_pairs, find_kept, is_kept_at, without_rejected }
 import ./history as events { is_well_formed }
 import ./legal { is_legal, same_key, verify }
 import ./model as models { no_rejections }
 import ./parts { Parts }
-import ./proofs/deletion { deletion_keeps_the_pairs, without_rejected }
 import ./search { has_run_out, has_worked_within, is_what_is_left }
 
 pub type Event<Call, Result> = events.Event<Call, Result>

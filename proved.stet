@@ -1,5 +1,6 @@
 // The rules that compare one check with another. Nothing here is built.
 
+import ./deleted { deletion_keeps_the_pairs, without_rejected }
 import ./fifo
 import ./history { Event, is_well_formed }
 import ./legal { is_legal, same_key }
@@ -9,9 +10,7 @@ import ./linearisable {
 }
 import ./model { Model }
 import ./plain { is_fifo }
-import ./proofs/deletion {
-  deletion_keeps_the_orderings, deletion_keeps_the_pairs, is_plain_version, without_rejected,
-}
+import ./proofs/deletion { deletion_keeps_the_orderings, is_plain_version }
 import ./proofs/general { failure_lasts, fifo_is_legal, plain_queue, queue_of }
 import ./proofs/independence { are_independent, same_orderings_are_legal }
 

@@ -68,8 +68,9 @@ pub type Search<State: Equal + Copy + Owned, Call: Equal + Copy + Owned, Result:
   agenda: Heap<Task> = Heap(),
   // The rejected calls, latest start first. One may be dropped once `reach` is at its return.
   suspects: List<Size>,
-  revisited: Size = 0,                 // The suspects have been tried after this many of the nodes,
-  revisited_early: Set<Size> = Set(),  // and after these.
+  // The suspects have been tried after the first `revisited` nodes, and those in `revisited_early`.
+  revisited: Size = 0,
+  revisited_early: Set<Size> = Set(),
   // The nodes to revisit early, out of the first `ranked`. They're only ranked once that's needed.
   leads: Heap<Task> = Heap(),
   ranked: Size = 0,

@@ -5,6 +5,8 @@
 // wrong end takes quadratic work. With half of the work each, it costs about twice what the better
 // order would.
 
+// The likeliest nodes are those that the agenda would take first: good for longest, and furthest
+// on.
 pub type Order = oldest | likeliest
 
 // The order keeps its turn until the budget has less than `floor` left.

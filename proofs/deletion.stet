@@ -1,15 +1,9 @@
 // Deleting a history's rejected calls doesn't change which orderings are legal.
 
+import ../deleted { without_rejected }
 import ../history { Event, is_well_formed }
 import ../legal { call_of, has_the_calls, is_legal, is_rejected, replays, respects_real_time }
 import ../model { Model }
-
-pub spec fn without_rejected<State, Call: Copy, Result: Copy>(
-  history: [Event<Call, Result>],
-  model: Model<State, Call, Result>,
-) -> List<Event<Call, Result>> {
-  history.filter(event => not is_rejected(history, model, event.id()))
-}
 
 // `plain` is `model`, but names no rejections.
 pub spec fn is_plain_version<State: Copy, Call, Result>(
@@ -18,15 +12,6 @@ pub spec fn is_plain_version<State: Copy, Call, Result>(
 ) -> Bool {
   identical(plain, Model { ..model, is_rejection: plain.is_rejection })
     and every outcome: Result { not plain.is_rejection(outcome) }
-}
-
-pub proof fn deletion_keeps_the_pairs<State, Call: Copy, Result: Copy>(
-  history: [Event<Call, Result>],
-  kept: [Event<Call, Result>],
-  model: Model<State, Call, Result>,
-) {
-  require is_well_formed(history), identical(kept, without_rejected(history, model))
-  claim is_well_formed(kept)
 }
 
 pub proof fn deletion_keeps_the_orderings<State: Copy, Call: Copy, Result: Equal + Copy, Part: Key>(
