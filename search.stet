@@ -301,6 +301,7 @@ fn Search.try_unfinished(
 
   now = @timeline.now(@nodes[parent].frontier)
   for index in 0..@timeline.groups.size {
+    // What's claimed of the whole call holds after each group.
     invariant keeps_account(old budget, budget, false)
     invariant @has_grown_from(old self) and @has_paid_for_tasks(budget, old self, old budget)
     invariant if (old self).is_sound(model) { @is_sound(model) }
@@ -424,7 +425,6 @@ fn Search.next_lead(edit self) -> Size? {
 
   for index in @ranked..@nodes.size {
     invariant @leads.size == old @leads.size + index - @ranked
-    invariant every task in @leads.items() { task.node < @nodes.size }
 
     @leads.push(@nodes[index].task(index, 0), is_more_promising)
   }
@@ -479,6 +479,7 @@ fn Search.try_suspects(
   }
 
   for at, index in open {
+    // What's claimed of the whole call holds after each suspect.
     invariant keeps_account(old budget, budget, false)
     invariant @has_grown_from(old self) and @has_paid_for_nodes(budget, old self, old budget)
     invariant if (old self).is_sound(model) { @is_sound(model) }

@@ -99,8 +99,6 @@ proof fn no_node_keeps_pace<State: Equal + Copy + Owned, Call: Equal + Copy + Ow
         no_node_keeps_pace(search, model, run, count + 1, next)
       }
 
-      prove every move in 0..=node.frontier.waiting.size { search.has_tried(node, move, model) }
-
       prove search.has_tried(node, node.frontier.waiting.size, model)
       prove search.has_revisited(index, model)
       prove every kind: Size {
@@ -315,7 +313,6 @@ proof fn unfinished_keeps_pace<State: Equal + Copy + Owned, Call: Equal + Copy +
 
   members = search.timeline.groups[used].members
   now = search.timeline.now(node.frontier)
-  prove run.follows_at(count, search.timeline, model)
 
   // The run has made more of the group than the node has, and all of those have started.
   prove every place in 0..count + 1 {

@@ -28,6 +28,8 @@ pub proof fn deletion_keeps_the_orderings<State: Copy, Call: Copy, Result: Equal
 
   origins = origins_of(history, model, history.size)
   origins_are_right(history, model, history.size)
+
+  // Each of the three rules for an ordering holds of both histories, or of neither.
   same_calls(history, kept, model, plain, origins, order)
   if has_the_calls(history, model, order) {
     // The ordering has no rejected call, so the other two rules don't look at the deleted events.

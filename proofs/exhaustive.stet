@@ -333,8 +333,6 @@ proof fn revisit_stays_exhaustive<State: Equal + Copy + Owned, Call: Equal + Cop
 
   prove every index: Size {
     if before.is_revisited(index) { after.has_revisited(index, model) }
-  } by {
-    stays_revisited(before, after, index, model)
   }
 }
 
