@@ -311,9 +311,9 @@ always gets the same answer.
 
 The check fails with a `Refusal` at the first event that doesn't pair up, that starts a second push of
 an item onto a queue (`:pushed_twice`), or whose result doesn't suit its call (`:wrong_result`), even
-if the trace has failed before it. Its `at` and its message count from 0, so "event 2" is line 3 of a log.
-A verdict, a failure, a fault and a refusal can all be printed. So
-can an event, by `event.text()`, unless its queue or item is an optional, `()` or a list of bytes.
+if the trace has failed before it. Its `at` and its message count from 0, so "event 2" is line 3 of a
+log. A verdict, a failure, a fault and a refusal can all be printed. So can an event, by `event.text()`,
+unless its queue or item is an optional, `()` or a list of bytes.
 
 **Size.** Depth, overlap and calls that never return make little difference. Memory grows in step with
 the trace, and time does too, but for a sort and, if a queue fails, a pass over it for each halving of
