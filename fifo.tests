@@ -100,3 +100,16 @@ test "an item that was pushed onto another queue wasn't pushed onto this one" {
   expect failure(push(1, "a", "rx") + pop(2, "a", "tx"))
     == Failure { size: 4, order: [1], fault: :never_pushed, evidence: [2] }
 }
+
+test "the evidence is in the order that its calls started, and not that of their ids or returns" {
+  trace = [:start(9, :pop("q"))] + push(5, "a") + pop(7, "a") + [:finish(9, :item("a"))]
+  expect failure(trace)
+    == Failure { size: 6, order: [5, 7], fault: :popped_twice, evidence: [9, 5, 7] }
+}
+
+test "an open pop can only have taken an item from its own queue" {
+  other = push(1, "a", "rx") + [:start(2, :pop("tx"))] + pop_empty(3, "rx")
+  expect failure(other) is Failure { size: 5, fault: :wrongly_empty, evidence: [1, 3], .. }
+  same = push(1, "a", "rx") + [:start(2, :pop("rx"))] + pop_empty(3, "rx")
+  expect check(same) == :legal([1, 2, 3])
+}

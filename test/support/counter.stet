@@ -13,6 +13,9 @@ pub fn unhashed_model() -> Model<Int, Call, Reply> {
   Model { initial: 0, step, is_rejection: is_busy }
 }
 
+// The same counter, for a user who hasn't said that busy is a rejection.
+pub fn model_with_no_rejections() -> Model<Int, Call, Reply> { Model { initial: 0, step, hash } }
+
 fn is_busy(reply: Reply) -> Bool { reply is :busy }
 
 fn step(total: Int, call: Call) -> (Int, Reply) {
@@ -23,6 +26,17 @@ fn step(total: Int, call: Call) -> (Int, Reply) {
 }
 
 fn hash(total: Int) -> u64 { u64.wrap(total) }
+
+// A call on one of several counters. Their model describes just one, so split them by `key`.
+pub data Keyed { name: Text, call: Call }
+
+pub fn keyed_model() -> Model<Int, Keyed, Reply> {
+  Model { initial: 0, step: keyed_step, is_rejection: is_busy }
+}
+
+pub fn key(keyed: Keyed) -> Text { keyed.name }
+
+fn keyed_step(total: Int, keyed: Keyed) -> (Int, Reply) { step(total, keyed.call) }
 
 // Calls 1 and up start to add these amounts. Call 0 gets `seen`, and they're rejected in turn.
 pub fn stuck_adds(amounts: [Int], seen: Int) -> History {
