@@ -397,7 +397,7 @@ unfinished calls.
 
 ### The queue check
 
-These proofs are done for queue names and items that are Ints. plain.stet defines what's legal, and the
+These proofs are done for queue names and items that are Ints. queue/plain.stet defines what's legal, and the
 main claims are in fifo.stet and proved.stet.
 
 **Proved.** A trace is refused exactly when its events don't pair up, an item is pushed onto a queue

@@ -2,13 +2,13 @@
 
 pub module
 
-import ./evidence
-import ./lanes { Lane }
 import ./linearisable
-import ./plain { is_fifo }
-import ./refute { cut_down, is_impossible, is_impossible_within }
-import ./sweep { Effect, Violation }
-import ./trace as traces { accept, is_accepted }
+import ./queue/evidence
+import ./queue/lanes { Lane }
+import ./queue/plain { is_fifo }
+import ./queue/refute { cut_down, is_impossible, is_impossible_within }
+import ./queue/sweep { Effect, Violation }
+import ./queue/trace as traces { accept, is_accepted }
 
 pub type Event<Queue, Item> = linearisable.Event<Call<Queue, Item>, Reply<Item>>
 

@@ -2,13 +2,13 @@
 
 pub module
 
-import ./budget { Budget }
-import ./deleted { deletion_keeps_the_pairs, find_kept, is_kept_at, without_rejected }
+import ./general/budget { Budget }
+import ./general/deleted { deletion_keeps_the_pairs, find_kept, is_kept_at, without_rejected }
+import ./general/parts { Parts }
+import ./general/search { has_run_out, has_worked_within, is_what_is_left }
 import ./history as events { is_well_formed }
 import ./legal { is_legal, same_key, verify }
 import ./model as models { no_rejections }
-import ./parts { Parts }
-import ./search { has_run_out, has_worked_within, is_what_is_left }
 
 pub type Event<Call, Result> = events.Event<Call, Result>
 pub type Malformed = events.Malformed

@@ -1,7 +1,9 @@
 // The rules that compare one check with another. Nothing here is built.
 
-import ./deleted { deletion_keeps_the_pairs, without_rejected }
 import ./fifo
+import ./general/deleted { deletion_keeps_the_pairs, without_rejected }
+import ./general/proofs/deletion { deletion_keeps_the_orderings, is_plain_version }
+import ./general/proofs/independence { are_independent, same_orderings_are_legal }
 import ./history { Event, is_well_formed }
 import ./legal { is_legal, same_key }
 import ./linearisable {
@@ -9,10 +11,8 @@ import ./linearisable {
   is_right_once_deleted, without_rejections,
 }
 import ./model { Model }
-import ./plain { is_fifo }
-import ./proofs/deletion { deletion_keeps_the_orderings, is_plain_version }
-import ./proofs/general { failure_lasts, fifo_is_legal, plain_queue, queue_of }
-import ./proofs/independence { are_independent, same_orderings_are_legal }
+import ./queue/plain { is_fifo }
+import ./queue/proofs/agreement { failure_lasts, fifo_is_legal, plain_queue, queue_of }
 
 // Both are legal, or both fail at the same event, unless one is undecided. Even then, the other
 // doesn't fail within the prefix that it found legal.

@@ -14,11 +14,11 @@
 
 part proofs/complete, proofs/exhaustive, proofs/path, proofs/rebuild, proofs/sound, proofs/work
 
+import /history { Event, is_well_formed }
+import /legal { call_of, is_legal }
+import /model { Model }
 import ./budget { Budget, Exhausted }
-import ./history { Event, is_well_formed }
 import ./kinds { Kinds }
-import ./legal { call_of, is_legal }
-import ./model { Model }
 import ./proofs/run { Run, legal_order_is_a_run, run_of }
 import ./proofs/trail { final_state, has_call, is_trail }
 import ./states { States }

@@ -1,9 +1,9 @@
 // Deleting a history's rejected calls doesn't change which orderings are legal.
 
+import /history { Event, is_well_formed }
+import /legal { call_of, has_the_calls, is_legal, is_rejected, replays, respects_real_time }
+import /model { Model }
 import ../deleted { without_rejected }
-import ../history { Event, is_well_formed }
-import ../legal { call_of, has_the_calls, is_legal, is_rejected, replays, respects_real_time }
-import ../model { Model }
 
 // `plain` is `model`, but names no rejections.
 pub spec fn is_plain_version<State: Copy, Call, Result>(

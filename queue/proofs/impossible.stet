@@ -1,11 +1,11 @@
 // Why a trace with a faulty pop has no legal ordering. Each lemma supposes that it has one.
 
-import ../history { Span, are_spans_of }
-import ../legal { call_of, respects_real_time }
+import /history { Span, are_spans_of }
+import /legal { call_of, respects_real_time }
 import ../plain { gives_the_results, is_fifo, is_pop, item_of }
 import ../refute { is_blocked, is_faulty, is_open_pop, is_unseen, pops, pushed_by }
 import ../trace { Event, is_accepted, pushes_differ }
-import ./turns { held, held_has_the_items, is_gone, is_held_or_taken, takes }
+import ./takers { held, held_has_the_items, is_gone, is_held_or_taken, takes }
 
 spec fn is_run<Queue: Key + Copy, Item: Key + Copy>(
   trace: [Event<Queue, Item>],

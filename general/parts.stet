@@ -2,10 +2,10 @@
 
 part proofs/whole
 
+import /history { Event, Malformed, Span, are_spans_of, find_spans, is_well_formed }
+import /legal { call_of, is_legal }
+import /model { Model }
 import ./budget { Budget }
-import ./history { Event, Malformed, Span, are_spans_of, find_spans, is_well_formed }
-import ./legal { call_of, is_legal }
-import ./model { Model }
 import ./proofs/merge {
   another_trail_mixes, ids_of, is_mixture, is_stable_sort, sorted_mixture_is_legal,
 }

@@ -1,8 +1,8 @@
 // What one key's search has to find: when each of its calls took effect, and in which order.
 
-import ../history { Event }
-import ../legal { call_of, is_rejected }
-import ../model { Model }
+import /history { Event }
+import /legal { call_of, is_rejected }
+import /model { Model }
 import ../search { Effect }
 
 // The effects are of calls that have the key `part`, and weren't rejected.
