@@ -2,12 +2,13 @@
 
 pub module
 
+import ./effect { Effect, in_order }
 import ./linearisable
 import ./queue/evidence
 import ./queue/lanes { Lane }
 import ./queue/plain { is_fifo }
 import ./queue/refute { cut_down, is_impossible, is_impossible_within }
-import ./queue/sweep { Effect, Violation }
+import ./queue/sweep { Violation }
 import ./queue/trace as traces { accept, is_accepted }
 
 pub type Event<Queue, Item> = linearisable.Event<Call<Queue, Item>, Reply<Item>>
@@ -94,15 +95,14 @@ fn violation_within(lane: Lane, size: Size) -> Violation? {
   none
 }
 
-// An event belongs to one lane, so a stable sort by time keeps each lane's order.
+// One ordering of all the queues, for a prefix that was found legal.
 fn merged_order(queues: [Lane], size: Size) -> List<Int> {
   var effects = List<Effect>()
   for lane in queues {
     effects += sweep.order(lane, size) catch _ { panic("a legal prefix has an ordering") }
   }
 
-  effects.sort_by_int(effect => effect.at)
-  effects.map(effect => effect.id)
+  in_order(effects)
 }
 
 // What a verdict calls legal is legal. A failing prefix isn't, and nor is its evidence.

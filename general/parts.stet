@@ -2,15 +2,14 @@
 
 part proofs/whole
 
+import /effect { Effect, ids_of, is_stable_sort, in_order }
 import /history { Event, Malformed, Span, are_spans_of, find_spans, is_well_formed }
 import /legal { call_of, is_legal }
 import /model { Model }
 import ./budget { Budget }
-import ./proofs/merge {
-  another_trail_mixes, ids_of, is_mixture, is_stable_sort, sorted_mixture_is_legal,
-}
+import ./proofs/merge { another_trail_mixes, is_mixture, sorted_mixture_is_legal }
 import ./proofs/trail { has_call, has_key, is_trail }
-import ./search { Effect, Search, has_worked_within, has_run_out, is_what_is_left }
+import ./search { Search, has_run_out, has_worked_within, is_what_is_left }
 import ./timeline { Operation, Timeline, Unfinished }
 
 pub type Parts<State: Equal + Copy + Owned, Call: Equal + Copy + Owned, Result: Equal + Copy + Owned> {
@@ -170,9 +169,7 @@ pub fn Parts.search(edit self, model: Model<State, Call, Result>, units: Size) -
   (@owners.size, :end_of_history)
 }
 
-// One ordering of all the parts, for a prefix that was found legal. Each call takes effect while
-// it's open, so sorting by that moment respects real time, and a stable sort keeps each part's
-// order.
+// One ordering of all the parts, for a prefix that was found legal.
 pub fn Parts.order(self, size: Size) -> List<Int> {
   require every index in 0..@searches.size { size <= @searches[index].reach }
   claim never panics
@@ -180,9 +177,7 @@ pub fn Parts.order(self, size: Size) -> List<Int> {
     is_stable_sort(sorted, paths_of(@searches, size)) and result == ids_of(sorted)
   }
 
-  var effects = @searches.flat_map(search => search.effects(size))
-  effects.sort_by_int(effect => effect.at)
-  effects.map(effect => effect.id)
+  in_order(@searches.flat_map(search => search.effects(size)))
 }
 
 // One part that has no ordering is enough to rule out a prefix, and each that's longer.

@@ -14,6 +14,7 @@
 
 part proofs/complete, proofs/exhaustive, proofs/path, proofs/rebuild, proofs/sound, proofs/work
 
+import /effect { Effect }
 import /history { Event, is_well_formed }
 import /legal { call_of, is_legal }
 import /model { Model }
@@ -24,9 +25,6 @@ import ./proofs/trail { final_state, has_call, is_trail }
 import ./states { States }
 import ./timeline { Frontier, Operation, Timeline, Unfinished }
 import ./turn { Order, Turn, next_turn }
-
-// A call that takes effect just before the event at position `at`.
-pub data Effect { id: Int, at: Size }
 
 // A partial ordering, which is its parent's followed by one more call.
 type Node<State> {

@@ -9,10 +9,8 @@
 // returned, the sooner it's in the way, so those items get the open pops in the order that the pops
 // started.
 
+import /effect { Effect }
 import ./lanes { Lane }
-
-// A call takes effect at the event at position `at`, which is from its start to its return.
-pub data Effect { at: Size, id: Int }
 
 // A pop's result is impossible, since items were still in the queue. If it returned a later item,
 // these are their pushes: one whose item was popped too late, or else those of the unseen items so
@@ -112,5 +110,5 @@ fn Sweep.make_pops(edit self, lane: Lane, now: Size) {
 
 fn Sweep.make(edit self, lane: Lane, call: Size, now: Size) {
   @is_made[call] = true
-  @effects.push(Effect { at: now, id: lane.calls[call].id })
+  @effects.push(Effect { id: lane.calls[call].id, at: now })
 }

@@ -1,12 +1,12 @@
 // The keys' orderings make a legal one of the whole history, once they're joined and sorted by when
 // their calls took effect.
 
+import /effect { Effect, ids_of, is_stable_sort }
 import /history { Event, is_well_formed }
 import /legal {
   call_of, has_the_calls, is_legal, is_rejected, replays, respects_real_time, state_after,
 }
 import /model { Model }
-import ../search { Effect }
 import ./trail { final_state, gives_results, has_call, has_key, is_timely, is_trail }
 
 // Some keys' trails, interleaved in any way.
@@ -29,12 +29,6 @@ pub spec fn with_key<Call: Copy, Result, Part: Key>(
 ) -> List<Effect> {
   effects.filter(effect => has_key(history, effect.id, key, part))
 }
-
-pub spec fn is_stable_sort(sorted: [Effect], effects: [Effect]) -> Bool {
-  sorted.sorted((a, b) => a.at < b.at) and keeps_ties(sorted, effects, (a, b) => a.at < b.at)
-}
-
-pub spec fn ids_of(effects: [Effect]) -> List<Int> { effects.map(effect => effect.id) }
 
 pub proof fn sorted_mixture_is_legal<State: Copy, Call: Copy, Result: Equal + Copy, Part: Key>(
   sorted: [Effect],
