@@ -22,15 +22,20 @@ pub data Malformed { at: Size, id: Int, reason: Reason }
 pub type Reason = started_twice | never_started | finished_twice
 
 Malformed is Shown {
-  fn text(self) -> Text {
-    problem = match @reason {
-      :started_twice => "has already started"
-      :never_started => "finishes, but hasn't started"
-      :finished_twice => "has already finished"
-    }
+  fn text(self) -> Text { refusal_message(@at, @id, @reason.problem()) }
+}
 
-    "event {@at}: call {@id} {problem}"
+internal fn Reason.problem(self) -> Str {
+  match self {
+    :started_twice => "has already started"
+    :never_started => "finishes, but hasn't started"
+    :finished_twice => "has already finished"
   }
+}
+
+// How either check words a refusal.
+internal fn refusal_message(at: Size, id: Int, problem: Str) -> Text {
+  "event {at}: call {id} {problem}"
 }
 
 // Returns each call's span by its id, in the order that the calls started.

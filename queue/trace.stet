@@ -1,6 +1,6 @@
 // A recorded trace of first-in, first-out queues, and which traces are refused.
 
-import /history { Span, are_spans_of, find_spans, is_well_formed }
+import /history { Span, are_spans_of, find_spans, is_well_formed, refusal_message }
 
 pub type Event<Queue, Item> = history.Event<Call<Queue, Item>, Reply<Item>>
 
@@ -43,14 +43,14 @@ pub type Reason = started_twice | never_started | finished_twice | pushed_twice 
 Refusal is Shown {
   fn text(self) -> Text {
     problem = match @reason {
-      :started_twice => "has already started"
-      :never_started => "finishes, but hasn't started"
-      :finished_twice => "has already finished"
+      :started_twice => history.Reason.started_twice.problem()
+      :never_started => history.Reason.never_started.problem()
+      :finished_twice => history.Reason.finished_twice.problem()
       :pushed_twice => "pushes an item that has already been pushed onto its queue"
       :wrong_result => "has a result that doesn't suit it"
     }
 
-    "event {@at}: call {@id} {problem}"
+    refusal_message(@at, @id, problem)
   }
 }
 
