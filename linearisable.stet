@@ -3,7 +3,7 @@
 pub module
 
 import ./general/budget { Budget }
-import ./general/deleted { deletion_keeps_the_pairs, find_kept, is_kept_at, without_rejected }
+import ./general/deleted { deletion_keeps_the_pairs, find_origins, is_kept_at, without_rejected }
 import ./general/parts { Parts }
 import ./general/search { has_run_out, has_worked_within, is_what_is_left }
 import ./history as events { is_well_formed }
@@ -152,7 +152,7 @@ pub fn check_legality_by_key<State: Equal + Copy + Owned, Call: Equal + Copy + O
   claim if succeeds
       and check_by_key(
         without_rejected(history, model),
-        without_rejections(model),
+        rejecting_nothing(model),
         key,
         budget,
       ) returns verdict {
@@ -163,11 +163,11 @@ pub fn check_legality_by_key<State: Equal + Copy + Owned, Call: Equal + Copy + O
     has_worked_within(budget) and (result is :undecided(_)) == has_run_out()
   }
 
-  origins = find_kept(history, model)
+  origins = find_origins(history, model)
   kept = origins.map(at => history[at])
   prove identical(kept, without_rejected(history, model))
   proof deletion_keeps_the_pairs(history, kept, model)
-  verdict = check_by_key(kept, without_rejections(model), key, budget)
+  verdict = check_by_key(kept, rejecting_nothing(model), key, budget)
   match verdict {
     :legal(order) => :legal(order)
     :illegal(prefix) => :not_legal(place_of(history, origins[prefix.size - 1]))
@@ -175,7 +175,8 @@ pub fn check_legality_by_key<State: Equal + Copy + Owned, Call: Equal + Copy + O
   }
 }
 
-internal fn without_rejections<State: Copy, Call, Result>(
+// The same model, but no result is a rejection.
+internal fn rejecting_nothing<State: Copy, Call, Result>(
   model: Model<State, Call, Result>,
 ) -> Model<State, Call, Result> {
   Model { ..model, is_rejection: no_rejections }
@@ -213,7 +214,7 @@ internal spec fn is_right_once_deleted<State: Copy, Call: Copy, Result: Equal + 
   key: fn(Call) -> Part,
 ) -> Bool {
   any verdict: Verdict {
-    is_right(verdict, without_rejected(history, model), without_rejections(model), key)
+    is_right(verdict, without_rejected(history, model), rejecting_nothing(model), key)
       and is_same_answer(answer, verdict, history, model)
   }
 }

@@ -8,7 +8,7 @@ import ./history { Event, is_well_formed }
 import ./legal { is_legal, same_key }
 import ./linearisable {
   Legality, Prefix, Verdict, check, check_by_key, check_legality, check_legality_by_key, is_right,
-  is_right_once_deleted, without_rejections,
+  is_right_once_deleted, rejecting_nothing,
 }
 import ./model { Model }
 import ./queue/plain { is_fifo }
@@ -168,7 +168,7 @@ proof fn deletion_keeps_the_answer<State: Copy, Call: Copy, Result: Equal + Copy
   require is_right_once_deleted(answer, history, model, key)
   claim is_true_of(answer, history, model, key)
 
-  plain_model = without_rejections(model)
+  plain_model = rejecting_nothing(model)
   prove every order: List<Int> {
     is_legal(history, model, key, order) == is_legal(kept, plain_model, key, order)
   } by {

@@ -5,18 +5,18 @@ import /legal { is_rejected }
 import /model { Model }
 
 // The positions of the events that are left. The deleted ones have to pair up too.
-pub fn find_kept<State, Call: Copy, Result: Copy>(
+pub fn find_origins<State, Call: Copy, Result: Copy>(
   history: [Event<Call, Result>],
   model: Model<State, Call, Result>,
 ) -> List<Size> fails Malformed {
   claim never panics
   claim succeeds == is_well_formed(history)
-  claim if succeeds { are_kept(result, history, model, history.size) }
+  claim if succeeds { are_origins(result, history, model, history.size) }
 
   spans = find_spans(history)
   var origins = List<Size>()
   for at, event in history {
-    invariant are_kept(origins, history, model, at)
+    invariant are_origins(origins, history, model, at)
 
     is_deleted = spans[event.id()].finish is some(finish)
       and history[finish] is :finish(_, recorded)
@@ -44,8 +44,9 @@ pub proof fn deletion_keeps_the_pairs<State, Call: Copy, Result: Copy>(
   claim is_well_formed(kept)
 }
 
-// They're where the events are that are kept, out of the history's first `size`.
-pub spec fn are_kept<State, Call: Copy, Result: Copy>(
+// They're the positions of all the events that are kept, out of the history's first `size`, in
+// order.
+pub spec fn are_origins<State, Call: Copy, Result: Copy>(
   origins: [Size],
   history: [Event<Call, Result>],
   model: Model<State, Call, Result>,
@@ -53,9 +54,16 @@ pub spec fn are_kept<State, Call: Copy, Result: Copy>(
 ) -> Bool {
   size <= history.size
     and origins.size == kept_before(history, model, size).size
-    and every index, at in origins {
-      is_kept_at(history, model, at, index)
+    and (every index, at in origins {
+      at < size
+        and is_kept_at(history, model, at, index)
         and identical(history[at], kept_before(history, model, size)[index])
+    })
+    and (every j in 0..origins.size {
+      every i in 0..j { origins[i] < origins[j] }
+    })
+    and every at in 0..size {
+      origins.has(at) or is_rejected(history, model, history[at].id())
     }
 }
 

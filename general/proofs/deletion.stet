@@ -3,7 +3,7 @@
 import /history { Event, is_well_formed }
 import /legal { call_of, has_the_calls, is_legal, is_rejected, replays, respects_real_time }
 import /model { Model }
-import ../deleted { without_rejected }
+import ../deleted { are_origins, without_rejected }
 
 // `plain` is `model`, but names no rejections.
 pub spec fn is_plain_version<State: Copy, Call, Result>(
@@ -38,51 +38,28 @@ pub proof fn deletion_keeps_the_orderings<State: Copy, Call: Copy, Result: Equal
   }
 }
 
-// Where the events that are kept were, among the history's first `size`.
+// A list that meets `are_origins`. The proof can't call `find_origins` for one, since that isn't
+// known to return for every model.
 spec fn origins_of<State, Call, Result>(
   history: [Event<Call, Result>],
   model: Model<State, Call, Result>,
-  size: Int,
-) -> List<Int> {
-  decreases max(size, 0)
+  size: Size,
+) -> List<Size> {
+  decreases size
 
   last = history.get(size - 1) else return []
   earlier = origins_of(history, model, size - 1)
   if is_rejected(history, model, last.id()) { earlier } else { earlier + [size - 1] }
 }
 
-spec fn are_origins<State, Call, Result>(
-  origins: [Int],
-  kept: [Event<Call, Result>],
-  history: [Event<Call, Result>],
-  model: Model<State, Call, Result>,
-  size: Int,
-) -> Bool {
-  size <= history.size
-    and origins.size == kept.size
-    and (every index, at in origins {
-      0 <= at < size
-        and identical(kept[index], history[at])
-        and not is_rejected(history, model, history[at].id())
-    })
-    and (every j in 0..origins.size {
-      every i in 0..j { origins[i] < origins[j] }
-    })
-    and every at in 0..size {
-      origins.has(at) or is_rejected(history, model, history[at].id())
-    }
-}
-
 proof fn origins_are_right<State, Call: Copy, Result: Copy>(
   history: [Event<Call, Result>],
   model: Model<State, Call, Result>,
-  size: Int,
+  size: Size,
 ) {
-  require 0 <= size <= history.size
+  require size <= history.size
   decreases size
-
-  spec kept = history[..size].filter(event => not is_rejected(history, model, event.id()))
-  claim are_origins(origins_of(history, model, size), kept, history, model, size)
+  claim are_origins(origins_of(history, model, size), history, model, size)
 
   if size > 0 { origins_are_right(history, model, size - 1) }
 }
@@ -92,10 +69,11 @@ proof fn same_calls<State: Copy, Call: Copy, Result: Copy>(
   kept: [Event<Call, Result>],
   model: Model<State, Call, Result>,
   plain: Model<State, Call, Result>,
-  origins: [Int],
+  origins: [Size],
   order: [Int],
 ) {
-  require is_well_formed(history), are_origins(origins, kept, history, model, history.size)
+  require is_well_formed(history), are_origins(origins, history, model, history.size)
+  require identical(kept, without_rejected(history, model))
   require is_plain_version(plain, model)
   claim has_the_calls(history, model, order) == has_the_calls(kept, plain, order)
 }
@@ -104,10 +82,11 @@ proof fn same_real_time<State, Call: Copy, Result: Copy>(
   history: [Event<Call, Result>],
   kept: [Event<Call, Result>],
   model: Model<State, Call, Result>,
-  origins: [Int],
+  origins: [Size],
   order: [Int],
 ) {
-  require are_origins(origins, kept, history, model, history.size)
+  require are_origins(origins, history, model, history.size)
+  require identical(kept, without_rejected(history, model))
   require every id in order { not is_rejected(history, model, id) }
   claim respects_real_time(history, order) == respects_real_time(kept, order)
 }
@@ -118,10 +97,11 @@ proof fn same_replay<State: Copy, Call: Copy, Result: Equal + Copy, Part: Key>(
   model: Model<State, Call, Result>,
   plain: Model<State, Call, Result>,
   key: fn(Call) -> Part,
-  origins: [Int],
+  origins: [Size],
   order: [Int],
 ) {
-  require is_well_formed(history), are_origins(origins, kept, history, model, history.size)
+  require is_well_formed(history), are_origins(origins, history, model, history.size)
+  require identical(kept, without_rejected(history, model))
   require is_plain_version(plain, model), every id in order { not is_rejected(history, model, id) }
   claim replays(history, model, key, order) == replays(kept, plain, key, order)
 
