@@ -1,14 +1,24 @@
-// Which rejected calls are equal to each other, or to a group of unfinished ones.
+// Which spares have equal calls.
 //
 // Until it returns, a rejected call is as good as any equal call that has started. So what matters
-// of an ordering is how many of a kind it has used, and not which.
+// of an ordering is how many calls of a kind it has used, and not which.
 
+import ./spares { Spare }
 import ./timeline { Operation, Timeline, groups_compared }
 
-// A rejected call counts as a group by itself, and those are numbered after the timeline's groups.
-// A kind has the number of one of its groups.
-pub type Kinds { pub readonly groups: Size, of_rejected: List<Size> }
-  claim @groups <= 1 << 48  // No list is longer, so a group's number fits in a Size.
+// Spares whose calls are equal. It's known by one of them, which is its group if it has one.
+pub data Kind { named_for: Spare }
+
+// Lists are sorted by this, to keep each kind together. Any order of the kinds would do.
+pub fn Kind.sort_key(self) -> Int {
+  match @named_for {
+    :group(index) => index
+    :rejected(index) => -1 - index
+  }
+}
+
+// Each group is a kind, so only the rejected calls' kinds are stored.
+pub type Kinds { of_rejected: List<Kind> }
 
 // A call is only compared with a few others, as in `Timeline.add_unfinished`.
 pub fn Kinds.new<Call: Equal, Result>(timeline: Timeline<Call, Result>) -> Kinds {
@@ -18,110 +28,109 @@ pub fn Kinds.new<Call: Equal, Result>(timeline: Timeline<Call, Result>) -> Kinds
   rejected = timeline.rejected
 
   // Of each kind that's open, `open` has the call that returns last.
-  var of_rejected = List<Size>(), open = List<Size>()
+  var of_rejected = List<Kind>(), open = List<Size>()
   for index, operation in rejected {
     invariant of_rejected.size == index and every other in open { other < index }
     invariant every earlier, kind in of_rejected {
-      is_call_of(timeline, kind, rejected[earlier].call)
+      kind.named_for.has_call(rejected[earlier].call, timeline)
     }
 
     open.retain(other => rejected[other].finish > operation.start)
     if equal_group(timeline, index) is some(group) {
-      of_rejected.push(group)
+      of_rejected.push(Kind { named_for: group })
     } else if open.find_where(other => rejected[other].call == operation.call) is some(at) {
       of_rejected.push(of_rejected[open[at]])
       if operation.finish > rejected[open[at]].finish { open[at] = index }
     } else {
-      of_rejected.push(timeline.groups.size + index)
+      of_rejected.push(Kind { named_for: :rejected(index) })
       if open.size == groups_compared { open.remove(0) }
       open.push(index)
     }
   }
 
-  Kinds { groups: timeline.groups.size, of_rejected }
+  Kinds { of_rejected }
 }
 
 // Looks among the last groups to start before the rejected call returns.
-fn equal_group<Call: Equal, Result>(timeline: Timeline<Call, Result>, index: Size) -> Size? {
+fn equal_group<Call: Equal, Result>(timeline: Timeline<Call, Result>, index: Size) -> Spare? {
   require index < timeline.rejected.size
-  claim if result is some(group) { is_call_of(timeline, group, timeline.rejected[index].call) }
+  claim if result is some(group) { group.has_call(timeline.rejected[index].call, timeline) }
 
   operation = timeline.rejected[index]
   started = timeline.groups.partition_point(group => group.members[0].start < operation.finish)
   for group in max(0, started - groups_compared)..started {
-    if timeline.groups[group].call == operation.call { return group }
+    if timeline.groups[group].call == operation.call { return Spare.group(group) }
   }
 
   none
 }
 
-// Each of the timeline's own groups is a kind.
-pub fn Kinds.of(self, group: Size) -> Size { @of_rejected.get(group - @groups) else group }
+pub fn Kinds.of(self, spare: Spare) -> Kind {
+  if spare is :rejected(index) and @of_rejected.get(index) is some(kind) { return kind }
+  Kind { named_for: spare }
+}
 
-// Of each kind, the open call that isn't `used` and returns last. An ordering that has another
-// could swap it for that one, and be good for at least as long.
+// Of each kind, the open rejected call that isn't `used` and returns last. An ordering that has
+// another could swap it for that one, and be good for at least as long.
 pub fn Kinds.last_to_return<Call, Result>(
   self,
   open: [Size],
-  used: [Size],
+  used: [Spare],
   rejected: [Operation<Call, Result>],
-) -> List<Size> {
+) -> List<Spare> {
   require every index in open { index < rejected.size }
   claim never panics
-  claim every best in result { open.has(best) and not used.has(@groups + best) }
+  claim every spare in result {
+    spare is :rejected(best) and open.has(best) and not used.has(spare)
+  }
+
   claim every index in open {
-    used.has(@groups + index) or any best in result { @can_stand_in(best, index, rejected) }
+    used.has(:rejected(index)) or any spare in result { @can_stand_in(spare, index, rejected) }
   }
 
   made = Set.of(used)
-  var last = Map<Size, Size>()
+  var last = Map<Kind, Size>()
   for at, index in open {
     invariant every kind, best in last {
-      open.has(best) and not used.has(@groups + best) and @of(@groups + best) == kind
+      open.has(best) and not used.has(:rejected(best)) and @of(:rejected(best)) == kind
     }
 
     invariant every done in open[..at] {
-      used.has(@groups + done)
-        or (last.get(@of(@groups + done)) is some(best) and @can_stand_in(best, done, rejected))
+      used.has(:rejected(done))
+        or (last.get(@of(:rejected(done))) is some(best)
+          and @can_stand_in(:rejected(best), done, rejected))
     }
 
-    if made.has(@groups + index) { continue }
-    edit best = last.get_or_insert(@of(@groups + index), index)
+    if made.has(:rejected(index)) { continue }
+    edit best = last.get_or_insert(@of(:rejected(index)), index)
     if rejected[index].finish > rejected[best].finish { best = index }
   }
 
-  last.values()
+  last.map((_, best) => Spare.rejected(best))
 }
 
-// The kind of the rejected call at `index`, with an answer for any index.
-pub spec fn Kinds.of_call(self, index: Int) -> Int { @of_rejected.get(index) else @groups + index }
-
-// How many of these groups are of a kind.
-pub spec fn Kinds.count(self, used: [Size], kind: Int) -> Int {
-  used.count(group => @of(group) == kind)
+// How many of these spares are of a kind.
+pub spec fn Kinds.count(self, used: [Spare], kind: Kind) -> Int {
+  used.count(spare => @of(spare) == kind)
 }
 
+// The spare is a rejected call of the same kind as the one at `other`, and returns no sooner.
 pub spec fn Kinds.can_stand_in<Call, Result>(
   self,
-  best: Int,
-  other: Int,
+  spare: Spare,
+  other: Size,
   rejected: [Operation<Call, Result>],
 ) -> Bool {
-  0 <= best < rejected.size
-    and 0 <= other < rejected.size
-    and @of_call(best) == @of_call(other)
+  spare is :rejected(best)
+    and best < rejected.size
+    and other < rejected.size
+    and @of(spare) == @of(:rejected(other))
     and rejected[best].finish >= rejected[other].finish
 }
 
-// Each rejected call is the same as the call of the group that its kind is named for.
+// Each rejected call is the same as the call of the spare that its kind is named for.
 pub spec fn Kinds.fit<Call, Result>(self, timeline: Timeline<Call, Result>) -> Bool {
-  @groups == timeline.groups.size and every index, operation in timeline.rejected {
-    is_call_of(timeline, @of_call(index), operation.call)
+  every index, operation in timeline.rejected {
+    @of(:rejected(index)).named_for.has_call(operation.call, timeline)
   }
-}
-
-spec fn is_call_of<Call, Result>(timeline: Timeline<Call, Result>, group: Int, call: Call) -> Bool {
-  (timeline.groups.get(group) is some(unfinished) and identical(unfinished.call, call))
-    or (timeline.rejected.get(group - timeline.groups.size) is some(operation)
-      and identical(operation.call, call))
 }

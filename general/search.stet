@@ -2,8 +2,8 @@
 //
 // It grows a tree of partial orderings, one call at a time, and remembers the one that accounts for
 // the longest prefix of the history. Two that have made the same calls and reached the same state
-// have the same future, so only the first is kept. An unfinished call never has to be made, so one
-// that has used fewer of those can stand in for one that has used more.
+// have the same future, so only the first is kept. A spare never has to be used, so one that has
+// used fewer of those can stand in for one that has used more.
 //
 // In a prefix, a call that's still open may have any result. So an ordering that gives a call the
 // wrong result isn't dropped: it's good until that call's return, and is tried after the others.
@@ -19,9 +19,10 @@ import /history { Event, is_well_formed }
 import /legal { call_of, is_legal }
 import /model { Model }
 import ./budget { Budget, Exhausted }
-import ./kinds { Kinds }
+import ./kinds { Kind, Kinds }
 import ./proofs/run { Run, legal_order_is_a_run, run_of }
 import ./proofs/trail { final_state, has_call, is_trail }
+import ./spares { Spare, started_groups }
 import ./states { States }
 import ./timeline { Frontier, Operation, Timeline, Unfinished }
 import ./turn { Order, Turn, next_turn }
@@ -30,8 +31,7 @@ import ./turn { Order, Turn, next_turn }
 type Node<State> {
   known: ProofOnly<Known<State>>,  // Code gets the state from the search's `states`.
   frontier: Frozen<Frontier>,
-  // The group of each unfinished or rejected call that it has made, sorted by kind.
-  used: Frozen<List<Size>>,
+  used: Frozen<List<Spare>>,  // A spare for each call that it has made of one, sorted by kind.
   refuted_at: Size,  // The first return that has another result than it gave, or else the end.
   last: Link?,
 }
@@ -42,16 +42,16 @@ type Known<State> { state: State }
 type Link { parent: Size, id: Int, source: Source }
 
 // Where the timeline has a call.
-type Source = finished(Size) | group(Size) | rejected(Size)
+type Source = finished(Size) | spare(Spare)
 
 // A node that has moves left. Those before the waiting call at `next` have been tried, and the
 // unfinished calls come after all the waiting ones.
 type Task { node: Size, next: Size, refuted_at: Size, score: Int }
 
-// The search goes back over about this many calls before it spends an unfinished one. Much less,
+// The search goes back over about this many calls before it uses a spare. Much less,
 // and it wastes those to cover for wrong turns. Much more, and it tries everything else first.
 // Anything from 16 to 64 did well on simulated fault tests.
-const unfinished_penalty = 32
+const spare_penalty = 32
 
 const calls_per_unit = 32
 
@@ -98,7 +98,7 @@ pub fn Search.new(
   root = Node<State> {
     known: proof_only(Known { state: model.initial }),
     frontier,
-    used: Frozen.of(List<Size>()),
+    used: Frozen.of(List<Spare>()),
     refuted_at: timeline.end,
     last: none,
   }
@@ -202,8 +202,8 @@ fn Search.schedule(edit self, index: Size, next: Size) {
 }
 
 fn Node.task(self, index: Size, next: Size) -> Task {
-  unfinished = @used.size + Int(next == @frontier.waiting.size)
-  score = @frontier.started - unfinished_penalty * unfinished
+  spares = @used.size + Int(next == @frontier.waiting.size)
+  score = @frontier.started - spare_penalty * spares
   Task { node: index, next, refuted_at: @refuted_at, score }
 }
 
@@ -219,7 +219,7 @@ fn Search.pursue(edit self, task: Task, model: Model<State, Call, Result>, edit 
   claim keeps_account(old budget, budget, fails)
   claim @has_grown_from(old self)
   claim if (old self).is_sound(model) { @is_sound(model) }
-  claim if succeeds { @has_paid_for_tasks(budget, old self, old budget) }
+  claim if succeeds { @has_paid_for_growth(budget, old self, old budget) }
   claim if succeeds and (old self).is_consistent(model) {
     @is_consistent(model) and @has_dealt_with(task, model)
   }
@@ -231,7 +231,8 @@ fn Search.pursue(edit self, task: Task, model: Model<State, Call, Result>, edit 
     @schedule(task.node, task.next + 1)
     @try_waiting(task.node, task.next, model, edit budget)
   } else {
-    @try_unfinished(task.node, model, edit budget)
+    groups = started_groups(@timeline, @timeline.now(node.frontier))
+    @try_spares(task.node, groups, model, edit budget)
   }
 }
 
@@ -279,89 +280,89 @@ fn Search.try_waiting(
   @offer(node, state, model, edit budget)
 }
 
-fn Search.try_unfinished(
+fn Search.try_spares(
   edit self,
   parent: Size,
+  spares: [Spare],
   model: Model<State, Call, Result>,
   edit budget: Budget,
 ) {
   require parent < @nodes.size
+  proved require every spare in spares { spare.is_in(@timeline) }
   spec was_consistent = (old self).is_consistent(model)
   claim never panics
   claim keeps_account(old budget, budget, fails)
   claim @has_grown_from(old self)
   claim if (old self).is_sound(model) { @is_sound(model) }
-  claim if succeeds { @has_paid_for_tasks(budget, old self, old budget) }
+  claim if succeeds { @has_paid_for_growth(budget, old self, old budget) }
   claim if succeeds and was_consistent {
     @is_consistent(model)
-      and every group in 0..@timeline.groups.size { @has_tried_group(@nodes[parent], group, model) }
+      and every spare in spares { @has_tried_spare(@nodes[parent], spare, model) }
   }
 
-  now = @timeline.now(@nodes[parent].frontier)
-  for index in 0..@timeline.groups.size {
-    // What's claimed of the whole call holds after each group.
+  for at, spare in spares {
+    // What's claimed of the whole call holds after each spare.
     invariant keeps_account(old budget, budget, false)
-    invariant @has_grown_from(old self) and @has_paid_for_tasks(budget, old self, old budget)
+    invariant @has_grown_from(old self) and @has_paid_for_growth(budget, old self, old budget)
     invariant if (old self).is_sound(model) { @is_sound(model) }
     invariant if was_consistent {
       @is_consistent(model)
-        and every group in 0..index { @has_tried_group(@nodes[parent], group, model) }
+        and every done in 0..at { @has_tried_spare(@nodes[parent], spares[done], model) }
     }
 
-    if @timeline.groups[index].members[0].start > now { break }
     spec before = self
-    @try_group(parent, index, model, edit budget)
+    @try_spare(parent, spare, model, edit budget)
     proof if was_consistent {
-      prove every group in 0..index { @has_tried_group(@nodes[parent], group, model) } by {
-        group_stays_tried(before, self, parent, group, model)
+      prove every done in 0..at + 1 { @has_tried_spare(@nodes[parent], spares[done], model) } by {
+        spare_stays_tried(before, self, parent, spares[done], model)
       }
     }
   }
 }
 
-// Makes the earliest call of a group that the node hasn't used, if that has started.
-fn Search.try_group(
+// Makes the earliest of a spare's calls that the node hasn't made, if that has started.
+fn Search.try_spare(
   edit self,
   parent: Size,
-  index: Size,
+  spare: Spare,
   model: Model<State, Call, Result>,
   edit budget: Budget,
 ) {
-  require parent < @nodes.size, index < @timeline.groups.size
+  require parent < @nodes.size
+  proved require spare.is_in(@timeline)
   claim never panics
   claim keeps_account(old budget, budget, fails)
   claim @has_grown_from(old self)
   claim if (old self).is_sound(model) { @is_sound(model) }
   claim if succeeds { budget.left < old budget.left }
   claim if succeeds and (old self).is_consistent(model) {
-    @is_consistent(model) and @has_tried_group(@nodes[parent], index, model)
+    @is_consistent(model) and @has_tried_spare(@nodes[parent], spare, model)
   }
 
   from = @nodes[parent]
-  group = @timeline.groups[index]
   restore(edit @states, parent, @nodes, @timeline, model, edit budget)
   budget.spend(from.cost())
-  unfinished = group.members.get(from.used.count(other => other == index)) else return
-  if unfinished.start > @timeline.now(from.frontier) { return }
+  next = spare.next_call(from.used.count(other => other == spare), @timeline) else return
+  if next.start > @timeline.now(from.frontier) { return }
 
-  (state, _) = from.step(@states.get(parent), group.call, model)
+  last = Link { parent, id: next.id, source: :spare(spare) }
+  (state, _) = from.step(@states.get(parent), last.call(@timeline), model)
   node = Node<State> {
     known: proof_only(Known { state }),
     frontier: from.frontier,
-    used: from.used_with(index, @kinds),
-    refuted_at: from.refuted_at,
-    last: Link { parent, id: unfinished.id, source: :group(index) },
+    used: from.used_with(spare, @kinds),
+    refuted_at: min(from.refuted_at, next.until),
+    last,
   }
 
   spec offered = node
   prove if (old self).is_consistent(model) or (old self).is_sound(model) {
-    node.makes_unfinished(from, index, unfinished.id, @timeline, model)
+    node.makes_spare(from, spare, next.id, @timeline, model)
   }
 
-  spec id = unfinished.id
   @offer(node, state, model, edit budget)
   proof if (old self).is_consistent(model) {
-    offer_is_a_try(self, @nodes[parent], offered, index, id, model)
+    offer_is_a_try(self, @nodes[parent], offered, spare, next.id, model)
   }
 }
 
@@ -377,7 +378,7 @@ fn Search.revisit(edit self, order: Order, model: Model<State, Call, Result>, ed
   claim identical(@timeline, old @timeline) and @reach >= old @reach
   claim if (old self).is_sound(model) { @is_sound(model) }
   claim if succeeds {
-    @has_paid_for_nodes(budget, old self, old budget)
+    @has_paid_for_growth(budget, old self, old budget)
       and (budget.left < old budget.left or @revisits_left() < (old self).revisits_left())
   }
 
@@ -393,7 +394,7 @@ fn Search.revisit(edit self, order: Order, model: Model<State, Call, Result>, ed
       budget.spend(open.size / calls_per_unit)
       chosen = @kinds.last_to_return(open, @nodes[parent].used, @timeline.rejected)
       @states.sweep(@nodes[parent].depth())
-      @try_suspects(parent, chosen, model, edit budget)
+      @try_spares(parent, chosen, model, edit budget)
       proof if was_exhaustive { chosen_stand_in(self, @nodes[parent], open, chosen, model) }
     }
   }
@@ -454,93 +455,6 @@ fn open_suspects<Call, Result>(
   open.retain(index => rejected[index].finish > reach)
   suspects.extend(open)
   open
-}
-
-fn Search.try_suspects(
-  edit self,
-  parent: Size,
-  open: [Size],
-  model: Model<State, Call, Result>,
-  edit budget: Budget,
-) {
-  require parent < @nodes.size
-  proved require every index in open { index < @timeline.rejected.size }
-  spec was_consistent = (old self).is_consistent(model)
-  claim never panics
-  claim keeps_account(old budget, budget, fails)
-  claim @has_grown_from(old self)
-  claim if (old self).is_sound(model) { @is_sound(model) }
-  claim if succeeds { @has_paid_for_nodes(budget, old self, old budget) }
-  claim if succeeds and was_consistent {
-    @is_consistent(model)
-      and every made in open { @has_tried_rejected(@nodes[parent], made, model) }
-  }
-
-  for at, index in open {
-    // What's claimed of the whole call holds after each suspect.
-    invariant keeps_account(old budget, budget, false)
-    invariant @has_grown_from(old self) and @has_paid_for_nodes(budget, old self, old budget)
-    invariant if (old self).is_sound(model) { @is_sound(model) }
-    invariant if was_consistent {
-      @is_consistent(model)
-        and every done in 0..at { @has_tried_rejected(@nodes[parent], open[done], model) }
-    }
-
-    spec before = self
-    @try_rejected(parent, index, model, edit budget)
-    proof if was_consistent {
-      prove every done in 0..at + 1 { @has_tried_rejected(@nodes[parent], open[done], model) } by {
-        rejected_stays_tried(before, self, parent, open[done], model)
-      }
-    }
-  }
-}
-
-// Makes a rejected call, if it has started and the node hasn't used it. The new node is good until
-// that call returns.
-fn Search.try_rejected(
-  edit self,
-  parent: Size,
-  index: Size,
-  model: Model<State, Call, Result>,
-  edit budget: Budget,
-) {
-  require parent < @nodes.size, index < @timeline.rejected.size
-  claim never panics
-  claim keeps_account(old budget, budget, fails)
-  claim @has_grown_from(old self)
-  claim if (old self).is_sound(model) { @is_sound(model) }
-  claim if succeeds { @has_paid_for_nodes(budget, old self, old budget) }
-  claim if succeeds and (old self).is_consistent(model) {
-    @is_consistent(model) and @has_tried_rejected(@nodes[parent], index, model)
-  }
-
-  from = @nodes[parent]
-  operation = @timeline.rejected[index]
-  group = @timeline.groups.size + index
-  if from.used.has(group) or operation.start > @timeline.now(from.frontier) { return }
-
-  restore(edit @states, parent, @nodes, @timeline, model, edit budget)
-  budget.spend(from.cost())
-  (state, _) = from.step(@states.get(parent), operation.call, model)
-  node = Node<State> {
-    known: proof_only(Known { state }),
-    frontier: from.frontier,
-    used: from.used_with(group, @kinds),
-    refuted_at: min(from.refuted_at, operation.finish),
-    last: Link { parent, id: operation.id, source: :rejected(index) },
-  }
-
-  spec offered = node
-  prove if (old self).is_consistent(model) or (old self).is_sound(model) {
-    node.makes_rejected(from, index, operation.id, @timeline, model)
-  }
-
-  spec id = operation.id
-  @offer(node, state, model, edit budget)
-  proof if (old self).is_consistent(model) {
-    offer_is_a_try(self, @nodes[parent], offered, index, id, model)
-  }
 }
 
 // Adds a node to the tree, unless one that's there can do all that it can.
@@ -671,22 +585,23 @@ fn Link.call<Call, Result>(self, timeline: Timeline<Call, Result>) -> read Call 
 
   match @source {
     :finished(index) => timeline.finished[index].call
-    :group(index) => timeline.groups[index].call
-    :rejected(index) => timeline.rejected[index].call
+    :spare(:group(index)) => timeline.groups[index].call
+    :spare(:rejected(index)) => timeline.rejected[index].call
   }
 }
 
-fn Node.used_with(self, group: Size, kinds: Kinds) -> Frozen<List<Size>> {
-  claim every counted: Size {
-    result.count(other => other == counted) == @uses(counted) + Int(counted == group)
+fn Node.used_with(self, spare: Spare, kinds: Kinds) -> Frozen<List<Spare>> {
+  claim every counted: Spare {
+    result.count(other => other == counted) == @uses(counted) + Int(counted == spare)
   }
 
-  claim every kind: Size {
-    kinds.count(result, kind) == kinds.count(@used, kind) + Int(kind == kinds.of(group))
+  claim every kind: Kind {
+    kinds.count(result, kind) == kinds.count(@used, kind) + Int(kind == kinds.of(spare))
   }
 
+  key = kinds.of(spare).sort_key()
   var used = copy @used[..]
-  used.insert(used.partition_point(other => kinds.of(other) < kinds.of(group)), group)
+  used.insert(used.partition_point(other => kinds.of(other).sort_key() < key), spare)
   Frozen.of(used)
 }
 
@@ -728,14 +643,14 @@ fn Node.covers<State: Equal>(
 }
 
 // Whether `few` has no more of any kind than `many` has. Both are sorted by kind.
-fn is_subset(few: [Size], many: [Size], kinds: Kinds) -> Bool {
+fn is_subset(few: [Spare], many: [Spare], kinds: Kinds) -> Bool {
   claim if result {
-    every kind: Size { kinds.count(few, kind) <= kinds.count(many, kind) }
+    every kind: Kind { kinds.count(few, kind) <= kinds.count(many, kind) }
   }
 
   var found = 0
   for at, next in many {
-    invariant every kind: Size {
+    invariant every kind: Kind {
       kinds.count(few[..found], kind) <= kinds.count(many[..at], kind)
     }
 

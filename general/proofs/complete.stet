@@ -39,28 +39,29 @@ spec fn Search.keeps_pace(self, node: Node<State>, run: Run<State>, count: Int) 
     and (every index, operation in @timeline.finished {
       node.frontier.has_made(index) == run.has_made(count, operation.id)
     })
-    and every kind: Size {
+    and every kind: Kind {
       @kinds.count(node.used, kind) <= @kind_made(kind, run, count)
     }
 }
 
 // How many calls of a kind are among the run's first `count`.
-spec fn Search.kind_made(self, kind: Int, run: Run<State>, count: Int) -> Int {
+spec fn Search.kind_made(self, kind: Kind, run: Run<State>, count: Int) -> Int {
   @group_made(kind, run, count) + @rejected_made(kind, run, count)
 }
 
-spec fn Search.group_made(self, kind: Int, run: Run<State>, count: Int) -> Int {
-  group = @timeline.groups.get(kind) else return 0
+spec fn Search.group_made(self, kind: Kind, run: Run<State>, count: Int) -> Int {
+  :group(index) = kind.named_for else return 0
+  group = @timeline.groups.get(index) else return 0
   members_made(group.members, run, count)
 }
 
-spec fn Search.rejected_made(self, kind: Int, run: Run<State>, count: Int) -> Int {
+spec fn Search.rejected_made(self, kind: Kind, run: Run<State>, count: Int) -> Int {
   range_list(0, @timeline.rejected.size).count(index => @is_made(index, kind, run, count))
 }
 
-spec fn Search.is_made(self, index: Int, kind: Int, run: Run<State>, count: Int) -> Bool {
+spec fn Search.is_made(self, index: Int, kind: Kind, run: Run<State>, count: Int) -> Bool {
   @timeline.rejected.get(index) is some(operation)
-    and @kinds.of_call(index) == kind
+    and @kinds.of(:rejected(index)) == kind
     and run.has_made(count, operation.id)
 }
 
@@ -101,7 +102,7 @@ proof fn no_node_keeps_pace<State: Equal + Copy + Owned, Call: Equal + Copy + Ow
 
       prove search.has_tried(node, node.frontier.waiting.size, model)
       prove search.has_revisited(index, model)
-      prove every kind: Size {
+      prove every kind: Kind {
         search.kind_made(kind, run, count) <= search.kind_made(kind, run, count + 1)
       } by {
         made_only_grows(search, kind, run, count)
@@ -113,13 +114,13 @@ proof fn no_node_keeps_pace<State: Equal + Copy + Owned, Call: Equal + Copy + Ow
       } else if search.timeline.rejected.find_where(operation => operation.id == run.order[count])
           is some(made) {
         rejected_is_a_kind(search, model, run, count, node, made)
-        kind_keeps_pace(search, model, run, count, node, search.kinds.of_call(made))
+        kind_keeps_pace(search, model, run, count, node, search.kinds.of(:rejected(made)))
       } else {
         if search.timeline.groups.find_where(
           group => group.members.any(member => member.id == run.order[count])
         ) is some(used) {
           unfinished_is_a_kind(search, model, run, count, node, used)
-          kind_keeps_pace(search, model, run, count, node, used)
+          kind_keeps_pace(search, model, run, count, node, search.kinds.of(:group(used)))
         } else {
           // The run's next call has another key, so the node stays where it is.
           prove search.keeps_pace(node, run, count + 1)
@@ -143,9 +144,9 @@ spec fn Search.is_midway(
     and @timeline.is_in_order()
     and @timeline.is_frontier(node.frontier)
     and node.frontier.waiting.size > 0
-    and @reach < run.size
+    and @reach < run.size <= @timeline.end
     and @kinds.fit(@timeline)
-    and every kind: Size {
+    and every kind: Kind {
       @kind_made(kind, run, count) <= @kind_made(kind, run, count + 1)
     }
 }
@@ -175,22 +176,18 @@ proof fn finished_keeps_pace<State: Equal + Copy + Owned, Call: Equal + Copy + O
 // The run's next call is of this kind, and isn't a finished one.
 spec fn Search.makes_kind(
   self,
-  kind: Int,
+  kind: Kind,
   run: Run<State>,
   count: Int,
   model: Model<State, Call, Result>,
 ) -> Bool {
   0 <= count < run.states.size - 1
     and count < run.order.size
-    and 0 <= kind < @timeline.groups.size + @timeline.rejected.size
     and (every operation in @timeline.finished { operation.id != run.order[count] })
     and @kind_made(kind, run, count) < @kind_made(kind, run, count + 1)
-    and (if @timeline.groups.get(kind) is some(group) {
-      identical(run.states[count + 1], model.step(run.states[count], group.call).0)
-    })
-    and every index, operation in @timeline.rejected {
-      if @kinds.of_call(index) == kind {
-        identical(run.states[count + 1], model.step(run.states[count], operation.call).0)
+    and every spare: Spare {
+      if spare.is_in(@timeline) and @kinds.of(spare) == kind {
+        spare.leads(run.states[count], run.states[count + 1], @timeline, model)
       }
     }
 }
@@ -201,18 +198,20 @@ proof fn unfinished_is_a_kind<State: Equal + Copy + Owned, Call: Equal + Copy + 
   run: Run<State>,
   count: Int,
   node: Node<State>,
-  used: Int,
+  used: Size,
 ) {
   require search.is_midway(node, run, count, model)
   require every operation in search.timeline.finished { operation.id != run.order[count] }
-  require 0 <= used < search.timeline.groups.size
+  require used < search.timeline.groups.size
   require search.timeline.groups[used].members.any(member => member.id == run.order[count])
-  claim search.makes_kind(used, run, count, model)
+
+  spec kind = search.kinds.of(:group(used))
+  claim search.makes_kind(kind, run, count, model)
 
   prove run.follows_at(count, search.timeline, model)
 
   one_more_is_made(search.timeline.groups[used].members, run, count)
-  made_only_grows(search, used, run, count)
+  made_only_grows(search, kind, run, count)
 }
 
 proof fn rejected_is_a_kind<State: Equal + Copy + Owned, Call: Equal + Copy + Owned, Result: Equal + Copy + Owned>(
@@ -221,14 +220,14 @@ proof fn rejected_is_a_kind<State: Equal + Copy + Owned, Call: Equal + Copy + Ow
   run: Run<State>,
   count: Int,
   node: Node<State>,
-  made: Int,
+  made: Size,
 ) {
   require search.is_midway(node, run, count, model)
   require every operation in search.timeline.finished { operation.id != run.order[count] }
-  require 0 <= made < search.timeline.rejected.size
+  require made < search.timeline.rejected.size
   require search.timeline.rejected[made].id == run.order[count]
 
-  spec kind = search.kinds.of_call(made)
+  spec kind = search.kinds.of(:rejected(made))
   claim search.makes_kind(kind, run, count, model)
 
   prove run.follows_at(count, search.timeline, model)
@@ -239,7 +238,7 @@ proof fn rejected_is_a_kind<State: Equal + Copy + Owned, Call: Equal + Copy + Ow
 
 proof fn made_only_grows<State: Equal + Copy + Owned, Call: Equal + Copy + Owned, Result: Equal + Copy + Owned>(
   search: Search<State, Call, Result>,
-  kind: Int,
+  kind: Kind,
   run: Run<State>,
   count: Int,
 ) {
@@ -255,22 +254,23 @@ proof fn kind_keeps_pace<State: Equal + Copy + Owned, Call: Equal + Copy + Owned
   run: Run<State>,
   count: Int,
   node: Node<State>,
-  kind: Int,
+  kind: Kind,
 ) {
   require search.is_midway(node, run, count, model), search.makes_kind(kind, run, count, model)
   require every group in 0..search.timeline.groups.size {
-    search.has_tried_group(node, group, model)
+    search.has_tried_spare(node, :group(group), model)
   }
 
   require every made in 0..search.timeline.rejected.size {
-    search.has_tried_rejected(node, made, model)
+    search.has_tried_spare(node, :rejected(made), model)
   }
 
   claim any next in search.nodes { search.keeps_pace(next, run, count + 1) }
 
-  if kind < search.timeline.groups.size
-      and node.uses(kind) < search.group_made(kind, run, count + 1) {
-    unfinished_keeps_pace(search, model, run, count, node, kind)
+  if kind.named_for is :group(used)
+      and used < search.timeline.groups.size
+      and node.uses(:group(used)) < search.group_made(kind, run, count + 1) {
+    unfinished_keeps_pace(search, model, run, count, node, used)
   } else if range_list(0, search.timeline.rejected.size).first_where(
     index => search.is_made(index, kind, run, count + 1)
       and not is_used(search.kinds, node.used, kind, index)
@@ -284,18 +284,24 @@ proof fn kind_keeps_pace<State: Equal + Copy + Owned, Call: Equal + Copy + Owned
   }
 }
 
-spec fn is_used(kinds: Kinds, used: [Size], kind: Int, index: Int) -> Bool {
-  kinds.of_call(index) == kind and any group in used { group == kinds.groups + index }
+spec fn is_used(kinds: Kinds, used: [Spare], kind: Kind, index: Int) -> Bool {
+  any spare in used {
+    spare is :rejected(own) and own == index and kinds.of(spare) == kind
+  }
 }
 
 // The count of a kind takes in its own group, and each of its first `size` rejected calls.
-proof fn used_are_counted(kinds: Kinds, used: [Size], kind: Int, size: Size) {
+proof fn used_are_counted(kinds: Kinds, used: [Spare], kind: Kind, size: Size) {
   decreases size
-  claim used.count(group => kinds.of(group) == kind and group < kinds.groups + size)
-    >= (if kind < kinds.groups { used.count(group => group == kind) } else { 0 })
+  claim used.count(spare => kinds.of(spare) == kind and is_group_or_before(spare, size))
+    >= (if kind.named_for is :group(_) { used.count(spare => spare == kind.named_for) } else { 0 })
       + range_list(0, size).count(index => is_used(kinds, used, kind, index))
 
   if size > 0 { used_are_counted(kinds, used, kind, size - 1) }
+}
+
+spec fn is_group_or_before(spare: Spare, size: Int) -> Bool {
+  if spare is :rejected(index) { index < size } else { true }
 }
 
 proof fn unfinished_keeps_pace<State: Equal + Copy + Owned, Call: Equal + Copy + Owned, Result: Equal + Copy + Owned>(
@@ -304,11 +310,14 @@ proof fn unfinished_keeps_pace<State: Equal + Copy + Owned, Call: Equal + Copy +
   run: Run<State>,
   count: Int,
   node: Node<State>,
-  used: Int,
+  used: Size,
 ) {
-  require search.is_midway(node, run, count, model), search.makes_kind(used, run, count, model)
-  require used < search.timeline.groups.size, search.has_tried_group(node, used, model)
-  require node.uses(used) < search.group_made(used, run, count + 1)
+  spec kind = search.kinds.of(:group(used))
+
+  require search.is_midway(node, run, count, model), search.makes_kind(kind, run, count, model)
+  require used < search.timeline.groups.size, search.has_tried_spare(node, :group(used), model)
+  require node.uses(:group(used)) < search.group_made(kind, run, count + 1)
+
   claim any next in search.nodes { search.keeps_pace(next, run, count + 1) }
 
   members = search.timeline.groups[used].members
@@ -323,7 +332,7 @@ proof fn unfinished_keeps_pace<State: Equal + Copy + Owned, Call: Equal + Copy +
     prove run.is_in_time(place, member.start, search.timeline)
   }
 
-  earliest_have_started(members, run, count + 1, node.uses(used), now)
+  earliest_have_started(members, run, count + 1, node.uses(:group(used)), now)
 }
 
 proof fn rejected_keeps_pace<State: Equal + Copy + Owned, Call: Equal + Copy + Owned, Result: Equal + Copy + Owned>(
@@ -332,12 +341,13 @@ proof fn rejected_keeps_pace<State: Equal + Copy + Owned, Call: Equal + Copy + O
   run: Run<State>,
   count: Int,
   node: Node<State>,
-  kind: Int,
-  made: Int,
+  kind: Kind,
+  made: Size,
 ) {
   require search.is_midway(node, run, count, model), search.makes_kind(kind, run, count, model)
-  require search.is_made(made, kind, run, count + 1), search.has_tried_rejected(node, made, model)
-  require node.uses(search.timeline.groups.size + made) == 0
+  require search.is_made(made, kind, run, count + 1),
+    search.has_tried_spare(node, :rejected(made), model)
+  require node.uses(:rejected(made)) == 0
   claim any next in search.nodes { search.keeps_pace(next, run, count + 1) }
 
   // The call is still open in the run's prefix, which is longer than the search has reached.

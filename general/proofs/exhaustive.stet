@@ -35,7 +35,7 @@ spec fn Search.has_revisited(self, index: Int, model: Model<State, Call, Result>
   node = @nodes.get(index) else return false
   @is_superseded(index)
     or node.refuted_at <= @reach
-    or every made in 0..@timeline.rejected.size { @has_tried_rejected(node, made, model) }
+    or every made in 0..@timeline.rejected.size { @has_tried_spare(node, :rejected(made), model) }
 }
 
 spec fn Search.is_consistent(self, model: Model<State, Call, Result>) -> Bool {
@@ -97,7 +97,7 @@ spec fn Search.has_tried(
   if 0 <= move < from.frontier.waiting.size {
     @has_tried_waiting(from, from.frontier.waiting[move], model)
   } else {
-    every group in 0..@timeline.groups.size { @has_tried_group(from, group, model) }
+    every group in 0..@timeline.groups.size { @has_tried_spare(from, :group(group), model) }
   }
 }
 
@@ -122,59 +122,41 @@ spec fn Search.has_tried_waiting(
   }
 }
 
-spec fn Search.has_tried_group(
+spec fn Search.has_tried_spare(
   self,
   from: Node<State>,
-  index: Int,
+  spare: Spare,
   model: Model<State, Call, Result>,
 ) -> Bool {
   opaque
-  group = @timeline.groups.get(index) else return false
-  member = group.members.get(from.uses(index)) else return true
+  next = spare.next_call(from.uses(spare), @timeline) else return true
+  if next.until <= @reach { return true }
   if not @timeline.is_frontier(from.frontier) { return false }
-  member.start > @timeline.now(from.frontier) or any node in @nodes {
-    identical(node.known.state, model.step(from.known.state, group.call).0)
-      and node.refuted_at >= from.refuted_at
-      and node.adds_unfinished(from, index, @kinds)
+  next.start > @timeline.now(from.frontier) or any node in @nodes {
+    spare.leads(from.known.state, node.known.state, @timeline, model)
+      and node.refuted_at >= min(from.refuted_at, next.until)
+      and node.adds_one_of(@kinds.of(spare), from, @kinds)
   }
 }
 
-spec fn Search.has_tried_rejected(
-  self,
-  from: Node<State>,
-  made: Int,
-  model: Model<State, Call, Result>,
-) -> Bool {
-  opaque
-  operation = @timeline.rejected.get(made) else return false
-  group = @timeline.groups.size + made
-  if operation.finish <= @reach or from.uses(group) > 0 { return true }
-  if not @timeline.is_frontier(from.frontier) { return false }
-  operation.start > @timeline.now(from.frontier) or any node in @nodes {
-    identical(node.known.state, model.step(from.known.state, operation.call).0)
-      and node.refuted_at >= min(from.refuted_at, operation.finish)
-      and node.adds_unfinished(from, @kinds.of_call(made), @kinds)
-  }
-}
-
-spec fn Node.uses(self, group: Int) -> Int { @used.count(other => other == group) }
+spec fn Node.uses(self, spare: Spare) -> Int { @used.count(other => other == spare) }
 
 spec fn Node.is_as_good_as(self, other: Node<State>, kinds: Kinds) -> Bool {
   identical(@known.state, other.known.state)
     and @frontier == other.frontier
     and @refuted_at >= other.refuted_at
-    and every kind: Size { kinds.count(@used, kind) <= kinds.count(other.used, kind) }
+    and every kind: Kind { kinds.count(@used, kind) <= kinds.count(other.used, kind) }
 }
 
 spec fn Node.adds_finished(self, from: Node<State>, made: Int, kinds: Kinds) -> Bool {
   (every index: Size {
     @frontier.has_made(index) == (from.frontier.has_made(index) or index == made)
-  }) and every kind: Size { kinds.count(@used, kind) <= kinds.count(from.used, kind) }
+  }) and every kind: Kind { kinds.count(@used, kind) <= kinds.count(from.used, kind) }
 }
 
-spec fn Node.adds_unfinished(self, from: Node<State>, used: Int, kinds: Kinds) -> Bool {
-  @frontier == from.frontier and every kind: Size {
-    kinds.count(@used, kind) <= kinds.count(from.used, kind) + Int(kind == used)
+spec fn Node.adds_one_of(self, added: Kind, from: Node<State>, kinds: Kinds) -> Bool {
+  @frontier == from.frontier and every kind: Kind {
+    kinds.count(@used, kind) <= kinds.count(from.used, kind) + Int(kind == added)
   }
 }
 
@@ -190,42 +172,22 @@ spec fn Search.has_grown_from(self, before: Search<State, Call, Result>) -> Bool
     and every index in before.nodes.size..@nodes.size { @is_pending(index, 0) }
 }
 
-// The agenda only grows by spending some of the budget, which is why the search ends.
-spec fn Search.has_paid_for_tasks(
+// The agenda and the tree only grow by spending some of the budget, which is why the search ends.
+spec fn Search.has_paid_for_growth(
   self,
   budget: Budget,
   before: Search<State, Call, Result>,
   had: Budget,
 ) -> Bool {
-  budget.left < had.left or (budget.left == had.left and @agenda.size <= before.agenda.size)
+  budget.left < had.left
+    or (budget.left == had.left
+      and @agenda.size <= before.agenda.size
+      and @nodes.size == before.nodes.size)
 }
 
 // Each node comes up once in each order.
 spec fn Search.revisits_left(self) -> Int {
   (@nodes.size - @revisited) + (@nodes.size - @ranked) + @leads.size
-}
-
-// Nor do the nodes that are left to revisit grow for nothing.
-spec fn Search.has_paid_for_nodes(
-  self,
-  budget: Budget,
-  before: Search<State, Call, Result>,
-  had: Budget,
-) -> Bool {
-  @has_paid_for_tasks(budget, before, had)
-    and (budget.left < had.left or @nodes.size == before.nodes.size)
-}
-
-proof fn group_stays_tried<State: Equal + Copy + Owned, Call: Equal + Copy + Owned, Result: Equal + Copy + Owned>(
-  before: Search<State, Call, Result>,
-  after: Search<State, Call, Result>,
-  parent: Size,
-  group: Int,
-  model: Model<State, Call, Result>,
-) {
-  require after.has_grown_from(before), parent < before.nodes.size
-  require before.has_tried_group(before.nodes[parent], group, model)
-  claim after.has_tried_group(after.nodes[parent], group, model)
 }
 
 spec fn Search.has_the_nodes_of(self, before: Search<State, Call, Result>) -> Bool {
@@ -241,32 +203,27 @@ proof fn offer_is_a_try<State: Equal + Copy + Owned, Call: Equal + Copy + Owned,
   search: Search<State, Call, Result>,
   from: Node<State>,
   node: Node<State>,
-  made: Int,
+  spare: Spare,
   id: Int,
   model: Model<State, Call, Result>,
 ) {
   require any kept in search.nodes { kept.is_as_good_as(node, search.kinds) }
-  claim if node.makes_unfinished(from, made, id, search.timeline, model)
-      and node.adds_unfinished(from, made, search.kinds) {
-    search.has_tried_group(from, made, model)
-  }
-
-  claim if node.makes_rejected(from, made, id, search.timeline, model)
-      and node.adds_unfinished(from, search.kinds.of_call(made), search.kinds) {
-    search.has_tried_rejected(from, made, model)
+  claim if node.makes_spare(from, spare, id, search.timeline, model)
+      and node.adds_one_of(search.kinds.of(spare), from, search.kinds) {
+    search.has_tried_spare(from, spare, model)
   }
 }
 
-proof fn rejected_stays_tried<State: Equal + Copy + Owned, Call: Equal + Copy + Owned, Result: Equal + Copy + Owned>(
+proof fn spare_stays_tried<State: Equal + Copy + Owned, Call: Equal + Copy + Owned, Result: Equal + Copy + Owned>(
   before: Search<State, Call, Result>,
   after: Search<State, Call, Result>,
   parent: Int,
-  made: Int,
+  spare: Spare,
   model: Model<State, Call, Result>,
 ) {
   require after.has_the_nodes_of(before), 0 <= parent < before.nodes.size
-  claim if before.has_tried_rejected(before.nodes[parent], made, model) {
-    after.has_tried_rejected(after.nodes[parent], made, model)
+  claim if before.has_tried_spare(before.nodes[parent], spare, model) {
+    after.has_tried_spare(after.nodes[parent], spare, model)
   }
 }
 
@@ -275,26 +232,27 @@ proof fn chosen_stand_in<State: Equal + Copy + Owned, Call: Equal + Copy + Owned
   search: Search<State, Call, Result>,
   from: Node<State>,
   open: [Size],
-  chosen: [Size],
+  chosen: [Spare],
   model: Model<State, Call, Result>,
 ) {
   spec rejected = search.timeline.rejected
 
   require search.kinds.fit(search.timeline), search.timeline.is_frontier(from.frontier)
-  require every best in chosen {
-    best < rejected.size
+  require every spare in chosen {
+    spare is :rejected(best)
+      and best < rejected.size
       and rejected[best].start <= search.timeline.now(from.frontier)
-      and not from.used.has(search.kinds.groups + best)
-      and search.has_tried_rejected(from, best, model)
+      and not from.used.has(spare)
+      and search.has_tried_spare(from, spare, model)
   }
 
   require every index in open {
     index < rejected.size
-      and (from.used.has(search.kinds.groups + index)
-        or any best in chosen { search.kinds.can_stand_in(best, index, rejected) })
+      and (from.used.has(:rejected(index))
+        or any spare in chosen { search.kinds.can_stand_in(spare, index, rejected) })
   }
 
-  claim every index in open { search.has_tried_rejected(from, index, model) }
+  claim every index in open { search.has_tried_spare(from, :rejected(index), model) }
 }
 
 proof fn stays_revisited<State: Equal + Copy + Owned, Call: Equal + Copy + Owned, Result: Equal + Copy + Owned>(

@@ -81,7 +81,9 @@ proof fn path_is_a_trail<State: Equal + Copy + Owned, Call: Equal + Copy + Owned
       before = search.path(link.parent, size)
       effect = Effect { id: link.id, at: search.moment(link.parent) }
       prove path == before + [effect]
-      move_extends(search.timeline, history, size, model, key, part, from, node, before, effect)
+      move_extends(
+        search.timeline, history, size, model, key, part, from, node, before, effect, link,
+      )
       prove is_trail(path, history[..size], model, key, part)
       prove node.sums_up(path, search.timeline, history[..size], model)
     }
@@ -105,11 +107,11 @@ spec fn Node.sums_up<State: Copy, Call: Copy, Result>(
       has_call(path, operation.id) == @frontier.has_made(index)
     })
     and (every index, operation in timeline.rejected {
-      if has_call(path, operation.id) { @uses(timeline.groups.size + index) > 0 }
+      if has_call(path, operation.id) { @uses(:rejected(index)) > 0 }
     })
     and every index, group in timeline.groups {
       every place, member in group.members {
-        if has_call(path, member.id) { place < @uses(index) }
+        if has_call(path, member.id) { place < @uses(:group(index)) }
       }
     }
 }
@@ -125,29 +127,26 @@ proof fn move_extends<State: Equal + Copy + Owned, Call: Equal + Copy + Owned, R
   node: Node<State>,
   path: [Effect],
   effect: Effect,
+  link: Link,
 ) {
   require is_well_formed(history),
     timeline.lays_out(history, model, key, part),
     size <= history.size
   require is_trail(path, history[..size], model, key, part),
     from.sums_up(path, timeline, history[..size], model)
-  require timeline.is_on_time(node.frontier), node.is_a_move_from(from, effect.id, timeline, model)
-  require effect.at == timeline.now(from.frontier), effect.at < size <= node.refuted_at
+  require timeline.is_on_time(node.frontier), node.is_a_move_from(from, link, timeline, model)
+  require effect.id == link.id, effect.at == timeline.now(from.frontier)
+  require effect.at < size <= node.refuted_at
   claim is_trail(path + [effect], history[..size], model, key, part)
   claim node.sums_up(path + [effect], timeline, history[..size], model)
 
-  if from.frontier.waiting.first_where(
-    made => node.makes_finished(from, made, effect.id, timeline, model)
-  ) is some(made) {
-    finished_extends(timeline, history, size, model, key, part, from, node, path, effect, made)
-  } else if range_list(0, timeline.rejected.size)
-        .first_where(made => node.makes_rejected(from, made, effect.id, timeline, model))
-      is some(made) {
-    rejected_extends(timeline, history, size, model, key, part, from, node, path, effect, made)
-  } else if range_list(0, timeline.groups.size)
-        .first_where(group => node.makes_unfinished(from, group, effect.id, timeline, model))
-      is some(group) {
-    unfinished_extends(timeline, history, size, model, key, part, from, node, path, effect, group)
+  match link.source {
+    :finished(made) =>
+      finished_extends(timeline, history, size, model, key, part, from, node, path, effect, made)
+    :spare(:group(used)) =>
+      unfinished_extends(timeline, history, size, model, key, part, from, node, path, effect, used)
+    :spare(:rejected(made)) =>
+      rejected_extends(timeline, history, size, model, key, part, from, node, path, effect, made)
   }
 }
 
@@ -162,7 +161,7 @@ proof fn finished_extends<State: Equal + Copy + Owned, Call: Equal + Copy + Owne
   node: Node<State>,
   path: [Effect],
   effect: Effect,
-  made: Int,
+  made: Size,
 ) {
   require is_well_formed(history),
     timeline.lays_out(history, model, key, part),
@@ -199,7 +198,7 @@ proof fn unfinished_extends<State: Equal + Copy + Owned, Call: Equal + Copy + Ow
   node: Node<State>,
   path: [Effect],
   effect: Effect,
-  used: Int,
+  used: Size,
 ) {
   require is_well_formed(history),
     timeline.lays_out(history, model, key, part),
@@ -207,12 +206,12 @@ proof fn unfinished_extends<State: Equal + Copy + Owned, Call: Equal + Copy + Ow
   require is_trail(path, history[..size], model, key, part),
     from.sums_up(path, timeline, history[..size], model)
   require effect.at == timeline.now(from.frontier), effect.at < size
-  require node.makes_unfinished(from, used, effect.id, timeline, model)
+  require node.makes_spare(from, :group(used), effect.id, timeline, model)
   claim is_trail(path + [effect], history[..size], model, key, part)
   claim node.sums_up(path + [effect], timeline, history[..size], model)
 
   group = timeline.groups[used]
-  member = group.members[from.uses(used)]
+  member = group.members[from.uses(:group(used))]
   prove identical(call_of(history[..size], effect.id), some(group.call))
   prove every event in history { not event.finishes(effect.id) }
   prove (path + [effect])[..path.size] == path
@@ -229,7 +228,7 @@ proof fn rejected_extends<State: Equal + Copy + Owned, Call: Equal + Copy + Owne
   node: Node<State>,
   path: [Effect],
   effect: Effect,
-  made: Int,
+  made: Size,
 ) {
   require is_well_formed(history),
     timeline.lays_out(history, model, key, part),
@@ -237,7 +236,7 @@ proof fn rejected_extends<State: Equal + Copy + Owned, Call: Equal + Copy + Owne
   require is_trail(path, history[..size], model, key, part),
     from.sums_up(path, timeline, history[..size], model)
   require effect.at == timeline.now(from.frontier), effect.at < size <= node.refuted_at
-  require node.makes_rejected(from, made, effect.id, timeline, model)
+  require node.makes_spare(from, :rejected(made), effect.id, timeline, model)
   claim is_trail(path + [effect], history[..size], model, key, part)
   claim node.sums_up(path + [effect], timeline, history[..size], model)
 

@@ -25,8 +25,7 @@ spec fn Link.is_within<Call, Result>(self, nodes: Int, timeline: Timeline<Call, 
 spec fn Source.is_in<Call, Result>(self, timeline: Timeline<Call, Result>) -> Bool {
   match self {
     :finished(index) => index < timeline.finished.size
-    :group(index) => index < timeline.groups.size
-    :rejected(index) => index < timeline.rejected.size
+    :spare(spare) => spare.is_in(timeline)
   }
 }
 
@@ -54,10 +53,7 @@ spec fn Node.follows_its_link<State, Call, Result>(
   match link.source {
     :finished(index) => timeline.finished.get(index) is some(operation)
       and identical(@known.state, model.step(parent.known.state, operation.call).0)
-    :group(index) => timeline.groups.get(index) is some(group)
-      and identical(@known.state, model.step(parent.known.state, group.call).0)
-    :rejected(index) => timeline.rejected.get(index) is some(operation)
-      and identical(@known.state, model.step(parent.known.state, operation.call).0)
+    :spare(spare) => spare.leads(parent.known.state, @known.state, timeline, model)
   }
 }
 

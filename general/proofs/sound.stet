@@ -18,27 +18,25 @@ spec fn Search.is_earned(self, node: Node<State>, model: Model<State, Call, Resu
     and match node.last {
       none => @is_root(node, model)
       some(link) => link.parent < @nodes.size
-        and node.is_a_move_from(@nodes[link.parent], link.id, @timeline, model)
+        and node.is_a_move_from(@nodes[link.parent], link, @timeline, model)
     }
 }
 
 spec fn Node.is_a_move_from<State, Call, Result: Equal>(
   self,
   from: Node<State>,
-  id: Int,
+  link: Link,
   timeline: Timeline<Call, Result>,
   model: Model<State, Call, Result>,
 ) -> Bool {
   timeline.is_frontier(from.frontier)
     and timeline.is_frontier(@frontier)
     and timeline.now(from.frontier) <= timeline.now(@frontier)
-    and ((any made in from.frontier.waiting { @makes_finished(from, made, id, timeline, model) })
-      or (any made in 0..timeline.rejected.size {
-        @makes_rejected(from, made, id, timeline, model)
-      })
-      or any group in 0..timeline.groups.size {
-        @makes_unfinished(from, group, id, timeline, model)
-      })
+    and match link.source {
+      :finished(made) =>
+        from.frontier.waiting.has(made) and @makes_finished(from, made, link.id, timeline, model)
+      :spare(spare) => @makes_spare(from, spare, link.id, timeline, model)
+    }
 }
 
 spec fn Node.makes_finished<State, Call, Result: Equal>(
@@ -61,41 +59,20 @@ spec fn Node.makes_finished<State, Call, Result: Equal>(
     }
 }
 
-spec fn Node.makes_unfinished<State, Call, Result>(
+spec fn Node.makes_spare<State, Call, Result>(
   self,
   from: Node<State>,
-  used: Int,
+  spare: Spare,
   id: Int,
   timeline: Timeline<Call, Result>,
   model: Model<State, Call, Result>,
 ) -> Bool {
-  group = timeline.groups.get(used) else return false
-  member = group.members.get(from.uses(used)) else return false
-  id == member.id
+  next = spare.next_call(from.uses(spare), timeline) else return false
+  id == next.id
     and timeline.is_frontier(from.frontier)
-    and member.start <= timeline.now(from.frontier)
-    and identical(@known.state, model.step(from.known.state, group.call).0)
-    and @refuted_at == from.refuted_at
+    and next.start <= timeline.now(from.frontier)
+    and spare.leads(from.known.state, @known.state, timeline, model)
+    and @refuted_at == min(from.refuted_at, next.until)
     and @frontier == from.frontier
-    and every other: Size { @uses(other) == from.uses(other) + Int(other == used) }
-}
-
-spec fn Node.makes_rejected<State, Call, Result>(
-  self,
-  from: Node<State>,
-  made: Int,
-  id: Int,
-  timeline: Timeline<Call, Result>,
-  model: Model<State, Call, Result>,
-) -> Bool {
-  operation = timeline.rejected.get(made) else return false
-  used = timeline.groups.size + made
-  id == operation.id
-    and from.uses(used) == 0
-    and timeline.is_frontier(from.frontier)
-    and operation.start <= timeline.now(from.frontier)
-    and identical(@known.state, model.step(from.known.state, operation.call).0)
-    and @refuted_at == min(from.refuted_at, operation.finish)
-    and @frontier == from.frontier
-    and every other: Size { @uses(other) == from.uses(other) + Int(other == used) }
+    and every other: Spare { @uses(other) == from.uses(other) + Int(other == spare) }
 }

@@ -1,0 +1,87 @@
+// The calls that an ordering may make, but never has to.
+//
+// An unfinished call never returned, so it may have taken effect at any point after it started. A
+// rejected call may have too, but only in a prefix that ends before its return.
+
+import /model { Model }
+import ./timeline { Timeline }
+
+// A group of equal unfinished calls, or a single rejected call, by its index in the timeline.
+pub type Spare = group(Size) | rejected(Size)
+
+// One of a spare's calls. An ordering that makes it is good for at most the first `until` events.
+pub data SpareCall { id: Int, start: Size, until: Size }
+
+// The call that comes next, once an ordering has made this many of the spare's.
+pub fn Spare.next_call<Call, Result>(
+  self,
+  made: Int,
+  timeline: Timeline<Call, Result>,
+) -> SpareCall? {
+  match self {
+    :group(index) => {
+      group = try timeline.groups.get(index)
+      member = try group.members.get(made)
+      SpareCall { id: member.id, start: member.start, until: timeline.end }
+    }
+    :rejected(index) => {
+      if made > 0 { return none }
+      operation = try timeline.rejected.get(index)
+      SpareCall { id: operation.id, start: operation.start, until: operation.finish }
+    }
+  }
+}
+
+// The groups that have a call which has started by position `now`.
+pub fn started_groups<Call, Result>(timeline: Timeline<Call, Result>, now: Size) -> List<Spare> {
+  claim never panics
+  claim every spare in result { spare.is_in(timeline) }
+  claim if timeline.is_in_order() {
+    every index, group in timeline.groups {
+      group.members[0].start > now or result.has(:group(index))
+    }
+  }
+
+  started = timeline.groups.partition_point(group => group.members[0].start <= now)
+  groups = List<Spare>.filled_by(started, index => :group(index))
+  prove every index in 0..started { groups.has(:group(index)) } by {
+    prove groups[index] == :group(index)
+  }
+
+  groups
+}
+
+pub spec fn Spare.is_in<Call, Result>(self, timeline: Timeline<Call, Result>) -> Bool {
+  match self {
+    :group(index) => index < timeline.groups.size
+    :rejected(index) => index < timeline.rejected.size
+  }
+}
+
+pub spec fn Spare.has_call<Call, Result>(
+  self,
+  call: Call,
+  timeline: Timeline<Call, Result>,
+) -> Bool {
+  match self {
+    :group(index) => timeline.groups.get(index) is some(group) and identical(group.call, call)
+    :rejected(index) =>
+      timeline.rejected.get(index) is some(operation) and identical(operation.call, call)
+  }
+}
+
+// Its call takes the model from one of these states to the other.
+pub spec fn Spare.leads<State, Call, Result>(
+  self,
+  from: State,
+  to: State,
+  timeline: Timeline<Call, Result>,
+  model: Model<State, Call, Result>,
+) -> Bool {
+  match self {
+    :group(index) =>
+      timeline.groups.get(index) is some(group) and identical(to, model.step(from, group.call).0)
+    :rejected(index) => timeline.rejected.get(index) is some(operation)
+      and identical(to, model.step(from, operation.call).0)
+  }
+}
