@@ -1,8 +1,8 @@
 // What's left of a history once its rejected calls are deleted.
 
-import /history { Event, Malformed, find_spans, is_well_formed }
-import /legal { is_rejected }
-import /model { Model }
+import ../history { Event, Malformed, find_spans, is_well_formed }
+import ../legal { is_rejected }
+import ../model { Model }
 
 // The positions of the events that are left. The deleted ones have to pair up too.
 pub fn find_origins<State, Call: Copy, Result: Copy>(

@@ -2,10 +2,10 @@
 
 part proofs/whole
 
-import /effect { Effect, ids_of, is_stable_sort, in_order }
-import /history { Event, Malformed, Span, are_spans_of, find_spans, is_well_formed }
-import /legal { call_of, is_legal }
-import /model { Model }
+import ../effect { Effect, ids_of, is_stable_sort, in_order }
+import ../history { Event, Malformed, Span, are_spans_of, find_spans, is_well_formed }
+import ../legal { call_of, is_legal }
+import ../model { Model }
 import ./budget { Budget }
 import ./proofs/merge { another_trail_mixes, is_mixture, sorted_mixture_is_legal }
 import ./proofs/trail { has_call, has_key, is_trail }

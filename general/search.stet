@@ -14,10 +14,10 @@
 
 part proofs/complete, proofs/exhaustive, proofs/path, proofs/rebuild, proofs/sound, proofs/work
 
-import /effect { Effect }
-import /history { Event, is_well_formed }
-import /legal { call_of, is_legal }
-import /model { Model }
+import ../effect { Effect }
+import ../history { Event, is_well_formed }
+import ../legal { call_of, is_legal }
+import ../model { Model }
 import ./budget { Budget, Exhausted }
 import ./kinds { Kind, Kinds }
 import ./proofs/run { Run, legal_order_is_a_run, run_of }

@@ -3,7 +3,7 @@
 // An unfinished call never returned, so it may have taken effect at any point after it started. A
 // rejected call may have too, but only in a prefix that ends before its return.
 
-import /model { Model }
+import ../model { Model }
 import ./timeline { Timeline }
 
 // A group of equal unfinished calls, or a single rejected call, by its index in the timeline.

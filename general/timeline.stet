@@ -1,7 +1,7 @@
 // The calls that one search has to order, and which of them real time allows to go next.
 
-import /history { Event }
-import /model { Model }
+import ../history { Event }
+import ../model { Model }
 
 // A call, with the positions of its events in the history.
 pub data Operation<Call, Result> { id: Int, call: Call, start: Size, finish: Size, result: Result }

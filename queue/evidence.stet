@@ -1,6 +1,6 @@
 // Picks out the few calls that show why a prefix fails.
 
-import /history { Span }
+import ../history { Span }
 import ./lanes { BadPop, Lane }
 import ./sweep { Violation }
 

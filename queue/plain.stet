@@ -1,9 +1,9 @@
 // What makes an ordering of a queue trace legal, and a check of that which shares nothing with the
 // sweep. The general one in legal.stet would copy the whole queue for each call.
 
-import /history { Span, are_spans_of, find_spans, is_well_formed }
-import /legal { are_distinct_calls, call_of, respects_real_time, verify_calls, verify_real_time }
-import /model { no_rejections }
+import ../history { Span, are_spans_of, find_spans, is_well_formed }
+import ../legal { are_distinct_calls, call_of, respects_real_time, verify_calls, verify_real_time }
+import ../model { no_rejections }
 import ./trace { Call, Event, Reply }
 
 pub spec fn is_fifo<Queue: Key + Copy, Item: Key + Copy>(

@@ -1,8 +1,8 @@
 // Confirms that a pop's result rules out every ordering of a trace. It shares nothing with the
 // sweep that suspected the pop.
 
-import /history { Span, are_spans_of, find_spans }
-import /legal { call_of }
+import ../history { Span, are_spans_of, find_spans }
+import ../legal { call_of }
 import ./plain { is_fifo, is_pop, item_of }
 import ./proofs/impossible { has_no_order }
 import ./trace { Event, accept }

@@ -9,7 +9,7 @@
 // returned, the sooner it's in the way, so those items get the open pops in the order that the pops
 // started.
 
-import /effect { Effect }
+import ../effect { Effect }
 import ./lanes { Lane }
 
 // A pop's result is impossible, since items were still in the queue. If it returned a later item,

@@ -1,6 +1,6 @@
 // A recorded trace of first-in, first-out queues, and which traces are refused.
 
-import /history { Span, are_spans_of, find_spans, is_well_formed, refusal_message }
+import ../history { Span, are_spans_of, find_spans, is_well_formed, refusal_message }
 
 pub type Event<Queue, Item> = history.Event<Call<Queue, Item>, Reply<Item>>
 

@@ -1,8 +1,8 @@
 // Deleting a history's rejected calls doesn't change which orderings are legal.
 
-import /history { Event, is_well_formed }
-import /legal { call_of, has_the_calls, is_legal, is_rejected, replays, respects_real_time }
-import /model { Model }
+import ../../history { Event, is_well_formed }
+import ../../legal { call_of, has_the_calls, is_legal, is_rejected, replays, respects_real_time }
+import ../../model { Model }
 import ../deleted { are_origins, without_rejected }
 
 // `plain` is `model`, but names no rejections.

@@ -1,8 +1,8 @@
 // What it means for keys to be independent, and why that makes it safe to check each by itself.
 
-import /history { Event }
-import /legal { call_of, is_legal, same_key, state_after }
-import /model { Model }
+import ../../history { Event }
+import ../../legal { call_of, is_legal, same_key, state_after }
+import ../../model { Model }
 
 // Whatever calls have been made, `whole` gives the next one the result that `model` gives it after
 // just those that have its key. They may be the same model, or `model` may describe only one key.

@@ -1,12 +1,12 @@
 // The keys' orderings make a legal one of the whole history, once they're joined and sorted by when
 // their calls took effect.
 
-import /effect { Effect, ids_of, is_stable_sort }
-import /history { Event, is_well_formed }
-import /legal {
+import ../../effect { Effect, ids_of, is_stable_sort }
+import ../../history { Event, is_well_formed }
+import ../../legal {
   call_of, has_the_calls, is_legal, is_rejected, replays, respects_real_time, state_after,
 }
-import /model { Model }
+import ../../model { Model }
 import ./trail { final_state, gives_results, has_call, has_key, is_timely, is_trail }
 
 // Some keys' trails, interleaved in any way.

@@ -1,8 +1,8 @@
 // A legal ordering of a history, as one key's timeline sees it.
 
-import /history { Event, is_well_formed }
-import /legal { call_of, has_the_calls, is_legal, respects_real_time, state_after }
-import /model { Model }
+import ../../history { Event, is_well_formed }
+import ../../legal { call_of, has_the_calls, is_legal, respects_real_time, state_after }
+import ../../model { Model }
 import ../timeline { Timeline, is_start }
 
 // An ordering for the first `size` events, with the key's state before each call and at the end.

@@ -1,9 +1,9 @@
 // What one key's search has to find: when each of its calls took effect, and in which order.
 
-import /effect { Effect }
-import /history { Event }
-import /legal { call_of, is_rejected }
-import /model { Model }
+import ../../effect { Effect }
+import ../../history { Event }
+import ../../legal { call_of, is_rejected }
+import ../../model { Model }
 
 // The effects are of calls that have the key `part`, and weren't rejected.
 pub spec fn is_trail<State: Copy, Call: Copy, Result: Equal + Copy, Part: Key>(

@@ -1,14 +1,14 @@
 // Compares the package with the slow checker, on histories small enough for that.
 
 import random { Rng }
-import /linearisable {
+import ../../linearisable {
   Event, Legality, Model, Place, Verdict, check, check_by_key, check_legality,
   check_legality_by_key,
 }
-import /reference
-import /register { History, Reply }
-import /store
-import /test/support/simulation { Load, Rejection }
+import ../../reference
+import ../../register { History, Reply }
+import ../../store
+import ../../test/support/simulation { Load, Rejection }
 
 const plenty = 10_000_000
 

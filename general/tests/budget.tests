@@ -1,12 +1,12 @@
 // What a check is charged. The prices here are worked out by hand, from README.md.
 
 import random
-import /cost { least_budget }
-import /linearisable { Event, Model, check, check_by_key }
-import /reference
-import /register
-import /store
-import /test/support/simulation { Load, Rejection }
+import ../../cost { least_budget }
+import ../../linearisable { Event, Model, check, check_by_key }
+import ../../reference
+import ../../register
+import ../../store
+import ../../test/support/simulation { Load, Rejection }
 
 // A call adds to a counter, and returns the new total.
 fn add(total: Int, amount: Int) -> (Int, Int) { (total + amount, total + amount) }

@@ -1,11 +1,11 @@
 // Asking only whether a history is legal. agreement.tests has the random histories.
 
-import /linearisable {
+import ../../linearisable {
   Event, Legality, Malformed, Place, Prefix, check, check_by_key, check_legality,
   check_legality_by_key,
 }
-import /test/support/append_log { stuck_write, stuck_writes }
-import /test/support/counter { Keyed, stuck_adds }
+import ../../test/support/append_log { stuck_write, stuck_writes }
+import ../../test/support/counter { Keyed, stuck_adds }
 
 const budget = 10_000
 

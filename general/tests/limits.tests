@@ -1,11 +1,11 @@
 // The histories that README.md says are decided on ten million units, under "What it can decide".
 
 import random
-import /linearisable { Event, Model, check }
-import /register
-import /test/support/append_log { stuck_write }
-import /test/support/counter { stuck_adds }
-import /test/support/simulation { Load }
+import ../../linearisable { Event, Model, check }
+import ../../register
+import ../../test/support/append_log { stuck_write }
+import ../../test/support/counter { stuck_adds }
+import ../../test/support/simulation { Load }
 
 const budget = 10_000_000
 

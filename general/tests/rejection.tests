@@ -1,10 +1,10 @@
 // Calls that the server rejected. agreement.tests has the random histories with those.
 
 import random
-import /linearisable { Event, Malformed, Model, Prefix, Verdict, check, check_by_key }
-import /register { History }
-import /store
-import /test/support/simulation { Load, Rejection }
+import ../../linearisable { Event, Malformed, Model, Prefix, Verdict, check, check_by_key }
+import ../../register { History }
+import ../../store
+import ../../test/support/simulation { Load, Rejection }
 
 const budget = 10_000_000
 

@@ -1,8 +1,8 @@
 // Ties what's legal for the queue check to what's legal for the general check, given a plain queue.
 
-import /history { is_well_formed }
-import /legal { call_of, is_legal, replays, respects_real_time, state_after }
-import /model { Model }
+import ../../history { is_well_formed }
+import ../../legal { call_of, is_legal, replays, respects_real_time, state_after }
+import ../../model { Model }
 import ../plain { gives_the_results, has_every_call, is_fifo, items_after }
 import ../trace { Call, Event, Reply }
 

@@ -1,7 +1,7 @@
 // Why a trace with a faulty pop has no legal ordering. Each lemma supposes that it has one.
 
-import /history { Span, are_spans_of }
-import /legal { call_of, respects_real_time }
+import ../../history { Span, are_spans_of }
+import ../../legal { call_of, respects_real_time }
 import ../plain { gives_the_results, is_fifo, is_pop, item_of }
 import ../refute { is_blocked, is_faulty, is_open_pop, is_unseen, pops, pushed_by }
 import ../trace { Event, is_accepted, pushes_differ }

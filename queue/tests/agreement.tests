@@ -2,10 +2,10 @@
 // ticket.
 
 import random { Rng }
-import /fifo { Call, Event, Reply }
-import /linearisable { Model, check_by_key }
-import /reference
-import /test/support/threads { Workload }
+import ../../fifo { Call, Event, Reply }
+import ../../linearisable { Model, check_by_key }
+import ../../reference
+import ../../test/support/threads { Workload }
 
 type Trace = List<Event<Int, Int>>
 

@@ -1,8 +1,8 @@
 // A model of a log that's only appended to, on a server that may turn a call away. Its state
 // remembers the order of its calls, so no two places for a write lead to the same one.
 
-import /history { Event }
-import /model { Model }
+import ../../history { Event }
+import ../../model { Model }
 
 pub type Call = append(Int) | get
 pub type Reply = done | items(List<Int>) | busy

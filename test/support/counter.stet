@@ -1,7 +1,7 @@
 // A model of a counter, on a server that may turn a call away.
 
-import /history { Event }
-import /model { Model }
+import ../../history { Event }
+import ../../model { Model }
 
 pub type Call = add(Int) | get
 pub type Reply = done | total(Int) | busy

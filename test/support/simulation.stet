@@ -1,8 +1,8 @@
 // Records histories of a simulated system that follows its model, so they're always legal.
 
 import random { Rng }
-import /history { Event }
-import /model { Model }
+import ../../history { Event }
+import ../../model { Model }
 
 // A client gives up on a call with the chance `timeouts`. Half of those calls have taken effect.
 pub data Load { calls: Size, clients: Size, timeouts: F64 = 0.0 }

@@ -2,7 +2,7 @@
 // step, a call here takes no longer on a deep queue.
 
 import random { Rng }
-import /queue/trace { Call, Event, Reply }
+import ../../queue/trace { Call, Event, Reply }
 
 // Threads tend to push onto a queue that has fewer than `depth` items, and to pop from any other.
 // They give up on a call with the chance `timeouts`. Half of those calls have taken effect.
