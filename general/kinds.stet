@@ -8,14 +8,7 @@ import ./timeline { Operation, Timeline, groups_compared }
 
 // Spares whose calls are equal. It's known by one of them, which is its group if it has one.
 pub data Kind { named_for: Spare }
-
-// Lists are sorted by this, to keep each kind together. Any order of the kinds would do.
-pub fn Kind.sort_key(self) -> Int {
-  match @named_for {
-    :group(index) => index
-    :rejected(index) => -1 - index
-  }
-}
+Kind is Ordered
 
 // Each group is a kind, so only the rejected calls' kinds are stored.
 pub type Kinds { of_rejected: List<Kind> }
@@ -42,7 +35,7 @@ pub fn Kinds.new<Call: Equal, Result>(timeline: Timeline<Call, Result>) -> Kinds
       of_rejected.push(of_rejected[open[at]])
       if operation.finish > rejected[open[at]].finish { open[at] = index }
     } else {
-      of_rejected.push(Kind { named_for: :rejected(index) })
+      of_rejected.push(Kind { named_for: Spare.rejected(index) })
       if open.size == groups_compared { open.remove(0) }
       open.push(index)
     }
@@ -66,7 +59,7 @@ fn equal_group<Call: Equal, Result>(timeline: Timeline<Call, Result>, index: Siz
 }
 
 pub fn Kinds.of(self, spare: Spare) -> Kind {
-  if spare is :rejected(index) and @of_rejected.get(index) is some(kind) { return kind }
+  if spare.is_rejected() and @of_rejected.get(spare.index()) is some(kind) { return kind }
   Kind { named_for: spare }
 }
 
@@ -81,28 +74,28 @@ pub fn Kinds.last_to_return<Call, Result>(
   require every index in open { index < rejected.size }
   claim never panics
   claim every spare in result {
-    spare is :rejected(best) and open.has(best) and not used.has(spare)
+    spare.is_rejected() and open.has(spare.index()) and not used.has(spare)
   }
 
   claim every index in open {
-    used.has(:rejected(index)) or any spare in result { @can_stand_in(spare, index, rejected) }
+    used.has(Spare.rejected(index)) or any spare in result { @can_stand_in(spare, index, rejected) }
   }
 
   made = Set.of(used)
   var last = Map<Kind, Size>()
   for at, index in open {
     invariant every kind, best in last {
-      open.has(best) and not used.has(:rejected(best)) and @of(:rejected(best)) == kind
+      open.has(best) and not used.has(Spare.rejected(best)) and @of(Spare.rejected(best)) == kind
     }
 
     invariant every done in open[..at] {
-      used.has(:rejected(done))
-        or (last.get(@of(:rejected(done))) is some(best)
-          and @can_stand_in(:rejected(best), done, rejected))
+      used.has(Spare.rejected(done))
+        or (last.get(@of(Spare.rejected(done))) is some(best)
+          and @can_stand_in(Spare.rejected(best), done, rejected))
     }
 
-    if made.has(:rejected(index)) { continue }
-    edit best = last.get_or_insert(@of(:rejected(index)), index)
+    if made.has(Spare.rejected(index)) { continue }
+    edit best = last.get_or_insert(@of(Spare.rejected(index)), index)
     if rejected[index].finish > rejected[best].finish { best = index }
   }
 
@@ -121,16 +114,16 @@ pub spec fn Kinds.can_stand_in<Call, Result>(
   other: Size,
   rejected: [Operation<Call, Result>],
 ) -> Bool {
-  spare is :rejected(best)
-    and best < rejected.size
+  spare.is_rejected()
+    and spare.index() < rejected.size
     and other < rejected.size
-    and @of(spare) == @of(:rejected(other))
-    and rejected[best].finish >= rejected[other].finish
+    and @of(spare) == @of(Spare.rejected(other))
+    and rejected[spare.index()].finish >= rejected[other].finish
 }
 
 // Each rejected call is the same as the call of the spare that its kind is named for.
 pub spec fn Kinds.fit<Call, Result>(self, timeline: Timeline<Call, Result>) -> Bool {
   every index, operation in timeline.rejected {
-    @of(:rejected(index)).named_for.has_call(operation.call, timeline)
+    @of(Spare.rejected(index)).named_for.has_call(operation.call, timeline)
   }
 }

@@ -585,8 +585,8 @@ fn Link.call<Call, Result>(self, timeline: Timeline<Call, Result>) -> read Call 
 
   match @source {
     :finished(index) => timeline.finished[index].call
-    :spare(:group(index)) => timeline.groups[index].call
-    :spare(:rejected(index)) => timeline.rejected[index].call
+    :spare(spare) if spare.is_rejected() => timeline.rejected[spare.index()].call
+    :spare(spare) => timeline.groups[spare.index()].call
   }
 }
 
@@ -599,9 +599,8 @@ fn Node.used_with(self, spare: Spare, kinds: Kinds) -> Frozen<List<Spare>> {
     kinds.count(result, kind) == kinds.count(@used, kind) + Int(kind == kinds.of(spare))
   }
 
-  key = kinds.of(spare).sort_key()
   var used = copy @used[..]
-  used.insert(used.partition_point(other => kinds.of(other).sort_key() < key), spare)
+  used.insert(used.partition_point(other => kinds.of(other) < kinds.of(spare)), spare)
   Frozen.of(used)
 }
 

@@ -6,8 +6,23 @@
 import ../model { Model }
 import ./timeline { Timeline }
 
-// A group of equal unfinished calls, or a single rejected call, by its index in the timeline.
-pub type Spare = group(Size) | rejected(Size)
+// A group of equal unfinished calls, or a single rejected call.
+//
+// Groups count up from 0, and rejected calls down from -1. Only the four functions below know that.
+// A variant would be plainer, but made some searches take nearly twice as long.
+pub type Spare { number: Number }
+Spare is Ordered
+
+type Number = Int where -1 - (1 << 56) <= it <= 1 << 56
+
+pub fn Spare.group(index: Size) -> Spare { Spare { number: index } }
+pub fn Spare.rejected(index: Size) -> Spare { Spare { number: -1 - index } }
+pub fn Spare.is_rejected(self) -> Bool { @number < 0 }
+
+// Where it is in the timeline's groups, or in its rejected calls.
+pub fn Spare.index(self) -> Size {
+  if @number < 0 { -1 - @number } else { @number }
+}
 
 // One of a spare's calls. An ordering that makes it is good for at most the first `until` events.
 pub data SpareCall { id: Int, start: Size, until: Size }
@@ -18,17 +33,14 @@ pub fn Spare.next_call<Call, Result>(
   made: Int,
   timeline: Timeline<Call, Result>,
 ) -> SpareCall? {
-  match self {
-    :group(index) => {
-      group = try timeline.groups.get(index)
-      member = try group.members.get(made)
-      SpareCall { id: member.id, start: member.start, until: timeline.end }
-    }
-    :rejected(index) => {
-      if made > 0 { return none }
-      operation = try timeline.rejected.get(index)
-      SpareCall { id: operation.id, start: operation.start, until: operation.finish }
-    }
+  if @is_rejected() {
+    if made > 0 { return none }
+    operation = try timeline.rejected.get(@index())
+    SpareCall { id: operation.id, start: operation.start, until: operation.finish }
+  } else {
+    group = try timeline.groups.get(@index())
+    member = try group.members.get(made)
+    SpareCall { id: member.id, start: member.start, until: timeline.end }
   }
 }
 
@@ -38,24 +50,21 @@ pub fn started_groups<Call, Result>(timeline: Timeline<Call, Result>, now: Size)
   claim every spare in result { spare.is_in(timeline) }
   claim if timeline.is_in_order() {
     every index, group in timeline.groups {
-      group.members[0].start > now or result.has(:group(index))
+      group.members[0].start > now or result.has(Spare.group(index))
     }
   }
 
   started = timeline.groups.partition_point(group => group.members[0].start <= now)
-  groups = List<Spare>.filled_by(started, index => :group(index))
-  prove every index in 0..started { groups.has(:group(index)) } by {
-    prove groups[index] == :group(index)
+  groups = List.filled_by(started, index => Spare.group(index))
+  prove every index in 0..started { groups.has(Spare.group(index)) } by {
+    prove groups[index] == Spare.group(index)
   }
 
   groups
 }
 
 pub spec fn Spare.is_in<Call, Result>(self, timeline: Timeline<Call, Result>) -> Bool {
-  match self {
-    :group(index) => index < timeline.groups.size
-    :rejected(index) => index < timeline.rejected.size
-  }
+  @index() < if @is_rejected() { timeline.rejected.size } else { timeline.groups.size }
 }
 
 pub spec fn Spare.has_call<Call, Result>(
@@ -63,10 +72,10 @@ pub spec fn Spare.has_call<Call, Result>(
   call: Call,
   timeline: Timeline<Call, Result>,
 ) -> Bool {
-  match self {
-    :group(index) => timeline.groups.get(index) is some(group) and identical(group.call, call)
-    :rejected(index) =>
-      timeline.rejected.get(index) is some(operation) and identical(operation.call, call)
+  if @is_rejected() {
+    timeline.rejected.get(@index()) is some(operation) and identical(operation.call, call)
+  } else {
+    timeline.groups.get(@index()) is some(group) and identical(group.call, call)
   }
 }
 
@@ -78,10 +87,10 @@ pub spec fn Spare.leads<State, Call, Result>(
   timeline: Timeline<Call, Result>,
   model: Model<State, Call, Result>,
 ) -> Bool {
-  match self {
-    :group(index) =>
-      timeline.groups.get(index) is some(group) and identical(to, model.step(from, group.call).0)
-    :rejected(index) => timeline.rejected.get(index) is some(operation)
+  if @is_rejected() {
+    timeline.rejected.get(@index()) is some(operation)
       and identical(to, model.step(from, operation.call).0)
+  } else {
+    timeline.groups.get(@index()) is some(group) and identical(to, model.step(from, group.call).0)
   }
 }

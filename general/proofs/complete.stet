@@ -50,8 +50,8 @@ spec fn Search.kind_made(self, kind: Kind, run: Run<State>, count: Int) -> Int {
 }
 
 spec fn Search.group_made(self, kind: Kind, run: Run<State>, count: Int) -> Int {
-  :group(index) = kind.named_for else return 0
-  group = @timeline.groups.get(index) else return 0
+  if kind.named_for.is_rejected() { return 0 }
+  group = @timeline.groups.get(kind.named_for.index()) else return 0
   members_made(group.members, run, count)
 }
 
@@ -61,7 +61,7 @@ spec fn Search.rejected_made(self, kind: Kind, run: Run<State>, count: Int) -> I
 
 spec fn Search.is_made(self, index: Int, kind: Kind, run: Run<State>, count: Int) -> Bool {
   @timeline.rejected.get(index) is some(operation)
-    and @kinds.of(:rejected(index)) == kind
+    and @kinds.of(Spare.rejected(index)) == kind
     and run.has_made(count, operation.id)
 }
 
@@ -114,13 +114,13 @@ proof fn no_node_keeps_pace<State: Equal + Copy + Owned, Call: Equal + Copy + Ow
       } else if search.timeline.rejected.find_where(operation => operation.id == run.order[count])
           is some(made) {
         rejected_is_a_kind(search, model, run, count, node, made)
-        kind_keeps_pace(search, model, run, count, node, search.kinds.of(:rejected(made)))
+        kind_keeps_pace(search, model, run, count, node, search.kinds.of(Spare.rejected(made)))
       } else {
         if search.timeline.groups.find_where(
           group => group.members.any(member => member.id == run.order[count])
         ) is some(used) {
           unfinished_is_a_kind(search, model, run, count, node, used)
-          kind_keeps_pace(search, model, run, count, node, search.kinds.of(:group(used)))
+          kind_keeps_pace(search, model, run, count, node, search.kinds.of(Spare.group(used)))
         } else {
           // The run's next call has another key, so the node stays where it is.
           prove search.keeps_pace(node, run, count + 1)
@@ -205,7 +205,7 @@ proof fn unfinished_is_a_kind<State: Equal + Copy + Owned, Call: Equal + Copy + 
   require used < search.timeline.groups.size
   require search.timeline.groups[used].members.any(member => member.id == run.order[count])
 
-  spec kind = search.kinds.of(:group(used))
+  spec kind = search.kinds.of(Spare.group(used))
   claim search.makes_kind(kind, run, count, model)
 
   prove run.follows_at(count, search.timeline, model)
@@ -227,7 +227,7 @@ proof fn rejected_is_a_kind<State: Equal + Copy + Owned, Call: Equal + Copy + Ow
   require made < search.timeline.rejected.size
   require search.timeline.rejected[made].id == run.order[count]
 
-  spec kind = search.kinds.of(:rejected(made))
+  spec kind = search.kinds.of(Spare.rejected(made))
   claim search.makes_kind(kind, run, count, model)
 
   prove run.follows_at(count, search.timeline, model)
@@ -258,19 +258,17 @@ proof fn kind_keeps_pace<State: Equal + Copy + Owned, Call: Equal + Copy + Owned
 ) {
   require search.is_midway(node, run, count, model), search.makes_kind(kind, run, count, model)
   require every group in 0..search.timeline.groups.size {
-    search.has_tried_spare(node, :group(group), model)
+    search.has_tried_spare(node, Spare.group(group), model)
   }
 
   require every made in 0..search.timeline.rejected.size {
-    search.has_tried_spare(node, :rejected(made), model)
+    search.has_tried_spare(node, Spare.rejected(made), model)
   }
 
   claim any next in search.nodes { search.keeps_pace(next, run, count + 1) }
 
-  if kind.named_for is :group(used)
-      and used < search.timeline.groups.size
-      and node.uses(:group(used)) < search.group_made(kind, run, count + 1) {
-    unfinished_keeps_pace(search, model, run, count, node, used)
+  if node.uses(kind.named_for) < search.group_made(kind, run, count + 1) {
+    unfinished_keeps_pace(search, model, run, count, node, kind.named_for.index())
   } else if range_list(0, search.timeline.rejected.size).first_where(
     index => search.is_made(index, kind, run, count + 1)
       and not is_used(search.kinds, node.used, kind, index)
@@ -286,7 +284,7 @@ proof fn kind_keeps_pace<State: Equal + Copy + Owned, Call: Equal + Copy + Owned
 
 spec fn is_used(kinds: Kinds, used: [Spare], kind: Kind, index: Int) -> Bool {
   any spare in used {
-    spare is :rejected(own) and own == index and kinds.of(spare) == kind
+    spare.is_rejected() and spare.index() == index and kinds.of(spare) == kind
   }
 }
 
@@ -294,14 +292,14 @@ spec fn is_used(kinds: Kinds, used: [Spare], kind: Kind, index: Int) -> Bool {
 proof fn used_are_counted(kinds: Kinds, used: [Spare], kind: Kind, size: Size) {
   decreases size
   claim used.count(spare => kinds.of(spare) == kind and is_group_or_before(spare, size))
-    >= (if kind.named_for is :group(_) { used.count(spare => spare == kind.named_for) } else { 0 })
+    >= (if kind.named_for.is_rejected() { 0 } else { used.count(spare => spare == kind.named_for) })
       + range_list(0, size).count(index => is_used(kinds, used, kind, index))
 
   if size > 0 { used_are_counted(kinds, used, kind, size - 1) }
 }
 
 spec fn is_group_or_before(spare: Spare, size: Int) -> Bool {
-  if spare is :rejected(index) { index < size } else { true }
+  not spare.is_rejected() or spare.index() < size
 }
 
 proof fn unfinished_keeps_pace<State: Equal + Copy + Owned, Call: Equal + Copy + Owned, Result: Equal + Copy + Owned>(
@@ -312,11 +310,11 @@ proof fn unfinished_keeps_pace<State: Equal + Copy + Owned, Call: Equal + Copy +
   node: Node<State>,
   used: Size,
 ) {
-  spec kind = search.kinds.of(:group(used))
+  spec kind = search.kinds.of(Spare.group(used))
 
   require search.is_midway(node, run, count, model), search.makes_kind(kind, run, count, model)
-  require used < search.timeline.groups.size, search.has_tried_spare(node, :group(used), model)
-  require node.uses(:group(used)) < search.group_made(kind, run, count + 1)
+  require used < search.timeline.groups.size, search.has_tried_spare(node, Spare.group(used), model)
+  require node.uses(Spare.group(used)) < search.group_made(kind, run, count + 1)
 
   claim any next in search.nodes { search.keeps_pace(next, run, count + 1) }
 
@@ -332,7 +330,7 @@ proof fn unfinished_keeps_pace<State: Equal + Copy + Owned, Call: Equal + Copy +
     prove run.is_in_time(place, member.start, search.timeline)
   }
 
-  earliest_have_started(members, run, count + 1, node.uses(:group(used)), now)
+  earliest_have_started(members, run, count + 1, node.uses(Spare.group(used)), now)
 }
 
 proof fn rejected_keeps_pace<State: Equal + Copy + Owned, Call: Equal + Copy + Owned, Result: Equal + Copy + Owned>(
@@ -346,8 +344,8 @@ proof fn rejected_keeps_pace<State: Equal + Copy + Owned, Call: Equal + Copy + O
 ) {
   require search.is_midway(node, run, count, model), search.makes_kind(kind, run, count, model)
   require search.is_made(made, kind, run, count + 1),
-    search.has_tried_spare(node, :rejected(made), model)
-  require node.uses(:rejected(made)) == 0
+    search.has_tried_spare(node, Spare.rejected(made), model)
+  require node.uses(Spare.rejected(made)) == 0
   claim any next in search.nodes { search.keeps_pace(next, run, count + 1) }
 
   // The call is still open in the run's prefix, which is longer than the search has reached.

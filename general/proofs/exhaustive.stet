@@ -33,9 +33,9 @@ spec fn are_suspects<Call, Result>(
 spec fn Search.has_revisited(self, index: Int, model: Model<State, Call, Result>) -> Bool {
   opaque
   node = @nodes.get(index) else return false
-  @is_superseded(index)
-    or node.refuted_at <= @reach
-    or every made in 0..@timeline.rejected.size { @has_tried_spare(node, :rejected(made), model) }
+  @is_superseded(index) or node.refuted_at <= @reach or every made in 0..@timeline.rejected.size {
+    @has_tried_spare(node, Spare.rejected(made), model)
+  }
 }
 
 spec fn Search.is_consistent(self, model: Model<State, Call, Result>) -> Bool {
@@ -97,7 +97,7 @@ spec fn Search.has_tried(
   if 0 <= move < from.frontier.waiting.size {
     @has_tried_waiting(from, from.frontier.waiting[move], model)
   } else {
-    every group in 0..@timeline.groups.size { @has_tried_spare(from, :group(group), model) }
+    every group in 0..@timeline.groups.size { @has_tried_spare(from, Spare.group(group), model) }
   }
 }
 
@@ -239,20 +239,20 @@ proof fn chosen_stand_in<State: Equal + Copy + Owned, Call: Equal + Copy + Owned
 
   require search.kinds.fit(search.timeline), search.timeline.is_frontier(from.frontier)
   require every spare in chosen {
-    spare is :rejected(best)
-      and best < rejected.size
-      and rejected[best].start <= search.timeline.now(from.frontier)
+    spare.is_rejected()
+      and spare.index() < rejected.size
+      and rejected[spare.index()].start <= search.timeline.now(from.frontier)
       and not from.used.has(spare)
       and search.has_tried_spare(from, spare, model)
   }
 
   require every index in open {
     index < rejected.size
-      and (from.used.has(:rejected(index))
+      and (from.used.has(Spare.rejected(index))
         or any spare in chosen { search.kinds.can_stand_in(spare, index, rejected) })
   }
 
-  claim every index in open { search.has_tried_spare(from, :rejected(index), model) }
+  claim every index in open { search.has_tried_spare(from, Spare.rejected(index), model) }
 }
 
 proof fn stays_revisited<State: Equal + Copy + Owned, Call: Equal + Copy + Owned, Result: Equal + Copy + Owned>(

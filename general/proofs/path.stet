@@ -107,11 +107,11 @@ spec fn Node.sums_up<State: Copy, Call: Copy, Result>(
       has_call(path, operation.id) == @frontier.has_made(index)
     })
     and (every index, operation in timeline.rejected {
-      if has_call(path, operation.id) { @uses(:rejected(index)) > 0 }
+      if has_call(path, operation.id) { @uses(Spare.rejected(index)) > 0 }
     })
     and every index, group in timeline.groups {
       every place, member in group.members {
-        if has_call(path, member.id) { place < @uses(:group(index)) }
+        if has_call(path, member.id) { place < @uses(Spare.group(index)) }
       }
     }
 }
@@ -143,10 +143,10 @@ proof fn move_extends<State: Equal + Copy + Owned, Call: Equal + Copy + Owned, R
   match link.source {
     :finished(made) =>
       finished_extends(timeline, history, size, model, key, part, from, node, path, effect, made)
-    :spare(:group(used)) =>
-      unfinished_extends(timeline, history, size, model, key, part, from, node, path, effect, used)
-    :spare(:rejected(made)) =>
-      rejected_extends(timeline, history, size, model, key, part, from, node, path, effect, made)
+    :spare(spare) if spare.is_rejected() =>
+      rejected_extends(timeline, history, size, model, key, part, from, node, path, effect, spare)
+    :spare(spare) =>
+      unfinished_extends(timeline, history, size, model, key, part, from, node, path, effect, spare)
   }
 }
 
@@ -198,7 +198,7 @@ proof fn unfinished_extends<State: Equal + Copy + Owned, Call: Equal + Copy + Ow
   node: Node<State>,
   path: [Effect],
   effect: Effect,
-  used: Size,
+  spare: Spare,
 ) {
   require is_well_formed(history),
     timeline.lays_out(history, model, key, part),
@@ -206,12 +206,12 @@ proof fn unfinished_extends<State: Equal + Copy + Owned, Call: Equal + Copy + Ow
   require is_trail(path, history[..size], model, key, part),
     from.sums_up(path, timeline, history[..size], model)
   require effect.at == timeline.now(from.frontier), effect.at < size
-  require node.makes_spare(from, :group(used), effect.id, timeline, model)
+  require not spare.is_rejected(), node.makes_spare(from, spare, effect.id, timeline, model)
   claim is_trail(path + [effect], history[..size], model, key, part)
   claim node.sums_up(path + [effect], timeline, history[..size], model)
 
-  group = timeline.groups[used]
-  member = group.members[from.uses(:group(used))]
+  group = timeline.groups[spare.index()]
+  member = group.members[from.uses(spare)]
   prove identical(call_of(history[..size], effect.id), some(group.call))
   prove every event in history { not event.finishes(effect.id) }
   prove (path + [effect])[..path.size] == path
@@ -228,7 +228,7 @@ proof fn rejected_extends<State: Equal + Copy + Owned, Call: Equal + Copy + Owne
   node: Node<State>,
   path: [Effect],
   effect: Effect,
-  made: Size,
+  spare: Spare,
 ) {
   require is_well_formed(history),
     timeline.lays_out(history, model, key, part),
@@ -236,11 +236,11 @@ proof fn rejected_extends<State: Equal + Copy + Owned, Call: Equal + Copy + Owne
   require is_trail(path, history[..size], model, key, part),
     from.sums_up(path, timeline, history[..size], model)
   require effect.at == timeline.now(from.frontier), effect.at < size <= node.refuted_at
-  require node.makes_spare(from, :rejected(made), effect.id, timeline, model)
+  require spare.is_rejected(), node.makes_spare(from, spare, effect.id, timeline, model)
   claim is_trail(path + [effect], history[..size], model, key, part)
   claim node.sums_up(path + [effect], timeline, history[..size], model)
 
-  operation = timeline.rejected[made]
+  operation = timeline.rejected[spare.index()]
   prove identical(call_of(history[..size], effect.id), some(operation.call))
   prove every event in history[..size] { not event.finishes(effect.id) }
   prove (path + [effect])[..path.size] == path
