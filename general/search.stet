@@ -8,11 +8,12 @@
 // In a prefix, a call that's still open may have any result. So an ordering that gives a call the
 // wrong result isn't dropped: it's good until that call's return, and is tried after the others.
 //
-// Likewise, a rejected call may have taken effect in a prefix that ends before its return. That
-// can't make a history legal, but it can make it fail later. So those calls are only tried once
-// there are no other moves, by revisiting the orderings that it has.
+// Rejected calls are left out of all this. They're only tried if it runs out of moves, and that's
+// in revisit.stet.
 
-part proofs/complete, proofs/exhaustive, proofs/path, proofs/rebuild, proofs/sound, proofs/work
+part revisit
+part proofs/complete, proofs/exhaustive, proofs/path, proofs/rebuild, proofs/revisited
+part proofs/sound, proofs/work
 
 import ../effect { Effect }
 import ../history { Event, is_well_formed }
@@ -25,7 +26,6 @@ import ./proofs/trail { final_state, has_call, is_trail }
 import ./spares { Spare, started_groups }
 import ./states { States }
 import ./timeline { Frontier, Operation, Timeline, Unfinished }
-import ./turn { Order, Turn, next_turn }
 
 // A partial ordering, which is its parent's followed by one more call.
 type Node<State> {
@@ -46,7 +46,12 @@ type Source = finished(Size) | spare(Spare)
 
 // A node that has moves left. Those before the waiting call at `next` have been tried, and the
 // unfinished calls come after all the waiting ones.
-type Task { node: Size, next: Size, refuted_at: Size, score: Int }
+type Task { rank: Rank, next: Size }
+
+// How promising a node is. To take the highest first is roughly depth first: an ordering with no
+// wrong result, then the best score, then the newest.
+type Rank { refuted_at: Size, score: Int, node: Size }
+Rank is Ordered
 
 // The search goes back over about this many calls before it uses a spare. Much less,
 // and it wastes those to cover for wrong turns. Much more, and it tries everything else first.
@@ -64,22 +69,14 @@ pub type Search<State: Equal + Copy + Owned, Call: Equal + Copy + Owned, Result:
   // The nodes, by frontier and hash of state.
   visited: Map<(Frozen<Frontier>, u64), List<Size>>,
   agenda: Heap<Task> = Heap(),
-  // The rejected calls, latest start first. One may be dropped once `reach` is at its return.
-  suspects: List<Size>,
-  // The suspects have been tried after the first `revisited` nodes, and those in `revisited_early`.
-  revisited: Size = 0,
-  revisited_early: Set<Size> = Set(),
-  // The nodes to revisit early, out of the first `ranked`. They're only ranked once that's needed.
-  leads: Heap<Task> = Heap(),
-  ranked: Size = 0,
+  revisits: Revisits,
   best: Size = 0,
   pub readonly reach: Size,  // The size of the longest prefix that the best node is legal for.
 }
   // Each index that it has stored is in range, and a parent comes before its children.
   claim @best < @nodes.size and @is_retired.size == @nodes.size
-  claim every task in @agenda.items() { task.node < @nodes.size }
-  claim @ranked <= @nodes.size and every task in @leads.items() { task.node < @nodes.size }
-  claim @revisited <= @nodes.size and every index in @suspects { index < @timeline.rejected.size }
+  claim every task in @agenda.items() { task.rank.node < @nodes.size }
+  claim @revisits.is_within(@nodes.size, @timeline.rejected.size)
   claim every _, rivals in @visited {
     every rival in rivals { rival < @nodes.size }
   }
@@ -107,11 +104,7 @@ pub fn Search.new(
   visited[(frontier, model.hash(model.initial))] = [0]
   reach = min(timeline.now(frontier), timeline.end)
   states = States<State>.new(model.initial, timeline.finished.size)
-  suspects = List<Size>.filled_by(timeline.rejected.size, at => timeline.rejected.size - 1 - at)
-  prove every index in 0..suspects.size { suspects.has(index) } by {
-    prove suspects[suspects.size - 1 - index] == index
-  }
-
+  revisits = Revisits.new(timeline)
   kinds = Kinds.new(timeline)
   var search = Search {
     timeline,
@@ -120,7 +113,7 @@ pub fn Search.new(
     states,
     is_retired: [false],
     visited,
-    suspects,
+    revisits,
     reach,
   }
 
@@ -155,17 +148,15 @@ pub fn Search.extend_to(
     invariant if was_exhaustive { @is_exhaustive(model) }
     invariant if was_sound { @is_sound(model) }
     invariant keeps_account(old budget, budget, false)
-    decreases (budget.left, @agenda.size, @revisits_left())
+    decreases (budget.left, @agenda.size, @revisits.left(@nodes.size))
 
     spec before = self
     if @agenda.pop(is_more_promising) is some(task) {
       spec popped = self
       @pursue(task, model, edit budget)
       proof if was_exhaustive { stays_exhaustive(before, task, popped, self, model) }
-    } else if @revisited < @nodes.size {
-      next = next_turn(turn, budget.left)
-      turn = next
-      @revisit(next.order, model, edit budget)
+    } else if not @revisits.is_done(@nodes.size) {
+      @revisit(edit turn, model, edit budget)
     } else {
       return false
     }
@@ -198,23 +189,21 @@ pub fn Search.effects(self, size: Size) -> List<Effect> {
 fn Search.schedule(edit self, index: Size, next: Size) {
   require index < @nodes.size
 
-  @agenda.push(@nodes[index].task(index, next), is_more_promising)
+  node = @nodes[index]
+  rank = node.rank(index, node.used.size + Int(next == node.frontier.waiting.size))
+  @agenda.push(Task { rank, next }, is_more_promising)
 }
 
-fn Node.task(self, index: Size, next: Size) -> Task {
-  spares = @used.size + Int(next == @frontier.waiting.size)
-  score = @frontier.started - spare_penalty * spares
-  Task { node: index, next, refuted_at: @refuted_at, score }
-}
+fn is_more_promising(a: Task, b: Task) -> Bool { a.rank > b.rank }
 
-// Roughly depth first: an ordering with no wrong result, then the best score, then the newest.
-fn is_more_promising(a: Task, b: Task) -> Bool {
-  (a.refuted_at, a.score, a.node) > (b.refuted_at, b.score, b.node)
+// Its rank, as the node at this index, if it's held to have used this many spares.
+fn Node.rank(self, index: Size, spares: Size) -> Rank {
+  Rank { refuted_at: @refuted_at, score: @frontier.started - spare_penalty * spares, node: index }
 }
 
 // Makes a task's next move, and puts any others back on the agenda.
 fn Search.pursue(edit self, task: Task, model: Model<State, Call, Result>, edit budget: Budget) {
-  require task.node < @nodes.size
+  require task.rank.node < @nodes.size
   claim never panics
   claim keeps_account(old budget, budget, fails)
   claim @has_grown_from(old self)
@@ -224,15 +213,16 @@ fn Search.pursue(edit self, task: Task, model: Model<State, Call, Result>, edit 
     @is_consistent(model) and @has_dealt_with(task, model)
   }
 
-  node = @nodes[task.node]
-  if node.refuted_at <= @reach or @is_retired[task.node] { return }
+  index = task.rank.node
+  node = @nodes[index]
+  if node.refuted_at <= @reach or @is_retired[index] { return }
   @states.sweep(node.depth())
   if task.next < node.frontier.waiting.size {
-    @schedule(task.node, task.next + 1)
-    @try_waiting(task.node, task.next, model, edit budget)
+    @schedule(index, task.next + 1)
+    @try_waiting(index, task.next, model, edit budget)
   } else {
     groups = started_groups(@timeline, @timeline.now(node.frontier))
-    @try_spares(task.node, groups, model, edit budget)
+    @try_spares(index, groups, model, edit budget)
   }
 }
 
@@ -364,97 +354,6 @@ fn Search.try_spare(
   proof if (old self).is_consistent(model) {
     offer_is_a_try(self, @nodes[parent], offered, spare, next.id, model)
   }
-}
-
-// After the next node in this order, makes each rejected call that could lead further than the
-// search has got.
-fn Search.revisit(edit self, order: Order, model: Model<State, Call, Result>, edit budget: Budget) {
-  require @revisited < @nodes.size
-  spec was_exhaustive = (old self).is_exhaustive(model) and old @agenda.size == 0
-  claim never panics
-  claim keeps_account(old budget, budget, fails)
-  claim before Budget.spend(purse, _) { is_what_is_left(purse, old budget.left) }
-  claim before Node<State>.step<Call, Result>(node) { has_just_paid(node.price()) }
-  claim identical(@timeline, old @timeline) and @reach >= old @reach
-  claim if (old self).is_sound(model) { @is_sound(model) }
-  claim if succeeds {
-    @has_paid_for_growth(budget, old self, old budget)
-      and (budget.left < old budget.left or @revisits_left() < (old self).revisits_left())
-  }
-
-  claim if succeeds and was_exhaustive { @is_exhaustive(model) }
-
-  lead = if order is :likeliest { @next_lead() } else { none }
-  parent = lead else @revisited
-  if not @is_revisited(parent) and @nodes[parent].refuted_at > @reach and not @is_retired[parent] {
-    now = @timeline.now(@nodes[parent].frontier)
-    open = open_suspects(edit @suspects, @timeline.rejected, now, @reach)
-    if not open.is_empty() {
-      // Only one of a kind is tried, so the steps may not pay for looking at them all.
-      budget.spend(open.size / calls_per_unit)
-      chosen = @kinds.last_to_return(open, @nodes[parent].used, @timeline.rejected)
-      @states.sweep(@nodes[parent].depth())
-      @try_spares(parent, chosen, model, edit budget)
-      proof if was_exhaustive { chosen_stand_in(self, @nodes[parent], open, chosen, model) }
-    }
-  }
-
-  spec tried = self
-  prove if was_exhaustive { @has_revisited(parent, model) } by {
-    if (old self).is_revisited(parent) { stays_revisited(old self, self, parent, model) }
-  }
-
-  if lead is none { @revisited += 1 } else { @revisited_early.add(parent) }
-  proof if was_exhaustive {
-    stays_revisited(tried, self, parent, model)
-    revisit_stays_exhaustive(old self, self, parent, model)
-  }
-}
-
-fn Search.is_revisited(self, index: Size) -> Bool {
-  index < @revisited or @revisited_early.has(index)
-}
-
-// The most promising node that this hasn't given before.
-fn Search.next_lead(edit self) -> Size? {
-  claim never panics
-  claim identical(self, Search { ..old self, leads: @leads, ranked: @ranked })
-  claim if result is some(index) { index < @nodes.size }
-  claim @revisits_left() == (old self).revisits_left() - Int(result is not none)
-
-  for index in @ranked..@nodes.size {
-    invariant @leads.size == old @leads.size + index - @ranked
-
-    @leads.push(@nodes[index].task(index, 0), is_more_promising)
-  }
-
-  @ranked = @nodes.size
-  @leads.pop(is_more_promising)?.node
-}
-
-// The suspects that have started by `now`, and return after `reach`. Those that return sooner are
-// dropped for good, since the budget doesn't pay for passing over them.
-fn open_suspects<Call, Result>(
-  edit suspects: List<Size>,
-  rejected: [Operation<Call, Result>],
-  now: Size,
-  reach: Size,
-) -> List<Size> {
-  proved require every index in suspects { index < rejected.size }
-  claim never panics
-  claim every index in suspects { index < rejected.size }
-  claim every index in result { index < rejected.size and rejected[index].start <= now }
-  claim if are_suspects(old suspects, rejected, reach) {
-    are_suspects(suspects, rejected, reach) and every index, operation in rejected {
-      if operation.start <= now and operation.finish > reach { result.has(index) }
-    }
-  }
-
-  next_to_start = suspects.find_last_where(index => rejected[index].start > now) else -1
-  var open = suspects.split_off(next_to_start + 1)
-  open.retain(index => rejected[index].finish > reach)
-  suspects.extend(open)
-  open
 }
 
 // Adds a node to the tree, unless one that's there can do all that it can.

@@ -28,7 +28,7 @@ pub proof fn Search.has_missed_nothing<State, Call, Result, Part: Key>(
 
 // It has no moves left, and hasn't accounted for the first `size` events.
 pub spec fn Search.has_failed_within(self, size: Int, model: Model<State, Call, Result>) -> Bool {
-  @is_exhaustive(model) and @agenda.size == 0 and @revisited == @nodes.size and @reach < size
+  @is_exhaustive(model) and @agenda.size == 0 and @revisits.is_done(@nodes.size) and @reach < size
 }
 
 // The node can do all that the run can, once that has made `count` calls.

@@ -1,6 +1,6 @@
 // What the search keeps true as it goes: each move from each node is still on the agenda, or has
 // led to a node, or couldn't have got further than the search already has. The rejected calls
-// aren't on the agenda, and wait until their node is revisited.
+// aren't on the agenda, and wait until their node is revisited, which revisited.stet covers.
 
 part of search
 
@@ -11,31 +11,7 @@ pub spec fn Search.is_exhaustive(self, model: Model<State, Call, Result>) -> Boo
     and (every index, node in @nodes {
       every move in 0..=node.frontier.waiting.size { @is_accounted_for(index, move, model) }
     })
-    and are_suspects(@suspects, @timeline.rejected, @reach)
-    and every index: Size {
-      if @is_revisited(index) { @has_revisited(index, model) }
-    }
-}
-
-// They're in order, and have every rejected call that returns after `reach`.
-spec fn are_suspects<Call, Result>(
-  suspects: [Size],
-  rejected: [Operation<Call, Result>],
-  reach: Int,
-) -> Bool {
-  (every index in suspects { index < rejected.size })
-    and (every j in 0..suspects.size {
-      every i in 0..j { rejected[suspects[i]].start > rejected[suspects[j]].start }
-    })
-    and every index, operation in rejected { operation.finish <= reach or suspects.has(index) }
-}
-
-spec fn Search.has_revisited(self, index: Int, model: Model<State, Call, Result>) -> Bool {
-  opaque
-  node = @nodes.get(index) else return false
-  @is_superseded(index) or node.refuted_at <= @reach or every made in 0..@timeline.rejected.size {
-    @has_tried_spare(node, Spare.rejected(made), model)
-  }
+    and @has_made_its_revisits(model)
 }
 
 spec fn Search.is_consistent(self, model: Model<State, Call, Result>) -> Bool {
@@ -73,13 +49,14 @@ spec fn Search.is_accounted_for(
 }
 
 spec fn Search.has_dealt_with(self, task: Task, model: Model<State, Call, Result>) -> Bool {
-  task.node < @nodes.size and every move in task.next..=@nodes[task.node].frontier.waiting.size {
-    @is_accounted_for(task.node, move, model)
-  }
+  task.rank.node < @nodes.size
+    and every move in task.next..=@nodes[task.rank.node].frontier.waiting.size {
+      @is_accounted_for(task.rank.node, move, model)
+    }
 }
 
 spec fn Search.is_pending(self, index: Int, move: Int) -> Bool {
-  any task in @agenda.items() { task.node == index and task.next <= move }
+  any task in @agenda.items() { task.rank.node == index and task.next <= move }
 }
 
 spec fn Search.is_superseded(self, index: Int) -> Bool {
@@ -163,11 +140,7 @@ spec fn Node.adds_one_of(self, added: Kind, from: Node<State>, kinds: Kinds) -> 
 // Nothing has been taken away, and each new node has all of its moves on the agenda.
 spec fn Search.has_grown_from(self, before: Search<State, Call, Result>) -> Bool {
   @has_the_nodes_of(before)
-    and @suspects == before.suspects
-    and @revisited == before.revisited
-    and identical(@revisited_early, before.revisited_early)
-    and @ranked == before.ranked
-    and @leads.size == before.leads.size
+    and identical(@revisits, before.revisits)
     and (every task in before.agenda.items() { @agenda.items().has(task) })
     and every index in before.nodes.size..@nodes.size { @is_pending(index, 0) }
 }
@@ -183,11 +156,6 @@ spec fn Search.has_paid_for_growth(
     or (budget.left == had.left
       and @agenda.size <= before.agenda.size
       and @nodes.size == before.nodes.size)
-}
-
-// Each node comes up once in each order.
-spec fn Search.revisits_left(self) -> Int {
-  (@nodes.size - @revisited) + (@nodes.size - @ranked) + @leads.size
 }
 
 spec fn Search.has_the_nodes_of(self, before: Search<State, Call, Result>) -> Bool {
@@ -227,73 +195,6 @@ proof fn spare_stays_tried<State: Equal + Copy + Owned, Call: Equal + Copy + Own
   }
 }
 
-// To try the last call of each kind to return is to try them all.
-proof fn chosen_stand_in<State: Equal + Copy + Owned, Call: Equal + Copy + Owned, Result: Equal + Copy + Owned>(
-  search: Search<State, Call, Result>,
-  from: Node<State>,
-  open: [Size],
-  chosen: [Spare],
-  model: Model<State, Call, Result>,
-) {
-  spec rejected = search.timeline.rejected
-
-  require search.kinds.fit(search.timeline), search.timeline.is_frontier(from.frontier)
-  require every spare in chosen {
-    spare.is_rejected()
-      and spare.index() < rejected.size
-      and rejected[spare.index()].start <= search.timeline.now(from.frontier)
-      and not from.used.has(spare)
-      and search.has_tried_spare(from, spare, model)
-  }
-
-  require every index in open {
-    index < rejected.size
-      and (from.used.has(Spare.rejected(index))
-        or any spare in chosen { search.kinds.can_stand_in(spare, index, rejected) })
-  }
-
-  claim every index in open { search.has_tried_spare(from, Spare.rejected(index), model) }
-}
-
-proof fn stays_revisited<State: Equal + Copy + Owned, Call: Equal + Copy + Owned, Result: Equal + Copy + Owned>(
-  before: Search<State, Call, Result>,
-  after: Search<State, Call, Result>,
-  index: Int,
-  model: Model<State, Call, Result>,
-) {
-  require after.has_the_nodes_of(before), before.has_revisited(index, model)
-  claim after.has_revisited(index, model)
-}
-
-// One more node is revisited, when there's nothing on the agenda.
-proof fn revisit_stays_exhaustive<State: Equal + Copy + Owned, Call: Equal + Copy + Owned, Result: Equal + Copy + Owned>(
-  before: Search<State, Call, Result>,
-  after: Search<State, Call, Result>,
-  parent: Size,
-  model: Model<State, Call, Result>,
-) {
-  require before.is_exhaustive(model), before.agenda.size == 0
-  require after.has_the_nodes_of(before), after.is_consistent(model)
-  require every index in before.nodes.size..after.nodes.size { after.is_pending(index, 0) }
-  require are_suspects(after.suspects, before.timeline.rejected, before.reach)
-  require after.has_revisited(parent, model)
-  require every index: Size {
-    if after.is_revisited(index) { before.is_revisited(index) or index == parent }
-  }
-
-  claim after.is_exhaustive(model)
-
-  prove every index, node in after.nodes {
-    every move in 0..=node.frontier.waiting.size { after.is_accounted_for(index, move, model) }
-  } by {
-    if index < before.nodes.size { prove before.is_accounted_for(index, move, model) }
-  }
-
-  prove every index: Size {
-    if before.is_revisited(index) { after.has_revisited(index, model) }
-  }
-}
-
 // A task is taken off the agenda, and then dealt with.
 proof fn stays_exhaustive<State: Equal + Copy + Owned, Call: Equal + Copy + Owned, Result: Equal + Copy + Owned>(
   before: Search<State, Call, Result>,
@@ -313,14 +214,14 @@ proof fn stays_exhaustive<State: Equal + Copy + Owned, Call: Equal + Copy + Owne
   prove every index, node in after.nodes {
     every move in 0..=node.frontier.waiting.size { after.is_accounted_for(index, move, model) }
   } by {
-    if index < before.nodes.size and not (index == task.node and move >= task.next) {
+    if index < before.nodes.size and not (index == task.rank.node and move >= task.next) {
       prove before.is_accounted_for(index, move, model)
       prove popped.is_accounted_for(index, move, model)
     }
   }
 
   prove every index: Size {
-    if before.is_revisited(index) { after.has_revisited(index, model) }
+    if before.revisits.has(index) { after.has_revisited(index, model) }
   } by {
     stays_revisited(before, after, index, model)
   }
