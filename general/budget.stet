@@ -1,5 +1,7 @@
 // The work that a search may still do. A unit pays for one step of the model, or for one comparison
-// with something that the search has already seen. Those cost more while many calls are open.
+// with a node that the search has already seen, and `Node.cost` adds to that while many calls are
+// open. `Search.revisit` also pays for looking at the rejected calls that are open. README.md gives
+// the prices.
 
 pub type Budget { pub readonly left: Size }
 pub data Exhausted {}
