@@ -1,4 +1,4 @@
-import ./register { History }
+import ./test/support/register { History }
 
 fn accepts(history: History, order: List<Int>) -> Bool {
   verify(history, register.model(), _ => (), order)

@@ -1,9 +1,9 @@
 import random
 import sim
 import tasks
-import ./register { History }
-import ./store
+import ./test/support/register { History }
 import ./test/support/simulation { Load }
+import ./test/support/store { on }
 
 fn verdict(history: History) -> Verdict { check(history, register.model(), 1_000) }
 
@@ -90,8 +90,6 @@ test "a search that would take for ever stops" {
   for id in 1..=60 { history.push(:finish(id, :done)) }
   expect check(history, register.model(), 20_000) == :undecided(61)
 }
-
-fn on(name: Str, action: register.Call) -> store.Call { store.Call { name, action } }
 
 test "the parts' orderings are merged by real time" {
   history: store.History = [

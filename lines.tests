@@ -2,7 +2,7 @@
 
 import ./fifo
 import ./linearisable { Malformed, check, check_legality }
-import ./register { History, busy_model }
+import ./test/support/register { History, busy_model }
 
 test "each number that the general check gives leads to the line that it's about" {
   first_lines: History = [:start(1, :set(7)), :finish(1, :busy), :start(2, :get)]

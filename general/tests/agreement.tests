@@ -5,10 +5,10 @@ import ../../linearisable {
   Event, Legality, Model, Place, Verdict, check, check_by_key, check_legality,
   check_legality_by_key,
 }
-import ../../reference
-import ../../register { History, Reply }
-import ../../store
+import ../../test/support/reference
+import ../../test/support/register { History, Reply }
 import ../../test/support/simulation { Load, Rejection }
+import ../../test/support/store
 
 const plenty = 10_000_000
 
@@ -289,18 +289,13 @@ test "a history that's stretched by hundreds of calls fails where its small core
   }
 }
 
-fn random_store_call(edit rng: Rng) -> store.Call {
-  actions = [register.Call.get, :get, :set(rng.below(3)), :swap(rng.below(3), rng.below(3))]
-  store.Call { name: "key {rng.below(3)}", action: actions[rng.below(actions.size)] }
-}
-
 fn random_store_history(edit rng: Rng) -> store.History {
   load = Load { calls: 8, clients: 3, timeouts: 0.2 }
   var history = simulation.record(
     store.model(),
     load,
     edit rng,
-    (edit dice, _, _) => random_store_call(edit dice),
+    (edit dice, _, _) => store.random_call(edit dice),
   )
   for edit event in history {
     if event is :finish(id, :value(_)) and rng.chance(0.4) {
@@ -326,7 +321,7 @@ test "splitting by independent keys changes neither the verdict nor the failing 
 
 test "a split history with rejections, true or false, gets the slow checker's verdict" (seed: Int) {
   var rng = random.new(seed)
-  model = Model { ..store.model(), is_rejection: register.is_busy }
+  model = store.busy_model()
   for _ in 0..20 {
     var history = random_store_history(edit rng)
     for edit event in history {
@@ -340,7 +335,7 @@ test "a split history with rejections, true or false, gets the slow checker's ve
 
 test "asking only about a split history is checking it without the rejected calls" (seed: Int) {
   var rng = random.new(seed)
-  model = Model { ..store.model(), is_rejection: register.is_busy }
+  model = store.busy_model()
   var history = random_store_history(edit rng)
   for edit event in history {
     if event is :finish(id, _) and rng.chance(0.3) { event = :finish(id, :busy) }

@@ -1,12 +1,12 @@
 // What a check is charged. The prices here are worked out by hand, from README.md.
 
 import random
-import ../../cost { least_budget }
 import ../../linearisable { Event, Model, check, check_by_key }
-import ../../reference
-import ../../register
-import ../../store
+import ../../test/support/cost { least_budget }
+import ../../test/support/reference
+import ../../test/support/register
 import ../../test/support/simulation { Load, Rejection }
+import ../../test/support/store
 
 // A call adds to a counter, and returns the new total.
 fn add(total: Int, amount: Int) -> (Int, Int) { (total + amount, total + amount) }
@@ -69,11 +69,6 @@ test "going back a long way costs a step for each state that has to be rebuilt" 
   expect 3 * 1_000 + 1 + 600 < cost_of(stalled_read(1_000), counter()) < 3 * 1_000 + 1 + 1_000
 }
 
-fn random_call(edit rng: random.Rng) -> store.Call {
-  actions = [register.Call.get, :set(rng.below(3)), :swap(rng.below(3), rng.below(3))]
-  store.Call { name: "key {rng.below(3)}", action: actions[rng.below(actions.size)] }
-}
-
 fn events_on(name: Str, history: store.History) -> store.History {
   ids = history.filter_map(event => match event {
     :start(id, call) if call.name == name => some(id)
@@ -89,7 +84,8 @@ test "the keys share one budget, so a legal history costs what its keys do by th
   var rng = random.new(seed)
   model = store.model()
   load = Load { calls: 20, clients: 4, timeouts: 0.1 }
-  history = simulation.record(model, load, edit rng, (edit dice, _, _) => random_call(edit dice))
+  history =
+    simulation.record(model, load, edit rng, (edit dice, _, _) => store.random_call(edit dice))
 
   var total = 0
   for key in 0..3 {
@@ -103,10 +99,7 @@ test "the keys share one budget, so a legal history costs what its keys do by th
 test "a split history is undecided at the first return that the budget doesn't reach" {
   var history = store.History()
   for id in 0..9 {
-    history += [
-      :start(id, store.Call { name: "key {id % 3}", action: :set(id) }),
-      :finish(id, :done),
-    ]
+    history += [:start(id, store.on("key {id % 3}", :set(id))), :finish(id, :done)]
   }
 
   for budget in 0..9 {
@@ -123,7 +116,7 @@ test "rejected calls cost nothing, unless they're open where the history fails" 
     model,
     Load { calls: 12, clients: 4, timeouts: 0.1 },
     edit rng,
-    (edit dice, _, _) => random_call(edit dice).action,
+    (edit dice, _, _) => store.random_call(edit dice).action,
     Rejection<register.Reply> { chance: 0.3, result: :busy },
   )
 

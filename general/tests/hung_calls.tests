@@ -2,12 +2,12 @@
 // are about the work that it takes to find where such a history fails.
 
 import random { Rng }
-import ../../cost { least_budget }
 import ../../linearisable { Event, Model, Prefix, check }
-import ../../reference
-import ../../register
 import ../../test/support/append_log { items_with_stuck, stuck_write }
+import ../../test/support/cost { least_budget }
 import ../../test/support/counter { stuck_adds }
+import ../../test/support/reference
+import ../../test/support/register
 
 test "a stuck write that's read and then rejected is found, whether it landed first or late" {
   ahead = each(5_000, 4_990, 0)

@@ -2,9 +2,9 @@
 
 import random
 import ../../linearisable { Event, Model, check }
-import ../../register
 import ../../test/support/append_log { stuck_write }
 import ../../test/support/counter { stuck_adds }
+import ../../test/support/register
 import ../../test/support/simulation { Load }
 
 const budget = 10_000_000

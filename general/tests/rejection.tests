@@ -2,20 +2,17 @@
 
 import random
 import ../../linearisable { Event, Malformed, Model, Prefix, Verdict, check, check_by_key }
-import ../../register { History }
-import ../../store
+import ../../test/support/register { History }
 import ../../test/support/simulation { Load, Rejection }
+import ../../test/support/store { on }
 
 const budget = 10_000_000
 
 fn verdict(history: History) -> Verdict { check(history, register.busy_model(), budget) }
 
 fn split_verdict(history: store.History) -> Verdict {
-  model = Model { ..store.model(), is_rejection: register.is_busy }
-  check_by_key(history, model, store.key, budget)
+  check_by_key(history, store.busy_model(), store.key, budget)
 }
-
-fn on(name: Str, action: register.Call) -> store.Call { store.Call { name, action } }
 
 fn read_after_a_rejected_write(seen: Int) -> History {
   [

@@ -4,7 +4,7 @@
 import random { Rng }
 import ../../fifo { Call, Event, Reply }
 import ../../linearisable { Model, check_by_key }
-import ../../reference
+import ../../test/support/reference
 import ../../test/support/threads { Workload }
 
 type Trace = List<Event<Int, Int>>

@@ -1,7 +1,7 @@
-// A model for the tests: a register with compare-and-swap.
+// A model of a register with compare-and-swap.
 
-import ./history { Event }
-import ./model { Model }
+import ../../history { Event }
+import ../../model { Model }
 
 pub type Call = get | set(Int) | swap(Int, Int)
 pub type Reply = value(Int) | done | refused | busy

@@ -1,8 +1,8 @@
 // A slow checker, written from the words of SPEC.md. It tries every ordering of every prefix, and
 // shares no code with the package. It deletes the calls that were rejected within a prefix first.
 
-import ./history { Event }
-import ./model { Model }
+import ../../history { Event }
+import ../../model { Model }
 
 // The size of the shortest prefix that has no legal ordering, if there's one.
 pub fn shortest_failure<State: Copy + Owned, Call: Copy, Result: Equal + Copy>(
