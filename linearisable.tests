@@ -1,6 +1,8 @@
 import random
 import sim
 import tasks
+import ./test/support/counter
+import ./test/support/hashes { hash_list }
 import ./test/support/register { History }
 import ./test/support/simulation { Load }
 import ./test/support/store { on }
@@ -123,12 +125,6 @@ test "a key that's too hard doesn't hide an earlier failure of another" {
     == :illegal(Prefix { size: 62, order: [] })
 }
 
-fn hash_log(log: List<Int>) -> u64 {
-  var hash: u64 = 0
-  for entry in log { hash = hash *% 1_000_003 +% u64.wrap(entry) }
-  hash
-}
-
 fn append(log: List<Int>, entry: Int) -> (List<Int>, Bool) { (log + [entry], true) }
 
 test "a hash saves comparing the many states that the same calls can lead to" {
@@ -140,13 +136,13 @@ test "a hash saves comparing the many states that the same calls can lead to" {
 
   plain = Model<List<Int>, Int, Bool> { initial: [], step: append }
   expect check(history, plain, 5_000) == :undecided(13)
-  expect check(history, Model { ..plain, hash: hash_log }, 5_000)
+  expect check(history, Model { ..plain, hash: hash_list }, 5_000)
     is :illegal(Prefix { size: 14, .. })
   expect check(history, plain, 500_000) is :illegal(Prefix { size: 14, .. })
 }
 
 // The same entries, added in another order, make an equal Set with another hash.
-fn hash_in_order(entries: Set<Int>) -> u64 { hash_log(entries.keys()) }
+fn hash_in_order(entries: Set<Int>) -> u64 { hash_list(entries.keys()) }
 
 fn insert(entries: Set<Int>, entry: Int) -> (Set<Int>, Bool) {
   (entries.union(Set.of([entry])), true)
@@ -256,14 +252,11 @@ test "equal calls that never returned still count if they're too far apart to be
   expect verdict(history) is :legal(_)
 }
 
-fn add(total: Int, amount: Int) -> (Int, Int) { (total + amount, total + amount) }
-
 test "a state that's rebuilt includes the calls that never returned" {
   // The search has dropped the total that call 0 read by the time that it sees the result.
-  var history: List<Event<Int, Int>> = [:start(-1, 1_000), :start(-2, 7), :start(0, 0)]
-  for id in 1..=600 { history += [:start(id, 1), :finish(id, 7 + id)] }
-  history.push(:finish(0, 7 + 50))
-  expect check(history, Model { initial: 0, step: add }, 100_000) is :legal(order)
+  lost: counter.History = [:start(-1, :add(1_000)), :start(-2, :add(7))]
+  model = Model { initial: 0, step: counter.model().step }
+  expect check(lost + counter.stalled_read(600, 7, 7 + 50), model, 100_000) is :legal(order)
     and order[0] == -2
     and order[51] == 0
 }

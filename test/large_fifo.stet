@@ -3,7 +3,8 @@
 
 import random { Rng }
 import tasks
-import linearisable/fifo { Event, Fault, Reply, Verdict }
+import linearisable/fifo { Event, Fault, Verdict }
+import ./support/queue_calls { pop, push }
 import ./support/threads { Workload }
 
 type Trace = List<Event<Int, Int>>
@@ -42,13 +43,7 @@ fn expect_failure(name: Str, trace: Trace, fault: Fault, calls: Size) {
   })
 }
 
-fn push(id: Int, queue: Int = 0) -> Trace { [:start(id, :push(queue, id)), :finish(id, :done)] }
-
-fn pop(id: Int, reply: Reply<Int>, queue: Int = 0) -> Trace {
-  [:start(id, :pop(queue)), :finish(id, reply)]
-}
-
-// The ticket's eighth case.
+// Checks a recorded trace, and then the same with a pop near its end of an item that nobody pushed.
 fn check_late_bad_pop(edit rng: Rng) {
   name = "200,000 calls by 32 threads, 10,000 deep"
   var trace = threads.record(
@@ -74,7 +69,7 @@ fn check_recorded(name: Str, load: Workload, edit rng: Rng) {
   var trace = threads.record(load, edit rng)
   expect_legal(name, trace)
 
-  trace += push(-1) + push(-2) + pop(-3, :item(-2)) + pop(-4, :item(-1))
+  trace += push(-1, 0, -1) + push(-2, 0, -2) + pop(-3, 0, :item(-2)) + pop(-4, 0, :item(-1))
   measure("{name}, out_of_order", trace, verdict => {
     verdict is :illegal(failure)
       and failure.size >= trace.size - 2
@@ -86,8 +81,8 @@ fn check_recorded(name: Str, load: Workload, edit rng: Rng) {
 // fail.
 fn check_relay() {
   items = million / 2
-  var trace = push(0) + [:start(-1, :pop(0))]
-  for id in 1..items { trace += push(id) + pop(items + id, :item(id - 1)) }
+  var trace = push(0, 0, 0) + [:start(-1, :pop(0))]
+  for id in 1..items { trace += push(id, 0, id) + pop(items + id, 0, :item(id - 1)) }
   expect_failure(
     "a relay of 500,000 items",
     trace + [:finish(-1, :empty)],
@@ -100,12 +95,12 @@ fn check_relay() {
 fn check_open_pops() {
   items = million / 2
   var trace = Trace()
-  for id in 0..items { trace += push(id) }
+  for id in 0..items { trace += push(id, 0, id) }
   for id in 1..items { trace.push(:start(items + id, :pop(0))) }
   name = "500,000 pops that never return"
-  expect_failure(name, trace + pop(-1, :empty), :wrongly_empty, items + 1)
-  expect_failure(name, trace + push(-1) + pop(-2, :item(-1)), :out_of_order, items + 2)
-  expect_legal(name, trace + [:start(-1, :pop(0))] + pop(-2, :empty))
+  expect_failure(name, trace + pop(-1, 0, :empty), :wrongly_empty, items + 1)
+  expect_failure(name, trace + push(-1, 0, -1) + pop(-2, 0, :item(-1)), :out_of_order, items + 2)
+  expect_legal(name, trace + [:start(-1, :pop(0))] + pop(-2, 0, :empty))
 }
 
 // Every call is open at once, and they return in any order.
@@ -128,8 +123,8 @@ fn check_overlap(edit rng: Rng) {
 fn check_many_failures() {
   queues = million / 2
   var trace = Trace()
-  for queue in 0..queues { trace += push(queue, queue) }
-  for queue in reverse 0..queues { trace += pop(queues + queue, :empty, queue) }
+  for queue in 0..queues { trace += push(queue, queue, queue) }
+  for queue in reverse 0..queues { trace += pop(queues + queue, queue, :empty) }
   measure("500,000 queues that all fail", trace, verdict => {
     verdict is :illegal(failure)
       and failure.size == 2 * queues + 2

@@ -1,72 +1,65 @@
 // What a check is charged. The prices here are worked out by hand, from README.md.
 
 import random
-import ../../linearisable { Event, Model, check, check_by_key }
+import ../../linearisable { Model, check, check_by_key }
 import ../../test/support/cost { least_budget }
+import ../../test/support/counter { History, stalled_read, stuck_adds }
 import ../../test/support/reference
 import ../../test/support/register
 import ../../test/support/simulation { Load, Rejection }
 import ../../test/support/store
 
-// A call adds to a counter, and returns the new total.
-fn add(total: Int, amount: Int) -> (Int, Int) { (total + amount, total + amount) }
-fn hash_total(total: Int) -> u64 { u64.wrap(total) }
+type Counter = Model<Int, counter.Call, counter.Reply>
 
-// With this hash, the search never compares two different totals.
-fn counter() -> Model<Int, Int, Int> { Model { initial: 0, step: add, hash: hash_total } }
+// With this model's hash, the search never compares two different totals.
+fn hashed() -> Counter { counter.model_with_no_rejections() }
 
 // `lost` calls that never return, and then `open` that overlap and show that all of those were
 // made.
-fn increments(lost: Int, open: Int) -> List<Event<Int, Int>> {
-  var history = List<Event<Int, Int>>()
-  for id in 1..=lost + open { history.push(:start(id, 1)) }
-  for id in lost + 1..=lost + open { history.push(:finish(id, id)) }
+fn increments(lost: Int, open: Int) -> History {
+  var history = History()
+  for id in 1..=lost + open { history.push(:start(id, :add_and_get(1))) }
+  for id in lost + 1..=lost + open { history.push(:finish(id, :total(id))) }
   history
 }
 
-fn cost_of(history: [Event<Int, Int>], model: Model<Int, Int, Int>) -> Size {
+fn cost_of(history: History, model: Counter) -> Size {
   least_budget(budget => check(history, model, budget))
 }
 
 test "a step costs a unit, and one more for every 32 calls that are open" {
-  expect cost_of(increments(0, 31), counter()) == 31
-  expect cost_of(increments(0, 32), counter()) == 31 + 2
-  expect cost_of(increments(0, 64), counter()) == 31 + 32 * 2 + 3
+  expect cost_of(increments(0, 31), hashed()) == 31
+  expect cost_of(increments(0, 32), hashed()) == 31 + 2
+  expect cost_of(increments(0, 64), hashed()) == 31 + 32 * 2 + 3
 }
 
 test "the step of a call that never returned costs as much as any other" {
   // The 40 open calls are each tried first, and then the lost one is made. They go in order after
   // that, with 41 calls counting toward the price of the first, and 2 toward that of the last.
-  expect cost_of(increments(1, 40), counter()) == 40 * 2 + 2 + (10 * 2 + 30)
+  expect cost_of(increments(1, 40), hashed()) == 40 * 2 + 2 + (10 * 2 + 30)
 }
 
 test "calls that never returned count toward the price, once they have been made" {
   // The one open call is tried before each lost call is made, and once more at the end.
-  expect cost_of(increments(30, 1), counter()) == 30 * 2 + 1
-  expect cost_of(increments(40, 1), counter()) == 31 * 2 + 9 * 4 + 2
+  expect cost_of(increments(30, 1), hashed()) == 30 * 2 + 1
+  expect cost_of(increments(40, 1), hashed()) == 31 * 2 + 9 * 4 + 2
 }
 
 test "a comparison costs as much as a step from the dearer of its two points" {
   // Without the hash, the point after the lost call is compared with the one before it.
-  unhashed = Model { initial: 0, step: add }
+  unhashed = Model { initial: 0, step: hashed().step }
   for (open, price) in [(30, 1), (31, 2), (62, 2), (63, 3)] {
     history = increments(1, open)
-    expect cost_of(history, unhashed) == cost_of(history, counter()) + price
+    expect cost_of(history, unhashed) == cost_of(history, hashed()) + price
   }
 }
 
-// A read stays open while `adds` calls go by, and then says that it came before them all.
-fn stalled_read(adds: Int) -> List<Event<Int, Int>> {
-  var history: List<Event<Int, Int>> = [:start(0, 0)]
-  for id in 1..=adds { history += [:start(id, 1), :finish(id, id)] }
-  history + [:finish(0, 0)]
-}
-
 test "going back a long way costs a step for each state that has to be rebuilt" {
+  // The read says that it came before all the adds.
   // Each add is made without the read, then the read is tried at each point, and then each add is
   // made after it. Further back than 128 calls, the state may have to be rebuilt too.
-  expect cost_of(stalled_read(128), counter()) == 3 * 128 + 1
-  expect 3 * 1_000 + 1 + 600 < cost_of(stalled_read(1_000), counter()) < 3 * 1_000 + 1 + 1_000
+  expect cost_of(stalled_read(128, 0, 0), hashed()) == 3 * 128 + 1
+  expect 3 * 1_000 + 1 + 600 < cost_of(stalled_read(1_000, 0, 0), hashed()) < 3 * 1_000 + 1 + 1_000
 }
 
 fn events_on(name: Str, history: store.History) -> store.History {
@@ -127,22 +120,15 @@ test "rejected calls cost nothing, unless they're open where the history fails" 
   }
 }
 
-fn is_negative(total: Int) -> Bool { total < 0 }
-
 test "a rejected call that's open where the history fails costs a step wherever it could go" {
   // The read is tried, then the rejected add is made, and then the read is tried again.
-  history: List<Event<Int, Int>> = [:start(1, 1), :start(2, 0), :finish(2, 9), :finish(1, -1)]
-  expect cost_of(history, Model { ..counter(), is_rejection: is_negative }) == 3
+  expect cost_of(stuck_adds([1], 9), counter.model()) == 3
 }
 
 test "equal rejected calls cost one step at a point, and a unit for every 32 that are open" {
   // A read is tried at each point. Each rejected add leads to a new one, which costs a unit more to
   // leave once it has the read waiting and 31 adds made.
-  model = Model { ..counter(), is_rejection: is_negative }
   for (adds, price) in [(30, 31 + 30), (31, 33 + 31), (32, 35 + 33 + 33)] {
-    history = List.filled_by(adds, id => Event<Int, Int>.start(id, 1))
-      + [:start(-1, 0), :finish(-1, 99)]
-      + List.filled_by(adds, id => Event<Int, Int>.finish(id, -1))
-    expect cost_of(history, model) == price
+    expect cost_of(stuck_adds(List.filled(adds, 1), 99), counter.model()) == price
   }
 }

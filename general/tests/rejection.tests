@@ -1,7 +1,8 @@
 // Calls that the server rejected. agreement.tests has the random histories with those.
 
 import random
-import ../../linearisable { Event, Malformed, Model, Prefix, Verdict, check, check_by_key }
+import ../../linearisable { Malformed, Prefix, Verdict, check, check_by_key }
+import ../../test/support/counter
 import ../../test/support/register { History }
 import ../../test/support/simulation { Load, Rejection }
 import ../../test/support/store { on }
@@ -155,16 +156,11 @@ test "another key can fail between a write's being read and its rejection" {
   expect split_verdict(history) == :illegal(Prefix { size: 5, order: [1, 2] })
 }
 
-fn add(total: Int, amount: Int) -> (Int, Int?) { (total + amount, total + amount) }
-fn is_missing(total: Int?) -> Bool { total is none }
-
 test "a state that's rebuilt includes a call that's rejected later" {
   // The search has dropped the total that call 0 read by the time that it sees the result.
-  var history: List<Event<Int, Int?>> = [:start(-1, 1_000), :start(-2, 7), :start(0, 0)]
-  for id in 1..=600 { history += [:start(id, 1), :finish(id, 7 + id)] }
-  history += [:finish(0, 7 + 50), :finish(-1, none), :finish(-2, none)]
-  model = Model { initial: 0, step: add, is_rejection: is_missing }
-  expect check(history, model, budget) is :illegal(Prefix { size, order })
+  hung: counter.History = [:start(-1, :add(1_000)), :start(-2, :add(7))]
+  history = hung + counter.stalled_read(600, 7, 7 + 50) + [:finish(-1, :busy), :finish(-2, :busy)]
+  expect check(history, counter.unhashed_model(), budget) is :illegal(Prefix { size, order })
     and size == history.size
     and order[0] == -2
     and order[51] == 0

@@ -1,9 +1,10 @@
-// Compares the queue check with the general check of a plain queue, which is written from the
-// ticket.
+// Compares the queue check with the general check of a plain queue. That model is written here, and
+// shares no code with the package.
 
 import random { Rng }
 import ../../fifo { Call, Event, Reply }
 import ../../linearisable { Model, check_by_key }
+import ../../test/support/hashes { hash_list }
 import ../../test/support/reference
 import ../../test/support/threads { Workload }
 
@@ -20,11 +21,7 @@ fn step(items: List<(Int, Int)>, call: Call<Int, Int>) -> (List<(Int, Int)>, Rep
   }
 }
 
-fn hash(items: List<(Int, Int)>) -> u64 {
-  var mixed: u64 = 0
-  for (_, item) in items { mixed = mixed *% 1_000_003 +% u64.wrap(item) }
-  mixed
-}
+fn hash(items: List<(Int, Int)>) -> u64 { hash_list(items.map(((_, item)) => item)) }
 
 fn plain() -> Model<List<(Int, Int)>, Call<Int, Int>, Reply<Int>> {
   Model { initial: [], step, hash }

@@ -3,12 +3,13 @@
 
 import ../../history { Event }
 import ../../model { Model }
+import ./hashes { hash_list }
 
 pub type Call = append(Int) | get
 pub type Reply = done | items(List<Int>) | busy
 pub type History = List<Event<Call, Reply>>
 
-pub fn model() -> Model<List<Int>, Call, Reply> { Model { ..unhashed_model(), hash } }
+pub fn model() -> Model<List<Int>, Call, Reply> { Model { ..unhashed_model(), hash: hash_list } }
 
 pub fn unhashed_model() -> Model<List<Int>, Call, Reply> {
   Model { initial: [], step, is_rejection: is_busy }
@@ -21,12 +22,6 @@ fn step(items: List<Int>, call: Call) -> (List<Int>, Reply) {
     :append(item) => (items + [item], :done)
     :get => (items, :items(items))
   }
-}
-
-fn hash(items: List<Int>) -> u64 {
-  var mixed: u64 = 0
-  for item in items { mixed = mixed *% 1_000_003 +% u64.wrap(item) }
-  mixed
 }
 
 // The numbers from 1 to `appends`, with -1 after the first `ahead` of them.

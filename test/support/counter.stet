@@ -3,7 +3,7 @@
 import ../../history { Event }
 import ../../model { Model }
 
-pub type Call = add(Int) | get
+pub type Call = add(Int) | get | add_and_get(Int)
 pub type Reply = done | total(Int) | busy
 pub type History = List<Event<Call, Reply>>
 
@@ -22,6 +22,7 @@ fn step(total: Int, call: Call) -> (Int, Reply) {
   match call {
     :add(amount) => (total + amount, :done)
     :get => (total, :total(total))
+    :add_and_get(amount) => (total + amount, :total(total + amount))
   }
 }
 
@@ -37,6 +38,17 @@ pub fn keyed_model() -> Model<Int, Keyed, Reply> {
 pub fn key(keyed: Keyed) -> Text { keyed.name }
 
 fn keyed_step(total: Int, keyed: Keyed) -> (Int, Reply) { step(total, keyed.call) }
+
+// Call 0 starts a get, and stays open while calls 1 and up each add 1 in turn. They see the total
+// go up from `base`, and call 0 then returns `seen`.
+pub fn stalled_read(adds: Int, base: Int, seen: Int) -> History {
+  var history: History = [:start(0, :get)]
+  for id in 1..=adds {
+    history += [:start(id, :add_and_get(1)), :finish(id, :total(base + id))]
+  }
+
+  history + [:finish(0, :total(seen))]
+}
 
 // Calls 1 and up start to add these amounts. Call 0 gets `seen`, and they're rejected in turn.
 pub fn stuck_adds(amounts: [Int], seen: Int) -> History {
