@@ -4,23 +4,15 @@ import linearisable { Event, Verdict, check, check_by_key, check_legality }
 import random { Rng }
 import /demo/database { Call, Reply }
 import /demo/queue
+import ./support/outcomes { TooSlow, WrongVerdict, is_expected }
 import ./support/simulation { Load, Rejection }
 
 const budget = 50_000_000
 
-data WrongVerdict { name: Text }
-data TooSlow { name: Text }
-
 // Runs a check, which should find the history legal, or else failing at this size.
 fn measure<E>(name: Str, failure: Size?, run: fn() -> Verdict fails E) {
   start = Clock.monotonic()
-  is_right = match run() {
-    :legal(_) => failure is none
-    :illegal(prefix) => failure == prefix.size
-    :undecided(_) => false
-  }
-
-  if not is_right { fail WrongVerdict { name } }
+  if not is_expected(run(), failure) { fail WrongVerdict { name } }
   Console.print("{name}: {(Clock.monotonic() - start).ms()} ms")
 }
 
@@ -74,9 +66,9 @@ fn write_of(id: Int, value: Int) -> List<Event<Call, Reply>> {
   [:start(id, Call { key: "", action: :put(value) }), :finish(id, :done)]
 }
 
-fn check_rejections(calls: Size, edit rng: Rng) {
-  start = Clock.monotonic()
-  log = simulation.record(
+// A legal log of 5 clients on one key, in which one call in five is rejected.
+fn busy_log(calls: Size, edit rng: Rng) -> List<Event<Call, Reply>> {
+  simulation.record(
     database.model(),
     Load { calls, clients: 5 },
     edit rng,
@@ -85,12 +77,16 @@ fn check_rejections(calls: Size, edit rng: Rng) {
     },
     Rejection<Reply> { chance: 0.2, result: :busy },
   )
+}
 
-  name = "{calls.with_commas()} calls on one key, 20% rejected"
+// Checks that log, and then the same with a last read of a value that nobody wrote.
+fn check_busy_log(name: Str, log: [Event<Call, Reply>]) {
   check_one_key("{name}, legal", log, none)
   check_one_key("{name}, failing", log + read_of(-1), log.size + 2)
+}
 
-  // A write that's open throughout explains a read until the very last event.
+// A write that's open throughout explains a read until the very last event.
+fn check_read_of_a_rejected_write(name: Str, log: [Event<Call, Reply>]) {
   for (place, middle) in [
     ("first", read_of(-1) + write_of(-3, 0) + log),
     ("last", log + read_of(-1)),
@@ -101,24 +97,37 @@ fn check_rejections(calls: Size, edit rng: Rng) {
       fail WrongVerdict { name: "{name}, asked only whether it's legal" }
     }
   }
+}
 
-  var overlapping =
-    List.filled_by(calls, id => Event<Call, Reply>.start(id, Call { key: "", action: :put(id) }))
-  overlapping += read_of(0)
-  for id in 0..calls { overlapping.push(:finish(id, :busy)) }
-  check_one_key("{calls.with_commas()} rejected writes, all open at once", overlapping, none)
+// A write of each value starts, a read sees `seen`, and then the writes are rejected in turn.
+fn hung_writes(values: [Int], seen: Int) -> List<Event<Call, Reply>> {
+  var log = List<Event<Call, Reply>>()
+  for id, value in values { log.push(:start(id, Call { key: "", action: :put(value) })) }
+  log += read_of(seen)
+  for id in 0..values.size { log.push(:finish(id, :busy)) }
+  log
+}
 
-  // It only takes one of these to explain the read, and the last to return does so for longest.
-  for id in 0..calls {
-    overlapping[id] = :start(id, Call { key: "", action: :put(1) })
-  }
+fn check_different_hung_writes(calls: Size) {
+  log = hung_writes(List.filled_by(calls, id => Int(id)), 0)
+  check_one_key("{calls.with_commas()} rejected writes, all open at once", log, none)
+}
 
-  overlapping[calls + 1] = :finish(-1, :value(1))
-  check_one_key(
-    "{calls.with_commas()} equal rejected writes, of which one is read",
-    overlapping,
-    overlapping.size,
-  )
+// It only takes one of these to explain the read, and the last to return does so for longest.
+fn check_equal_hung_writes(calls: Size) {
+  log = hung_writes(List.filled(calls, 1), 1)
+  check_one_key("{calls.with_commas()} equal rejected writes, of which one is read", log, log.size)
+}
+
+// The four scenarios with rejected calls share one time limit.
+fn check_rejections(calls: Size, edit rng: Rng) {
+  start = Clock.monotonic()
+  name = "{calls.with_commas()} calls on one key, 20% rejected"
+  log = busy_log(calls, edit rng)
+  check_busy_log(name, log)
+  check_read_of_a_rejected_write(name, log)
+  check_different_hung_writes(calls)
+  check_equal_hung_writes(calls)
   if Clock.monotonic() - start > 10s * calls / 20_000 { fail TooSlow { name } }
 }
 

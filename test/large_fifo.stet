@@ -4,16 +4,13 @@
 import random { Rng }
 import tasks
 import linearisable/fifo { Event, Fault, Verdict }
+import ./support/outcomes { TooLarge, TooSlow, WrongVerdict }
 import ./support/queue_calls { pop, push }
 import ./support/threads { Workload }
 
 type Trace = List<Event<Int, Int>>
 
 const million = 1_000_000
-
-data WrongVerdict { name: Text }
-data TooSlow { name: Text }
-data TooLarge { name: Text }
 
 // The limits are several times what a check needs, and a tiny part of what quadratic work would.
 fn measure(name: Str, trace: Trace, is_right: fn(Verdict) -> Bool) {

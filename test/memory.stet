@@ -1,16 +1,14 @@
 // Checks that a long history with a large state fits in far less memory than all its states would.
 
-import linearisable { Event, Model, Verdict, check, check_legality }
+import linearisable { Event, Model, check, check_legality }
 import random { Rng }
 import tasks
 import /demo/queue
 import ./support/append_log
+import ./support/outcomes { TooLarge, WrongVerdict, is_expected }
 import ./support/simulation { Load }
 
 const budget = 10_000_000
-
-data WrongVerdict { name: Text }
-data TooLarge { name: Text }
 
 // Runs a check, which should find the history legal, or else failing at this size.
 fn check_within<State: Equal + Copy + Owned, Call: Equal + Copy + Owned, Result: Equal + Copy + Owned>(
@@ -28,13 +26,7 @@ fn check_within<State: Equal + Copy + Owned, Call: Equal + Copy + Owned, Result:
     fail TooLarge { name }
   }
 
-  is_right = match verdict {
-    :legal(_) => failure is none
-    :illegal(prefix) => failure == prefix.size
-    :undecided(_) => false
-  }
-
-  if not is_right { fail WrongVerdict { name } }
+  if not is_expected(verdict, failure) { fail WrongVerdict { name } }
 }
 
 // No calls overlap. All the states come to over 7 GB, though the largest is 240 KB.

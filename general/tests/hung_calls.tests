@@ -6,6 +6,7 @@ import ../../linearisable { Event, Model, Prefix, check }
 import ../../test/support/append_log { items_with_stuck, stuck_write }
 import ../../test/support/cost { least_budget }
 import ../../test/support/counter { stuck_adds }
+import ../../test/support/outcomes { is_expected }
 import ../../test/support/reference
 import ../../test/support/register
 
@@ -133,11 +134,7 @@ test "equal calls cost about what timeouts do, however they start and are reject
     if failure is none and not can_make(seen, open.values()) { failure = history.size }
   }
 
-  match check(history, model, 4 * enough) {
-    :undecided(_) => panic("the budget should be enough")
-    :legal(_) => expect failure is none
-    :illegal(prefix) => expect failure == prefix.size
-  }
+  expect is_expected(check(history, model, 4 * enough), failure)
 }
 
 test "equal rejected calls still count if too many others are open between them to be matched" {
