@@ -6,9 +6,21 @@ set -eu
 package=$PWD
 scratch=$(mktemp -d)
 trap 'rm -rf "$scratch"' EXIT
-cd "$scratch"
-stet new . tool empty
-stet add "$package" me/linearisable
+
+# README.md's blocks of commands or of code, as they're written there: `block LANGUAGE NUMBER`.
+block() {
+  awk -v fence="\`\`\`$1" -v wanted="$2" \
+    '/^```/ { inside = $0 == fence && ++seen == wanted; next } inside' "$package/README.md"
+}
+
+# Its steps from an empty folder to a checked history.
+ln -s "$package" "$scratch/linearisable"
+mkdir "$scratch/program"
+cd "$scratch/program"
+block sh 1 | sh -eu
+block stet 1 > src/main.stet
+block sh 2 | sh -eu > printed
+echo 'nothing explains finish(5, value(0)), after [1, 3, 4]' | diff - printed
 rm src/*
 
 # Builds src/main.stet, which should print what's on standard input.
@@ -29,18 +41,16 @@ queue: legal, in the order [2, 1, 3]
 database: nothing explains finish(4, value(0)), after the calls [2, 1, 3]
 END
 
-# README.md's examples, as they're written there.
-example() {
-  awk -v wanted="$1" '/^```/ { inside = /stet/ && ++seen == wanted; next } inside' "$package/README.md"
-}
-
-example 1 > src/main.stet
-echo 'nothing explains finish(3, value(0))' | expect_output
-example 2 > src/main.stet
-echo 'legal([1, 3])' | expect_output
-example 3 > src/main.stet
-echo 'not legal: see call 0, on line 32' | expect_output
-example 4 > src/main.stet
+# The change that README.md suggests to its first example, and then its other examples.
+block stet 1 | sed 's/:finish(5, :value(0))/:finish(5, :value(7))/' > src/main.stet
+echo 'legal, in the order [1, 3, 4, 5]' | expect_output
+{
+  block stet 1 | sed -e '/match check_by_key/,$d' -e 's/check_by_key/check_legality_by_key/'
+  block stet 2
+  echo '}'
+} > src/main.stet
+echo 'not legal: see call 5, on line 9' | expect_output
+block stet 3 > src/main.stet
 echo 'out_of_order, as calls [1, 2, 4] show' | expect_output
 
 # Each type that the package gives its users can be printed, even if it holds strings and lists.
