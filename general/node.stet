@@ -6,7 +6,8 @@ part of search
 type Node<State> {
   known: ProofOnly<Known<State>>,  // Code gets the state from the search's `states`.
   frontier: Frozen<Frontier>,
-  used: Frozen<List<Spare>>,  // A spare for each call that it has made of one, sorted by kind.
+  // The spare of each unfinished or rejected call that it has made, sorted by kind.
+  used: Frozen<List<Spare>>,
   refuted_at: Size,  // The first return that has another result than it gave, or else the end.
   last: Link?,
 }

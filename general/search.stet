@@ -2,14 +2,14 @@
 //
 // It grows a tree of partial orderings, one call at a time, and remembers the one that accounts for
 // the longest prefix of the history. Two that have made the same calls and reached the same state
-// have the same future, so only the first is kept. A spare never has to be used, so one that has
-// used fewer of those can stand in for one that has used more.
+// have the same future, so only the first is kept. An unfinished or rejected call never has to be
+// made, so one that has used fewer of those spares can stand in for one that has used more.
 //
 // In a prefix, a call that's still open may have any result. So an ordering that gives a call the
 // wrong result isn't dropped: it's good until that call's return, and is tried after the others.
 //
-// Rejected calls are left out of all this. They're only tried if it runs out of moves, and that's
-// in revisit.stet.
+// This is the main search, which never picks a rejected call. Those are only tried once it has run
+// out of moves, and that's in revisit.stet.
 
 part node, revisit
 part proofs/complete, proofs/exhaustive, proofs/path, proofs/rebuild, proofs/revisited
@@ -36,9 +36,9 @@ type Task { rank: Rank, next: Size }
 type Rank { refuted_at: Size, score: Int, node: Size }
 Rank is Ordered
 
-// The search goes back over about this many calls before it uses a spare. Much less,
-// and it wastes those to cover for wrong turns. Much more, and it tries everything else first.
-// Anything from 16 to 64 did well on simulated fault tests.
+// The search goes back over about this many calls before it uses a spare. Much less, and it wastes
+// those to cover for wrong turns. Much more, and it tries everything else first. Anything from 16
+// to 64 did well on simulated fault tests.
 const spare_penalty = 32
 
 pub type Search<State: Equal + Copy + Owned, Call: Equal + Copy + Owned, Result: Equal + Copy + Owned> {
@@ -170,6 +170,7 @@ pub fn Search.effects(self, size: Size) -> List<Effect> {
 fn Search.schedule(edit self, index: Size, next: Size) {
   require index < @nodes.size
 
+  // If only the unfinished calls are left to try, the node's next move will use one more spare.
   node = @nodes[index]
   rank = node.rank(index, node.used.size + Int(next == node.frontier.waiting.size))
   @agenda.push(Task { rank, next }, is_more_promising)
@@ -177,7 +178,7 @@ fn Search.schedule(edit self, index: Size, next: Size) {
 
 fn is_more_promising(a: Task, b: Task) -> Bool { a.rank > b.rank }
 
-// Its rank, as the node at this index, if it's held to have used this many spares.
+// `index` is where the node is in the search, and its score is docked for this many spares.
 fn Node.rank(self, index: Size, spares: Size) -> Rank {
   Rank { refuted_at: @refuted_at, score: @frontier.started - spare_penalty * spares, node: index }
 }
