@@ -41,14 +41,16 @@ pub fn without_rejected<State, Call: Copy, Result: Copy>(
     if event is :finish(id, result) and model.is_rejection(result) { rejected.add(id) }
   }
 
-  history.filter(event => event is :start(id, _) | :finish(id, _) and not rejected.has(id))
+  history.filter(event => match event {
+    :start(id, _) | :finish(id, _) => not rejected.has(id)
+  })
 }
 
 fn can_complete<State: Copy + Owned, Call: Copy, Result: Equal + Copy>(
   history: [Event<Call, Result>],
   model: Model<State, Call, Result>,
   state: State,
-  order: List<Int>,
+  order: [Int],
 ) -> Bool {
   has_all_returns(history, order) or history.any(event => {
     event is :start(id, _)
