@@ -8,16 +8,17 @@ import ./timeline { Timeline }
 
 // A group of equal unfinished calls, or a single rejected call.
 //
-// Groups count up from 0, and rejected calls down from -1. Only the four functions below know that.
-// A variant would be plainer, but made some searches take nearly twice as long.
+// Rejected calls count up from 0, and groups down from -1. Only the four functions below know that.
+// A variant would be plainer, but made some searches take nearly twice as long. To number them the
+// other way round is slower too, since `Kinds.of` then takes two tests.
 pub type Spare { number: Number }
 Spare is Ordered
 
 type Number = Int where -1 - (1 << 56) <= it <= 1 << 56
 
-pub fn Spare.group(index: Size) -> Spare { Spare { number: index } }
-pub fn Spare.rejected(index: Size) -> Spare { Spare { number: -1 - index } }
-pub fn Spare.is_rejected(self) -> Bool { @number < 0 }
+pub fn Spare.group(index: Size) -> Spare { Spare { number: -1 - index } }
+pub fn Spare.rejected(index: Size) -> Spare { Spare { number: index } }
+pub fn Spare.is_rejected(self) -> Bool { @number >= 0 }
 
 // Where it is in the timeline's groups, or in its rejected calls.
 pub fn Spare.index(self) -> Size {
