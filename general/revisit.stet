@@ -33,9 +33,7 @@ fn Revisits.new<Call, Result>(timeline: Timeline<Call, Result>) -> Revisits {
   claim if timeline.is_in_order() { are_suspects(result.suspects, timeline.rejected, 0) }
 
   suspects = List<Size>.filled_by(timeline.rejected.size, at => timeline.rejected.size - 1 - at)
-  prove every index in 0..suspects.size { suspects.has(index) } by {
-    prove suspects[suspects.size - 1 - index] == index
-  }
+  prove every index in 0..suspects.size { suspects.has(index) }
 
   Revisits { suspects }
 }

@@ -56,12 +56,7 @@ pub fn started_groups<Call, Result>(timeline: Timeline<Call, Result>, now: Size)
   }
 
   started = timeline.groups.partition_point(group => group.members[0].start <= now)
-  groups = List.filled_by(started, index => Spare.group(index))
-  prove every index in 0..started { groups.has(Spare.group(index)) } by {
-    prove groups[index] == Spare.group(index)
-  }
-
-  groups
+  List.filled_by(started, index => Spare.group(index))
 }
 
 pub spec fn Spare.is_in<Call, Result>(self, timeline: Timeline<Call, Result>) -> Bool {
