@@ -8,7 +8,7 @@ import ./timeline { Timeline }
 
 // A group of equal unfinished calls, or a single rejected call.
 //
-// Rejected calls count up from 0, and groups down from -1. Only the four functions below know that.
+// Rejected calls count up from 0, and groups down from -1. No other module knows that.
 // A variant would be plainer, but made some searches take nearly twice as long. To number them the
 // other way round is slower too, since `Kinds.of` then takes two tests.
 pub type Spare { number: Number }
@@ -59,8 +59,10 @@ pub fn started_groups<Call, Result>(timeline: Timeline<Call, Result>, now: Size)
   List.filled_by(started, index => Spare.group(index))
 }
 
+// A `proved require` uses this, so it mustn't call `index` or any other code. An importer wouldn't
+// take that to return, and could no longer prove that a check doesn't panic.
 pub spec fn Spare.is_in<Call, Result>(self, timeline: Timeline<Call, Result>) -> Bool {
-  @index() < if @is_rejected() { timeline.rejected.size } else { timeline.groups.size }
+  -timeline.groups.size <= @number < timeline.rejected.size
 }
 
 pub spec fn Spare.has_call<Call, Result>(
